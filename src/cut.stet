@@ -1,5 +1,7 @@
 // Chooses the latest consistent cut, and says why each log stops where it does. This module knows
 // nothing of files. A log is named by its position in the list of logs.
+part cut_terms
+
 import ./numbers { Number, Numbers }
 
 // Says that `record`, which starts at the byte `offset`, refers to record `number` of `target`.
@@ -25,42 +27,136 @@ fn keeps(cut: [Hold?], log: Size, number: Int) -> Bool {
 
 // Returns the latest consistent cut. Each reference is followed at most once.
 pub fn latest(logs: [Log]) -> List<Hold?> {
-  var cut = List<Hold?>.filled(logs.size, none), shortened = List<Size>()
-  for position, log in logs {
-    for reference in log.references {
-      is_missing = not logs[reference.target].numbers.has(reference.number)
-      if is_missing and keeps(cut, position, reference.record) {
-        cut[position] = Hold { blocked: reference, cause: Link { log: position, reference } }
-        shortened.push(position)
-      }
+  claim is_consistent(logs, result)
+  claim are_explained(logs, result)
+
+  // No consistent cut keeps a record that this one leaves out.
+  claim every rival: List<Int> {
+    if is_closed(logs, rival) and refers_to_nothing_missing(logs, rival) {
+      every log in 0..logs.size { is_before_stop(result, log, rival[log]) }
     }
   }
 
-  var incoming = links_by_target(logs)
-  while shortened.pop() is some(target) {
-    hold = cut[target] else panic("a log that was shortened has a hold")
-    while incoming[target].last() is some(link) and link.reference.number >= hold.blocked.record {
+  // `incoming` has the links that haven't been followed yet, and `shortened` the logs that may have
+  // lost a record that one of those leads to.
+  var cut = before_missing_records(logs), incoming = links_by_target(logs)
+  var shortened = List.filled_by(logs.size, log => Size(log))
+  while shortened.last() is some(target) {
+    invariant are_explained(logs, cut) and avoids_missing_records(logs, cut)
+    invariant is_grouped(logs, incoming) and every links in incoming { is_ordered(links) }
+    invariant every log in shortened { log < logs.size }
+    invariant every log in 0..logs.size {
+      every reference in logs[log].references {
+        if is_before_stop(cut, log, reference.record) {
+          incoming[reference.target].has(Link { log, reference })
+        }
+      }
+    }
+
+    invariant every log in 0..logs.size {
+      shortened.has(log)
+        or every link in incoming[log] { is_before_stop(cut, log, link.reference.number) }
+    }
+
+    if cut[target] is some(hold)
+        and incoming[target].last() is some(link)
+        and link.reference.number >= hold.blocked.record {
+      _ = incoming[target].pop()
       if keeps(cut, link.log, link.reference.record) {
         cut[link.log] = Hold { blocked: link.reference, cause: hold.cause }
         shortened.push(link.log)
       }
-
-      _ = incoming[target].pop()
+    } else {
+      _ = shortened.pop()
     }
   }
 
   cut
 }
 
+// Stops each log at its first record that refers to a missing one.
+fn before_missing_records(logs: [Log]) -> List<Hold?> {
+  claim are_explained(logs, result) and avoids_missing_records(logs, result)
+
+  var cut = List<Hold?>()
+  for position, log in logs {
+    invariant cut.size == position
+    invariant every done in 0..position {
+      (if cut[done] is some(hold) { is_explained(logs, done, hold) })
+        and every reference in logs[done].references {
+          if is_before_stop(cut, done, reference.record) {
+            exists(logs, reference.target, reference.number)
+          }
+        }
+    }
+
+    first = first_to_missing_record(logs, log.references)
+    cut.push(first.map(reference => Hold {
+      blocked: reference,
+      cause: Link { log: position, reference },
+    }))
+  }
+
+  cut
+}
+
+fn first_to_missing_record(logs: [Log], references: [Reference]) -> Reference? {
+  claim if result is some(first) {
+    references.has(first)
+      and first.target < logs.size
+      and not exists(logs, first.target, first.number)
+  }
+
+  claim every reference in references {
+    exists(logs, reference.target, reference.number)
+      or (result is some(first) and first.record <= reference.record)
+  }
+
+  var first: Reference? = none
+  for at, reference in references {
+    invariant if first is some(found) {
+      references.has(found)
+        and found.target < logs.size
+        and not exists(logs, found.target, found.number)
+    }
+
+    invariant every seen in references[..at] {
+      exists(logs, seen.target, seen.number)
+        or (first is some(found) and found.record <= seen.record)
+    }
+
+    if first is some(found) and found.record <= reference.record { continue }
+    if not logs[reference.target].numbers.has(reference.number) { first = reference }
+  }
+
+  first
+}
+
 // Returns the links that lead into each log, with those to its latest records last.
 fn links_by_target(logs: [Log]) -> List<List<Link>> {
+  claim is_grouped(logs, result) and every links in result { is_ordered(links) }
+  claim every log in 0..logs.size {
+    every reference in logs[log].references {
+      reference.target < logs.size and result[reference.target].has(Link { log, reference })
+    }
+  }
+
   var incoming = List.filled(logs.size, List<Link>())
   for position, log in logs {
+    invariant is_grouped(logs, incoming)
+
     for reference in log.references {
+      invariant is_grouped(logs, incoming)
+
       incoming[reference.target].push(Link { log: position, reference })
     }
   }
 
-  for edit links in incoming { links.sort_by_int(link => link.reference.number) }
+  for target in 0..incoming.size {
+    invariant is_grouped(logs, incoming) and every done in 0..target { is_ordered(incoming[done]) }
+
+    incoming[target].sort_by_int(link => link.reference.number)
+  }
+
   incoming
 }
