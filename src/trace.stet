@@ -1,0 +1,107 @@
+// Reads records, and collects their numbers and references. A record is a line that begins with
+// its number, and each word in it of the form ack=LOG:NUMBER is a reference:
+//
+//     18 breaker 4 opened ack=north/dispatch.log:42
+import ./cut { Log, Reference }
+import ./names
+import ./numbers { Number, Numbers }
+
+pub table Damage | text: Str {
+  no_number      | "doesn't begin with a record number"
+  out_of_order   | "has a number that isn't above the one before"
+  bad_reference  | "has a reference that isn't of the form ack=LOG:NUMBER"
+}
+
+// Gives a position to each log that's in the tree or that a record refers to.
+pub type Catalog { pub readonly names: List<Text> = [], by_word: Map<List<u8>, Size> = Map() }
+
+pub fn Catalog.new() -> Catalog { Catalog {} }
+
+pub fn Catalog.position_of(edit self, name: Str) -> Size {
+  @by_word.get_or_insert_by(names.spell(name).bytes, () => {
+    @names.push(name)
+    @names.size - 1
+  })
+}
+
+// A name has several spellings. Each is parsed only the first time that it's seen.
+fn Catalog.position_of_word(edit self, word: [u8]) -> Size? {
+  if @by_word.get(word) is some(position) { return position }
+  position = @position_of(try names.parse(word))
+  @by_word[copy word] = position
+  position
+}
+
+// The whole records of one log, as far as it has been read. They end at the byte `end`. Nothing is
+// taken from a damaged line or from what follows it, since its references can't be known.
+pub type Trace {
+  pub readonly log: Log,
+  pub readonly end: Size,
+  pub readonly damage: Damage? = none,
+  unfinished_line: List<u8> = [],
+}
+
+// Starts after the records that have these numbers, and that end at the byte `end`.
+pub fn Trace.after(take known: Numbers, end: Size) -> Trace {
+  Trace { log: Log { numbers: known, references: [] }, end }
+}
+
+// Takes the log's next bytes, which may begin or end in the middle of a record.
+pub fn Trace.add(edit self, chunk: [u8], edit catalog: Catalog) {
+  var rest = chunk
+  while @damage is none {
+    (line, some(after)) = rest.cut('\n') else return @unfinished_line.extend(rest)
+    if @unfinished_line.is_empty() {
+      @add_line(line, edit catalog)
+    } else {
+      @add_line(replace(edit @unfinished_line, []) + line, edit catalog)
+    }
+
+    rest = after
+  }
+}
+
+fn Trace.add_line(edit self, line: [u8], edit catalog: Catalog) {
+  reference_count = @log.references.size
+  add_record(edit @log, line, @end, edit catalog) catch damage {
+    @log.references.truncate(reference_count)
+    @damage = damage
+    return
+  }
+
+  @end += line.size + 1
+}
+
+const blank = ascii_set(" \t\r")
+const marker = "ack="
+
+fn add_record(edit log: Log, line: [u8], offset: Size, edit catalog: Catalog) {
+  (digits, text) = split_word(line)
+  record = parse_number(digits) else fail Damage.no_number
+
+  var rest = text
+  while rest.find_bytes(marker) is some(at) {
+    begins_word = at > 0 and blank.has(rest[at - 1])
+    (word, after) = split_word(rest[at + marker.size..])
+    rest = after
+    if begins_word {
+      (target, number) = parse_reference(word, edit catalog) else fail Damage.bad_reference
+      log.references.push(Reference { record, offset, target, number })
+    }
+  }
+
+  if not log.numbers.add(record) { fail Damage.out_of_order }
+}
+
+fn split_word(text: [u8]) -> ([u8], [u8]) {
+  end = text.find_in_or_end(blank)
+  (text[..end], text[end..])
+}
+
+fn parse_reference(word: [u8], edit catalog: Catalog) -> (Size, Number)? {
+  (name, digits) = word.cut_last(':')
+  number = try parse_number(try digits)
+  (try catalog.position_of_word(name), number)
+}
+
+fn parse_number(digits: [u8]) -> Number? { Number.of(try digits.parse_digits(10)) }
