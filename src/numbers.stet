@@ -1,4 +1,5 @@
 // The numbers of a log's records. They rise, and may skip some, so they're kept as runs.
+import bytes { Bytes }
 
 pub type Number = Int where it >= 0
 
@@ -9,9 +10,10 @@ data Run { first: Number, last: Number }
 
 pub type Numbers { runs: List<Run> = [] }
   claim every run in @runs { run.first <= run.last }
-  claim every later in 0..@runs.size {
-    every earlier in 0..later { @runs[earlier].last < @runs[later].first }
-  }
+  // This compares only neighbors, since it's tested whenever a manifest is read.
+  claim every at in 1..@runs.size { @runs[at - 1].last < @runs[at].first }
+
+pub Numbers is Bytes
 
 pub fn Numbers.new() -> Numbers {
   claim every number: Int { not result.includes(number) }

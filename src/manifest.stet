@@ -1,0 +1,31 @@
+// What a copy holds. It's saved with each cut, so that the next run needn't trace those records.
+import bytes { Bytes }
+import crc
+import ./numbers { Numbers }
+import ./prefix { Prefix }
+
+// `previous` is what the cut before this one had of the log.
+pub data Entry {
+  copied: Prefix = Prefix {},
+  numbers: Numbers = Numbers.new(),
+  previous: Prefix = Prefix {},
+} where previous.size <= copied.size
+
+pub data Manifest { logs: Map<Text, Entry> = Map() }
+
+pub Manifest is Bytes { is_saved = true }
+
+const checksum_size = 8
+
+pub fn Manifest.encode(self) -> List<u8> {
+  body = bytes.encode(self)
+  concat([crc.crc64(0, body).be_bytes(), body])
+}
+
+// Returns none if the manifest is damaged.
+pub fn decode(saved: [u8]) -> Manifest? {
+  checksum = try saved.be64(0)
+  body = saved[checksum_size..]
+  if crc.crc64(0, body) != checksum { return none }
+  bytes.try_decode<Manifest>(body)
+}

@@ -1,0 +1,28 @@
+// The first bytes of a file, known by their size and checksum.
+import crc
+import io
+
+pub data Prefix { size: Size = 0, checksum: u64 = 0 }
+
+// Reads the bytes of `file` that follow this prefix, up to the offset `end`, and passes them to
+// `visit`. Returns the prefix that results, which is shorter than `end` if the file is.
+pub fn Prefix.read_on<E>(
+  self,
+  file: io.File,
+  end: Size,
+  visit: fn([u8]) fails E | io.Error,
+) -> Prefix {
+  require @size <= end
+
+  var longer = self
+  file.read_with(at: @size, max_bytes: end - @size, chunk => {
+    longer = Prefix { size: longer.size + chunk.size, checksum: crc.crc64(longer.checksum, chunk) }
+    visit(chunk)
+  })
+
+  longer
+}
+
+pub fn Prefix.begins(self, file: io.File) -> Bool {
+  Prefix {}.read_on(file, @size, _ => {}) == self
+}
