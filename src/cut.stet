@@ -29,13 +29,7 @@ fn keeps(cut: [Hold?], log: Size, number: Int) -> Bool {
 pub fn latest(logs: [Log]) -> List<Hold?> {
   claim is_consistent(logs, result)
   claim are_explained(logs, result)
-
-  // No consistent cut keeps a record that this one leaves out.
-  claim every rival: List<Int> {
-    if is_closed(logs, rival) and refers_to_nothing_missing(logs, rival) {
-      every log in 0..logs.size { is_before_stop(result, log, rival[log]) }
-    }
-  }
+  claim is_latest(logs, result)
 
   // `incoming` has the links that haven't been followed yet, and `shortened` the logs that may have
   // lost a record that one of those leads to.

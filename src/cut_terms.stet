@@ -47,6 +47,15 @@ spec fn refers_to_nothing_missing(logs: [Log], rival: [Int]) -> Bool {
   }
 }
 
+// No consistent cut keeps a record that this one leaves out.
+pub spec fn is_latest(logs: [Log], cut: [Hold?]) -> Bool {
+  every rival: List<Int> {
+    if is_closed(logs, rival) and refers_to_nothing_missing(logs, rival) {
+      every log in 0..logs.size { is_before_stop(cut, log, rival[log]) }
+    }
+  }
+}
+
 // The cause refers to a missing record, and there's no way to keep the blocked record without
 // keeping the cause too.
 spec fn is_explained(logs: [Log], log: Int, hold: Hold) -> Bool {
@@ -61,7 +70,7 @@ spec fn is_explained(logs: [Log], log: Int, hold: Hold) -> Bool {
     }
 }
 
-spec fn are_explained(logs: [Log], cut: [Hold?]) -> Bool {
+pub spec fn are_explained(logs: [Log], cut: [Hold?]) -> Bool {
   cut.size == logs.size and every log in 0..cut.size {
     if cut[log] is some(hold) { is_explained(logs, log, hold) }
   }

@@ -4,11 +4,13 @@ import crc
 import ./numbers { Numbers }
 import ./prefix { Prefix }
 
-// `previous` is what the cut before this one had of the log.
+// `previous` is what the cut before this one had of the log. `is_rewritten` says that the source
+// didn't begin with the copy when they were last compared.
 pub data Entry {
   copied: Prefix = Prefix {},
   numbers: Numbers = Numbers.new(),
   previous: Prefix = Prefix {},
+  is_rewritten: Bool = false,
 } where previous.size <= copied.size
 
 pub data Manifest { logs: Map<Text, Entry> = Map() }

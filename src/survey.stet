@@ -1,0 +1,139 @@
+// Notes the lengths of the logs, traces what has been added to each, and chooses the cut. It only
+// reads.
+import io
+import ./cut { Hold, Log }
+import ./manifest { Entry, Manifest }
+import ./names
+import ./numbers { Numbers }
+import ./prefix { Prefix }
+import ./trace { Catalog, Damage, Trace }
+
+// `seen` is the log up to its noted length, and `end` is where its last whole record ends.
+pub data Traced { seen: Prefix, end: Size, damage: Damage? }
+
+pub type Finding =
+  | traced(Traced)
+  | absent
+  | unreadable(io.Error)
+  | rewritten   // The log no longer begins with what was copied from it.
+  | name_taken  // The copy has a log where this one needs a folder, or the other way around.
+
+pub data Source { name: Text, earlier: Entry?, finding: Finding }
+
+// `sources`, `logs` and `cut` have an item for each log that's in the tree, is in the earlier copy
+// or is referred to. `unlisted` has the folders that couldn't be read, and `skipped` the links,
+// pipes and devices.
+pub type Survey {
+  pub readonly sources: List<Source>,
+  pub readonly logs: List<Log>,
+  pub readonly cut: List<Hold?>,
+  pub readonly unlisted: Map<Text, io.Error>,
+  pub readonly skipped: List<Text>,
+}
+  claim cut.is_consistent(@logs, @cut) and cut.are_explained(@logs, @cut)
+  claim cut.is_latest(@logs, @cut)
+
+data Listing { lengths: Map<Text, Size>, unlisted: Map<Text, io.Error>, skipped: List<Text> }
+
+pub fn Survey.of(top: io.Folder, earlier: Manifest) -> Survey {
+  listing = note_lengths(top)
+  var catalog = Catalog.new(), copied_folders = Set<Text>()
+  for name in (listing.lengths.keys() + earlier.logs.keys()).sorted() {
+    _ = catalog.position_of(name)
+  }
+
+  for name, _ in earlier.logs { copied_folders.extend(names.folders_above(name)) }
+
+  // Tracing adds to the catalog when it meets a reference to a log that isn't there.
+  var sources = List<Source>(), logs = List<Log>()
+  while sources.size < catalog.names.size {
+    name = copy catalog.names[sources.size]
+    entry = earlier.logs.get(name) else Entry {}
+    folders = names.folders_above(name)
+    (finding, traced_log) = if listing.lengths.get(name) is not some(length) {
+      failure = folders.filter_map(folder => listing.unlisted.get(folder)).first()
+      (if failure is some(e) { Finding.unreadable(e) } else { Finding.absent }, none)
+    } else if copied_folders.has(name) or folders.any(folder => earlier.logs.has(folder)) {
+      (Finding.name_taken, none)
+    } else {
+      trace_log(top, name, length, entry, edit catalog) catch e {
+        (if e.reason is :missing { Finding.absent } else { Finding.unreadable(e) }, none)
+      }
+    }
+
+    logs.push(traced_log else untraced_log(entry, finding))
+    sources.push(Source { name, earlier: earlier.logs.get(name), finding })
+  }
+
+  Survey {
+    sources,
+    cut: cut.latest(logs),
+    logs,
+    unlisted: listing.unlisted,
+    skipped: listing.skipped,
+  }
+}
+
+// Every length is noted before any log is read, so that they're as close in time as they can be.
+fn note_lengths(top: io.Folder) -> Listing {
+  var listing = Listing { lengths: Map(), unlisted: Map(), skipped: [] }
+  entries = top.walk(enter: _ => true, on_failure: (folder, e) => listing.unlisted[copy folder] = e)
+  for entry in entries {
+    match entry.stat.kind {
+      :file => listing.lengths[entry.name] = Size(entry.stat.size)
+      :folder => {}
+      else => listing.skipped.push(entry.name)
+    }
+  }
+
+  listing
+}
+
+fn trace_log(
+  top: io.Folder,
+  name: Str,
+  length: Size,
+  entry: Entry,
+  edit catalog: Catalog,
+) -> (Finding, Log?) {
+  file = top.open(name)
+  if length < entry.copied.size or not entry.copied.begins(file) { return (:rewritten, none) }
+
+  var trace = Trace.after(entry.numbers, entry.copied.size)
+  seen = entry.copied.read_on(file, length, chunk => trace.add(chunk, edit catalog))
+  if seen.size < length { fail file.error(:changed) }
+  (:traced(Traced { seen, end: trace.end, damage: trace.damage }), trace.log)
+}
+
+// Once a log has been rewritten, a number may mean a different record from the one in the copy. So
+// no new reference to that log can be met.
+fn untraced_log(entry: Entry, finding: Finding) -> Log {
+  Log {
+    numbers: if is_rewritten(entry, finding) { Numbers.new() } else { entry.numbers },
+    references: [],
+  }
+}
+
+// A rewritten log stays so until its source is seen to begin with the copy again.
+pub fn is_rewritten(entry: Entry, finding: Finding) -> Bool {
+  match finding {
+    :rewritten => true
+    :traced(_) => false
+    :absent | :unreadable(_) | :name_taken => entry.is_rewritten
+  }
+}
+
+// Returns the size of a log in the new cut.
+pub fn Survey.stop(self, log: Size) -> Size {
+  source = @sources[log]
+  :traced(traced) = source.finding else return source.earlier?.copied.size else 0
+  @cut[log]?.blocked.offset else traced.end
+}
+
+// Returns the numbers of a log's records in the new cut.
+pub fn Survey.kept_numbers(self, log: Size) -> Numbers {
+  source = @sources[log]
+  if source.finding is not :traced(_) { return source.earlier?.numbers else Numbers.new() }
+  hold = @cut[log] else return @logs[log].numbers
+  @logs[log].numbers.through(hold.blocked.record - 1)
+}

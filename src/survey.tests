@@ -1,0 +1,57 @@
+import file_details
+import system { FakeDisk }
+
+with Fs, Disk, FileInfo, FileControl = FakeDisk.new()
+
+fn survey_of(files: [(Str, Str)], earlier: Manifest = Manifest {}) -> Survey {
+  for (name, text) in files { Fs.files["live/{name}"] = copy text.bytes }
+  Survey.of(io.Folder.open_to_read("live"), earlier)
+}
+
+fn Survey.stops(self) -> Text {
+  List.filled_by(@sources.size, log => "{@sources[log].name} {@stop(log)}").join(", ")
+}
+
+// A copy whose log "a" has the one record "1 x".
+fn copy_of_a() -> Manifest {
+  io.save("copied", "1 x\n")
+  var copied = Numbers.new()
+  _ = copied.add(1)
+  entry = Entry { copied: Prefix {}.read_on(io.open("copied"), 4, _ => {}), numbers: copied }
+  Manifest { logs: Map.of_pairs([("a", entry)]) }
+}
+
+test "each log stops before a torn record, or one whose request is missing" {
+  survey =
+    survey_of([("a", "1 x\n2 tor"), ("n/b", "1 ack=a:1\n2 ack=a:2\n3\n"), ("c", "1 ack=z:1\n")])
+  expect survey.stops() == "a 4, c 0, n/b 10, z 0"
+  expect survey.kept_numbers(2).last() == 1 and survey.sources[3].finding is :absent
+}
+
+test "tracing goes on from the earlier copy" {
+  survey = survey_of([("a", "1 x\n2 ack=b:1\n"), ("b", "1 ack=a:1\n")], copy_of_a())
+  expect survey.stops() == "a 14, b 10"
+}
+
+test "a removed log's copied records can still be referred to" {
+  survey = survey_of([("b", "1 ack=a:1\n2 ack=a:2\n")], copy_of_a())
+  expect survey.stops() == "a 4, b 10"
+}
+
+test "a rewritten log stays as it was copied, and can't be referred to" {
+  survey = survey_of([("a", each("", "1 y\n", "1 y\n2\n")), ("b", "1 ack=a:1\n")], copy_of_a())
+  expect survey.stops() == "a 4, b 0" and survey.sources[0].finding is :rewritten
+  expect survey.kept_numbers(0).has(1)
+}
+
+test "a folder can't take the name of a copied log" {
+  survey = survey_of([("a/b", "1\n")], copy_of_a())
+  expect survey.stops() == "a 4, a/b 0" and survey.sources[1].finding is :name_taken
+}
+
+test "a log or a folder that can't be read holds back only what refers to it" {
+  Fs.files["live/n/a"] = copy "1\n".bytes
+  file_details.chmod(if each(true, false) { "live/n" } else { "live/n/a" }, 0)
+  survey = survey_of([("b", "1\n2 ack=n/a:1\n")])
+  expect survey.stops() == "b 2, n/a 0" and survey.sources[1].finding is :unreadable(_)
+}
