@@ -137,3 +137,6 @@ pub fn Survey.kept_numbers(self, log: Size) -> Numbers {
   hold = @cut[log] else return @logs[log].numbers
   @logs[log].numbers.through(hold.blocked.record - 1)
 }
+
+// A log has a file in the new cut, even an empty one, unless it has never been read.
+pub fn Source.is_in_cut(self) -> Bool { @earlier is not none or @finding is :traced(_) }

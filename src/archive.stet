@@ -1,0 +1,57 @@
+// The folder that holds a copy. It has two sides, each with a tree of logs and a manifest, and the
+// link `current` leads to one of them. A run extends the other side, syncs it and then switches the
+// link, so that what's on show is a whole cut at every instant.
+import file_details
+import io
+import ./manifest { Manifest }
+import ./spare { Trees }
+import ./survey { Survey }
+
+table Side | folder: Str {
+  first    | ".logcut-a"
+  second   | ".logcut-b"
+}
+
+const current_link = "current"
+const next_link = ".logcut-next"
+
+pub type Refusal = not_a_copy | damaged_manifest
+
+// `side` is the one on show, and is none before the first cut. The caller holds the folder's lock.
+pub type Archive { top: io.Folder, side: Side?, pub readonly manifest: Manifest }
+
+pub fn Archive.load(take top: io.Folder) -> Archive {
+  link = top.stat(current_link) else {
+    // An interrupted first run can leave the first two, and a new disk has the third.
+    may_be_there = [Side.first.folder, next_link, "lost+found"]
+    if not top.list_names().all(name => may_be_there.has(name)) { fail Refusal.not_a_copy }
+    return Archive { top, side: none, manifest: Manifest {} }
+  }
+
+  if link.kind is not :link { fail Refusal.not_a_copy }
+  target = file_details.link_target_in(top, current_link)
+  side = Side.all.first_where(side => side.folder.bytes == target) else fail Refusal.not_a_copy
+  saved = manifest.decode(top.read("{side.folder}/manifest")) else fail Refusal.damaged_manifest
+  Archive { top, side, manifest: saved }
+}
+
+// Opens the tree of logs that's on show.
+pub fn Archive.current(self) -> io.Folder? { @top.subfolder("{(try @side).folder}/logs") }
+
+// Makes the survey's cut the one on show.
+pub fn Archive.advance(take self, source: io.Folder, found: Survey) {
+  // The last run may have been killed before its switch was durable. A power cut would then put
+  // the spare back on show.
+  @top.sync()
+
+  side = if @side is some(:first) { Side.second } else { Side.first }
+  @top.make_folders(side.folder)
+  @top.make_folders("{side.folder}/logs", durable: false)
+  trees = Trees { source, current: @current(), spare: @top.subfolder("{side.folder}/logs") }
+  @top.save("{side.folder}/manifest", trees.extend(found).encode(), durable: false)
+  @top.sync_tree(side.folder)
+
+  @top.remove(next_link, durable: false)
+  file_details.make_symlink_below(@top, next_link, side.folder)
+  @top.rename(next_link, current_link)
+}

@@ -1,0 +1,90 @@
+import system { FakeDisk }
+
+with Fs, Disk, FileInfo, FileControl = FakeDisk.new()
+
+fn write(name: Str, text: Str) { Fs.files["live/{name}"] = copy text.bytes }
+
+fn copied(name: Str) -> Text { io.read_text("copy/current/logs/{name}") }
+
+// Calls `meanwhile` between the tracing and the copying.
+fn advance_around<E>(meanwhile: fn() fails E) {
+  source = io.Folder.open_to_read("live")
+  archive = Archive.load(io.Folder.open_or_create("copy"))
+  found = Survey.of(source, archive.manifest)
+  meanwhile()
+  archive.advance(source, found)
+}
+
+fn advance() {
+  advance_around(() => {})
+}
+
+// Leaves side b on show with two records, and side a with one.
+fn advance_twice() {
+  write("a", "1\n")
+  advance()
+  write("a", "1\n2\n")
+  advance()
+}
+
+test "each run extends the copy to the lengths that it noted" {
+  advance_twice()
+  write("a", "1\n2\n3\n")
+  advance_around(() => write("a", "1\n2\n3\n4\n"))
+  expect copied("a") == "1\n2\n3\n"
+}
+
+test "a log that's changed after it was traced isn't shown" {
+  write("a", "1\n")
+  advance()
+  write("a", "1\n2 nothing\n")
+  changed = each("1\n2 ack=b:1\n", "1\n2 no")
+  expect advance_around(() => write("a", changed)) fails io.Error { reason: :changed, .. }
+  expect copied("a") == "1\n"
+}
+
+test "damage to either side is mended from what's left" {
+  advance_twice()
+  damage = each("", "X\n", "1\nX\n", "1\n2\n3\n")
+  if each(true, false) { io.save("copy/.logcut-a/logs/a", damage) }
+  if each(true, false) { io.save("copy/.logcut-b/logs/a", damage) }
+  for _ in 0..2 {
+    advance()
+    expect copied("a") == "1\n2\n"
+  }
+}
+
+test "a removed log stays in the copy, even if the spare side is removed too" {
+  advance_twice()
+  io.remove("live/a")
+  if each(true, false) { io.remove_tree("copy/.logcut-a") }
+  advance()
+  expect copied("a") == "1\n2\n"
+}
+
+test "no cut is shown without records that were copied before" {
+  advance_twice()
+  io.remove("live/a")
+  io.save("copy/.logcut-b/logs/a", "1\nX\n")
+  expect advance() fails spare.Lost { name: "a" }
+}
+
+test "what an interrupted run left in the spare isn't shown" {
+  advance_twice()
+  Fs.files["copy/.logcut-a/logs/old/b"] = copy "1 ack=z:1\n".bytes
+  advance()
+  expect io.list_names("copy/current/logs") == ["a"]
+}
+
+test "a snapshot made of hard links doesn't grow" {
+  advance_twice()
+  file_details.make_hard_link("copy/.logcut-a/logs/a", "snapshot")
+  advance()
+  expect io.read_text("snapshot") == "1\n" and copied("a") == "1\n2\n"
+}
+
+test "a folder that has other things in it is refused" {
+  write("a", "1\n")
+  Fs.files[each("copy/notes", "copy/current", "copy/.logcut-b/manifest")] = []
+  expect advance() fails Refusal.not_a_copy
+}

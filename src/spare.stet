@@ -1,0 +1,127 @@
+// Extends the tree that isn't on show. It starts as the cut before the current one, with whatever
+// an interrupted run added to it. Nothing here is durable until the caller syncs the tree.
+import file_details
+import io
+import ./manifest { Entry, Manifest }
+import ./names
+import ./prefix { Prefix }
+import ./survey { Survey }
+
+// The bytes that were copied from this log are in neither tree, and no longer in its source.
+pub data Lost { name: Text }
+
+// `current` is none before the first cut.
+pub type Trees { pub source: read io.Folder, pub current: io.Folder?, pub spare: io.Folder }
+
+// Makes the spare tree hold the survey's cut and nothing else, and returns its manifest.
+pub fn Trees.extend(self, found: Survey) -> Manifest {
+  @prepare(Set.of(found.sources.filter(source => source.is_in_cut()).map(source => source.name)))
+
+  var next = Manifest {}
+  for log, source in found.sources {
+    if not source.is_in_cut() { continue }
+    earlier = source.earlier else Entry {}
+    file = @catch_up(source.name, earlier)
+
+    var copied = earlier.copied
+    if source.finding is :traced(traced) and found.stop(log) > copied.size {
+      copied = append_traced(file, @source.open(source.name), copied, found.stop(log), traced.seen)
+    }
+
+    next.logs[source.name] = Entry {
+      copied,
+      numbers: found.kept_numbers(log),
+      previous: earlier.copied,
+      is_rewritten: survey.is_rewritten(earlier, source.finding),
+    }
+
+    file.close()
+  }
+
+  next
+}
+
+// Makes the folders that these files need, and removes everything else. A file with a second hard
+// link goes too, since extending it would change somebody's snapshot.
+fn Trees.prepare(self, files: Set<Text>) {
+  var folders = Set<Text>()
+  for name in files { folders.extend(names.folders_above(name)) }
+
+  for entry in @spare.walk(enter: folder => folders.has(folder)) {
+    is_wanted = match entry.stat.kind {
+      :folder => folders.has(entry.name)
+      :file => files.has(entry.name) and file_details.metadata_in(@spare, entry.name)?.links == 1
+      else => false
+    }
+
+    if not is_wanted { @spare.remove_tree(entry.name, durable: false) }
+  }
+
+  for folder in folders { @spare.make_folders(folder, durable: false) }
+}
+
+// Makes the spare's file equal to the current cut's, and opens it.
+fn Trees.catch_up(self, name: Str, entry: Entry) -> io.File {
+  file = @spare.open_to_write(name, durable: false)
+  if not entry.previous.begins(file) {
+    file.close()
+
+    // The next run relies on what this name holds, so the new file takes it only once it's durable.
+    @from_either_origin(name, origin => {
+      @spare.save_with(name, add => copy_between(origin, Prefix {}, entry.copied, add))
+    })
+
+    return @spare.open_to_write(name, create: false)
+  }
+
+  cut_back(file, entry.previous.size)
+  if entry.previous != entry.copied {
+    @from_either_origin(name, origin => {
+      cut_back(file, entry.previous.size)
+      copy_between(origin, entry.previous, entry.copied, chunk => file.add(chunk))
+    })
+  }
+
+  file
+}
+
+data Mismatch {}
+
+// Calls `fill` with the current cut's file, and with the source if that's missing or damaged.
+fn Trees.from_either_origin(self, name: Str, fill: fn(io.File) fails Mismatch | io.Error) {
+  if @current is some(current) and fills_from(current, name, fill) { return }
+  if not fills_from(@source, name, fill) { fail Lost { name } }
+}
+
+fn fills_from(tree: io.Folder, name: Str, fill: fn(io.File) fails Mismatch | io.Error) -> Bool {
+  origin = tree.open(name) catch io.Error { reason: :missing, .. } { return false }
+  fill(origin) catch Mismatch(_) { return false }
+  true
+}
+
+fn copy_between(origin: io.File, from: Prefix, to: Prefix, add: fn([u8]) fails io.Error) {
+  if from.read_on(origin, to.size, add) != to { fail Mismatch {} }
+}
+
+fn cut_back(file: io.File, size: Size) {
+  if file.size() > size { file.resize(size) }
+}
+
+// Appends the source's bytes up to `stop`, and returns the longer prefix. It fails unless the
+// source still begins with `seen`, so that only bytes whose references were traced can be shown.
+fn append_traced(
+  file: io.File,
+  source: io.File,
+  copied: Prefix,
+  stop: Size,
+  seen: Prefix,
+) -> Prefix {
+  longer = copied.read_on(source, stop, chunk => file.add(chunk))
+  if longer.size != stop or longer.read_on(source, seen.size, _ => {}) != seen {
+    fail source.error(:changed)
+  }
+
+  // Otherwise a power cut could take these records from the source, and leave them in the copy.
+  source.sync()
+  longer
+}
