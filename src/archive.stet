@@ -15,7 +15,10 @@ table Side | folder: Str {
 const current_link = "current"
 const next_link = ".logcut-next"
 
-pub type Refusal = not_a_copy | damaged_manifest
+pub table Refusal  | text: Str {
+  not_a_copy       | "isn't a copy that logcut made"
+  damaged_manifest | "has a damaged manifest"
+}
 
 // `side` is the one on show, and is none before the first cut. The caller holds the folder's lock.
 pub type Archive { top: io.Folder, side: Side?, pub readonly manifest: Manifest }

@@ -41,6 +41,8 @@ pub fn Numbers.last(self) -> Int {
   @runs.last()?.last else before_any
 }
 
+pub fn Numbers.count(self) -> Int { @runs.sum(run => run.last - run.first + 1) }
+
 // Returns false, and adds nothing, unless the number is above all the others.
 pub fn Numbers.add(edit self, number: Number) -> Bool {
   claim result == (number > (old self).last())

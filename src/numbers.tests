@@ -9,6 +9,7 @@ test "agrees with a plain list" (offered: List<Small>, limit: Small) {
   }
 
   expect numbers.last() == (plain.last() else before_any)
+  expect numbers.count() == plain.size
   for number in -1..=13 {
     expect numbers.has(number) == plain.has(number)
     expect numbers.through(limit).has(number) == (plain.has(number) and number <= limit)

@@ -121,7 +121,8 @@ fn append_traced(
     fail source.error(:changed)
   }
 
-  // Otherwise a power cut could take these records from the source, and leave them in the copy.
-  source.sync()
+  // Otherwise a power cut could take these records from the source, and leave them in the copy. A
+  // disk that can't be written may have no sync, and has nothing to lose.
+  source.sync() catch io.Error { reason: :invalid | :unsupported | :read_only, .. } {}
   longer
 }
