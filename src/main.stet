@@ -29,10 +29,17 @@ fn extend(source: Path, destination: Path) -> Survey {
   found
 }
 
+const exit_needs_attention: u8 = 1
 const exit_failed: u8 = 2
 
 fn give_up(message: Str) -> u8 {
   io.report(exit_failed, "logcut: {system.unquoted_line(message)}")
+}
+
+fn finish(output: Str, warnings: [report.Warning]) -> u8 {
+  for warning in warnings { io.print_error("logcut: {warning.text}") }
+  io.with_stdout(add => add(output)) catch e { return give_up(e.unquoted()) }
+  if warnings.any(warning => warning.is_serious) { exit_needs_attention } else { 0 }
 }
 
 fn main() -> u8 {
@@ -51,9 +58,5 @@ fn main() -> u8 {
     })
   }
 
-  io.with_stdout(add => add(report.progress(found, "copied"))) catch e {
-    return give_up(e.unquoted())
-  }
-
-  0
+  finish(report.progress(found, "copied") + report.explanation(found), report.warnings(found))
 }

@@ -1,5 +1,7 @@
 // These tests run the real main on a simulated machine.
-import server/scenarios { CommandResult, main_host, read_file, run_command, write_file }
+import server/scenarios {
+  CommandResult, main_host, read_file, remove_file, run_command, write_file,
+}
 
 fn with_logs(files: [(Str, [u8])], scene: fn()) {
   scenarios.run(main, autostart: false, files: files, scene)
@@ -41,5 +43,91 @@ test "folders that can't be used are refused" with scenarios {
   with_logs([("live/a", "1\n"), ("other/notes", "")], () => {
     expect run_command("extend {arguments}")
       == CommandResult { exit_code: 2, stderr: "logcut: {message}\n" }
+  })
+}
+
+fn extend_copy() -> CommandResult { run_command("extend live copy") }
+
+test "the report follows each held log to the record that's missing" with scenarios {
+  with_logs(
+    [
+      ("live/a", "1\n2 to"),
+      ("live/b", "1\n2 ack=a:2\n3\n"),
+      ("live/c", "5 ack=b:3\n"),
+      ("live/d", "1 ack=new%20log:1\n"),
+    ],
+    () => {
+      expect extend_copy() == CommandResult {
+        stdout: """
+          copied 2 records (4 bytes)
+            a: 1 record, through 1
+            b: 1 record, through 1
+          missing a:2, which b:2 acknowledges: it wasn't written in full when the lengths were noted
+            b:2 waits for a:2 (2 records held back)
+            c:5 waits for b:3 (1 record held back)
+          missing new%20log:1, which d:1 acknowledges: there's no such log
+            d:1 waits for new%20log:1 (1 record held back)
+
+          """,
+      }
+
+      expect copied("c") == "" and copied("new log") is none
+    },
+  )
+}
+
+test "a record that waiting won't bring needs attention, and the other logs go on" with scenarios {
+  (a, reason, warning) = each(
+    ("1\n3\n", "that log skips that number", ""),
+    (
+      "1\nx\n2\n",
+      "that log is damaged before it",
+      "the line at byte 2 doesn't begin with a record number",
+    ),
+    (
+      "0\n2\n",
+      "that log has been rewritten",
+      "no longer begins with what was copied, so its copy stays as it is",
+    ),
+    (
+      "removed",
+      "that log was removed before the record was copied",
+      "removed from the source, so its copy stays as it is",
+    ),
+  )
+  with_logs([("live/a", "1\n")], () => {
+    expect extend_copy().exit_code == 0
+    if a == "removed" { remove_file("live/a") } else { write_file("live/a", a) }
+    write_file("live/b", "1\n2 ack=a:2\n")
+
+    result = extend_copy()
+    about_a = if warning == "" { "" } else { "logcut: a: {warning}\n" }
+    expect result.exit_code == 1 and result.stderr == "{about_a}logcut: b: stuck without a:2\n"
+    expect result.stdout.contains("missing a:2, which b:2 acknowledges: {reason}\n")
+    expect copied("a") == (if warning == "" { a } else { "1\n" }) and copied("b") == "1\n"
+  })
+}
+
+test "a removed log needs attention only when every log is gone" with scenarios {
+  with_logs([("live/a", "1\n"), ("live/b", "1\n")], () => {
+    expect extend_copy().exit_code == 0
+    remove_file("live/a")
+    expect extend_copy().exit_code == 0
+    remove_file("live/b")
+    expect extend_copy().exit_code == 1
+    expect copied("a") == "1\n" and copied("b") == "1\n"
+  })
+}
+
+test "a rewritten log can't be referred to until it's put back" with scenarios {
+  with_logs([("live/a", "1 old\n")], () => {
+    expect extend_copy().exit_code == 0
+    write_file("live/a", "1 new\n")
+    write_file("live/b", "1 ack=a:1\n")
+    expect extend_copy().exit_code == 1
+    remove_file("live/a")
+    expect extend_copy().exit_code == 1 and copied("b") == ""
+    write_file("live/a", "1 old\n")
+    expect extend_copy().exit_code == 0 and copied("b") == "1 ack=a:1\n"
   })
 }

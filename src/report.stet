@@ -1,6 +1,8 @@
 // Puts a survey into words.
+import ./cut { Hold, Reference }
+import ./manifest { Entry }
 import ./names
-import ./survey { Survey }
+import ./survey { Source, Survey }
 
 // Says what the cut adds to each log, and in all.
 pub fn progress(found: Survey, verb: Str) -> Text {
@@ -16,4 +18,95 @@ pub fn progress(found: Survey, verb: Str) -> Text {
   }
 
   "{verb} {records.with_noun("record")} ({bytes.with_noun("byte")})\n{lines}"
+}
+
+// Says which missing records hold the cut back, and what each of them keeps out.
+pub fn explanation(found: Survey) -> Text {
+  var paragraphs = Map<(Size, Int), Text>()
+  for log, stop in found.cut {
+    Hold { blocked, cause } = stop else continue
+    missing = cause.reference
+    edit paragraph = paragraphs.get_or_insert_by((missing.target, missing.number), () => {
+      needed_by = record_in(found, cause.log, missing.record)
+      reason = absence(found, missing).text
+      "missing {target_of(found, missing)}, which {needed_by} acknowledges: {reason}\n"
+    })
+
+    waiting = record_in(found, log, blocked.record)
+    left_out =
+      (found.logs[log].numbers.count() - found.kept_numbers(log).count()).with_noun("record")
+    paragraph.add("  {waiting} waits for {target_of(found, blocked)} ({left_out} held back)\n")
+  }
+
+  paragraphs.values().join("")
+}
+
+fn record_in(found: Survey, log: Size, number: Int) -> Text {
+  "{names.spell(found.sources[log].name)}:{number}"
+}
+
+fn target_of(found: Survey, reference: Reference) -> Text {
+  record_in(found, reference.target, reference.number)
+}
+
+// Why a record is missing. One that `may_arrive` needs nothing but another run.
+table Absence    | may_arrive: Bool | text: Str {
+  not_written    | true             | "it wasn't written in full when the lengths were noted"
+  no_log         | true             | "there's no such log"
+  skipped_number | false            | "that log skips that number"
+  log_removed    | false            | "that log was removed before the record was copied"
+  log_damaged    | false            | "that log is damaged before it"
+  log_rewritten  | false            | "that log has been rewritten"
+  log_not_copied | false            | "that log can't be copied"
+}
+
+fn absence(found: Survey, missing: Reference) -> Absence {
+  source = found.sources[missing.target]
+  if survey.is_rewritten(source.earlier else Entry {}, source.finding) { return :log_rewritten }
+  if missing.number < found.logs[missing.target].numbers.last() { return :skipped_number }
+  match source.finding {
+    :traced(traced) => if traced.damage is none { :not_written } else { :log_damaged }
+    :absent if source.earlier is not none => :log_removed
+    :absent if not found.skipped.has(source.name) => :no_log
+    :absent | :unreadable(_) | :name_taken | :rewritten => :log_not_copied
+  }
+}
+
+// Something that the operator should know. It's serious if waiting won't put it right.
+pub data Warning { text: Text, is_serious: Bool = true }
+
+pub fn warnings(found: Survey) -> List<Warning> {
+  var all = found.unlisted.map((folder, e) => Warning { text: "{names.spell(folder)}: {e.reason}" })
+  for name in found.skipped {
+    all.push(Warning {
+      text: "{names.spell(name)}: skipped, as it isn't a regular file",
+      is_serious: false,
+    })
+  }
+
+  // Old logs are removed as a matter of course. If they all go, a disk may not be mounted.
+  has_any_log = found.sources.any(source => source.finding is not :absent)
+  for log, source in found.sources {
+    if trouble(source) is some(text) {
+      is_serious = source.finding is not :absent or not has_any_log
+      all.push(Warning { text: "{names.spell(source.name)}: {text}", is_serious })
+    }
+
+    if found.cut[log] is some(hold) and not absence(found, hold.cause.reference).may_arrive {
+      missing = target_of(found, hold.cause.reference)
+      all.push(Warning { text: "{names.spell(source.name)}: stuck without {missing}" })
+    }
+  }
+
+  all
+}
+
+fn trouble(source: Source) -> Text? {
+  match source.finding {
+    :traced(traced) => "the line at byte {traced.end} {(try traced.damage).text}"
+    :absent => source.earlier.map(_ => "removed from the source, so its copy stays as it is")
+    :unreadable(e) => "{e.reason}"
+    :rewritten => "no longer begins with what was copied, so its copy stays as it is"
+    :name_taken => "not copied, as its path clashes with a log that was copied before"
+  }
 }
