@@ -3,6 +3,7 @@ import cli
 import io
 import system
 import ./archive { Archive }
+import ./audit
 import ./names
 import ./report
 import ./spare
@@ -13,12 +14,15 @@ data Options { command: Command }
 
 type Command =
   | extend(source: cli.File, destination: cli.File)  // make a copy, or extend it to the latest cut
+  | verify(destination: cli.File)                    // check that a copy is whole and consistent
 
 Options is cli.Cli { command as "COMMAND" }
 
+data Outcome { output: Text, warnings: List<report.Warning> }
+
 data Overlap {}
 
-fn extend(source: Path, destination: Path) -> Survey {
+fn extend(source: Path, destination: Path) -> Outcome {
   if io.is_within(source, destination) or io.is_within(destination, source) { fail Overlap {} }
   logs = io.Folder.open_to_read(source)
   top = io.Folder.open_or_create(destination)
@@ -26,7 +30,22 @@ fn extend(source: Path, destination: Path) -> Survey {
   earlier = Archive.load(top)
   found = Survey.of(logs, earlier.manifest)
   earlier.advance(logs, found)
-  found
+  Outcome {
+    output: report.progress(found, "copied") + report.explanation(found),
+    warnings: report.warnings(found),
+  }
+}
+
+fn verify(destination: Path) -> Outcome {
+  top = io.Folder.open_to_read(destination)
+  _lock = top.lock(shared: true)
+  saved = Archive.load(top)
+  logs = saved.current() else fail archive.Refusal.not_a_copy
+  faults = audit.faults(logs, saved.manifest)
+  Outcome {
+    output: if faults.is_empty() { report.contents(saved.manifest) } else { "" },
+    warnings: faults,
+  }
 }
 
 const exit_needs_attention: u8 = 1
@@ -36,27 +55,25 @@ fn give_up(message: Str) -> u8 {
   io.report(exit_failed, "logcut: {system.unquoted_line(message)}")
 }
 
-fn finish(output: Str, warnings: [report.Warning]) -> u8 {
-  for warning in warnings { io.print_error("logcut: {warning.text}") }
-  io.with_stdout(add => add(output)) catch e { return give_up(e.unquoted()) }
-  if warnings.any(warning => warning.is_serious) { exit_needs_attention } else { 0 }
-}
-
 fn main() -> u8 {
   // Otherwise the copy of a private log could be read by anyone.
   system.private_file_modes()
 
   options = cli.read<Options>("logcut") catch e { return cli.report(e) }
-  :extend(source, destination) = options.command
-  found = extend(source.path(), destination.path()) catch failure {
+  outcome = match options.command {
+    :extend(source, destination) => extend(source.path(), destination.path())
+    :verify(destination) => verify(destination.path())
+  } catch failure {
     return give_up(match failure {
       io.Error(e) => e.unquoted()
       Overlap(_) => "the source and the copy can't be inside each other"
-      archive.Refusal(refusal) => "{destination} {refusal.text}"
+      archive.Refusal(refusal) => "the destination {refusal.text}"
       spare.Lost(lost) =>
         "the copy of {names.spell(lost.name)} is damaged, and its source can't mend it"
     })
   }
 
-  finish(report.progress(found, "copied") + report.explanation(found), report.warnings(found))
+  for warning in outcome.warnings { io.print_error("logcut: {warning.text}") }
+  io.with_stdout(add => add(outcome.output)) catch e { return give_up(e.unquoted()) }
+  if outcome.warnings.any(warning => warning.is_serious) { exit_needs_attention } else { 0 }
 }

@@ -38,7 +38,7 @@ test "folders that can't be used are refused" with scenarios {
     ("live live", "the source and the copy can't be inside each other"),
     ("live live/copy", "the source and the copy can't be inside each other"),
     ("live .", "the source and the copy can't be inside each other"),
-    ("live other", "other isn't a copy that logcut made"),
+    ("live other", "the destination isn't a copy that logcut made"),
   )
   with_logs([("live/a", "1\n"), ("other/notes", "")], () => {
     expect run_command("extend {arguments}")
@@ -129,5 +129,38 @@ test "a rewritten log can't be referred to until it's put back" with scenarios {
     expect extend_copy().exit_code == 1 and copied("b") == ""
     write_file("live/a", "1 old\n")
     expect extend_copy().exit_code == 0 and copied("b") == "1 ack=a:1\n"
+  })
+}
+
+test "verify passes a whole copy, and names what's wrong with a changed one" with scenarios {
+  (name, contents, faults) = each(
+    (
+      "logs/a",
+      "1\nX\n",
+      "a has changed since it was copied\nlogcut: b depends on a missing record, at record 1",
+    ),
+    ("logs/a", "1\n2\n3\n", "a has changed since it was copied"),
+    ("logs/b", "removed", "b is missing"),
+    ("logs/c", "1\n", "c isn't part of the copy"),
+  )
+  with_logs([("live/a", "1\n2\n"), ("live/b", "1 ack=a:2\n")], () => {
+    expect extend_copy().exit_code == 0
+    expect run_command("verify copy")
+      == CommandResult { stdout: "the copy is whole and consistent: 3 records in 2 logs\n" }
+
+    path = "copy/.logcut-a/{name}"
+    if contents == "removed" { remove_file(path) } else { write_file(path, contents) }
+    expect run_command("verify copy")
+      == CommandResult { exit_code: 1, stderr: "logcut: {faults}\n" }
+    expect extend_copy().exit_code == 0 and run_command("verify copy").exit_code == 0
+  })
+}
+
+test "a damaged manifest isn't taken for an empty copy" with scenarios {
+  with_logs([("live/a", "1\n")], () => {
+    expect extend_copy().exit_code == 0
+    write_file("copy/.logcut-a/manifest", "")
+    expect run_command(each("verify copy", "extend live copy"))
+      == CommandResult { exit_code: 2, stderr: "logcut: the destination has a damaged manifest\n" }
   })
 }

@@ -1,6 +1,6 @@
 // Puts a survey into words.
 import ./cut { Hold, Reference }
-import ./manifest { Entry }
+import ./manifest { Entry, Manifest }
 import ./names
 import ./survey { Source, Survey }
 
@@ -18,6 +18,12 @@ pub fn progress(found: Survey, verb: Str) -> Text {
   }
 
   "{verb} {records.with_noun("record")} ({bytes.with_noun("byte")})\n{lines}"
+}
+
+// Describes a copy that has been verified.
+pub fn contents(saved: Manifest) -> Text {
+  records = saved.logs.map((_, entry) => entry.numbers.count()).sum().with_noun("record")
+  "the copy is whole and consistent: {records} in {saved.logs.size.with_noun("log")}\n"
 }
 
 // Says which missing records hold the cut back, and what each of them keeps out.

@@ -1,0 +1,34 @@
+// Checks a copy by itself, as after its source has been lost. It traces the copied logs afresh, and
+// compares them with the manifest.
+import io
+import ./manifest { Manifest }
+import ./names
+import ./report { Warning }
+import ./survey { Survey }
+
+pub fn faults(logs: io.Folder, expected: Manifest) -> List<Warning> {
+  found = Survey.of(logs, Manifest {})
+  var all = List<(Text, Text)>()
+  for name, _ in expected.logs {
+    if not logs.exists(name) { all.push((name, "is missing")) }
+  }
+
+  for folder, e in found.unlisted { all.push((folder, "can't be read: {e.reason}")) }
+  for name in found.skipped { all.push((name, "isn't a regular file")) }
+  for log, source in found.sources {
+    if fault(found, log, expected) is some(text) { all.push((source.name, text)) }
+  }
+
+  all.map(((name, text)) => Warning { text: "{names.spell(name)} {text}" })
+}
+
+fn fault(found: Survey, log: Size, expected: Manifest) -> Text? {
+  source = found.sources[log]
+  if source.finding is :unreadable(e) { return "can't be read: {e.reason}" }
+  :traced(traced) = source.finding else return none
+  entry = expected.logs.get(source.name) else return "isn't part of the copy"
+  if traced.seen != entry.copied { return "has changed since it was copied" }
+  if traced.end < traced.seen.size { return "doesn't end at a whole record" }
+  hold = try found.cut[log]
+  "depends on a missing record, at record {hold.blocked.record}"
+}
