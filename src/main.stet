@@ -4,6 +4,7 @@ import io
 import system
 import ./archive { Archive }
 import ./audit
+import ./manifest { Manifest }
 import ./names
 import ./report
 import ./spare
@@ -13,27 +14,45 @@ import ./survey { Survey }
 data Options { command: Command }
 
 type Command =
-  | extend(source: cli.File, destination: cli.File)  // make a copy, or extend it to the latest cut
-  | verify(destination: cli.File)                    // check that a copy is whole and consistent
+  // make a copy, or extend it to the latest cut
+  | extend(source: cli.File, destination: cli.File, Extend)
+  | verify(destination: cli.File)  // check that a copy is whole and consistent
+
+data Extend {
+  dry_run: Bool,  // show the cut and what holds it back, and change nothing
+}
 
 Options is cli.Cli { command as "COMMAND" }
+Extend is cli.Cli { dry_run as "-n --dry-run" }
 
 data Outcome { output: Text, warnings: List<report.Warning> }
 
 data Overlap {}
 
-fn extend(source: Path, destination: Path) -> Outcome {
+fn extend(source: Path, destination: Path, options: Extend) -> Outcome {
   if io.is_within(source, destination) or io.is_within(destination, source) { fail Overlap {} }
   logs = io.Folder.open_to_read(source)
+  found = if options.dry_run { preview(logs, destination) } else { advance(logs, destination) }
+  progress = report.progress(found, if options.dry_run { "would copy" } else { "copied" })
+  Outcome { output: progress + report.explanation(found), warnings: report.warnings(found) }
+}
+
+fn advance(logs: io.Folder, destination: Path) -> Survey {
   top = io.Folder.open_or_create(destination)
   _lock = top.lock()
   earlier = Archive.load(top)
   found = Survey.of(logs, earlier.manifest)
   earlier.advance(logs, found)
-  Outcome {
-    output: report.progress(found, "copied") + report.explanation(found),
-    warnings: report.warnings(found),
+  found
+}
+
+fn preview(logs: io.Folder, destination: Path) -> Survey {
+  top = io.Folder.open_to_read(destination) catch io.Error { reason: :missing, .. } {
+    return Survey.of(logs, Manifest {})
   }
+
+  _lock = top.lock(shared: true)
+  Survey.of(logs, Archive.load(top).manifest)
 }
 
 fn verify(destination: Path) -> Outcome {
@@ -61,7 +80,7 @@ fn main() -> u8 {
 
   options = cli.read<Options>("logcut") catch e { return cli.report(e) }
   outcome = match options.command {
-    :extend(source, destination) => extend(source.path(), destination.path())
+    :extend(source, destination, how) => extend(source.path(), destination.path(), how)
     :verify(destination) => verify(destination.path())
   } catch failure {
     return give_up(match failure {

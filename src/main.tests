@@ -164,3 +164,15 @@ test "a damaged manifest isn't taken for an empty copy" with scenarios {
       == CommandResult { exit_code: 2, stderr: "logcut: the destination has a damaged manifest\n" }
   })
 }
+
+test "a dry run reports what a real one would, and writes nothing" with scenarios {
+  with_logs([("live/a", "1\n")], () => {
+    if each(true, false) { expect extend_copy().exit_code == 0 }
+    write_file("live/b", "1 ack=a:1\n2 ack=a:2\n")
+
+    changes = main_host().edit_disk(disk => disk.changes_tried)
+    dry = run_command("extend --dry-run live copy")
+    expect main_host().edit_disk(disk => disk.changes_tried) == changes
+    expect dry == CommandResult { stdout: extend_copy().stdout.replace("copied", "would copy") }
+  })
+}
