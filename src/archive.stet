@@ -4,6 +4,7 @@
 import file_details
 import io
 import ./manifest { Manifest }
+import ./prefix { Check }
 import ./spare { Trees }
 import ./survey { Survey }
 
@@ -42,7 +43,7 @@ pub fn Archive.load(take top: io.Folder) -> Archive {
 pub fn Archive.current(self) -> io.Folder? { @top.subfolder("{(try @side).folder}/logs") }
 
 // Makes the survey's cut the one on show.
-pub fn Archive.advance(take self, source: io.Folder, found: Survey) {
+pub fn Archive.advance(take self, source: io.Folder, found: Survey, check: Check = :full) {
   // The last run may have been killed before its switch was durable. A power cut would then put
   // the spare back on show.
   @top.sync()
@@ -51,7 +52,7 @@ pub fn Archive.advance(take self, source: io.Folder, found: Survey) {
   @top.make_folders(side.folder)
   @top.make_folders("{side.folder}/logs", durable: false)
   trees = Trees { source, current: @current(), spare: @top.subfolder("{side.folder}/logs") }
-  @top.save("{side.folder}/manifest", trees.extend(found).encode(), durable: false)
+  @top.save("{side.folder}/manifest", trees.extend(found, check).encode(), durable: false)
   @top.sync_tree(side.folder)
 
   @top.remove(next_link, durable: false)

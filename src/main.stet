@@ -6,6 +6,7 @@ import ./archive { Archive }
 import ./audit
 import ./manifest { Manifest }
 import ./names
+import ./prefix { Check }
 import ./report
 import ./spare
 import ./survey { Survey }
@@ -20,6 +21,7 @@ type Command =
 
 data Extend {
   dry_run: Bool,  // show the cut and what holds it back, and change nothing
+  quick: Bool,    // trust that logs only grow, and recheck just the end of what was copied
 }
 
 Options is cli.Cli { command as "COMMAND" }
@@ -32,27 +34,33 @@ data Overlap {}
 fn extend(source: Path, destination: Path, options: Extend) -> Outcome {
   if io.is_within(source, destination) or io.is_within(destination, source) { fail Overlap {} }
   logs = io.Folder.open_to_read(source)
-  found = if options.dry_run { preview(logs, destination) } else { advance(logs, destination) }
+  check = if options.quick { Check.quick } else { Check.full }
+  found = if options.dry_run {
+    preview(logs, destination, check)
+  } else {
+    advance(logs, destination, check)
+  }
+
   progress = report.progress(found, if options.dry_run { "would copy" } else { "copied" })
   Outcome { output: progress + report.explanation(found), warnings: report.warnings(found) }
 }
 
-fn advance(logs: io.Folder, destination: Path) -> Survey {
+fn advance(logs: io.Folder, destination: Path, check: Check) -> Survey {
   top = io.Folder.open_or_create(destination)
   _lock = top.lock()
   earlier = Archive.load(top)
-  found = Survey.of(logs, earlier.manifest)
-  earlier.advance(logs, found)
+  found = Survey.of(logs, earlier.manifest, check)
+  earlier.advance(logs, found, check)
   found
 }
 
-fn preview(logs: io.Folder, destination: Path) -> Survey {
+fn preview(logs: io.Folder, destination: Path, check: Check) -> Survey {
   top = io.Folder.open_to_read(destination) catch io.Error { reason: :missing, .. } {
     return Survey.of(logs, Manifest {})
   }
 
   _lock = top.lock(shared: true)
-  Survey.of(logs, Archive.load(top).manifest)
+  Survey.of(logs, Archive.load(top).manifest, check)
 }
 
 fn verify(destination: Path) -> Outcome {

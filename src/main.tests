@@ -176,3 +176,21 @@ test "a dry run reports what a real one would, and writes nothing" with scenario
     expect dry == CommandResult { stdout: extend_copy().stdout.replace("copied", "would copy") }
   })
 }
+
+test "a quick run sees a change to the end of a log, and a full one sees any" with scenarios {
+  long_record = "2 {"x".repeat(5000)}\n"
+  with_logs([("live/a", "1 old\n{long_record}3 old\n")], () => {
+    for _ in 0..2 {
+      expect run_command("extend --quick live copy").exit_code == 0
+    }
+
+    write_file("live/a", "1 old\n{long_record}3 new\n4\n")
+    expect run_command("extend --quick --dry-run live copy").exit_code == 1
+
+    write_file("live/a", "1 new\n{long_record}3 old\n4\n")
+    expect run_command("extend --quick --dry-run live copy").exit_code == 0
+    expect extend_copy().exit_code == 1
+    expect run_command("extend --quick live copy").exit_code == 1
+    expect copied("a") == "1 old\n{long_record}3 old\n"
+  })
+}

@@ -8,6 +8,7 @@ import ./prefix { Prefix }
 // didn't begin with the copy when they were last compared.
 pub data Entry {
   copied: Prefix = Prefix {},
+  tail_checksum: u64 = 0,
   numbers: Numbers = Numbers.new(),
   previous: Prefix = Prefix {},
   is_rewritten: Bool = false,

@@ -26,3 +26,15 @@ pub fn Prefix.read_on<E>(
 pub fn Prefix.begins(self, file: io.File) -> Bool {
   Prefix {}.read_on(file, @size, _ => {}) == self
 }
+
+// How much of what was copied before is read again, to see that it hasn't changed.
+pub type Check = full | quick
+
+const tail_size = 4096
+
+// Returns the checksum of the last bytes before the offset `end`, for a quick check.
+pub fn tail_checksum(file: io.File, end: Size) -> u64 {
+  start = max(end - tail_size, 0)
+  tail = file.read_exact(start, end - start) else fail file.error(:changed)
+  crc.crc64(0, tail)
+}

@@ -4,7 +4,7 @@ import file_details
 import io
 import ./manifest { Entry, Manifest }
 import ./names
-import ./prefix { Prefix }
+import ./prefix { Check, Prefix }
 import ./survey { Survey }
 
 // The bytes that were copied from this log are in neither tree, and no longer in its source.
@@ -14,22 +14,24 @@ pub data Lost { name: Text }
 pub type Trees { pub source: read io.Folder, pub current: io.Folder?, pub spare: io.Folder }
 
 // Makes the spare tree hold the survey's cut and nothing else, and returns its manifest.
-pub fn Trees.extend(self, found: Survey) -> Manifest {
+pub fn Trees.extend(self, found: Survey, check: Check) -> Manifest {
   @prepare(Set.of(found.sources.filter(source => source.is_in_cut()).map(source => source.name)))
 
   var next = Manifest {}
   for log, source in found.sources {
     if not source.is_in_cut() { continue }
     earlier = source.earlier else Entry {}
-    file = @catch_up(source.name, earlier)
+    file = @catch_up(source.name, earlier, check)
 
-    var copied = earlier.copied
+    var copied = earlier.copied, tail_checksum = earlier.tail_checksum
     if source.finding is :traced(traced) and found.stop(log) > copied.size {
       copied = append_traced(file, @source.open(source.name), copied, found.stop(log), traced.seen)
+      tail_checksum = prefix.tail_checksum(file, copied.size)
     }
 
     next.logs[source.name] = Entry {
       copied,
+      tail_checksum,
       numbers: found.kept_numbers(log),
       previous: earlier.copied,
       is_rewritten: survey.is_rewritten(earlier, source.finding),
@@ -61,9 +63,14 @@ fn Trees.prepare(self, files: Set<Text>) {
 }
 
 // Makes the spare's file equal to the current cut's, and opens it.
-fn Trees.catch_up(self, name: Str, entry: Entry) -> io.File {
+fn Trees.catch_up(self, name: Str, entry: Entry, check: Check) -> io.File {
   file = @spare.open_to_write(name, durable: false)
-  if not entry.previous.begins(file) {
+  is_intact = match check {
+    :full => entry.previous.begins(file)
+    :quick => file.size() >= entry.previous.size
+  }
+
+  if not is_intact {
     file.close()
 
     // The next run relies on what this name holds, so the new file takes it only once it's durable.

@@ -5,7 +5,7 @@ import ./cut { Hold, Log }
 import ./manifest { Entry, Manifest }
 import ./names
 import ./numbers { Numbers }
-import ./prefix { Prefix }
+import ./prefix { Check, Prefix }
 import ./trace { Catalog, Damage, Trace }
 
 // `seen` is the log up to its noted length, and `end` is where its last whole record ends.
@@ -35,7 +35,7 @@ pub type Survey {
 
 data Listing { lengths: Map<Text, Size>, unlisted: Map<Text, io.Error>, skipped: List<Text> }
 
-pub fn Survey.of(top: io.Folder, earlier: Manifest) -> Survey {
+pub fn Survey.of(top: io.Folder, earlier: Manifest, check: Check = :full) -> Survey {
   listing = note_lengths(top)
   var catalog = Catalog.new(), copied_folders = Set<Text>()
   for name in (listing.lengths.keys() + earlier.logs.keys()).sorted() {
@@ -56,7 +56,7 @@ pub fn Survey.of(top: io.Folder, earlier: Manifest) -> Survey {
     } else if copied_folders.has(name) or folders.any(folder => earlier.logs.has(folder)) {
       (Finding.name_taken, none)
     } else {
-      trace_log(top, name, length, entry, edit catalog) catch e {
+      trace_log(top, name, length, entry, check, edit catalog) catch e {
         (if e.reason is :missing { Finding.absent } else { Finding.unreadable(e) }, none)
       }
     }
@@ -94,15 +94,24 @@ fn trace_log(
   name: Str,
   length: Size,
   entry: Entry,
+  check: Check,
   edit catalog: Catalog,
 ) -> (Finding, Log?) {
   file = top.open(name)
-  if length < entry.copied.size or not entry.copied.begins(file) { return (:rewritten, none) }
+  if length < entry.copied.size or not begins_with_copy(file, entry, check) {
+    return (:rewritten, none)
+  }
 
   var trace = Trace.after(entry.numbers, entry.copied.size)
   seen = entry.copied.read_on(file, length, chunk => trace.add(chunk, edit catalog))
   if seen.size < length { fail file.error(:changed) }
   (:traced(Traced { seen, end: trace.end, damage: trace.damage }), trace.log)
+}
+
+// A log that's known to have been rewritten may still have the same tail.
+fn begins_with_copy(file: io.File, entry: Entry, check: Check) -> Bool {
+  if check is :full or entry.is_rewritten { return entry.copied.begins(file) }
+  prefix.tail_checksum(file, entry.copied.size) == entry.tail_checksum
 }
 
 // Once a log has been rewritten, a number may mean a different record from the one in the copy. So
