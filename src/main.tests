@@ -194,3 +194,80 @@ test "a quick run sees a change to the end of a log, and a full one sees any" wi
     expect copied("a") == "1 old\n{long_record}3 old\n"
   })
 }
+
+// A plain model of the spec, which works on whole texts and shares no code with the program.
+table Center | file: Str {
+  north      | "north"
+  south      | "grid/south"
+  west       | "grid/west"
+}
+
+type Small = Int where 1 <= it <= 4
+
+type Step =
+  | request(Center)
+  | reply(Center, to: Center, number: Small)
+  | skip_a_number(Center)
+  | run(is_quick: Bool, is_torn: Bool)  // A torn run finds each log's last record unfinished.
+
+fn whole_records(text: Str) -> List<Text> {
+  var records = text.split('\n').map(line => "{line}\n")
+  _ = records.pop()
+  records
+}
+
+fn is_supported(record: Str, kept: [List<Text>]) -> Bool {
+  record.words().all(word => {
+    reference = word.strip_prefix("ack=") else return true
+    Center.all.any(center => {
+      kept[Int(center)].any(other => reference == "{center.file}:{other.cut(' ').0}")
+    })
+  })
+}
+
+fn plain_cut(texts: [Text]) -> List<Text> {
+  var kept = texts.map(text => whole_records(text))
+  while kept.find_where(records => not records.all(record => is_supported(record, kept)))
+      is some(log) {
+    _ = kept[log].pop()
+  }
+
+  kept.map(records => records.join(""))
+}
+
+test "the copy matches a plain model, however the logs grow" (steps: List<Step>) with scenarios {
+  var texts: List<Text> = ["", "", ""], last = [0; 3], written = copy texts
+  with_logs(
+    [],
+    () => for step in steps + [Step.run(is_quick: false, is_torn: false)] {
+      match step {
+        :request(center) | :reply(center, _, _) => {
+          last[Int(center)] += 1
+          body = if step is :reply(_, to, number) { "ack={to.file}:{number}" } else { "open" }
+          texts[Int(center)].add("{last[Int(center)]} {body}\n")
+        }
+        :skip_a_number(center) => last[Int(center)] += 1
+        :run(is_quick, is_torn) => {
+          for log, center in Center.all {
+            if texts[log] != written[log] {
+              written[log] = if is_torn { texts[log].trim_end() } else { texts[log] }
+            }
+
+            write_file("live/{center.file}", written[log])
+          }
+
+          result =
+            run_command(if is_quick { "extend --quick live copy" } else { "extend live copy" })
+          expect Center.all.map(center => copied(center.file) else "no file") == plain_cut(written)
+          expect result.exit_code == if result.stdout.contains("skips that number") { 1 } else { 0 }
+
+          // Each record that's blamed is in none of the logs.
+          for line in result.stdout.lines() {
+            blamed = (line.strip_prefix("missing ") else continue).cut(',').0
+            expect not is_supported("ack={blamed}", written.map(text => whole_records(text)))
+          }
+        }
+      }
+    },
+  )
+}
