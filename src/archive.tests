@@ -88,3 +88,30 @@ test "a folder that has other things in it is refused" {
   Fs.files[each("copy/notes", "copy/current", "copy/.logcut-b/manifest")] = []
   expect advance() fails Refusal.not_a_copy
 }
+
+fn switch_to(side: Side, durable: Bool) {
+  top = io.Folder.open_to_edit("copy")
+  file_details.make_symlink_below(top, next_link, side.folder)
+  top.rename(next_link, current_link, durable: durable)
+}
+
+test "a power cut leaves a whole cut, even if the run before was killed as it switched" {
+  advance_twice()
+  switch_to(:first, durable: true)
+  switch_to(:second, durable: false)
+  write("a", "1\n2\n3\n")
+
+  Disk.power_loss_after = each(0..20)
+  advance() catch _ {}
+  Disk.restart(each(0..10))
+  shown = Archive.load(io.Folder.open_to_read("copy")).manifest.logs.get("a")?.copied.size
+  expect copied("a") is "1\n" | "1\n2\n" | "1\n2\n3\n" and shown == copied("a").size
+}
+
+test "a power cut doesn't leave the copy ahead of a source that its writer never synced" {
+  advance_twice()
+  io.open_to_write("live/a").add("3\n")
+  advance()
+  Disk.restart(each(0..10))
+  expect copied("a") == "1\n2\n3\n" and io.read_text("live/a") == "1\n2\n3\n"
+}

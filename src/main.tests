@@ -1,6 +1,8 @@
 // These tests run the real main on a simulated machine.
+import sim
 import server/scenarios {
-  CommandResult, main_host, read_file, remove_file, run_command, write_file,
+  CommandResult, check_concurrent, main_host, power_loss, read_file, remove_file, run_command,
+  write_file,
 }
 
 fn with_logs(files: [(Str, [u8])], scene: fn()) {
@@ -270,4 +272,85 @@ test "the copy matches a plain model, however the logs grow" (steps: List<Step>)
       }
     },
   )
+}
+
+// In each round, each log's new record acknowledges the other's. So a copy that mixes two rounds is
+// inconsistent. The records are long enough to cross the disk's blocks.
+fn log_after(rounds: Int, other: Str) -> Text {
+  List.filled_by(rounds, round => "{round} ack={other}:{round} {"x".repeat(3000)}\n").join("")
+}
+
+fn grow_to(rounds: Int) {
+  write_file("live/a", log_after(rounds, "n/b"))
+  write_file("live/n/b", log_after(rounds, "a"))
+}
+
+// A log that a first run couldn't read has no file, and one that this holds back has an empty one.
+fn shows(rounds: Int) -> Bool {
+  (copied("a") else "") == log_after(rounds, "n/b")
+    and (copied("n/b") else "") == log_after(rounds, "a")
+}
+
+fn copy_rounds(rounds: Int) {
+  for round in 1..=rounds {
+    grow_to(round)
+    expect extend_copy().exit_code == 0
+  }
+}
+
+// Quick runs trust the spare, so two of them show whatever a failure has left on either side.
+fn expect_recovery(rounds: Int) {
+  for _ in 0..2 {
+    expect run_command("extend --quick live copy").exit_code == 0
+    power_loss()
+    expect shows(rounds) and run_command("verify copy").exit_code == 0
+  }
+}
+
+test "whatever fails, the copy is the earlier cut or the new one" with scenarios {
+  set_time_limit(300s)
+  (rounds, loses_spare) = each((0, false), (2, false), (2, true))
+  with_logs([], () => {
+    copy_rounds(rounds)
+    if loses_spare { remove_file("copy/.logcut-a/logs/a") }
+    grow_to(rounds + 1)
+
+    result = simulate(extend_copy)
+    if each(false, true) { power_loss() }
+    expect shows(rounds + 1) or (result.exit_code != 0 and shows(rounds))
+    expect_recovery(rounds + 1)
+  })
+}
+
+test "at every instant of a run, the copy is a whole cut, even as the logs grow" with scenarios {
+  set_time_limit(300s)
+  with_logs([], () => {
+    copy_rounds(2)
+    grow_to(3)
+
+    last_operation = 200
+    operation = each(1..=last_operation)
+    (result, was_whole) = sim.pause_at_file_operation(operation, 1m, extend_copy, _ => {
+      grow_to(4)
+      shows(2) or shows(3) or shows(4)
+    })
+
+    expect was_whole != false and (operation < last_operation or was_whole is none)
+    expect result.exit_code == 0 and (shows(3) or shows(4))
+  })
+}
+
+test "two commands at once act as if one ran after the other" with scenarios {
+  set_time_limit(300s)
+  (first, second) = each(
+    ("extend live copy", "extend live copy"),
+    ("extend live copy", "verify copy"),
+    ("verify copy", "extend live copy"),
+    ("extend --dry-run live copy", "extend live copy"),
+  )
+  with_logs([], () => {
+    copy_rounds(2)
+    grow_to(3)
+    check_concurrent(first, second, reads: ["verify copy"])
+  })
 }
