@@ -44,6 +44,11 @@ pub fn Archive.current(self) -> io.Folder? { @top.subfolder("{(try @side).folder
 
 // Makes the survey's cut the one on show.
 pub fn Archive.advance(take self, source: io.Folder, found: Survey, check: Check = :full) {
+  // The link is switched only after the spare has been extended, and then synced.
+  claim before io.Folder.rename(_, _, _, _, _) { io.Folder.sync_tree returned _ }
+  claim before io.Folder.sync_tree(_, _) { Trees.extend returned _ }
+  claim before Trees.extend(_, _, _) { io.Folder.sync returned _ }
+
   // The last run may have been killed before its switch was durable. A power cut would then put
   // the spare back on show.
   @top.sync()

@@ -32,6 +32,8 @@ data Outcome { output: Text, warnings: List<report.Warning> }
 data Overlap {}
 
 fn extend(source: Path, destination: Path, options: Extend) -> Outcome {
+  claim if options.dry_run { advance never called }
+
   if io.is_within(source, destination) or io.is_within(destination, source) { fail Overlap {} }
   logs = io.Folder.open_to_read(source)
   check = if options.quick { Check.quick } else { Check.full }
