@@ -1,0 +1,32 @@
+#!/bin/sh
+# Tries the built program on what a real tree may have in it.
+set -eu
+
+mkdir live
+echo '1 secret' > outside
+ln -s ../outside live/link
+mkfifo live/pipe
+odd=$(printf 'caf\351 \033.log')
+echo '1 open' > "live/$odd"
+echo '1 ack=caf%E9%20%1B.log:1' > live/reply
+
+"$PROGRAM" extend live copy > out 2> err
+diff - out <<END
+copied 2 records (32 bytes)
+  caf%E9%20%1B.log: 1 record, through 1
+  reply: 1 record, through 1
+END
+diff - err <<END
+logcut: link: skipped, as it isn't a regular file
+logcut: pipe: skipped, as it isn't a regular file
+END
+cmp "live/$odd" "copy/current/logs/$odd"
+[ ! -e copy/current/logs/link ]
+[ "$(stat -c %a copy/current/logs/reply)" = 600 ]
+
+# A run waits for a reader that holds the lock.
+echo 2 >> live/reply
+code=0
+flock --shared copy timeout 0.5 "$PROGRAM" extend live copy || code=$?
+[ "$code" = 124 ]
+[ "$(wc -l < copy/current/logs/reply)" = 1 ]
