@@ -56,7 +56,8 @@ pub fn Archive.advance(take self, source: io.Folder, found: Survey, check: Check
   side = if @side is some(:first) { Side.second } else { Side.first }
   @top.make_folders(side.folder)
   @top.make_folders("{side.folder}/logs", durable: false)
-  trees = Trees { source, current: @current(), spare: @top.subfolder("{side.folder}/logs") }
+  on_show = @current() catch io.Error { reason: :missing, .. } { none }
+  trees = Trees { source, current: on_show, spare: @top.subfolder("{side.folder}/logs") }
   @top.save("{side.folder}/manifest", trees.extend(found, check).encode(), durable: false)
   @top.sync_tree(side.folder)
 

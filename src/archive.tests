@@ -62,6 +62,13 @@ test "a removed log stays in the copy, even if the spare side is removed too" {
   expect copied("a") == "1\n2\n"
 }
 
+test "the tree on show is put back if someone removes it" {
+  advance_twice()
+  io.remove_tree("copy/.logcut-b/logs")
+  advance()
+  expect copied("a") == "1\n2\n"
+}
+
 test "no cut is shown without records that were copied before" {
   advance_twice()
   io.remove("live/a")

@@ -10,7 +10,7 @@ import ./survey { Survey }
 // The bytes that were copied from this log are in neither tree, and no longer in its source.
 pub data Lost { name: Text }
 
-// `current` is none before the first cut.
+// `current` is none before the first cut, or if someone has removed that tree.
 pub type Trees { pub source: read io.Folder, pub current: io.Folder?, pub spare: io.Folder }
 
 // Makes the spare tree hold the survey's cut and nothing else, and returns its manifest.
