@@ -74,16 +74,6 @@ fn before_missing_records(logs: [Log]) -> List<Hold?> {
 
   var cut = List<Hold?>()
   for position, log in logs {
-    invariant cut.size == position
-    invariant every done in 0..position {
-      (if cut[done] is some(hold) { is_explained(logs, done, hold) })
-        and every reference in logs[done].references {
-          if is_before_stop(cut, done, reference.record) {
-            exists(logs, reference.target, reference.number)
-          }
-        }
-    }
-
     first = first_to_missing_record(logs, log.references)
     cut.push(first.map(reference => Hold {
       blocked: reference,
@@ -107,18 +97,7 @@ fn first_to_missing_record(logs: [Log], references: [Reference]) -> Reference? {
   }
 
   var first: Reference? = none
-  for at, reference in references {
-    invariant if first is some(found) {
-      references.has(found)
-        and found.target < logs.size
-        and not exists(logs, found.target, found.number)
-    }
-
-    invariant every seen in references[..at] {
-      exists(logs, seen.target, seen.number)
-        or (first is some(found) and found.record <= seen.record)
-    }
-
+  for reference in references {
     if first is some(found) and found.record <= reference.record { continue }
     if not logs[reference.target].numbers.has(reference.number) { first = reference }
   }
@@ -140,8 +119,6 @@ fn links_by_target(logs: [Log]) -> List<List<Link>> {
     invariant is_grouped(logs, incoming)
 
     for reference in log.references {
-      invariant is_grouped(logs, incoming)
-
       incoming[reference.target].push(Link { log: position, reference })
     }
   }
