@@ -15,3 +15,24 @@
 5. A kill, a power cut or a full disk leaves the whole earlier cut or the whole new one.
 6. The record that's blamed for holding a log back really is missing.
 7. The source is never changed.
+
+## Other rules
+- A last line with no newline isn't a record yet.
+- A line with no number, a number that doesn't rise or a malformed `ack=` word stops its log there
+  until the source is mended, since nobody can tell what it refers to.
+- Records that refer to each other, or forward, are fine. They're copied once all of them are there.
+- A reference to a log that doesn't exist just waits. One to a skipped number, or to a record that
+  a damaged, unreadable or removed log keeps out, needs attention.
+- A log that can't be read stays as it was copied, and holds back only what refers to it.
+- No new reference to a rewritten log is met, since its numbers may now mean other records. That
+  lasts until the log is put back. So a log must keep its name: rotate by starting a new one.
+- A removed log gets a warning, and needs attention only if every log is gone.
+- A log isn't copied if it needs a folder where the copy has a file, or the other way around.
+- Links, pipes and devices are skipped with a warning. Empty folders, modes and times aren't copied,
+  and the copy is private to the user who makes it.
+- A log that's held at its first record is copied as an empty file.
+- A log is synced before its records are shown, so that a power cut can't leave the copy ahead of it.
+- If a log is cut short or rewritten between its tracing and its copying, the run fails.
+- The destination has to be new, empty or a copy, and apart from the source. Anything that's put
+  inside its trees is removed. Runs on one destination take turns.
+- If copied records are damaged and their source can't mend them, `extend` fails and removes none.

@@ -1,4 +1,68 @@
 # logcut
 
 Copies a tree of growing logs, and stops in each at a point where no copied record refers to one
-that was left out.
+that was left out. Each run extends the earlier copy, and says which missing records hold back the
+rest. It's for Linux. Build it with `stet release -o out/logcut`, and put out/ on your PATH.
+
+A **record** is a line that begins with its number. Numbers rise within a log, and may skip. Each
+word `ack=LOG:NUMBER` is a **reference**, where LOG is a path below the top of the tree, with `%20`
+for a space and `%25` for a percent sign. Every regular file in the tree is a log.
+
+    $ mkdir live
+    $ printf '1 open breaker 4\n2 close brea' > live/north.log
+    $ printf '7 ack=north.log:1 opened\n8 ack=north.log:2 closed\n' > live/east.log
+    $ printf '1 ack=east.log:8 noted\n2 all quiet\n' > live/west.log
+    $ logcut extend live copy
+    copied 2 records (42 bytes)
+      east.log: 1 record, through 7
+      north.log: 1 record, through 1
+    missing north.log:2, which east.log:8 acknowledges: it wasn't written in full when the lengths were noted
+      east.log:8 waits for north.log:2 (1 record held back)
+      west.log:1 waits for east.log:8 (2 records held back)
+    $ printf 'ker 4\n' >> live/north.log
+    $ logcut extend live copy
+    copied 4 records (78 bytes)
+      east.log: 1 record, through 8
+      north.log: 1 record, through 2
+      west.log: 2 records, through 2
+    $ logcut verify copy
+    the copy is whole and consistent: 6 records in 3 logs
+    $ flock --shared copy tar -cf snapshot.tar -C copy/current logs
+
+The copied logs are in **copy/current/logs**. To read several of them while runs go on, hold a
+shared lock on the folder, as the last line does.
+
+| Command | What it does |
+|-|-|
+| `extend SOURCE DESTINATION` | Makes a copy or extends it. It rereads what was copied before, to notice a rewritten log and to mend a damaged copy. |
+| `extend --quick …` | Rereads only the last 4 KB that was copied from each log, so it misses an edit before that, or damage inside the copy. It suits frequent runs, with a full one now and then. |
+| `extend --dry-run …` | Prints the same report, and changes nothing. |
+| `verify DESTINATION` | Checks a copy's checksums and references, without its source. |
+
+It exits with 0 if all is well, even if some records are waiting. 1 means that a log needs
+attention, as standard error explains, and 2 that the command failed.
+
+## What it costs
+The destination has two trees. A run extends the one that's out of sight, syncs it and switches the
+link `current`, so a crash never leaves half a cut. That takes twice the logs' space.
+
+Memory is about 75 bytes for each reference that isn't copied yet (for `verify`, each reference),
+plus the longest record and a little for each gap in the numbers. A first copy of 2 GB, with 30
+million records and 10 million references, took 4 s and 740 MB. With nothing new, a later run took
+0.6 s, or 5 ms with `--quick`.
+
+## What's proved
+Given the records and references that were read:
+- No record in the cut refers to one that's missing or left out.
+- No consistent cut has a record that this one leaves out.
+- The record that's blamed for holding a log back is missing, and the held record does depend on it.
+
+It's also proved that `current` is switched only after the other tree has been extended and synced.
+
+**Checked on every run:** the bytes that are added have the checksum of those that were traced, or
+nothing is switched. The runtime refuses any write outside the destination.
+
+**Only tested:** reading the records and references, turning the cut into byte offsets, that each
+file is a prefix of its source and ends at a whole record, that nothing copied is taken back, and
+the report's words. The tests compare whole runs with a plain model, try kills, power cuts and disk
+faults on a simulated machine, and kill the real program beside live writers.
