@@ -48,11 +48,11 @@ link `current`, so a crash never leaves half a cut. That takes twice the logs' s
 
 Memory is about 75 bytes for each reference that isn't copied yet (for `verify`, each reference),
 plus the longest record and a little for each gap in the numbers. A first copy of 2 GB, with 30
-million records and 10 million references, took 4 s and 740 MB. With nothing new, a later run took
-0.6 s, or 5 ms with `--quick`.
+million records and 10 million references, took 4 s and 740 MB, and the second tree 2 s more. After
+that, a run with nothing new took 0.6 s, or 5 ms with `--quick`.
 
 ## What's proved
-Given the records and references that were read:
+Given the records and references that were read, with a rewritten log's records counted as missing:
 - No record in the cut refers to one that's missing or left out.
 - No consistent cut has a record that this one leaves out.
 - The record that's blamed for holding a log back is missing, and the held record does depend on it.
