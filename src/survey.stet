@@ -36,7 +36,11 @@ pub type Survey {
 data Listing { lengths: Map<Text, Size>, unlisted: Map<Text, io.Error>, skipped: List<Text> }
 
 pub fn Survey.of(top: io.Folder, earlier: Manifest, check: Check = :full) -> Survey {
-  listing = note_lengths(top)
+  Survey.within(note_lengths(top), top, earlier, check)
+}
+
+// Traces each log up to the length in the listing, whatever has happened to it since.
+fn Survey.within(take listing: Listing, top: io.Folder, earlier: Manifest, check: Check) -> Survey {
   var catalog = Catalog.new(), copied_folders = Set<Text>()
   for name in (listing.lengths.keys() + earlier.logs.keys()).sorted() {
     _ = catalog.position_of(name)

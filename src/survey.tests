@@ -3,8 +3,10 @@ import system { FakeDisk }
 
 with Fs, Disk, FileInfo, FileControl = FakeDisk.new()
 
+fn write(name: Str, text: Str) { Fs.files["live/{name}"] = copy text.bytes }
+
 fn survey_of(files: [(Str, Str)], earlier: Manifest = Manifest {}) -> Survey {
-  for (name, text) in files { Fs.files["live/{name}"] = copy text.bytes }
+  for (name, text) in files { write(name, text) }
   Survey.of(io.Folder.open_to_read("live"), earlier)
 }
 
@@ -17,7 +19,13 @@ fn copy_of_a() -> Manifest {
   io.save("copied", "1 x\n")
   var copied = Numbers.new()
   _ = copied.add(1)
-  entry = Entry { copied: Prefix {}.read_on(io.open("copied"), 4, _ => {}), numbers: copied }
+  file = io.open("copied")
+  entry = Entry {
+    copied: Prefix {}.read_on(file, 4, _ => {}),
+    tail_checksum: prefix.tail_checksum(file, 4),
+    numbers: copied,
+  }
+
   Manifest { logs: Map.of_pairs([("a", entry)]) }
 }
 
@@ -54,4 +62,35 @@ test "a log or a folder that can't be read holds back only what refers to it" {
   file_details.chmod(if each(true, false) { "live/n" } else { "live/n/a" }, 0)
   survey = survey_of([("b", "1\n2 ack=n/a:1\n")])
   expect survey.stops() == "b 2, n/a 0" and survey.sources[1].finding is :unreadable(_)
+}
+
+// Calls `meanwhile` between the noting of the lengths and the tracing. "a" has been copied before.
+fn survey_around(meanwhile: fn() fails io.Error) -> Survey {
+  write("a", "1 x\n2\n3 tor")
+  write("b", "1 ack=a:1\n2 ack=a:2\n3 ack=a:3\n")
+  top = io.Folder.open_to_read("live")
+  listing = note_lengths(top)
+  meanwhile()
+  Survey.within(listing, top, copy_of_a(), each(Check.all))
+}
+
+test "what's written after the lengths were noted is left for the next run" {
+  survey = survey_around(() => {
+    write("a", "1 x\n2\n3 torn\n4\n")
+    write("c", "1\n")
+  })
+
+  expect survey.stops() == "a 6, b 20" and survey.kept_numbers(0).last() == 2
+  expect survey.sources.all(source => source.finding is :traced(_))
+}
+
+test "a log that shrinks after its length was noted stays as it was copied" {
+  survey = survey_around(() => write("a", each("1 x\n", "1 x\n2\n", "1 x\n2\n3 to")))
+  expect survey.sources[0].finding is :unreadable(io.Error { reason: :changed, .. })
+  expect survey.stops() == "a 4, b 10" and survey.kept_numbers(0).last() == 1
+}
+
+test "a log that's removed after its length was noted stays as it was copied" {
+  survey = survey_around(() => io.remove("live/a"))
+  expect survey.sources[0].finding is :absent and survey.stops() == "a 4, b 10"
 }
