@@ -354,3 +354,29 @@ test "two commands at once act as if one ran after the other" with scenarios {
     check_concurrent(first, second, reads: ["verify copy"])
   })
 }
+
+// It takes two runs to disturb a reader, since only the second extends the tree that it began with.
+test "a reader sees one whole cut, however many runs come while it reads" with scenarios {
+  set_time_limit(300s)
+  reader = each("verify copy", "extend --dry-run live copy")
+  with_logs([], () => {
+    copy_rounds(2)
+    grow_to(3)
+    before = run_command(reader)
+
+    // The pause is long enough for both runs, and too short to time out the reader's own call.
+    last_operation = 80
+    operation = each(1..=last_operation)
+    (result, runs) = sim.pause_at_file_operation(
+      operation,
+      5s,
+      () => run_command(reader),
+      _ => {
+        for _ in 0..2 { expect extend_copy().exit_code == 0 }
+      },
+    )
+
+    expect operation < last_operation or runs is none
+    expect result.exit_code == 0 and (result == before or result == run_command(reader))
+  })
+}

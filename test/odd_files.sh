@@ -30,3 +30,11 @@ code=0
 flock --shared copy timeout 0.5 "$PROGRAM" extend live copy || code=$?
 [ "$code" = 124 ]
 [ "$(wc -l < copy/current/logs/reply)" = 1 ]
+
+# Readers wait for a run that holds the lock, but not for each other.
+for reader in 'verify copy' 'extend --dry-run live copy'; do
+  code=0
+  flock copy timeout 0.5 "$PROGRAM" $reader || code=$?
+  [ "$code" = 124 ]
+  flock --shared copy timeout 60 "$PROGRAM" $reader > out 2> err
+done
