@@ -2,9 +2,12 @@
 // its number, and each word in it of the form ack=LOG:NUMBER is a reference:
 //
 //     18 breaker 4 opened ack=north/dispatch.log:42
+part trace_terms
+
 import ./cut { Log, Reference }
 import ./names
 import ./numbers { Number, Numbers }
+import ./records
 
 pub table Damage | text: Str {
   no_number      | "doesn't begin with a record number"
@@ -38,18 +41,35 @@ pub type Trace {
   pub readonly log: Log,
   pub readonly end: Size,
   pub readonly damage: Damage? = none,
+  pub readonly excerpt: ProofOnly<Excerpt>,
   unfinished_line: List<u8> = [],
 }
+  claim is_numbered(@log, @excerpt) and @end == @excerpt.end()
+  claim not @unfinished_line.has('\n')
 
 // Starts after the records that have these numbers, and that end at the byte `end`.
 pub fn Trace.after(take known: Numbers, end: Size) -> Trace {
-  Trace { log: Log { numbers: known, references: [] }, end }
+  claim result.has_read([]) and result.excerpt.known == known and result.excerpt.start == end
+
+  spec excerpt = Excerpt { known, start: end, bytes: [] }
+  Trace { log: Log { numbers: known, references: [] }, end, excerpt: proof_only(excerpt) }
 }
 
 // Takes the log's next bytes, which may begin or end in the middle of a record.
 pub fn Trace.add(edit self, chunk: [u8], edit catalog: Catalog) {
+  claim @excerpt.known == old @excerpt.known and @excerpt.start == old @excerpt.start
+  claim every bytes: List<u8> {
+    if (old self).has_read(bytes) { @has_read(bytes + chunk) }
+  }
+
   var rest = chunk
   while @damage is none {
+    invariant @excerpt.known == old @excerpt.known and @excerpt.start == old @excerpt.start
+    invariant rest.size <= chunk.size and rest == chunk[chunk.size - rest.size..]
+    invariant every bytes: List<u8> {
+      if (old self).has_read(bytes) { @has_read(bytes + chunk[..chunk.size - rest.size]) }
+    }
+
     (line, some(after)) = rest.cut('\n') else return @unfinished_line.extend(rest)
     if @unfinished_line.is_empty() {
       @add_line(line, edit catalog)
@@ -62,6 +82,12 @@ pub fn Trace.add(edit self, chunk: [u8], edit catalog: Catalog) {
 }
 
 fn Trace.add_line(edit self, line: [u8], edit catalog: Catalog) {
+  proved require not line.has('\n') and @damage is none
+  claim @excerpt.known == old @excerpt.known and @excerpt.start == old @excerpt.start
+  claim @unfinished_line == old @unfinished_line
+  claim @excerpt.bytes
+    == if @damage is none { old @excerpt.bytes + line + ['\n'] } else { old @excerpt.bytes }
+
   reference_count = @log.references.size
   add_record(edit @log, line, @end, edit catalog) catch damage {
     @log.references.truncate(reference_count)
@@ -69,13 +95,31 @@ fn Trace.add_line(edit self, line: [u8], edit catalog: Catalog) {
     return
   }
 
+  proof one_more_record(old @log, @log, @excerpt, line, records.number_of(line) else 0)
   @end += line.size + 1
+  @excerpt = proof_only(Excerpt { ..@excerpt, bytes: @excerpt.bytes + line + ['\n'] })
 }
 
 const blank = ascii_set(" \t\r")
 const marker = "ack="
 
 fn add_record(edit log: Log, line: [u8], offset: Size, edit catalog: Catalog) {
+  claim (old log.references).is_prefix_of(log.references)
+  claim if fails { log.numbers == old log.numbers }
+  claim if succeeds {
+    records.number_of(line) is some(record)
+      and (every number: Int {
+        if (old log.numbers).includes(number) { number < record }
+      })
+      and (every number: Int {
+        log.numbers.includes(number) == ((old log.numbers).includes(number) or number == record)
+      })
+      and every reference in log.references {
+        (old log.references).has(reference)
+          or (reference.record == record and reference.offset == offset)
+      }
+  }
+
   (digits, text) = split_word(line)
   record = parse_number(digits) else fail Damage.no_number
 
@@ -94,6 +138,8 @@ fn add_record(edit log: Log, line: [u8], offset: Size, edit catalog: Catalog) {
 }
 
 fn split_word(text: [u8]) -> ([u8], [u8]) {
+  claim result.0 == records.first_word(text) and result.1 == text[result.0.size..]
+
   end = text.find_in_or_end(blank)
   (text[..end], text[end..])
 }

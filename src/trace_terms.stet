@@ -1,0 +1,85 @@
+// The terms in which a trace's claims are stated. None of this runs.
+part of trace
+
+// `bytes` are the whole records that follow the byte `start` of a log, and `known` has the numbers
+// of the records before them.
+pub spec data Excerpt { known: Numbers, start: Int, bytes: List<u8> }
+
+// Whether the record is one of those that end by the byte `stop`.
+pub spec fn Excerpt.has_record(self, number: Int, stop: Int) -> Bool {
+  @known.includes(number) or records.has_record(@bytes_to(stop), number)
+}
+
+pub spec fn Excerpt.end(self) -> Int { @start + @bytes.size }
+
+pub spec fn Excerpt.bytes_to(self, stop: Int) -> [u8] {
+  if @start <= stop <= @end() { @bytes[..stop - @start] } else { [] }
+}
+
+pub spec fn Excerpt.is_boundary(self, stop: Int) -> Bool {
+  @start <= stop <= @end() and records.is_whole(@bytes_to(stop))
+}
+
+// Cutting the bytes at the reference's offset keeps just the records that are below its own.
+spec fn is_placed(reference: Reference, numbers: Numbers, excerpt: Excerpt) -> Bool {
+  excerpt.is_boundary(reference.offset)
+    and numbers.includes(reference.record)
+    and not excerpt.known.includes(reference.record)
+    and every number: Int {
+      excerpt.has_record(number, reference.offset)
+        == (numbers.includes(number) and number < reference.record)
+    }
+}
+
+// The log has the numbers of these records and no others, and says where its references are.
+pub spec fn is_numbered(log: Log, excerpt: Excerpt) -> Bool {
+  excerpt.is_boundary(excerpt.end())
+    and (every line in records.lines(excerpt.bytes) { records.number_of(line) is not none })
+    and (every number: Int {
+      log.numbers.includes(number) == excerpt.has_record(number, excerpt.end())
+    })
+    and every reference in log.references { is_placed(reference, log.numbers, excerpt) }
+}
+
+// The trace has been given these bytes, and has taken every finished line unless one is damaged.
+pub spec fn Trace.has_read(self, bytes: [u8]) -> Bool {
+  if @damage is none {
+    bytes == @excerpt.bytes + @unfinished_line
+  } else {
+    @excerpt.bytes.is_prefix_of(bytes)
+  }
+}
+
+proof fn one_more_record(earlier: Log, log: Log, excerpt: Excerpt, line: [u8], record: Int) {
+  require is_numbered(earlier, excerpt) and not line.has('\n')
+  require records.number_of(line) == record
+  require every number: Int {
+    if earlier.numbers.includes(number) { number < record }
+  }
+
+  require every number: Int {
+    log.numbers.includes(number) == (earlier.numbers.includes(number) or number == record)
+  }
+
+  require every reference in log.references {
+    earlier.references.has(reference)
+      or (reference.record == record and reference.offset == excerpt.end())
+  }
+
+  claim is_numbered(log, Excerpt { ..excerpt, bytes: excerpt.bytes + line + ['\n'] })
+
+  longer = Excerpt { ..excerpt, bytes: excerpt.bytes + line + ['\n'] }
+  prove excerpt.bytes_to(excerpt.end()) == excerpt.bytes
+  prove longer.bytes_to(longer.end()) == excerpt.bytes + (line + ['\n'])
+  records.one_line(line)
+  records.lines_join(excerpt.bytes, line + ['\n'])
+  records.records_join(excerpt.bytes, line + ['\n'])
+  prove every stop in excerpt.start..=excerpt.end() {
+    longer.bytes_to(stop) == excerpt.bytes_to(stop)
+  }
+
+  prove every reference in log.references { is_placed(reference, log.numbers, longer) } by {
+    prove longer.bytes_to(reference.offset) == excerpt.bytes_to(reference.offset)
+    cases earlier.references.has(reference)
+  }
+}
