@@ -11,7 +11,7 @@ spec fn exists(logs: [Log], log: Int, number: Int) -> Bool {
   0 <= log < logs.size and logs[log].numbers.includes(number)
 }
 
-spec fn is_before_stop(cut: [Hold?], log: Int, number: Int) -> Bool {
+pub spec fn is_before_stop(cut: [Hold?], log: Int, number: Int) -> Bool {
   0 <= log < cut.size and (cut[log] is not some(hold) or number < hold.blocked.record)
 }
 

@@ -1,15 +1,25 @@
 // Notes the lengths of the logs, traces what has been added to each, and chooses the cut. It only
 // reads.
+part survey_terms
+
 import io
 import ./cut { Hold, Log }
 import ./manifest { Entry, Manifest }
 import ./names
 import ./numbers { Numbers }
 import ./prefix { Check, Prefix }
-import ./trace { Catalog, Damage, Trace }
+import ./records
+import ./trace { Catalog, Damage, Excerpt, Trace }
 
 // `seen` is the log up to its noted length, and `end` is where its last whole record ends.
-pub data Traced { seen: Prefix, end: Size, damage: Damage? }
+// `bytes_read` are those between the earlier copy's end and the noted length.
+pub data Traced {
+  seen: Prefix,
+  end: Size,
+  damage: Damage?,
+  bytes_read: ProofOnly<List<u8>>,
+  excerpt: ProofOnly<Excerpt>,
+}
 
 pub type Finding =
   | traced(Traced)
@@ -29,18 +39,27 @@ pub type Survey {
   pub readonly cut: List<Hold?>,
   pub readonly unlisted: Map<Text, io.Error>,
   pub readonly skipped: List<Text>,
+  pub readonly noted_lengths: ProofOnly<Map<Text, Size>>,
 }
+  claim are_surveyed(@logs, @sources, @noted_lengths)
   claim cut.is_consistent(@logs, @cut) and cut.are_explained(@logs, @cut)
   claim cut.is_latest(@logs, @cut)
 
 data Listing { lengths: Map<Text, Size>, unlisted: Map<Text, io.Error>, skipped: List<Text> }
 
 pub fn Survey.of(top: io.Folder, earlier: Manifest, check: Check = :full) -> Survey {
+  claim if succeeds {
+    note_lengths.calls.size == 1
+      and any note_lengths(_) returned listing { identical(result.noted_lengths, listing.lengths) }
+  }
+
   Survey.within(note_lengths(top), top, earlier, check)
 }
 
 // Traces each log up to the length in the listing, whatever has happened to it since.
 fn Survey.within(take listing: Listing, top: io.Folder, earlier: Manifest, check: Check) -> Survey {
+  claim if succeeds { identical(result.noted_lengths, (old listing).lengths) }
+
   var catalog = Catalog.new(), copied_folders = Set<Text>()
   for name in (listing.lengths.keys() + earlier.logs.keys()).sorted() {
     _ = catalog.position_of(name)
@@ -51,6 +70,8 @@ fn Survey.within(take listing: Listing, top: io.Folder, earlier: Manifest, check
   // Tracing adds to the catalog when it meets a reference to a log that isn't there.
   var sources = List<Source>(), logs = List<Log>()
   while sources.size < catalog.names.size {
+    invariant are_surveyed(logs, sources, listing.lengths)
+
     name = copy catalog.names[sources.size]
     entry = earlier.logs.get(name) else Entry {}
     folders = names.folders_above(name)
@@ -75,6 +96,7 @@ fn Survey.within(take listing: Listing, top: io.Folder, earlier: Manifest, check
     logs,
     unlisted: listing.unlisted,
     skipped: listing.skipped,
+    noted_lengths: proof_only(listing.lengths),
   }
 }
 
@@ -101,15 +123,37 @@ fn trace_log(
   check: Check,
   edit catalog: Catalog,
 ) -> (Finding, Log?) {
+  claim if succeeds {
+    if result.0 is :traced(traced) {
+      result.1 is some(log) and is_traced(log, traced, entry.numbers, entry.copied.size, length)
+    } else {
+      result.1 is none
+    }
+  }
+
   file = top.open(name)
   if length < entry.copied.size or not begins_with_copy(file, entry, check) {
     return (:rewritten, none)
   }
 
   var trace = Trace.after(entry.numbers, entry.copied.size)
-  seen = entry.copied.read_on(file, length, chunk => trace.add(chunk, edit catalog))
+  seen = entry.copied.read_on(file, length, chunk => {
+    invariant trace.has_read(trace.bytes_read)
+    invariant trace.excerpt.known == entry.numbers and trace.excerpt.start == entry.copied.size
+
+    trace.add(chunk, edit catalog)
+  })
+
   if seen.size < length { fail file.error(:changed) }
-  (:traced(Traced { seen, end: trace.end, damage: trace.damage }), trace.log)
+  traced = Traced {
+    seen,
+    end: trace.end,
+    damage: trace.damage,
+    bytes_read: trace.bytes_read,
+    excerpt: trace.excerpt,
+  }
+
+  (:traced(traced), trace.log)
 }
 
 // A log that's known to have been rewritten may still have the same tail.
@@ -138,6 +182,16 @@ pub fn is_rewritten(entry: Entry, finding: Finding) -> Bool {
 
 // Returns the size of a log in the new cut.
 pub fn Survey.stop(self, log: Size) -> Size {
+  require log < @sources.size
+
+  // It's at the end of a record, and not below the earlier copy.
+  claim @sources[log].excerpt().is_boundary(result) and result >= @sources[log].copied_size()
+
+  // Whatever is added is within the length that was noted.
+  claim if result > @sources[log].copied_size() {
+    @noted_lengths.get(@sources[log].name) is some(length) and result <= length
+  }
+
   source = @sources[log]
   :traced(traced) = source.finding else return source.earlier?.copied.size else 0
   @cut[log]?.blocked.offset else traced.end
@@ -145,6 +199,22 @@ pub fn Survey.stop(self, log: Size) -> Size {
 
 // Returns the numbers of a log's records in the new cut.
 pub fn Survey.kept_numbers(self, log: Size) -> Numbers {
+  require log < @sources.size
+
+  // They're the records that were copied before, and those in the bytes up to the stop.
+  claim every number: Int {
+    result.includes(number)
+      == (@sources[log].copied_numbers().includes(number)
+        or records.has_record(@sources[log].excerpt().bytes_to(@stop(log)), number))
+  }
+
+  // Of the records that may be referred to, they're just those that the cut keeps.
+  claim every number: Int {
+    if @logs[log].numbers.includes(number) {
+      result.includes(number) == cut.is_before_stop(@cut, log, number)
+    }
+  }
+
   source = @sources[log]
   if source.finding is not :traced(_) { return source.earlier?.numbers else Numbers.new() }
   hold = @cut[log] else return @logs[log].numbers

@@ -41,6 +41,7 @@ pub type Trace {
   pub readonly log: Log,
   pub readonly end: Size,
   pub readonly damage: Damage? = none,
+  pub readonly bytes_read: ProofOnly<List<u8>> = proof_only([]),
   pub readonly excerpt: ProofOnly<Excerpt>,
   unfinished_line: List<u8> = [],
 }
@@ -49,7 +50,8 @@ pub type Trace {
 
 // Starts after the records that have these numbers, and that end at the byte `end`.
 pub fn Trace.after(take known: Numbers, end: Size) -> Trace {
-  claim result.has_read([]) and result.excerpt.known == known and result.excerpt.start == end
+  claim result.bytes_read.is_empty() and result.has_read([])
+  claim result.excerpt.known == known and result.excerpt.start == end
 
   spec excerpt = Excerpt { known, start: end, bytes: [] }
   Trace { log: Log { numbers: known, references: [] }, end, excerpt: proof_only(excerpt) }
@@ -57,18 +59,16 @@ pub fn Trace.after(take known: Numbers, end: Size) -> Trace {
 
 // Takes the log's next bytes, which may begin or end in the middle of a record.
 pub fn Trace.add(edit self, chunk: [u8], edit catalog: Catalog) {
+  proved require @has_read(@bytes_read)
+  claim @bytes_read == old @bytes_read + chunk and @has_read(@bytes_read)
   claim @excerpt.known == old @excerpt.known and @excerpt.start == old @excerpt.start
-  claim every bytes: List<u8> {
-    if (old self).has_read(bytes) { @has_read(bytes + chunk) }
-  }
 
+  @bytes_read = proof_only(@bytes_read + chunk)
   var rest = chunk
   while @damage is none {
     invariant @excerpt.known == old @excerpt.known and @excerpt.start == old @excerpt.start
     invariant rest.size <= chunk.size and rest == chunk[chunk.size - rest.size..]
-    invariant every bytes: List<u8> {
-      if (old self).has_read(bytes) { @has_read(bytes + chunk[..chunk.size - rest.size]) }
-    }
+    invariant @has_read(old @bytes_read + chunk[..chunk.size - rest.size])
 
     (line, some(after)) = rest.cut('\n') else return @unfinished_line.extend(rest)
     if @unfinished_line.is_empty() {

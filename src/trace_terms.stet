@@ -41,12 +41,17 @@ pub spec fn is_numbered(log: Log, excerpt: Excerpt) -> Bool {
     and every reference in log.references { is_placed(reference, log.numbers, excerpt) }
 }
 
-// The trace has been given these bytes, and has taken every finished line unless one is damaged.
+// These are the first of the bytes, and have every finished line in them unless one is damaged.
+pub spec fn Excerpt.is_taken_from(self, bytes: [u8], damage: Damage?) -> Bool {
+  @bytes.is_prefix_of(bytes) and (damage is not none or not bytes[@bytes.size..].has('\n'))
+}
+
+// The trace has been given these bytes.
 pub spec fn Trace.has_read(self, bytes: [u8]) -> Bool {
   if @damage is none {
     bytes == @excerpt.bytes + @unfinished_line
   } else {
-    @excerpt.bytes.is_prefix_of(bytes)
+    @excerpt.is_taken_from(bytes, @damage)
   }
 }
 
