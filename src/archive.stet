@@ -44,10 +44,18 @@ pub fn Archive.current(self) -> io.Folder? { @top.subfolder("{(try @side).folder
 
 // Makes the survey's cut the one on show.
 pub fn Archive.advance(take self, source: io.Folder, found: Survey, check: Check = :full) {
+  proved require identical(found.earlier, @manifest)
+
   // The link is switched only after the spare has been extended, and then synced.
   claim before io.Folder.rename(_, _, _, _, _) { io.Folder.sync_tree returned _ }
   claim before io.Folder.sync_tree(_, _) { Trees.extend returned _ }
   claim before Trees.extend(_, _, _) { io.Folder.sync returned _ }
+
+  // Before that, it's given a manifest that describes the cut and takes nothing back.
+  claim before io.Folder.sync_tree(_, _) { save_manifest returned _ }
+  claim before save_manifest(_, _, next) {
+    found.is_described_by(next) and next.keeps_all_of(old @manifest)
+  }
 
   // The last run may have been killed before its switch was durable. A power cut would then put
   // the spare back on show.
@@ -58,10 +66,14 @@ pub fn Archive.advance(take self, source: io.Folder, found: Survey, check: Check
   @top.make_folders("{side.folder}/logs", durable: false)
   on_show = @current() catch io.Error { reason: :missing, .. } { none }
   trees = Trees { source, current: on_show, spare: @top.subfolder("{side.folder}/logs") }
-  @top.save("{side.folder}/manifest", trees.extend(found, check).encode(), durable: false)
+  save_manifest(@top, side, trees.extend(found, check))
   @top.sync_tree(side.folder)
 
   @top.remove(next_link, durable: false)
   file_details.make_symlink_below(@top, next_link, side.folder)
   @top.rename(next_link, current_link)
+}
+
+fn save_manifest(top: io.Folder, side: Side, next: Manifest) {
+  top.save("{side.folder}/manifest", next.encode(), durable: false)
 }

@@ -18,6 +18,21 @@ pub data Manifest { logs: Map<Text, Entry> = Map() }
 
 pub Manifest is Bytes { is_saved = true }
 
+pub spec fn Manifest.has_record(self, name: Text, number: Int) -> Bool {
+  @logs.get(name) is some(entry) and entry.numbers.includes(number)
+}
+
+// No log, byte or record of the earlier copy has been taken back.
+pub spec fn Manifest.keeps_all_of(self, earlier: Manifest) -> Bool {
+  every name, before in earlier.logs {
+    @logs.get(name) is some(after)
+      and before.copied.size <= after.copied.size
+      and every number: Int {
+        if before.numbers.includes(number) { after.numbers.includes(number) }
+      }
+  }
+}
+
 const checksum_size = 8
 
 pub fn Manifest.encode(self) -> List<u8> {

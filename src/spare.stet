@@ -15,10 +15,23 @@ pub type Trees { pub source: read io.Folder, pub current: io.Folder?, pub spare:
 
 // Makes the spare tree hold the survey's cut and nothing else, and returns its manifest.
 pub fn Trees.extend(self, found: Survey, check: Check) -> Manifest {
+  claim if succeeds { found.is_described_by(result) }
+  claim if succeeds { result.keeps_all_of(found.earlier) }
+
   @prepare(Set.of(found.sources.filter(source => source.is_in_cut()).map(source => source.name)))
 
   var next = Manifest {}
   for log, source in found.sources {
+    invariant every done in 0..log {
+      if found.sources[done].is_in_cut() {
+        next.logs.get(found.sources[done].name) is some(entry) and found.is_entry_for(done, entry)
+      }
+    }
+
+    invariant every name, _ in next.logs {
+      any other in found.sources { other.name == name and other.is_in_cut() }
+    }
+
     if not source.is_in_cut() { continue }
     earlier = source.earlier else Entry {}
     file = @catch_up(source.name, earlier, check)
@@ -123,6 +136,8 @@ fn append_traced(
   stop: Size,
   seen: Prefix,
 ) -> Prefix {
+  claim if succeeds { result.size == stop }
+
   longer = copied.read_on(source, stop, chunk => file.add(chunk))
   if longer.size != stop or longer.read_on(source, seen.size, _ => {}) != seen {
     fail source.error(:changed)

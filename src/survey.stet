@@ -40,7 +40,9 @@ pub type Survey {
   pub readonly unlisted: Map<Text, io.Error>,
   pub readonly skipped: List<Text>,
   pub readonly noted_lengths: ProofOnly<Map<Text, Size>>,
+  pub readonly earlier: ProofOnly<Manifest>,
 }
+  claim covers(@sources, @noted_lengths, @earlier)
   claim are_surveyed(@logs, @sources, @noted_lengths)
   claim cut.is_consistent(@logs, @cut) and cut.are_explained(@logs, @cut)
   claim cut.is_latest(@logs, @cut)
@@ -48,6 +50,7 @@ pub type Survey {
 data Listing { lengths: Map<Text, Size>, unlisted: Map<Text, io.Error>, skipped: List<Text> }
 
 pub fn Survey.of(top: io.Folder, earlier: Manifest, check: Check = :full) -> Survey {
+  claim if succeeds { identical(result.earlier, earlier) }
   claim if succeeds {
     note_lengths.calls.size == 1
       and any note_lengths(_) returned listing { identical(result.noted_lengths, listing.lengths) }
@@ -58,19 +61,22 @@ pub fn Survey.of(top: io.Folder, earlier: Manifest, check: Check = :full) -> Sur
 
 // Traces each log up to the length in the listing, whatever has happened to it since.
 fn Survey.within(take listing: Listing, top: io.Folder, earlier: Manifest, check: Check) -> Survey {
+  claim if succeeds { identical(result.earlier, earlier) }
   claim if succeeds { identical(result.noted_lengths, (old listing).lengths) }
 
-  var catalog = Catalog.new(), copied_folders = Set<Text>()
-  for name in (listing.lengths.keys() + earlier.logs.keys()).sorted() {
-    _ = catalog.position_of(name)
-  }
-
+  var catalog = Catalog.of((listing.lengths.keys() + earlier.logs.keys()).sorted())
+  var copied_folders = Set<Text>()
   for name, _ in earlier.logs { copied_folders.extend(names.folders_above(name)) }
 
   // Tracing adds to the catalog when it meets a reference to a log that isn't there.
   var sources = List<Source>(), logs = List<Log>()
   while sources.size < catalog.names.size {
     invariant are_surveyed(logs, sources, listing.lengths)
+    invariant sources.size <= catalog.names.size
+    invariant every log in 0..sources.size { sources[log].name == catalog.names[log] }
+    invariant every source in sources { source.earlier == earlier.logs.get(source.name) }
+    invariant every name, _ in listing.lengths { catalog.names.has(name) }
+    invariant every name, _ in earlier.logs { catalog.names.has(name) }
 
     name = copy catalog.names[sources.size]
     entry = earlier.logs.get(name) else Entry {}
@@ -97,6 +103,7 @@ fn Survey.within(take listing: Listing, top: io.Folder, earlier: Manifest, check
     unlisted: listing.unlisted,
     skipped: listing.skipped,
     noted_lengths: proof_only(listing.lengths),
+    earlier: proof_only(earlier),
   }
 }
 
@@ -123,6 +130,7 @@ fn trace_log(
   check: Check,
   edit catalog: Catalog,
 ) -> (Finding, Log?) {
+  claim (old catalog.names).is_prefix_of(catalog.names)
   claim if succeeds {
     if result.0 is :traced(traced) {
       result.1 is some(log) and is_traced(log, traced, entry.numbers, entry.copied.size, length)
@@ -138,6 +146,7 @@ fn trace_log(
 
   var trace = Trace.after(entry.numbers, entry.copied.size)
   seen = entry.copied.read_on(file, length, chunk => {
+    invariant (old catalog.names).is_prefix_of(catalog.names)
     invariant trace.has_read(trace.bytes_read)
     invariant trace.excerpt.known == entry.numbers and trace.excerpt.start == entry.copied.size
 

@@ -45,3 +45,34 @@ spec fn are_surveyed(logs: [Log], sources: [Source], lengths: Map<Text, Size>) -
   logs.size == sources.size
     and every log in 0..logs.size { is_surveyed(logs[log], sources[log], lengths) }
 }
+
+// Each log that was noted or copied before has one source, which has its entry in the earlier copy.
+spec fn covers(sources: [Source], lengths: Map<Text, Size>, earlier: Manifest) -> Bool {
+  (every source in sources { source.earlier == earlier.logs.get(source.name) })
+    and (every name, _ in lengths {
+      any source in sources { source.name == name }
+    })
+    and (every name, _ in earlier.logs {
+      any source in sources { source.name == name }
+    })
+    and every second in 0..sources.size {
+      every first in 0..second { sources[first].name != sources[second].name }
+    }
+}
+
+// The entry has the log's size in the new cut, and the numbers of the records in that many bytes.
+pub spec fn Survey.is_entry_for(self, log: Size, entry: Entry) -> Bool {
+  log < @sources.size and entry.copied.size == @stop(log) and entry.numbers == @kept_numbers(log)
+}
+
+// The manifest has an entry for each log in the new cut, and no others.
+pub spec fn Survey.is_described_by(self, next: Manifest) -> Bool {
+  (every log in 0..@sources.size {
+    if @sources[log].is_in_cut() {
+      next.logs.get(@sources[log].name) is some(entry) and @is_entry_for(log, entry)
+    }
+  })
+    and every name, _ in next.logs {
+      any source in @sources { source.name == name and source.is_in_cut() }
+    }
+}

@@ -16,19 +16,40 @@ pub table Damage | text: Str {
 }
 
 // Gives a position to each log that's in the tree or that a record refers to.
-pub type Catalog { pub readonly names: List<Text> = [], by_word: Map<List<u8>, Size> = Map() }
+pub type Catalog {
+  pub readonly names: List<Text> = [],
+  by_name: Map<Text, Size> = Map(),
+  by_word: Map<List<u8>, Size> = Map(),
+}
+  claim every position, name in @names { @by_name.get(name) == position }
+  claim every name, position in @by_name { @names.get(position) == name }
 
-pub fn Catalog.new() -> Catalog { Catalog {} }
+pub fn Catalog.of(logs: [Text]) -> Catalog {
+  claim every name in logs { result.names.has(name) }
 
-pub fn Catalog.position_of(edit self, name: Str) -> Size {
-  @by_word.get_or_insert_by(names.spell(name).bytes, () => {
-    @names.push(name)
-    @names.size - 1
-  })
+  var catalog = Catalog {}
+  for at, name in logs {
+    invariant every done in 0..at { catalog.names.has(logs[done]) }
+
+    _ = catalog.position_of(name)
+  }
+
+  catalog
+}
+
+fn Catalog.position_of(edit self, name: Str) -> Size {
+  claim (old @names).is_prefix_of(@names) and @names.get(result) == name
+
+  if @by_name.get(name) is some(position) { return position }
+  @by_name[name] = @names.size
+  @names.push(name)
+  @names.size - 1
 }
 
 // A name has several spellings. Each is parsed only the first time that it's seen.
 fn Catalog.position_of_word(edit self, word: [u8]) -> Size? {
+  claim (old @names).is_prefix_of(@names)
+
   if @by_word.get(word) is some(position) { return position }
   position = @position_of(try names.parse(word))
   @by_word[copy word] = position
@@ -60,6 +81,7 @@ pub fn Trace.after(take known: Numbers, end: Size) -> Trace {
 // Takes the log's next bytes, which may begin or end in the middle of a record.
 pub fn Trace.add(edit self, chunk: [u8], edit catalog: Catalog) {
   proved require @has_read(@bytes_read)
+  claim (old catalog.names).is_prefix_of(catalog.names)
   claim @bytes_read == old @bytes_read + chunk and @has_read(@bytes_read)
   claim @excerpt.known == old @excerpt.known and @excerpt.start == old @excerpt.start
 
@@ -67,6 +89,7 @@ pub fn Trace.add(edit self, chunk: [u8], edit catalog: Catalog) {
   var rest = chunk
   while @damage is none {
     invariant @excerpt.known == old @excerpt.known and @excerpt.start == old @excerpt.start
+    invariant (old catalog.names).is_prefix_of(catalog.names)
     invariant rest.size <= chunk.size and rest == chunk[chunk.size - rest.size..]
     invariant @has_read(old @bytes_read + chunk[..chunk.size - rest.size])
 
@@ -84,6 +107,7 @@ pub fn Trace.add(edit self, chunk: [u8], edit catalog: Catalog) {
 fn Trace.add_line(edit self, line: [u8], edit catalog: Catalog) {
   proved require not line.has('\n') and @damage is none
   claim @excerpt.known == old @excerpt.known and @excerpt.start == old @excerpt.start
+  claim (old catalog.names).is_prefix_of(catalog.names)
   claim @unfinished_line == old @unfinished_line
   claim @excerpt.bytes
     == if @damage is none { old @excerpt.bytes + line + ['\n'] } else { old @excerpt.bytes }
@@ -104,6 +128,7 @@ const blank = ascii_set(" \t\r")
 const marker = "ack="
 
 fn add_record(edit log: Log, line: [u8], offset: Size, edit catalog: Catalog) {
+  claim (old catalog.names).is_prefix_of(catalog.names)
   claim (old log.references).is_prefix_of(log.references)
   claim if fails { log.numbers == old log.numbers }
   claim if succeeds {

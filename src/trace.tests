@@ -1,6 +1,6 @@
 // Returns the last number, the end of the last whole record, the references and any damage.
 fn summary(chunks: [[u8]]) -> Text {
-  var catalog = Catalog.new(), trace = Trace.after(Numbers.new(), 0)
+  var catalog = Catalog {}, trace = Trace.after(Numbers.new(), 0)
   for chunk in chunks { trace.add(chunk, edit catalog) }
 
   var text = "last {trace.log.numbers.last()} end {trace.end}"
@@ -40,7 +40,7 @@ test "a damaged line ends the trace, and adds nothing to it" {
 }
 
 test "every spelling of a name is the same log" {
-  var catalog = Catalog.new()
+  var catalog = Catalog {}
   expect catalog.position_of("a%41") == 0 and catalog.position_of("aA") == 1
   expect catalog.position_of_word("a%2541") == 0 and catalog.position_of_word("a%41") == 1
 }
@@ -54,7 +54,7 @@ test "it doesn't matter where the chunks end" {
 
 test "whatever the bytes, the trace ends at the end of a line" (bytes: List<u8>) {
   text = concat(["1 a\n2 ack=", bytes])
-  var catalog = Catalog.new(), trace = Trace.after(Numbers.new(), 0)
+  var catalog = Catalog {}, trace = Trace.after(Numbers.new(), 0)
   trace.add(text, edit catalog)
   expect text[trace.end - 1] == '\n'
 }
