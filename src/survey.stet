@@ -9,7 +9,7 @@ import ./names
 import ./numbers { Numbers }
 import ./prefix { Check, Prefix }
 import ./records
-import ./trace { Catalog, Damage, Excerpt, Trace }
+import ./trace { Catalog, Damage, Excerpt, Trace, are_references_of }
 
 // `seen` is the log up to its noted length, and `end` is where its last whole record ends.
 // `bytes_read` are those between the earlier copy's end and the noted length.
@@ -44,6 +44,7 @@ pub type Survey {
 }
   claim covers(@sources, @noted_lengths, @earlier)
   claim are_surveyed(@logs, @sources, @noted_lengths)
+  claim are_linked(@logs, @sources, @sources.map(source => source.name))
   claim cut.is_consistent(@logs, @cut) and cut.are_explained(@logs, @cut)
   claim cut.is_latest(@logs, @cut)
 
@@ -72,12 +73,14 @@ fn Survey.within(take listing: Listing, top: io.Folder, earlier: Manifest, check
   var sources = List<Source>(), logs = List<Log>()
   while sources.size < catalog.names.size {
     invariant are_surveyed(logs, sources, listing.lengths)
+    invariant are_linked(logs, sources, catalog.names)
     invariant sources.size <= catalog.names.size
     invariant every log in 0..sources.size { sources[log].name == catalog.names[log] }
     invariant every source in sources { source.earlier == earlier.logs.get(source.name) }
     invariant every name, _ in listing.lengths { catalog.names.has(name) }
     invariant every name, _ in earlier.logs { catalog.names.has(name) }
 
+    spec names_before = catalog.names
     name = copy catalog.names[sources.size]
     entry = earlier.logs.get(name) else Entry {}
     folders = names.folders_above(name)
@@ -92,10 +95,22 @@ fn Survey.within(take listing: Listing, top: io.Folder, earlier: Manifest, check
       }
     }
 
+    prove every log in 0..logs.size {
+      are_references_of(logs[log].references, sources[log].excerpt().bytes, catalog.names)
+    } by {
+      trace.more_logs(
+        logs[log].references,
+        sources[log].excerpt().bytes,
+        names_before,
+        catalog.names,
+      )
+    }
+
     logs.push(traced_log else untraced_log(entry, finding))
     sources.push(Source { name, earlier: earlier.logs.get(name), finding })
   }
 
+  prove sources.map(source => source.name) == catalog.names
   Survey {
     sources,
     cut: cut.latest(logs),
@@ -133,7 +148,9 @@ fn trace_log(
   claim (old catalog.names).is_prefix_of(catalog.names)
   claim if succeeds {
     if result.0 is :traced(traced) {
-      result.1 is some(log) and is_traced(log, traced, entry.numbers, entry.copied.size, length)
+      result.1 is some(log)
+        and is_traced(log, traced, entry.numbers, entry.copied.size, length)
+        and are_references_of(log.references, traced.excerpt.bytes, catalog.names)
     } else {
       result.1 is none
     }
@@ -147,6 +164,7 @@ fn trace_log(
   var trace = Trace.after(entry.numbers, entry.copied.size)
   seen = entry.copied.read_on(file, length, chunk => {
     invariant (old catalog.names).is_prefix_of(catalog.names)
+    invariant are_references_of(trace.log.references, trace.excerpt.bytes, catalog.names)
     invariant trace.has_read(trace.bytes_read)
     invariant trace.excerpt.known == entry.numbers and trace.excerpt.start == entry.copied.size
 

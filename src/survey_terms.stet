@@ -46,6 +46,14 @@ spec fn are_surveyed(logs: [Log], sources: [Source], lengths: Map<Text, Size>) -
     and every log in 0..logs.size { is_surveyed(logs[log], sources[log], lengths) }
 }
 
+// The references that the cut was chosen from are those in the bytes that were read. `names` has
+// each log's name.
+spec fn are_linked(logs: [Log], sources: [Source], names: [Text]) -> Bool {
+  logs.size == sources.size and every log in 0..logs.size {
+    are_references_of(logs[log].references, sources[log].excerpt().bytes, names)
+  }
+}
+
 // Each log that was noted or copied before has one source, which has its entry in the earlier copy.
 spec fn covers(sources: [Source], lengths: Map<Text, Size>, earlier: Manifest) -> Bool {
   (every source in sources { source.earlier == earlier.logs.get(source.name) })

@@ -23,6 +23,9 @@ pub type Catalog {
 }
   claim every position, name in @names { @by_name.get(name) == position }
   claim every name, position in @by_name { @names.get(position) == name }
+  claim every word, position in @by_word {
+    position < @names.size and names.parse(word) == @names[position]
+  }
 
 pub fn Catalog.of(logs: [Text]) -> Catalog {
   claim every name in logs { result.names.has(name) }
@@ -50,6 +53,12 @@ fn Catalog.position_of(edit self, name: Str) -> Size {
 fn Catalog.position_of_word(edit self, word: [u8]) -> Size? {
   claim (old @names).is_prefix_of(@names)
 
+  claim if result is some(position) {
+    position < @names.size and names.parse(word) == @names[position]
+  } else {
+    names.parse(word) is none
+  }
+
   if @by_word.get(word) is some(position) { return position }
   position = @position_of(try names.parse(word))
   @by_word[copy word] = position
@@ -71,6 +80,7 @@ pub type Trace {
 
 // Starts after the records that have these numbers, and that end at the byte `end`.
 pub fn Trace.after(take known: Numbers, end: Size) -> Trace {
+  claim result.log.references.is_empty() and result.excerpt.bytes.is_empty()
   claim result.bytes_read.is_empty() and result.has_read([])
   claim result.excerpt.known == known and result.excerpt.start == end
 
@@ -81,6 +91,8 @@ pub fn Trace.after(take known: Numbers, end: Size) -> Trace {
 // Takes the log's next bytes, which may begin or end in the middle of a record.
 pub fn Trace.add(edit self, chunk: [u8], edit catalog: Catalog) {
   proved require @has_read(@bytes_read)
+  proved require are_references_of(@log.references, @excerpt.bytes, catalog.names)
+  claim are_references_of(@log.references, @excerpt.bytes, catalog.names)
   claim (old catalog.names).is_prefix_of(catalog.names)
   claim @bytes_read == old @bytes_read + chunk and @has_read(@bytes_read)
   claim @excerpt.known == old @excerpt.known and @excerpt.start == old @excerpt.start
@@ -90,6 +102,7 @@ pub fn Trace.add(edit self, chunk: [u8], edit catalog: Catalog) {
   while @damage is none {
     invariant @excerpt.known == old @excerpt.known and @excerpt.start == old @excerpt.start
     invariant (old catalog.names).is_prefix_of(catalog.names)
+    invariant are_references_of(@log.references, @excerpt.bytes, catalog.names)
     invariant rest.size <= chunk.size and rest == chunk[chunk.size - rest.size..]
     invariant @has_read(old @bytes_read + chunk[..chunk.size - rest.size])
 
@@ -106,6 +119,8 @@ pub fn Trace.add(edit self, chunk: [u8], edit catalog: Catalog) {
 
 fn Trace.add_line(edit self, line: [u8], edit catalog: Catalog) {
   proved require not line.has('\n') and @damage is none
+  proved require are_references_of(@log.references, @excerpt.bytes, catalog.names)
+  claim are_references_of(@log.references, @excerpt.bytes, catalog.names)
   claim @excerpt.known == old @excerpt.known and @excerpt.start == old @excerpt.start
   claim (old catalog.names).is_prefix_of(catalog.names)
   claim @unfinished_line == old @unfinished_line
@@ -115,10 +130,14 @@ fn Trace.add_line(edit self, line: [u8], edit catalog: Catalog) {
   reference_count = @log.references.size
   add_record(edit @log, line, @end, edit catalog) catch damage {
     @log.references.truncate(reference_count)
+    proof more_logs(old @log.references, @excerpt.bytes, old catalog.names, catalog.names)
+    prove @log.references == old @log.references
     @damage = damage
     return
   }
 
+  proof more_logs(old @log.references, @excerpt.bytes, old catalog.names, catalog.names)
+  proof more_references(old @log.references, @log.references, @excerpt.bytes, line, catalog.names)
   proof one_more_record(old @log, @log, @excerpt, line, records.number_of(line) else 0)
   @end += line.size + 1
   @excerpt = proof_only(Excerpt { ..@excerpt, bytes: @excerpt.bytes + line + ['\n'] })
@@ -145,11 +164,26 @@ fn add_record(edit log: Log, line: [u8], offset: Size, edit catalog: Catalog) {
       }
   }
 
+  claim if succeeds {
+    misses_none(log.references, line, line.size, catalog.names)
+      and every reference in log.references {
+        (old log.references).has(reference) or is_read_from(reference, line, catalog.names)
+      }
+  }
+
   (digits, text) = split_word(line)
   record = parse_number(digits) else fail Damage.no_number
 
   var rest = text
   while rest.find_bytes(marker) is some(at) {
+    invariant (old catalog.names).is_prefix_of(catalog.names)
+    invariant rest.size <= line.size and rest == line[line.size - rest.size..]
+    invariant rest.is_empty() or records.is_blank(rest[0])
+    invariant misses_none(log.references, line, line.size - rest.size, catalog.names)
+    invariant every reference in log.references {
+      (old log.references).has(reference) or is_read_from(reference, line, catalog.names)
+    }
+
     begins_word = at > 0 and blank.has(rest[at - 1])
     (word, after) = split_word(rest[at + marker.size..])
     rest = after
@@ -170,6 +204,15 @@ fn split_word(text: [u8]) -> ([u8], [u8]) {
 }
 
 fn parse_reference(word: [u8], edit catalog: Catalog) -> (Size, Number)? {
+  claim (old catalog.names).is_prefix_of(catalog.names)
+  claim if result is some((position, number)) {
+    records.target_of(word) is some(target)
+      and catalog.names.get(position) == target.name
+      and number == target.number
+  } else {
+    records.target_of(word) is none
+  }
+
   (name, digits) = word.cut_last(':')
   number = try parse_number(try digits)
   (try catalog.position_of_word(name), number)

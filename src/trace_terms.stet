@@ -41,6 +41,34 @@ pub spec fn is_numbered(log: Log, excerpt: Excerpt) -> Bool {
     and every reference in log.references { is_placed(reference, log.numbers, excerpt) }
 }
 
+// The reference says what the word at this position of the line does. `logs` has each log's name.
+pub spec fn is_read_at(reference: Reference, line: [u8], at: Int, logs: [Text]) -> Bool {
+  records.number_of(line) == reference.record
+    and records.target_at(line, at) is some(target)
+    and logs.get(reference.target) == target.name
+    and reference.number == target.number
+}
+
+pub spec fn is_read_from(reference: Reference, line: [u8], logs: [Text]) -> Bool {
+  any at in 0..line.size { is_read_at(reference, line, at, logs) }
+}
+
+pub spec fn misses_none(references: [Reference], line: [u8], end: Int, logs: [Text]) -> Bool {
+  every at in 0..end {
+    if records.has_reference_at(line, at) {
+      any reference in references { is_read_at(reference, line, at, logs) }
+    }
+  }
+}
+
+// These are all the references in the bytes, and no others.
+pub spec fn are_references_of(references: [Reference], bytes: [u8], logs: [Text]) -> Bool {
+  (every line in records.lines(bytes) { misses_none(references, line, line.size, logs) })
+    and every reference in references {
+      any line in records.lines(bytes) { is_read_from(reference, line, logs) }
+    }
+}
+
 // These are the first of the bytes, and have every finished line in them unless one is damaged.
 pub spec fn Excerpt.is_taken_from(self, bytes: [u8], damage: Damage?) -> Bool {
   @bytes.is_prefix_of(bytes) and (damage is not none or not bytes[@bytes.size..].has('\n'))
@@ -87,4 +115,31 @@ proof fn one_more_record(earlier: Log, log: Log, excerpt: Excerpt, line: [u8], r
     prove longer.bytes_to(reference.offset) == excerpt.bytes_to(reference.offset)
     cases earlier.references.has(reference)
   }
+}
+
+pub proof fn more_logs(references: [Reference], bytes: [u8], logs: [Text], more: [Text]) {
+  require are_references_of(references, bytes, logs) and logs.is_prefix_of(more)
+
+  claim are_references_of(references, bytes, more)
+}
+
+proof fn more_references(
+  earlier: [Reference],
+  references: [Reference],
+  bytes: [u8],
+  line: [u8],
+  logs: [Text],
+) {
+  require records.is_whole(bytes) and not line.has('\n')
+  require are_references_of(earlier, bytes, logs) and earlier.is_prefix_of(references)
+  require misses_none(references, line, line.size, logs)
+  require every reference in references {
+    earlier.has(reference) or is_read_from(reference, line, logs)
+  }
+
+  claim are_references_of(references, bytes + line + ['\n'], logs)
+
+  records.one_line(line)
+  records.lines_join(bytes, line + ['\n'])
+  prove records.lines(bytes + line + ['\n']) == records.lines(bytes) + [line]
 }
