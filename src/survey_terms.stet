@@ -23,7 +23,7 @@ spec fn is_traced(log: Log, traced: Traced, known: Numbers, start: Int, length: 
     and traced.excerpt.end() == traced.end
     and traced.seen.size == length
     and start + traced.bytes_read.size == length
-    and traced.excerpt.is_taken_from(traced.bytes_read, traced.damage)
+    and traced.excerpt.is_taken_from(traced.bytes_read, log.numbers, traced.damage)
     and trace.is_numbered(log, traced.excerpt)
 }
 

@@ -123,6 +123,7 @@ fn Trace.add_line(edit self, line: [u8], edit catalog: Catalog) {
   claim are_references_of(@log.references, @excerpt.bytes, catalog.names)
   claim @excerpt.known == old @excerpt.known and @excerpt.start == old @excerpt.start
   claim (old catalog.names).is_prefix_of(catalog.names)
+  claim if @damage is not none { is_damaged(line, @log.numbers) }
   claim @unfinished_line == old @unfinished_line
   claim @excerpt.bytes
     == if @damage is none { old @excerpt.bytes + line + ['\n'] } else { old @excerpt.bytes }
@@ -149,7 +150,10 @@ const marker = "ack="
 fn add_record(edit log: Log, line: [u8], offset: Size, edit catalog: Catalog) {
   claim (old catalog.names).is_prefix_of(catalog.names)
   claim (old log.references).is_prefix_of(log.references)
-  claim if fails { log.numbers == old log.numbers }
+  claim if fails {
+    log.numbers == old log.numbers and is_damaged(line, log.numbers)
+  }
+
   claim if succeeds {
     records.number_of(line) is some(record)
       and (every number: Int {

@@ -69,9 +69,18 @@ pub spec fn are_references_of(references: [Reference], bytes: [u8], logs: [Text]
     }
 }
 
-// These are the first of the bytes, and have every finished line in them unless one is damaged.
-pub spec fn Excerpt.is_taken_from(self, bytes: [u8], damage: Damage?) -> Bool {
-  @bytes.is_prefix_of(bytes) and (damage is not none or not bytes[@bytes.size..].has('\n'))
+// The line can't be the next record of a log that has these numbers.
+spec fn is_damaged(line: [u8], numbers: Numbers) -> Bool {
+  record = records.number_of(line) else return true
+  records.has_bad_reference(line)
+    or any number: Int { numbers.includes(number) and number >= record }
+}
+
+// The log has these bytes as far as the first line that's damaged, or else that's unfinished.
+pub spec fn Excerpt.is_taken_from(self, bytes: [u8], numbers: Numbers, damage: Damage?) -> Bool {
+  if not @bytes.is_prefix_of(bytes) { return false }
+  (line, after) = bytes[@bytes.size..].cut('\n')
+  if damage is none { after is none } else { after is not none and is_damaged(line, numbers) }
 }
 
 // The trace has been given these bytes.
@@ -79,7 +88,7 @@ pub spec fn Trace.has_read(self, bytes: [u8]) -> Bool {
   if @damage is none {
     bytes == @excerpt.bytes + @unfinished_line
   } else {
-    @excerpt.is_taken_from(bytes, @damage)
+    @excerpt.is_taken_from(bytes, @log.numbers, @damage)
   }
 }
 
