@@ -7,6 +7,7 @@ import ./manifest { Manifest }
 import ./prefix { Check }
 import ./spare { Trees }
 import ./survey { Survey }
+import ./whole_copy
 
 table Side | folder: Str {
   first    | ".logcut-a"
@@ -57,6 +58,9 @@ pub fn Archive.advance(take self, source: io.Folder, found: Survey, check: Check
     found.is_described_by(next) and next.keeps_all_of(old @manifest)
   }
 
+  // If the earlier copy was consistent, the new one is, in its old records as well as its new.
+  claim before save_manifest(_, _, next) { whole_copy.stays_sound(old @manifest, found, next) }
+
   // The last run may have been killed before its switch was durable. A power cut would then put
   // the spare back on show.
   @top.sync()
@@ -66,7 +70,9 @@ pub fn Archive.advance(take self, source: io.Folder, found: Survey, check: Check
   @top.make_folders("{side.folder}/logs", durable: false)
   on_show = @current() catch io.Error { reason: :missing, .. } { none }
   trees = Trees { source, current: on_show, spare: @top.subfolder("{side.folder}/logs") }
-  save_manifest(@top, side, trees.extend(found, check))
+  extended = trees.extend(found, check)
+  proof whole_copy.each_run_stays_sound(found, extended)
+  save_manifest(@top, side, extended)
   @top.sync_tree(side.folder)
 
   @top.remove(next_link, durable: false)

@@ -38,6 +38,8 @@ pub spec fn target_at(line: [u8], at: Int) -> Target? {
 const longest_list = 1 << 48
 
 pub spec fn target_of(word: [u8]) -> Target? {
+  opaque
+
   colon = word.find_last(':') else return none
   if colon > longest_list { return none }
   name = names.parse(word[..colon]) else return none

@@ -28,9 +28,7 @@ pub fn Trees.extend(self, found: Survey, check: Check) -> Manifest {
       }
     }
 
-    invariant every name, _ in next.logs {
-      any other in found.sources { other.name == name and other.is_in_cut() }
-    }
+    invariant every name, _ in next.logs { found.has_in_cut(name) }
 
     if not source.is_in_cut() { continue }
     earlier = source.earlier else Entry {}

@@ -68,6 +68,10 @@ spec fn covers(sources: [Source], lengths: Map<Text, Size>, earlier: Manifest) -
     }
 }
 
+pub spec fn Survey.has_in_cut(self, name: Text) -> Bool {
+  any source in @sources { source.name == name and source.is_in_cut() }
+}
+
 // The entry has the log's size in the new cut, and the numbers of the records in that many bytes.
 pub spec fn Survey.is_entry_for(self, log: Size, entry: Entry) -> Bool {
   log < @sources.size and entry.copied.size == @stop(log) and entry.numbers == @kept_numbers(log)
@@ -79,8 +83,5 @@ pub spec fn Survey.is_described_by(self, next: Manifest) -> Bool {
     if @sources[log].is_in_cut() {
       next.logs.get(@sources[log].name) is some(entry) and @is_entry_for(log, entry)
     }
-  })
-    and every name, _ in next.logs {
-      any source in @sources { source.name == name and source.is_in_cut() }
-    }
+  }) and every name, _ in next.logs { @has_in_cut(name) }
 }
