@@ -43,6 +43,46 @@ test "a log that's changed after it was traced isn't shown" {
   expect copied("a") == "1\n"
 }
 
+test "nor is one that's changed before its stop, while its later records are held back" {
+  write("a", "1 nothing\n2 ack=b:1\n")
+  expect advance_around(() => write("a", "1 ack=b:1\n2 ack=b:1\n")) fails io.Error {
+    reason: :changed,
+    ..,
+  }
+
+  expect not io.exists("copy/current")
+}
+
+test "a quick run doesn't trust the spare beyond the cut that it last held" {
+  advance_twice()
+  io.save("copy/.logcut-a/logs/a", "1\nX\n")
+  source = io.Folder.open_to_read("live")
+  archive = Archive.load(io.Folder.open_to_edit("copy"))
+  found = Survey.of(source, archive.manifest, :quick)
+  archive.advance(source, found, :quick)
+  expect copied("a") == "1\n2\n"
+}
+
+test "a link that's planted in the spare is removed" {
+  advance_twice()
+  write("a", "1\n2\n3\n")
+  name = each("a", "other")
+  io.remove("copy/.logcut-a/logs/{name}")
+  spare_tree = io.Folder.open_to_edit("copy/.logcut-a/logs")
+  file_details.make_symlink_below(spare_tree, name, "manifest")
+  advance()
+  expect io.list_names("copy/current/logs") == ["a"] and copied("a") == "1\n2\n3\n"
+}
+
+test "a spare file that's a hard link to its source doesn't let a run change the source" {
+  advance_twice()
+  write("a", "1\n2\n3\n4 tor")
+  io.remove("copy/.logcut-a/logs/a")
+  file_details.make_hard_link("live/a", "copy/.logcut-a/logs/a")
+  advance()
+  expect io.read_text("live/a") == "1\n2\n3\n4 tor" and copied("a") == "1\n2\n3\n"
+}
+
 test "damage to either side is mended from what's left" {
   advance_twice()
   damage = each("", "X\n", "1\nX\n", "1\n2\n3\n")
@@ -94,6 +134,19 @@ test "a folder that has other things in it is refused" {
   write("a", "1\n")
   Fs.files[each("copy/notes", "copy/current", "copy/.logcut-b/manifest")] = []
   expect advance() fails Refusal.not_a_copy
+}
+
+test "a link called current that leads to neither side is refused" {
+  advance_twice()
+  io.remove("copy/current")
+  file_details.make_symlink_below(io.Folder.open_to_edit("copy"), current_link, "elsewhere")
+  expect advance() fails Refusal.not_a_copy
+}
+
+test "the top of a new disk can hold a copy" {
+  io.make_folders("copy/lost+found")
+  advance_twice()
+  expect copied("a") == "1\n2\n"
 }
 
 fn switch_to(side: Side, durable: Bool) {

@@ -197,6 +197,16 @@ test "a quick run sees a change to the end of a log, and a full one sees any" wi
   })
 }
 
+test "two full runs mend both trees, so that no quick one brings the damage back" with scenarios {
+  with_logs([("live/a", "1 old\n")], () => {
+    for _ in 0..2 { expect extend_copy().exit_code == 0 }
+    for side in ["a", "b"] { write_file("copy/.logcut-{side}/logs/a", "1 bad\n") }
+    for options in ["", "", "--quick", "--quick"] {
+      expect run_command("extend {options} live copy").exit_code == 0 and copied("a") == "1 old\n"
+    }
+  })
+}
+
 // A plain model of the spec, which works on whole texts and shares no code with the program.
 table Center | file: Str {
   north      | "north"

@@ -57,6 +57,21 @@ test "a folder can't take the name of a copied log" {
   expect survey.stops() == "a 4, a/b 0" and survey.sources[1].finding is :name_taken
 }
 
+test "a log can't take the name of a copied folder" {
+  entry = copy_of_a().logs["a"]
+  survey = survey_of([("n", "1\n")], Manifest { logs: Map.of_pairs([("n/a", entry)]) })
+  expect survey.stops() == "n 0, n/a 4" and survey.sources[0].finding is :name_taken
+}
+
+test "a rewritten log can't be referred to while it can't be read either" {
+  var earlier = copy_of_a()
+  earlier.logs["a"].is_rewritten = true
+  write("a", "1 y\n")
+  file_details.chmod("live/a", 0)
+  survey = survey_of([("b", "1 ack=a:1\n")], earlier)
+  expect survey.stops() == "a 4, b 0" and is_rewritten(earlier.logs["a"], survey.sources[0].finding)
+}
+
 test "a log or a folder that can't be read holds back only what refers to it" {
   Fs.files["live/n/a"] = copy "1\n".bytes
   file_details.chmod(if each(true, false) { "live/n" } else { "live/n/a" }, 0)
@@ -93,4 +108,13 @@ test "a log that shrinks after its length was noted stays as it was copied" {
 test "a log that's removed after its length was noted stays as it was copied" {
   survey = survey_around(() => io.remove("live/a"))
   expect survey.sources[0].finding is :absent and survey.stops() == "a 4, b 10"
+}
+
+test "a log that was short when its length was noted isn't traced, even if it's put back" {
+  write("a", "1")
+  top = io.Folder.open_to_read("live")
+  listing = note_lengths(top)
+  write("a", "1 x\n2\n")
+  survey = Survey.within(listing, top, copy_of_a(), each(Check.all))
+  expect survey.stops() == "a 4" and survey.sources[0].finding is :rewritten
 }
