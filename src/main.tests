@@ -1,4 +1,5 @@
 // These tests run the real main on a simulated machine.
+import file_details
 import sim
 import server/scenarios {
   CommandResult, check_concurrent, main_host, power_loss, read_file, remove_file, run_command,
@@ -155,6 +156,101 @@ test "verify passes a whole copy, and names what's wrong with a changed one" wit
     expect run_command("verify copy")
       == CommandResult { exit_code: 1, stderr: "logcut: {faults}\n" }
     expect extend_copy().exit_code == 0 and run_command("verify copy").exit_code == 0
+  })
+}
+
+fn deny_access(top: Path, name: Str) {
+  path = top.inside(name) else panic("the name stays below the top")
+  file_details.chmod(path, 0)
+}
+
+test "verify doesn't pass a copy that it can't read in full, or that has a link" with scenarios {
+  (name, faults) = each(
+    ("a", "a can't be read: access is denied"),
+    ("link", "link isn't a regular file"),
+    ("hidden", "hidden can't be read: access is denied"),
+  )
+  with_logs([("live/a", "1\n")], () => {
+    expect extend_copy().exit_code == 0
+    main_host().run_function(() => {
+      logs = io.Folder.open_to_edit("copy/.logcut-a/logs")
+      if name == "hidden" { logs.make_folders(name) }
+      if name == "link" {
+        file_details.make_symlink_below(logs, name, "a")
+      } else {
+        deny_access("copy/.logcut-a/logs", name)
+      }
+    })
+
+    expect run_command("verify copy")
+      == CommandResult { exit_code: 1, stderr: "logcut: {faults}\n" }
+  })
+}
+
+test "verify doesn't pass a torn record, even if the manifest agrees with it" with scenarios {
+  with_logs([("live/a", "1\n")], () => {
+    expect extend_copy().exit_code == 0
+    write_file("copy/.logcut-a/logs/a", "1\n2 to")
+    main_host().run_function(() => {
+      torn = prefix.Prefix {}.read_on(io.open("copy/current/logs/a"), 6, _ => {})
+      forged = Manifest { logs: Map.of_pairs([("a", manifest.Entry { copied: torn })]) }
+      io.save("copy/.logcut-a/manifest", forged.encode())
+    })
+
+    expect run_command("verify copy")
+      == CommandResult { exit_code: 1, stderr: "logcut: a doesn't end at a whole record\n" }
+  })
+}
+
+test "verify doesn't take an empty folder for a copy" with scenarios {
+  with_logs([], () => {
+    main_host().run_function(() => io.make_folders("copy"))
+    expect run_command("verify copy") == CommandResult {
+      exit_code: 2,
+      stderr: "logcut: the destination isn't a copy that logcut made\n",
+    }
+  })
+}
+
+test "a log or a folder that can't be read needs attention" with scenarios {
+  name = each("a", "n")
+  with_logs([("live/a", "1\n"), ("live/n/b", "1\n")], () => {
+    main_host().run_function(() => deny_access("live", name))
+    result = extend_copy()
+    expect result.exit_code == 1 and result.stderr == "logcut: {name}: access is denied\n"
+    expect copied(if name == "a" { "n/b" } else { "a" }) == "1\n"
+  })
+}
+
+test "a reference to a link needs attention, though the link alone doesn't" with scenarios {
+  skipped = "logcut: link: skipped, as it isn't a regular file\n"
+  with_logs([("live/a", "1\n")], () => {
+    main_host().run_function(
+      () => file_details.make_symlink_below(io.Folder.open_to_edit("live"), "link", "a")
+    )
+    alone = extend_copy()
+    expect alone.exit_code == 0 and alone.stderr == skipped
+
+    write_file("live/a", "1\n2 ack=link:1\n")
+    result = extend_copy()
+    expect result.exit_code == 1 and result.stderr == "{skipped}logcut: a: stuck without link:1\n"
+    expect result.stdout.contains(
+      "missing link:1, which a:2 acknowledges: that log can't be copied"
+    )
+  })
+}
+
+test "a run that can't mend the copy says so, and leaves it on show" with scenarios {
+  with_logs([("live/a", "1\n2\n")], () => {
+    expect extend_copy().exit_code == 0
+    remove_file("live/a")
+    write_file("copy/.logcut-a/logs/a", "1\nX\n")
+    expect extend_copy() == CommandResult {
+      exit_code: 2,
+      stderr: "logcut: the copy of a is damaged, and its source can't mend it\n",
+    }
+
+    expect copied("a") == "1\nX\n"
   })
 }
 
