@@ -380,6 +380,89 @@ test "the copy matches a plain model, however the logs grow" (steps: List<Step>)
   )
 }
 
+type Upset = remove | rewrite | cut_short | garble | put_back
+
+// A run follows each event. It adds a record that may acknowledge another, or upsets the log.
+data Event { center: Center, reply_to: (Center, Small)?, upset: Upset?, is_quick: Bool }
+
+// What the model knows of a log: all that was written to it, what it holds now, and its copy.
+data ModelLog {
+  written: Text = "",
+  source: Text? = "",
+  copied: Text = "",
+  is_rewritten: Bool = false,
+}
+
+fn ModelLog.apply(edit self, event: Event) {
+  if event.upset is none {
+    body = if event.reply_to is some((to, number)) { "ack={to.file}:{number}" } else { "open" }
+    @written.add("{whole_records(@written).size + 1} {body}\n")
+  }
+
+  @source = match event.upset else Upset.put_back {
+    :remove => none
+    :rewrite => @written.replace("open", "shut")
+    :cut_short => copy @written[..@written.size / 2]
+    :garble => "{@copied}garbled\n99\n"
+    :put_back => copy @written
+  }
+}
+
+// Gives each log all its new records, and then takes back those that lack what they refer to.
+fn extend_model(edit logs: [ModelLog]) {
+  var added = List.filled(logs.size, List<Text>())
+  for at, edit log in logs {
+    source = log.source else continue
+    log.is_rewritten = not source.starts_with(log.copied)
+    added[at] = whole_records((source.strip_prefix(log.copied) else "").cut_text("garbled").0)
+  }
+
+  loop {
+    usable = List.filled_by(logs.size, at => if logs[at].is_rewritten {
+      List<Text>()
+    } else {
+      whole_records(logs[at].copied) + added[at]
+    })
+
+    at = added.find_where(records => not records.all(record => is_supported(record, usable)))
+      else break
+    _ = added[at].pop()
+  }
+
+  for at, edit log in logs { log.copied.add(added[at].join("")) }
+}
+
+test "the copy matches a plain model, whatever befalls the logs" (events: List<Event>)
+    with scenarios {
+  set_time_limit(120s)
+  var logs = List.filled(3, ModelLog {})
+  with_logs([], () => {
+    for center in Center.all { write_file("live/{center.file}", "") }
+    expect extend_copy().exit_code == 0
+
+    for event in events {
+      path = "live/{event.center.file}"
+      logs[Int(event.center)].apply(event)
+      write_file(path, logs[Int(event.center)].source else "")
+      if logs[Int(event.center)].source is none { remove_file(path) }
+
+      result =
+        run_command(if event.is_quick { "extend --quick live copy" } else { "extend live copy" })
+      extend_model(edit logs)
+      expect result.exit_code != 2
+      for at, center in Center.all {
+        expect copied(center.file) == logs[at].copied
+        expect read_file("live/{center.file}") == logs[at].source
+      }
+
+      // Whatever the model says, the copy has all that its old and new records refer to.
+      shown = Center.all.map(center => whole_records(copied(center.file) else ""))
+      expect shown.all(records => records.all(record => is_supported(record, shown)))
+      expect run_command("verify copy").exit_code == 0
+    }
+  })
+}
+
 // In each round, each log's new record acknowledges the other's. So a copy that mixes two rounds is
 // inconsistent. The records are long enough to cross the disk's blocks.
 fn log_after(rounds: Int, other: Str) -> Text {
@@ -443,6 +526,24 @@ test "at every instant of a run, the copy is a whole cut, even as the logs grow"
 
     expect was_whole != false and (operation < last_operation or was_whole is none)
     expect result.exit_code == 0 and (shows(3) or shows(4))
+  })
+}
+
+test "a log that's cut back at any instant of a run leaves a whole cut" with scenarios {
+  set_time_limit(300s)
+  with_logs([], () => {
+    copy_rounds(2)
+    grow_to(3)
+
+    last_operation = 200
+    operation = each(1..=last_operation)
+    (result, cut_back) = sim.pause_at_file_operation(operation, 5s, extend_copy, _ => {
+      write_file("live/a", log_after(2, "n/b"))
+    })
+
+    expect operation < last_operation or cut_back is none
+    expect shows(2) or (result.exit_code == 0 and shows(3))
+    expect run_command("verify copy").exit_code == 0
   })
 }
 
