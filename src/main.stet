@@ -32,6 +32,8 @@ data Outcome { output: Text, warnings: List<report.Warning> }
 data Overlap {}
 
 fn extend(source: Path, destination: Path, options: Extend) -> Outcome {
+  // Only `advance` writes, and a dry run doesn't call it.
+  claim never uses files except [files.read, io.Folder.lock, advance]
   claim if options.dry_run { advance never called }
 
   if io.is_within(source, destination) or io.is_within(destination, source) { fail Overlap {} }
@@ -66,6 +68,8 @@ fn preview(logs: io.Folder, destination: Path, check: Check) -> Survey {
 }
 
 fn verify(destination: Path) -> Outcome {
+  claim never uses files except [files.read, io.Folder.lock]
+
   top = io.Folder.open_to_read(destination)
   _lock = top.lock(shared: true)
   saved = Archive.load(top)

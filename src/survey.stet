@@ -51,6 +51,7 @@ pub type Survey {
 data Listing { lengths: Map<Text, Size>, unlisted: Map<Text, io.Error>, skipped: List<Text> }
 
 pub fn Survey.of(top: io.Folder, earlier: Manifest, check: Check = :full) -> Survey {
+  claim never uses files except [files.read]
   claim if succeeds { identical(result.earlier, earlier) }
   claim if succeeds {
     note_lengths.calls.size == 1
