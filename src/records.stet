@@ -55,13 +55,6 @@ pub proof fn lines_join(first: [u8], second: [u8]) {
   require is_whole(first)
 
   claim lines(first + second) == lines(first) + lines(second)
-
-  if first.size > 0 {
-    body = first[..first.size - 1]
-    prove first == body + ['\n'] + [] and first + second == body + ['\n'] + second
-    parts_join(body, '\n', second)
-    parts_join(body, '\n', [])
-  }
 }
 
 pub proof fn records_join(first: [u8], second: [u8]) {
@@ -70,14 +63,10 @@ pub proof fn records_join(first: [u8], second: [u8]) {
   claim every number: Int {
     has_record(first + second, number) == (has_record(first, number) or has_record(second, number))
   }
-
-  lines_join(first, second)
 }
 
 pub proof fn one_line(line: [u8]) {
   require not line.has('\n')
 
   claim lines(line + ['\n']) == [line]
-
-  parts_join(line, '\n', [])
 }

@@ -164,10 +164,14 @@ fn trace_log(
 
   var trace = Trace.after(entry.numbers, entry.copied.size)
   seen = entry.copied.read_on(file, length, chunk => {
+    // The trace goes on from the earlier copy, and has taken in each chunk so far.
+    invariant trace.excerpt.known == entry.numbers
+      and trace.excerpt.start == entry.copied.size
+      and trace.has_read(trace.bytes_read)
+
+    // New names only go at the catalog's end, so earlier references keep their meaning.
     invariant (old catalog.names).is_prefix_of(catalog.names)
-    invariant are_references_of(trace.log.references, trace.excerpt.bytes, catalog.names)
-    invariant trace.has_read(trace.bytes_read)
-    invariant trace.excerpt.known == entry.numbers and trace.excerpt.start == entry.copied.size
+      and are_references_of(trace.log.references, trace.excerpt.bytes, catalog.names)
 
     trace.add(chunk, edit catalog)
   })

@@ -31,11 +31,7 @@ pub fn Catalog.of(logs: [Text]) -> Catalog {
   claim every name in logs { result.names.has(name) }
 
   var catalog = Catalog {}
-  for at, name in logs {
-    invariant every done in 0..at { catalog.names.has(logs[done]) }
-
-    _ = catalog.position_of(name)
-  }
+  for name in logs { _ = catalog.position_of(name) }
 
   catalog
 }
@@ -100,9 +96,6 @@ pub fn Trace.add(edit self, chunk: [u8], edit catalog: Catalog) {
   @bytes_read = proof_only(@bytes_read + chunk)
   var rest = chunk
   while @damage is none {
-    invariant @excerpt.known == old @excerpt.known and @excerpt.start == old @excerpt.start
-    invariant (old catalog.names).is_prefix_of(catalog.names)
-    invariant are_references_of(@log.references, @excerpt.bytes, catalog.names)
     invariant rest.size <= chunk.size and rest == chunk[chunk.size - rest.size..]
     invariant @has_read(old @bytes_read + chunk[..chunk.size - rest.size])
 
@@ -131,13 +124,10 @@ fn Trace.add_line(edit self, line: [u8], edit catalog: Catalog) {
   reference_count = @log.references.size
   add_record(edit @log, line, @end, edit catalog) catch damage {
     @log.references.truncate(reference_count)
-    proof more_logs(old @log.references, @excerpt.bytes, old catalog.names, catalog.names)
-    prove @log.references == old @log.references
     @damage = damage
     return
   }
 
-  proof more_logs(old @log.references, @excerpt.bytes, old catalog.names, catalog.names)
   proof more_references(old @log.references, @log.references, @excerpt.bytes, line, catalog.names)
   proof one_more_record(old @log, @log, @excerpt, line, records.number_of(line) else 0)
   @end += line.size + 1

@@ -111,18 +111,10 @@ proof fn one_more_record(earlier: Log, log: Log, excerpt: Excerpt, line: [u8], r
   claim is_numbered(log, Excerpt { ..excerpt, bytes: excerpt.bytes + line + ['\n'] })
 
   longer = Excerpt { ..excerpt, bytes: excerpt.bytes + line + ['\n'] }
-  prove excerpt.bytes_to(excerpt.end()) == excerpt.bytes
-  prove longer.bytes_to(longer.end()) == excerpt.bytes + (line + ['\n'])
   records.one_line(line)
   records.lines_join(excerpt.bytes, line + ['\n'])
-  records.records_join(excerpt.bytes, line + ['\n'])
   prove every stop in excerpt.start..=excerpt.end() {
     longer.bytes_to(stop) == excerpt.bytes_to(stop)
-  }
-
-  prove every reference in log.references { is_placed(reference, log.numbers, longer) } by {
-    prove longer.bytes_to(reference.offset) == excerpt.bytes_to(reference.offset)
-    cases earlier.references.has(reference)
   }
 }
 
@@ -150,5 +142,4 @@ proof fn more_references(
 
   records.one_line(line)
   records.lines_join(bytes, line + ['\n'])
-  prove records.lines(bytes + line + ['\n']) == records.lines(bytes) + [line]
 }

@@ -15,19 +15,13 @@ proof fn one_run(before: Files, found: Survey, after: Files, next: Manifest) {
     file_is_described(before, found, after, next, log)
   }
 
-  prove is_described(after, next)
-  prove next.keeps_all_of(found.earlier)
-
   old_records_stay(before, found.earlier, after, next)
   prove every log, source in found.sources {
     if source.is_in_cut() { are_supported(file_of(after, source.name), after) }
   } by {
-    prove are_supported(file_of(before, source.name), after)
     new_records_are_supported(found, after, next, log)
     records.lines_join(file_of(before, source.name), added(found, log))
   }
-
-  prove every name: Text { are_supported(file_of(after, name), after) } by { cases after.has(name) }
 }
 
 proof fn added_lines_were_traced(found: Survey, log: Size) {
@@ -39,7 +33,6 @@ proof fn added_lines_were_traced(found: Survey, log: Size) {
 
   bytes = found.sources[log].excerpt().bytes
   kept = added(found, log)
-  prove bytes == kept + bytes[kept.size..]
   records.lines_join(kept, bytes[kept.size..])
 }
 
@@ -69,9 +62,6 @@ proof fn old_records_stay(before: Files, earlier: Manifest, after: Files, next: 
         records.has_record(file_of(after, name), number)
       }
     }
-  } by {
-    prove earlier.has_record(name, number)
-    prove next.has_record(name, number)
   }
 }
 
@@ -89,11 +79,9 @@ proof fn new_records_are_supported(found: Survey, after: Files, next: Manifest, 
         and records.has_record(file_of(after, name), reference.number)
     }
   } by {
-    prove found.kept_numbers(log).includes(reference.record)
     prove cut.is_before_stop(found.cut, log, reference.record)
     prove reference.target < found.sources.size
       and found.kept_numbers(reference.target).includes(reference.number)
-    prove found.sources[reference.target].is_in_cut()
   }
 
   prove every line in records.lines(added(found, log)) { is_supported(line, after) } by {
