@@ -6,6 +6,10 @@
 - **What if a log is removed, cut short or rewritten?** SPEC.md only has logs that grow. The copy
   can then no longer be a prefix of its source, and may be all that's left of it. So it's kept as
   it is and reported, and the other logs go on.
+- **Should one full run check both trees?** It rereads only the tree that it puts on show. So if the
+  other is damaged, the next `--quick` run shows that damage, even after `verify` has passed. For
+  now it takes two full runs to mend both. Checking both would have each full run read half as much
+  again.
 
 ## Rules that must always hold
 1. Each copied file is an exact prefix of its source, and ends at a whole record.
@@ -24,6 +28,7 @@
 - A reference to a log that doesn't exist just waits. One to a skipped number, or to a record that
   a damaged, unreadable or removed log keeps out, needs attention.
 - A log that can't be read stays as it was copied, and holds back only what refers to it.
+- So does one that shrinks between the noting of its length and its tracing. It needs attention.
 - No new reference to a rewritten log is met, since its numbers may now mean other records. That
   lasts until the log is put back. So a log must keep its name: rotate by starting a new one.
 - A removed log gets a warning, and needs attention only if every log is gone.
@@ -34,5 +39,6 @@
 - A log is synced before its records are shown, so that a power cut can't leave the copy ahead of it.
 - If a log's new records change between their tracing and their copying, the run fails.
 - The destination has to be new, empty or a copy, and apart from the source. Anything that's put
-  inside its trees is removed. Runs on one destination take turns.
+  inside its trees is removed. Runs on one destination take turns, and `verify` and a dry run wait
+  for them.
 - If copied records are damaged and their source can't mend them, `extend` fails and removes none.

@@ -39,6 +39,9 @@ shared lock on the folder, as the last line does.
 | `extend --dry-run …` | Prints the same report, and changes nothing. |
 | `verify DESTINATION` | Checks a copy's checksums and references, without its source. |
 
+If `verify` finds damage, run `extend` **twice** without `--quick`. A run mends only the tree that it
+puts on show, so after just one, a quick run would switch back to the damaged tree.
+
 It exits with 0 if all is well, even if some records are waiting. 1 means that a log needs
 attention, as standard error explains, and 2 that the command failed.
 
@@ -52,17 +55,44 @@ million records and 10 million references, took 4 s and 740 MB, and the second t
 that, a run with nothing new took 0.6 s, or 5 ms with `--quick`.
 
 ## What's proved
-Given the records and references that were read, with a rewritten log's records counted as missing:
-- No record in the cut refers to one that's missing or left out.
-- No consistent cut has a record that this one leaves out.
-- The record that's blamed for holding a log back is missing, and the held record does depend on it.
+These are about the bytes that a run reads from each log. src/records.stet says what the records and
+references in some bytes are.
 
-It's also proved that `current` is switched only after the other tree has been extended and synced.
+- **Reading.** A log that's traced is read from the end of its copy to exactly its noted length. The
+  run finds every record and reference there and no others, and stops early only at an unfinished
+  line or one that really is damaged.
+- **The cut.** No record in it refers to one that's missing or left out, and no consistent cut has a
+  record that this one leaves out. The record that's blamed for holding a log back is missing, and
+  the held record does depend on it. Here a log that wasn't traced has only its copied records, and
+  a rewritten one has none.
+- **Where each log stops.** That's at the end of a record, and never below the earlier copy. What's
+  added is within the noted length.
+- **The manifest.** It gives each log that size, and the numbers of just the records in those bytes.
+  It drops no log or record of the earlier manifest.
+- **The whole copy.** Suppose that the earlier copy was consistent and matched its manifest, as an
+  empty one does. Then so does that copy with the cut's bytes added, in its old records as well as
+  its new (src/whole_copy.stet).
+- **Writing.** `current` is switched only after the other tree has been extended, given its manifest
+  and synced. `verify` and a dry run only read and lock.
+
+The proofs stop at the files. They don't show that the bytes that were read are the source's, or
+that the files on disk hold the bytes that were chosen. They also rely on `names.parse` to turn the
+LOG of a reference into the right path.
 
 **Checked on every run:** the bytes that are added have the checksum of those that were traced, or
-nothing is switched. The runtime refuses any write outside the destination.
+nothing is switched. A manifest has to match its own checksum. The runtime refuses any write outside
+the destination.
 
-**Only tested:** reading the records and references, turning the cut into byte offsets, that each
-file is a prefix of its source and ends at a whole record, that nothing copied is taken back, and
-the report's words. The tests compare whole runs with a plain model, try kills, power cuts and disk
-faults on a simulated machine, and kill the real program beside live writers.
+**Only tested:**
+- listing the logs and noting their lengths, and telling which are rewritten or can't be read
+- decoding names, and that a saved manifest reads back
+- that each file on disk is a prefix of its source and keeps what it had, and that the source is
+  left as it was
+- that a kill, a power cut or a disk fault leaves a whole cut, and that a damaged copy is mended
+- that runs take turns, and that `verify` sees one whole cut while they go on
+- what `verify` finds, the report's words and the exit codes
+
+The tests compare whole runs with plain models, on logs that grow and on logs that are removed,
+rewritten or garbled. On a simulated machine they try kills, power cuts and disk faults, and change
+a log or start other runs before each file operation. They also kill the real program beside live
+writers.
