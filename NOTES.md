@@ -39,6 +39,6 @@
 - A log is synced before its records are shown, so that a power cut can't leave the copy ahead of it.
 - If a log's new records change between their tracing and their copying, the run fails.
 - The destination has to be new, empty or a copy, and apart from the source. Anything that's put
-  inside its trees is removed. Runs on one destination take turns, and `verify` and a dry run wait
-  for them.
+  inside its trees is removed. Runs on one destination take turns, and `verify` and a dry run
+  wait for them.
 - If copied records are damaged and their source can't mend them, `extend` fails and removes none.

@@ -70,8 +70,8 @@ references in some bytes are.
 - **The manifest.** It gives each log that size, and the numbers of just the records in those bytes.
   It drops no log or record of the earlier manifest.
 - **The whole copy.** Suppose that the earlier copy was consistent and matched its manifest, as an
-  empty one does. Then so does that copy with the cut's bytes added, in its old records as well as
-  its new (src/whole_copy.stet).
+  empty one does. Then the same holds once the cut's bytes are added, for the old records as well as
+  the new (src/whole_copy.stet).
 - **Writing.** `current` is switched only after the other tree has been extended, given its manifest
   and synced. `verify` and a dry run only read and lock.
 
