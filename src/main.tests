@@ -187,6 +187,16 @@ test "verify doesn't pass a copy that it can't read in full, or that has a link"
   })
 }
 
+test "verify doesn't take a folder for the log that had its name" with scenarios {
+  with_logs([("live/a", "1\n")], () => {
+    expect extend_copy().exit_code == 0
+    remove_file("copy/.logcut-a/logs/a")
+    main_host().run_function(() => io.make_folders("copy/.logcut-a/logs/a"))
+    expect run_command("verify copy")
+      == CommandResult { exit_code: 1, stderr: "logcut: a is missing\n" }
+  })
+}
+
 test "verify doesn't pass a torn record, even if the manifest agrees with it" with scenarios {
   with_logs([("live/a", "1\n")], () => {
     expect extend_copy().exit_code == 0
