@@ -3,10 +3,18 @@
 import io
 import ./manifest { Manifest }
 import ./names
+import ./prefix { Prefix }
 import ./report { Warning }
 import ./survey { Survey }
 
 pub fn faults(logs: io.Folder, expected: Manifest) -> List<Warning> {
+  // A copy passes only if each of its logs was read, and has the size and checksum that it should.
+  claim if succeeds and result.is_empty() {
+    any Survey.of(_, _, _) returned found {
+      every name, entry in expected.logs { has_read(found, name, entry.copied) }
+    }
+  }
+
   found = Survey.of(logs, Manifest {})
   var all = List<(Text, Text)>()
   for name, _ in expected.logs {
@@ -20,6 +28,12 @@ pub fn faults(logs: io.Folder, expected: Manifest) -> List<Warning> {
   }
 
   all.map(((name, text)) => Warning { text: "{names.spell(name)} {text}" })
+}
+
+spec fn has_read(found: Survey, name: Text, whole: Prefix) -> Bool {
+  any source in found.sources {
+    source.name == name and source.finding is :traced(traced) and traced.seen == whole
+  }
 }
 
 fn fault(found: Survey, log: Size, expected: Manifest) -> Text? {

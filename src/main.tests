@@ -313,6 +313,57 @@ test "two full runs mend both trees, so that no quick one brings the damage back
   })
 }
 
+// What may befall the log n/a in one of the copy's trees.
+type Harm =
+  | older_record_changed
+  | newer_record_changed
+  | cut_short
+  | removed
+  | unreadable
+  | folder_for_file
+  | link_for_file
+  | file_for_folder
+  | link_for_folder
+
+const both_records = "1 older\n2 newer\n"
+
+// Leaves side b on show with both records, and side a with the older one.
+fn with_two_cuts(scene: fn()) {
+  with_logs([("live/n/a", "1 older\n")], () => {
+    expect extend_copy().exit_code == 0
+    write_file("live/n/a", both_records)
+    expect extend_copy().exit_code == 0
+    scene()
+  })
+}
+
+fn Harm.befall(self, side: Str) {
+  main_host().run_function(() => {
+    logs = io.Folder.open_to_edit("copy/.logcut-{side}/logs")
+    text = logs.read_text("n/a")
+    logs.remove_tree(if self is :file_for_folder | :link_for_folder { "n" } else { "n/a" })
+    match self {
+      :older_record_changed => logs.save("n/a", text.replace("older", "wrong"))
+      :newer_record_changed => logs.save("n/a", text.replace("newer", "wrong"))
+      :cut_short => logs.save("n/a", text[..2])
+      :removed => {}
+      :unreadable => logs.save("n/a", text, mode: 0x80)  // Its owner may only write it.
+      :folder_for_file => logs.make_folders("n/a")
+      :link_for_file => file_details.make_symlink_below(logs, "n/a", "elsewhere")
+      :file_for_folder => logs.save("n", text)
+      :link_for_folder => file_details.make_symlink_below(logs, "n", "elsewhere")
+    }
+  })
+}
+
+test "verify names the log, whatever has befallen it" with scenarios {
+  with_two_cuts(() => {
+    each(Harm.all).befall("b")
+    result = run_command("verify copy")
+    expect result.exit_code == 1 and result.stdout == "" and result.stderr.contains("logcut: n/a ")
+  })
+}
+
 // A plain model of the spec, which works on whole texts and shares no code with the program.
 table Center | file: Str {
   north      | "north"
