@@ -5,7 +5,7 @@ import ./manifest { Manifest }
 import ./names
 import ./prefix { Prefix }
 import ./report { Warning }
-import ./survey { Survey }
+import ./survey { Source, Survey }
 
 pub fn faults(logs: io.Folder, expected: Manifest) -> List<Warning> {
   // A copy passes only if each of its logs was read, and has the size and checksum that it should.
@@ -17,13 +17,28 @@ pub fn faults(logs: io.Folder, expected: Manifest) -> List<Warning> {
 
   found = Survey.of(logs, Manifest {})
   var all = List<(Text, Text)>()
+  present =
+    Set.of(found.sources.filter(source => source.finding is not :absent).map(source => source.name))
   for name, _ in expected.logs {
-    if not logs.exists(name) { all.push((name, "is missing")) }
+    if present.has(name) { continue }
+    is_hidden = names.folders_above(name).any(folder => found.unlisted.has(folder))
+    all.push((name, if is_hidden { "is in a folder that can't be read" } else { "is missing" }))
   }
+
+  prove if all.is_empty() {
+    every name, _ in expected.logs { present.has(name) }
+  }
+
+  spec missing = all.size
 
   for folder, e in found.unlisted { all.push((folder, "can't be read: {e.reason}")) }
   for name in found.skipped { all.push((name, "isn't a regular file")) }
   for log, source in found.sources {
+    invariant all.size >= missing
+    invariant if all.is_empty() {
+      every done in 0..log { is_absent_or_whole(found.sources[done], expected) }
+    }
+
     if fault(found, log, expected) is some(text) { all.push((source.name, text)) }
   }
 
@@ -36,10 +51,20 @@ spec fn has_read(found: Survey, name: Text, whole: Prefix) -> Bool {
   }
 }
 
+spec fn is_absent_or_whole(source: Source, expected: Manifest) -> Bool {
+  source.finding is :absent
+    or (source.finding is :traced(traced) and expected.logs.get(source.name)?.copied == traced.seen)
+}
+
 fn fault(found: Survey, log: Size, expected: Manifest) -> Text? {
+  require log < found.sources.size
+
+  claim if result is none { is_absent_or_whole(found.sources[log], expected) }
+
   source = found.sources[log]
   if source.finding is :unreadable(e) { return "can't be read: {e.reason}" }
-  :traced(traced) = source.finding else return none
+  if source.finding is :absent { return none }
+  :traced(traced) = source.finding else panic("a survey with no earlier copy has no other finding")
   entry = expected.logs.get(source.name) else return "isn't part of the copy"
   if traced.seen != entry.copied { return "has changed since it was copied" }
   if traced.end < traced.seen.size { return "doesn't end at a whole record" }
