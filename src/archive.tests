@@ -94,6 +94,14 @@ test "damage to either side is mended from what's left" {
   }
 }
 
+test "a log on show that can't be opened is mended from its source" {
+  advance_twice()
+  io.remove("copy/.logcut-b/logs/a")
+  io.make_folders("copy/.logcut-b/logs/a")
+  advance()
+  expect copied("a") == "1\n2\n"
+}
+
 test "a removed log stays in the copy, even if the spare side is removed too" {
   advance_twice()
   io.remove("live/a")
