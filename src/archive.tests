@@ -183,3 +183,14 @@ test "a power cut doesn't leave the copy ahead of a source that its writer never
   Disk.restart(each(0..10))
   expect copied("a") == "1\n2\n3\n" and io.read_text("live/a") == "1\n2\n3\n"
 }
+
+// Lets this many of the disk's calls through, and fails the next.
+fn advance_with_fault(calls: Int) { advance_around(() => Disk.failing_calls = [calls]) }
+
+test "a read that fails isn't taken for the loss of a log" {
+  advance_twice()
+  io.remove("live/a")
+  advance_with_fault(each(0..150)) catch io.Error(_) {}
+  Disk.failing_calls = []
+  expect copied("a") == "1\n2\n"
+}

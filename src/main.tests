@@ -364,6 +364,18 @@ test "verify names the log, whatever has befallen it" with scenarios {
   })
 }
 
+test "a log that's still in the source is mended, whatever has befallen it" with scenarios {
+  with_two_cuts(() => {
+    if each(false, true) {
+      each(Harm.all.filter(harm => harm is not :unreadable)).befall("a")
+    }
+
+    each(Harm.all).befall("b")
+    expect extend_copy().exit_code == 0 and copied("n/a") == both_records
+    expect run_command("verify copy").exit_code == 0
+  })
+}
+
 // A plain model of the spec, which works on whole texts and shares no code with the program.
 table Center | file: Str {
   north      | "north"
