@@ -77,7 +77,7 @@ fn Trees.prepare(self, files: Set<Text>) {
 fn Trees.catch_up(self, name: Str, entry: Entry, check: Check) -> io.File {
   file = @spare.open_to_write(name, durable: false)
   is_intact = match check {
-    :full => entry.previous.begins(file)
+    :full => entry.previous.begins(file) catch _ { false }
     :quick => file.size() >= entry.previous.size
   }
 
@@ -105,10 +105,22 @@ fn Trees.catch_up(self, name: Str, entry: Entry, check: Check) -> io.File {
 
 data Mismatch {}
 
-// Calls `fill` with the current cut's file, and with the source if that's missing or damaged.
+// Calls `fill` with the current cut's file, and with the source if that's missing, damaged or can't
+// be read. A log isn't called lost while a failed read may be all that's wrong.
 fn Trees.from_either_origin(self, name: Str, fill: fn(io.File) fails Mismatch | io.Error) {
-  if @current is some(current) and fills_from(current, name, fill) { return }
-  if not fills_from(@source, name, fill) { fail Lost { name } }
+  var failure: io.Error? = none
+  if @current is some(current) {
+    is_filled = fills_from(current, name, fill) catch e {
+      failure = e
+      false
+    }
+
+    if is_filled { return }
+  }
+
+  if fills_from(@source, name, fill) { return }
+  if failure is some(e) { fail e }
+  fail Lost { name }
 }
 
 fn fills_from(tree: io.Folder, name: Str, fill: fn(io.File) fails Mismatch | io.Error) -> Bool {
