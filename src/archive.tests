@@ -124,6 +124,24 @@ test "no cut is shown without records that were copied before" {
   expect advance() fails spare.Lost { name: "a" }
 }
 
+test "a spare that an interrupted run had caught up mends the tree on show" {
+  advance_twice()
+  io.save("copy/.logcut-a/logs/a", "1\n2\n")
+  io.remove("live/a")
+  io.save("copy/.logcut-b/logs/a", "1\nX\n")
+  advance()
+  expect copied("a") == "1\n2\n"
+}
+
+test "so does a spare that's part of a snapshot" {
+  advance_twice()
+  file_details.make_hard_link("copy/.logcut-a/logs/a", "snapshot")
+  io.remove("live/a")
+  io.save("copy/.logcut-b/logs/a", "X\n2\n")
+  advance()
+  expect copied("a") == "1\n2\n" and io.read_text("snapshot") == "1\n"
+}
+
 test "what an interrupted run left in the spare isn't shown" {
   advance_twice()
   Fs.files["copy/.logcut-a/logs/old/b"] = copy "1 ack=z:1\n".bytes
