@@ -376,6 +376,48 @@ test "a log that's still in the source is mended, whatever has befallen it" with
   })
 }
 
+// Returns those of the two records that either tree has in the right place.
+fn surviving_records() -> List<Text> {
+  texts = main_host().run_function(() => ["a", "b"].map(side => {
+    io.Folder.open_to_read("copy").read_text(".logcut-{side}/logs/n/a") catch _ { "" }
+  }))
+
+  whole_records(both_records).filter(record => {
+    texts.any(text => text.find_bytes(record) == both_records.find_bytes(record))
+  })
+}
+
+test "a run loses no record that either tree has, and mends a log that has them all"
+    with scenarios {
+  set_time_limit(120s)
+  with_two_cuts(() => {
+    remove_file("live/n/a")
+    write_file("live/other", "")
+
+    // An interrupted run may have caught the spare up, and a snapshot may share its file.
+    spare_file: Path = "copy/.logcut-a/logs/n/a"
+    if each(false, true) { write_file("copy/.logcut-a/logs/n/a", both_records) }
+    if each(false, true) {
+      each(Harm.older_record_changed, :newer_record_changed, :cut_short).befall("a")
+    }
+
+    if each(false, true) {
+      main_host().run_function(() => file_details.make_hard_link(spare_file, "snapshot"))
+    }
+
+    each(Harm.all).befall("b")
+
+    before = surviving_records()
+    result = extend_copy()
+    expect surviving_records() == before
+    if before.size == 2 {
+      expect result.exit_code == 0 and copied("n/a") == both_records
+    } else {
+      expect result.exit_code == 2
+    }
+  })
+}
+
 // A plain model of the spec, which works on whole texts and shares no code with the program.
 table Center | file: Str {
   north      | "north"
