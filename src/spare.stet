@@ -54,8 +54,7 @@ pub fn Trees.extend(self, found: Survey, check: Check) -> Manifest {
   next
 }
 
-// Makes the folders that these files need, and removes everything else. A file with a second hard
-// link goes too, since extending it would change somebody's snapshot.
+// Makes the folders that these files need, and removes everything else.
 fn Trees.prepare(self, files: Set<Text>) {
   var folders = Set<Text>()
   for name in files { folders.extend(names.folders_above(name)) }
@@ -63,7 +62,7 @@ fn Trees.prepare(self, files: Set<Text>) {
   for entry in @spare.walk(enter: folder => folders.has(folder)) {
     is_wanted = match entry.stat.kind {
       :folder => folders.has(entry.name)
-      :file => files.has(entry.name) and file_details.metadata_in(@spare, entry.name)?.links == 1
+      :file => files.has(entry.name)
       else => false
     }
 
@@ -73,68 +72,92 @@ fn Trees.prepare(self, files: Set<Text>) {
   for folder in folders { @spare.make_folders(folder, durable: false) }
 }
 
-// Makes the spare's file equal to the current cut's, and opens it.
+// Makes the spare's file equal to the current cut's, and opens it. It may have the only good copy
+// of some bytes, so none is dropped until it has been found elsewhere.
 fn Trees.catch_up(self, name: Str, entry: Entry, check: Check) -> io.File {
-  file = @spare.open_to_write(name, durable: false)
-  is_intact = match check {
-    :full => entry.previous.begins(file) catch _ { false }
-    :quick => file.size() >= entry.previous.size
+  Entry { previous, copied, .. } = entry
+  is_extendable = (@can_extend(name, previous, check)
+      and @has(:current, name, previous, copied)) catch _ {
+    false
   }
 
-  if not is_intact {
-    file.close()
-
-    // The next run relies on what this name holds, so the new file takes it only once it's durable.
-    @from_either_origin(name, origin => {
-      @spare.save_with(name, add => copy_between(origin, Prefix {}, entry.copied, add))
-    })
-
+  if not is_extendable {
+    @rebuild(name, entry)
     return @spare.open_to_write(name, create: false)
   }
 
-  cut_back(file, entry.previous.size)
-  if entry.previous != entry.copied {
-    @from_either_origin(name, origin => {
-      cut_back(file, entry.previous.size)
-      copy_between(origin, entry.previous, entry.copied, chunk => file.add(chunk))
-    })
-  }
-
+  file = @spare.open_to_write(name, durable: false)
+  if file.size() > previous.size { file.resize(previous.size) }
+  @copy_from(:current, name, previous, copied, chunk => file.add(chunk))
   file
 }
 
-data Mismatch {}
+// Extending a file that has a second hard link would change somebody's snapshot.
+fn Trees.can_extend(self, name: Str, previous: Prefix, check: Check) -> Bool {
+  file = file_details.metadata_in(@spare, name) else return previous.size == 0
+  file.links == 1 and match check {
+    :full => @has(:spare, name, Prefix {}, previous)
+    :quick => file.size >= previous.size
+  }
+}
 
-// Calls `fill` with the current cut's file, and with the source if that's missing, damaged or can't
-// be read. A log isn't called lost while a failed read may be all that's wrong.
-fn Trees.from_either_origin(self, name: Str, fill: fn(io.File) fails Mismatch | io.Error) {
+fn Trees.rebuild(self, name: Str, entry: Entry) {
+  older = @origin_of(name, Prefix {}, entry.previous)
+  newer = @origin_of(name, entry.previous, entry.copied)
+
+  // The next run relies on what this name holds, so the new file takes it only once it's durable.
+  @spare.save_with(name, add => {
+    @copy_from(older, name, Prefix {}, entry.previous, add)
+    @copy_from(newer, name, entry.previous, entry.copied, add)
+  })
+}
+
+// Where bytes that were copied before may be found, in the order that they're tried.
+type Origin = current | spare | source
+
+// A log isn't called lost while a failed read may be all that's wrong.
+fn Trees.origin_of(self, name: Str, from: Prefix, to: Prefix) -> Origin {
   var failure: io.Error? = none
-  if @current is some(current) {
-    is_filled = fills_from(current, name, fill) catch e {
+  for origin in Origin.all {
+    has_bytes = @has(origin, name, from, to) catch e {
       failure = e
-      false
+      continue
     }
 
-    if is_filled { return }
+    if has_bytes { return origin }
   }
 
-  if fills_from(@source, name, fill) { return }
   if failure is some(e) { fail e }
   fail Lost { name }
 }
 
-fn fills_from(tree: io.Folder, name: Str, fill: fn(io.File) fails Mismatch | io.Error) -> Bool {
-  origin = tree.open(name) catch io.Error { reason: :missing, .. } { return false }
-  fill(origin) catch Mismatch(_) { return false }
-  true
+// Whether this tree's file has the bytes that lead from one prefix to the other.
+fn Trees.has(self, origin: Origin, name: Str, from: Prefix, to: Prefix) -> Bool {
+  from == to or (@open(origin, name) is some(file) and from.read_on(file, to.size, _ => {}) == to)
 }
 
-fn copy_between(origin: io.File, from: Prefix, to: Prefix, add: fn([u8]) fails io.Error) {
-  if from.read_on(origin, to.size, add) != to { fail Mismatch {} }
+fn Trees.copy_from(
+  self,
+  origin: Origin,
+  name: Str,
+  from: Prefix,
+  to: Prefix,
+  add: fn([u8]) fails io.Error,
+) {
+  if from == to { return }
+  file = @open(origin, name) else fail @spare.error(name, :changed)
+  if from.read_on(file, to.size, add) != to { fail file.error(:changed) }
 }
 
-fn cut_back(file: io.File, size: Size) {
-  if file.size() > size { file.resize(size) }
+// Returns none if the tree has no such file.
+fn Trees.open(self, origin: Origin, name: Str) -> io.File? {
+  match origin {
+    :current => some((try @current).open(name))
+    :spare => some(@spare.open(name))
+    :source => some(@source.open(name))
+  } catch io.Error { reason: :missing, .. } {
+    none
+  }
 }
 
 // Appends the source's bytes up to `stop`, and returns the longer prefix. It fails unless the
