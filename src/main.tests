@@ -418,6 +418,15 @@ test "a run loses no record that either tree has, and mends a log that has them 
   })
 }
 
+test "a quick run doesn't bring back damage that a full one has mended" with scenarios {
+  with_two_cuts(() => {
+    Harm.older_record_changed.befall("b")
+    expect run_command("verify copy").exit_code == 1
+    expect extend_copy().exit_code == 0 and run_command("verify copy").exit_code == 0
+    expect run_command("extend --quick live copy").exit_code == 0 and copied("n/a") == both_records
+  })
+}
+
 // A plain model of the spec, which works on whole texts and shares no code with the program.
 table Center | file: Str {
   north      | "north"
