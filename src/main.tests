@@ -427,6 +427,26 @@ test "a quick run doesn't bring back damage that a full one has mended" with sce
   })
 }
 
+test "once a full run or verify has passed, no quick run shows damage" with scenarios {
+  set_time_limit(120s)
+  with_two_cuts(() => {
+    if each(false, true) { expect extend_copy().exit_code == 0 }
+    for side in each("a", "b", "a b").words() {
+      each(Harm.older_record_changed, :newer_record_changed, :cut_short, :removed).befall(side)
+    }
+
+    check = each("verify copy", "extend live copy")
+    if run_command(check).exit_code != 0 {
+      expect check == "verify copy" and extend_copy().exit_code == 0
+    }
+
+    for _ in 0..3 {
+      expect run_command("verify copy").exit_code == 0 and copied("n/a") == both_records
+      expect run_command("extend --quick live copy").exit_code == 0
+    }
+  })
+}
+
 // A plain model of the spec, which works on whole texts and shares no code with the program.
 table Center | file: Str {
   north      | "north"
