@@ -6,10 +6,6 @@
 - **What if a log is removed, cut short or rewritten?** SPEC.md only has logs that grow. The copy
   can then no longer be a prefix of its source, and may be all that's left of it. So it's kept as
   it is and reported, and the other logs go on.
-- **Should one full run check both trees?** It rereads only the tree that it puts on show. So if the
-  other is damaged, the next `--quick` run shows that damage, even after `verify` has passed. For
-  now it takes two full runs to mend both. Checking both would have each full run read half as much
-  again.
 
 ## Rules that must always hold
 1. Each copied file is an exact prefix of its source, and ends at a whole record.

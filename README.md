@@ -37,10 +37,10 @@ shared lock on the folder, as the last line does.
 | `extend SOURCE DESTINATION` | Makes a copy or extends it. It rereads what was copied before, to notice a rewritten log and to mend a damaged copy. |
 | `extend --quick …` | Rereads only the last 4 KB that was copied from each log, so it misses an edit before that, or damage inside the copy. It suits frequent runs, with a full one now and then. |
 | `extend --dry-run …` | Prints the same report, and changes nothing. |
-| `verify DESTINATION` | Checks a copy's checksums and references, without its source. |
+| `verify DESTINATION` | Checks a copy's references, and the checksums in both its trees, without its source. |
 
-If `verify` finds damage, run `extend` **twice** without `--quick`. A run mends only the tree that it
-puts on show, so after just one, a quick run would switch back to the damaged tree.
+If `verify` finds damage in a log, run `extend` without `--quick`. That mends the tree that it puts
+on show, and has the next run replace any damaged file in the other.
 
 It exits with 0 if all is well, even if some records are waiting. 1 means that a log needs
 attention, as standard error explains, and 2 that the command failed.

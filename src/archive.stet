@@ -43,6 +43,17 @@ pub fn Archive.load(take top: io.Folder) -> Archive {
 // Opens the tree of logs that's on show.
 pub fn Archive.current(self) -> io.Folder? { @top.subfolder("{(try @side).folder}/logs") }
 
+// Opens the tree of logs that's out of sight, if there is one.
+pub fn Archive.spare(self) -> io.Folder? {
+  some(@top.subfolder("{other_than(@side).folder}/logs")) catch io.Error { reason: :missing, .. } {
+    none
+  }
+}
+
+fn other_than(side: Side?) -> Side {
+  if side is some(:first) { :second } else { :first }
+}
+
 // Makes the survey's cut the one on show.
 pub fn Archive.advance(take self, source: io.Folder, found: Survey, check: Check = :full) {
   proved require identical(found.earlier, @manifest)
@@ -65,7 +76,7 @@ pub fn Archive.advance(take self, source: io.Folder, found: Survey, check: Check
   // the spare back on show.
   @top.sync()
 
-  side = if @side is some(:first) { Side.second } else { Side.first }
+  side = other_than(@side)
   @top.make_folders(side.folder)
   @top.make_folders("{side.folder}/logs", durable: false)
   on_show = @current() catch io.Error { reason: :missing, .. } { none }

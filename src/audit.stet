@@ -71,3 +71,25 @@ fn fault(found: Survey, log: Size, expected: Manifest) -> Text? {
   hold = try found.cut[log]
   "depends on a missing record, at record {hold.blocked.record}"
 }
+
+// Finds the damage that a quick run would put on show. It would notice and mend a spare file that's
+// missing or short, and an interrupted run can leave one.
+pub fn spare_faults(spare: io.Folder, expected: Manifest) -> List<Warning> {
+  expected.logs.filter_map((name, entry) => {
+    text = try spare_fault(spare, name, entry.previous)
+    some(Warning { text: "{names.spell(name)} {text}" })
+  })
+}
+
+fn spare_fault(spare: io.Folder, name: Str, trusted: Prefix) -> Text? {
+  if trusted.size == 0 { return none }
+  is_damaged = {
+    file = spare.open(name)
+    file.size() >= trusted.size and not trusted.begins(file)
+  } catch e {
+    if e.reason is :missing { return none }
+    return "can't be read in the tree that's out of sight: {e.reason}"
+  }
+
+  if is_damaged { "has changed in the tree that's out of sight" } else { none }
+}

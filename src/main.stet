@@ -74,7 +74,8 @@ fn verify(destination: Path) -> Outcome {
   _lock = top.lock(shared: true)
   saved = Archive.load(top)
   logs = saved.current() else fail archive.Refusal.not_a_copy
-  faults = audit.faults(logs, saved.manifest)
+  var faults = audit.faults(logs, saved.manifest)
+  if saved.spare() is some(tree) { faults.append(audit.spare_faults(tree, saved.manifest)) }
   Outcome {
     output: if faults.is_empty() { report.contents(saved.manifest) } else { "" },
     warnings: faults,

@@ -303,11 +303,11 @@ test "a quick run sees a change to the end of a log, and a full one sees any" wi
   })
 }
 
-test "two full runs mend both trees, so that no quick one brings the damage back" with scenarios {
+test "one full run is enough, even if both trees are damaged" with scenarios {
   with_logs([("live/a", "1 old\n")], () => {
     for _ in 0..2 { expect extend_copy().exit_code == 0 }
     for side in ["a", "b"] { write_file("copy/.logcut-{side}/logs/a", "1 bad\n") }
-    for options in ["", "", "--quick", "--quick"] {
+    for options in ["", "--quick", "--quick", ""] {
       expect run_command("extend {options} live copy").exit_code == 0 and copied("a") == "1 old\n"
     }
   })
@@ -444,6 +444,18 @@ test "once a full run or verify has passed, no quick run shows damage" with scen
       expect run_command("verify copy").exit_code == 0 and copied("n/a") == both_records
       expect run_command("extend --quick live copy").exit_code == 0
     }
+  })
+}
+
+test "verify names damage in the tree that's out of sight" with scenarios {
+  (harm, fault) = each(
+    (Harm.older_record_changed, "has changed in the tree that's out of sight"),
+    (Harm.unreadable, "can't be read in the tree that's out of sight: access is denied"),
+  )
+  with_two_cuts(() => {
+    harm.befall("a")
+    expect run_command("verify copy")
+      == CommandResult { exit_code: 1, stderr: "logcut: n/a {fault}\n" }
   })
 }
 
@@ -650,6 +662,7 @@ test "whatever fails, the copy is the earlier cut or the new one" with scenarios
 
     result = simulate(extend_copy)
     if each(false, true) { power_loss() }
+    expect rounds == 0 or run_command("verify copy").exit_code == 0
     expect shows(rounds + 1) or (result.exit_code != 0 and shows(rounds))
     expect_recovery(rounds + 1)
   })

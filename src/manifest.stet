@@ -4,8 +4,9 @@ import crc
 import ./numbers { Numbers }
 import ./prefix { Prefix }
 
-// `previous` is what the cut before this one had of the log. `is_rewritten` says that the source
-// didn't begin with the copy when they were last compared.
+// `previous` is how much of the log the other tree can be trusted to have. That's what the cut
+// before this one had, or nothing if that file was found damaged. `is_rewritten` says that the
+// source didn't begin with the copy when they were last compared.
 pub data Entry {
   copied: Prefix = Prefix {},
   tail_checksum: u64 = 0,

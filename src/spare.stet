@@ -44,7 +44,7 @@ pub fn Trees.extend(self, found: Survey, check: Check) -> Manifest {
       copied,
       tail_checksum,
       numbers: found.kept_numbers(log),
-      previous: earlier.copied,
+      previous: @trusted_part(source.name, earlier, check),
       is_rewritten: survey.is_rewritten(earlier, source.finding),
     }
 
@@ -110,6 +110,13 @@ fn Trees.rebuild(self, name: Str, entry: Entry) {
     @copy_from(older, name, Prefix {}, entry.previous, add)
     @copy_from(newer, name, entry.previous, entry.copied, add)
   })
+}
+
+// The tree on show is the next run's spare, and a quick run doesn't reread that. So a full run
+// does, and trusts none of a file that's damaged.
+fn Trees.trusted_part(self, name: Str, entry: Entry, check: Check) -> Prefix {
+  is_trusted = check is :quick or (@has(:current, name, Prefix {}, entry.copied) catch _ { false })
+  if is_trusted { entry.copied } else { Prefix {} }
 }
 
 // Where bytes that were copied before may be found, in the order that they're tried.
