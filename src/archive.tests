@@ -162,6 +162,15 @@ test "a folder that has other things in it is refused" {
   expect advance() fails Refusal.not_a_copy
 }
 
+test "a copy that has lost its link isn't taken for an interrupted first run" {
+  write("a", "1\n")
+  advance()
+  io.remove("live/a")
+  io.remove("copy/current")
+  expect advance() fails Refusal.not_a_copy
+  expect io.read_text("copy/.logcut-a/logs/a") == "1\n"
+}
+
 test "a link called current that leads to neither side is refused" {
   advance_twice()
   io.remove("copy/current")
