@@ -171,6 +171,21 @@ test "a copy that has lost its link isn't taken for an interrupted first run" {
   expect io.read_text("copy/.logcut-a/logs/a") == "1\n"
 }
 
+test "whichever part of a copy goes missing, the next run erases no log that's left" {
+  write("a", "1\n")
+  for _ in 0..each(1, 2, 3) { advance() }
+  io.remove("live/a")
+  lost =
+    each("current", ".logcut-a/manifest", ".logcut-b/manifest", ".logcut-a/logs", ".logcut-b/logs")
+  top = io.Folder.open_to_edit("copy")
+  top.remove_tree(lost)
+
+  was_there = Side.all.any(side => top.exists("{side.folder}/logs/a"))
+  advance() catch _ {}
+  expect not was_there
+    or Side.all.any(side => (top.read_text("{side.folder}/logs/a") catch _ { "" }) == "1\n")
+}
+
 test "a link called current that leads to neither side is refused" {
   advance_twice()
   io.remove("copy/current")
