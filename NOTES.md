@@ -37,4 +37,5 @@
 - The destination has to be new, empty or a copy, and apart from the source. Anything that's put
   inside its trees is removed. Runs on one destination take turns, and `verify` and a dry run
   wait for them.
+- A copy that has lost its link `current`, or whose manifest is damaged, is refused and left as it is.
 - If copied records are damaged and their source can't mend them, `extend` fails and removes none.

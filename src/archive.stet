@@ -89,6 +89,9 @@ pub fn Archive.advance(take self, source: io.Folder, found: Survey, check: Check
   @top.remove(next_link, durable: false)
   file_details.make_symlink_below(@top, next_link, side.folder)
   @top.rename(next_link, current_link)
+
+  // A copy has both sides from now on, so one that loses its link isn't taken for a new one.
+  if @side is none { @top.make_folders(Side.second.folder) }
 }
 
 fn save_manifest(top: io.Folder, side: Side, next: Manifest) {
