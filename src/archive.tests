@@ -226,6 +226,14 @@ test "a power cut doesn't leave the copy ahead of a source that its writer never
   expect copied("a") == "1\n2\n3\n" and io.read_text("live/a") == "1\n2\n3\n"
 }
 
+test "nor does it leave the copy with a new log whose name the source has lost" {
+  advance_twice()
+  io.open_to_write("live/b", durable: false).add("1\n")
+  advance()
+  Disk.restart(0)
+  expect copied("b") == "1\n" and io.exists("live/b")
+}
+
 // Lets this many of the disk's calls through, and fails the next.
 fn advance_with_fault(calls: Int) { advance_around(() => Disk.failing_calls = [calls]) }
 
