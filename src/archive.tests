@@ -234,6 +234,23 @@ test "nor does it leave the copy with a new log whose name the source has lost" 
   expect copied("b") == "1\n" and io.exists("live/b")
 }
 
+test "the source has all that's shown after a power cut, however its writer put it there" {
+  advance_twice()
+  live = io.Folder.open_to_edit("live")
+  name = each("a", "b", "n/b", "n/m/b")
+  if name.cut_last('/') is (folder, some(_)) { live.make_folders(folder, durable: false) }
+  if each(false, true) {
+    live.save(name, "1\n2\n3\n", durable: false)
+  } else {
+    live.open_to_write(name, durable: false).write_at(0, "1\n2\n3\n")
+  }
+
+  advance()
+  Disk.restart(each(0..10))
+  expect io.Folder.open_to_read("copy/current/logs").read_text(name) == "1\n2\n3\n"
+  expect io.Folder.open_to_read("live").read_text(name) == "1\n2\n3\n"
+}
+
 // Lets this many of the disk's calls through, and fails the next.
 fn advance_with_fault(calls: Int) { advance_around(() => Disk.failing_calls = [calls]) }
 
