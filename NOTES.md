@@ -32,7 +32,8 @@
 - Links, pipes and devices are skipped with a warning. Empty folders, modes and times aren't copied,
   and the copy is private to the user who makes it.
 - A log that's held at its first record is copied as an empty file.
-- A log is synced before its records are shown, so that a power cut can't leave the copy ahead of it.
+- A log and its folders are synced before its records are shown, so that a power cut can't leave the
+  copy ahead of it.
 - If a log's new records change between their tracing and their copying, the run fails.
 - The destination has to be new, empty or a copy, and apart from the source. Anything that's put
   inside its trees is removed. Runs on one destination take turns, and `verify` and a dry run

@@ -20,7 +20,7 @@ pub fn Trees.extend(self, found: Survey, check: Check) -> Manifest {
 
   @prepare(Set.of(found.sources.filter(source => source.is_in_cut()).map(source => source.name)))
 
-  var next = Manifest {}
+  var next = Manifest {}, grown = List<Text>()
   for log, source in found.sources {
     invariant every done in 0..log {
       if found.sources[done].is_in_cut() {
@@ -38,6 +38,7 @@ pub fn Trees.extend(self, found: Survey, check: Check) -> Manifest {
     if source.finding is :traced(traced) and found.stop(log) > copied.size {
       copied = append_traced(file, @source.open(source.name), copied, found.stop(log), traced.seen)
       tail_checksum = prefix.tail_checksum(file, copied.size)
+      grown.push(source.name)
     }
 
     next.logs[source.name] = Entry {
@@ -51,7 +52,21 @@ pub fn Trees.extend(self, found: Survey, check: Check) -> Manifest {
     file.close()
   }
 
+  @sync_names(grown)
   next
+}
+
+// Otherwise a power cut could take these logs' names from the source, and leave them in the copy.
+fn Trees.sync_names(self, logs: [Text]) {
+  var folders = Set<Text>()
+  for name in logs { folders.extend(names.folders_above(name)) }
+  for folder in folders { sync_if_able(() => @source.subfolder(folder).sync()) }
+  if not logs.is_empty() { sync_if_able(() => @source.sync()) }
+}
+
+// A disk that can't be written may have no sync, and has nothing to lose.
+fn sync_if_able(sync: fn() fails io.Error) {
+  sync() catch io.Error { reason: :invalid | :unsupported | :read_only, .. } {}
 }
 
 // Makes the folders that these files need, and removes everything else.
@@ -183,8 +198,7 @@ fn append_traced(
     fail source.error(:changed)
   }
 
-  // Otherwise a power cut could take these records from the source, and leave them in the copy. A
-  // disk that can't be written may have no sync, and has nothing to lose.
-  source.sync() catch io.Error { reason: :invalid | :unsupported | :read_only, .. } {}
+  // Otherwise a power cut could take these records from the source, and leave them in the copy.
+  sync_if_able(() => source.sync())
   longer
 }
