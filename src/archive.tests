@@ -193,6 +193,16 @@ test "a link called current that leads to neither side is refused" {
   expect advance() fails Refusal.not_a_copy
 }
 
+test "a disk that ignores case doesn't let one log overwrite another" {
+  Disk.ignores_case = true
+  write("A", "1 first\n")
+  advance()
+  io.remove("live/A")
+  write("a", "1 second\n")
+  expect advance() fails io.Error { reason: :exists, .. }
+  expect copied("A") == "1 first\n"
+}
+
 test "the top of a new disk can hold a copy" {
   io.make_folders("copy/lost+found")
   advance_twice()
