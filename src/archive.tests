@@ -203,6 +203,22 @@ test "a disk that ignores case doesn't let one log overwrite another" {
   expect copied("A") == "1 first\n"
 }
 
+test "whatever names a disk confuses, each log on show has its own records" {
+  Disk.ignores_case = true
+  logs = each(("A", "a"), ("a", "A"), ("N/a", "n/a"), ("N/a", "n/b"), ("é", "É"), ("N", "n/a"))
+  write(logs.0, "1 first\n")
+  for _ in 0..each(1, 2) { advance() }
+  io.remove_tree("live")
+  write(logs.1, "1 second\n")
+  for _ in 0..3 {
+    advance() catch io.Error(_) {}
+    saved = Archive.load(io.Folder.open_to_read("copy"))
+    shown = saved.current() else panic("a cut has been shown")
+    expect shown.read_text(logs.0) == "1 first\n"
+    expect not saved.manifest.logs.has(logs.1) or shown.read_text(logs.1) == "1 second\n"
+  }
+}
+
 test "the top of a new disk can hold a copy" {
   io.make_folders("copy/lost+found")
   advance_twice()
