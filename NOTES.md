@@ -29,6 +29,7 @@
   lasts until the log is put back. So a log must keep its name: rotate by starting a new one.
 - A removed log gets a warning, and needs attention only if every log is gone.
 - A log isn't copied if it needs a folder where the copy has a file, or the other way around.
+- If the destination can't tell two logs' names apart, as when it ignores case, `extend` fails.
 - Links, pipes and devices are skipped with a warning. Empty folders, modes and times aren't copied,
   and the copy is private to the user who makes it.
 - A log that's held at its first record is copied as an empty file.

@@ -69,22 +69,23 @@ fn sync_if_able(sync: fn() fails io.Error) {
   sync() catch io.Error { reason: :invalid | :unsupported | :read_only, .. } {}
 }
 
-// Makes the folders that these files need, and removes everything else.
+// Makes those of these files that are missing, and their folders, and removes everything else.
 fn Trees.prepare(self, files: Set<Text>) {
-  var folders = Set<Text>()
+  var folders = Set<Text>(), found = Set<Text>()
   for name in files { folders.extend(names.folders_above(name)) }
 
   for entry in @spare.walk(enter: folder => folders.has(folder)) {
-    is_wanted = match entry.stat.kind {
-      :folder => folders.has(entry.name)
-      :file => files.has(entry.name)
-      else => false
+    if entry.stat.kind is :file and files.has(entry.name) {
+      found.add(entry.name)
+    } else if entry.stat.kind is not :folder or not folders.has(entry.name) {
+      @spare.remove_tree(entry.name, durable: false)
     }
-
-    if not is_wanted { @spare.remove_tree(entry.name, durable: false) }
   }
 
   for folder in folders { @spare.make_folders(folder, durable: false) }
+
+  // This fails where two logs would share a file, as on a disk that ignores case.
+  for name in files.difference(found) { @spare.create_new(name, replacing: none).close() }
 }
 
 // Makes the spare's file equal to the current cut's, and opens it. It may have the only good copy
@@ -96,20 +97,20 @@ fn Trees.catch_up(self, name: Str, entry: Entry, check: Check) -> io.File {
     false
   }
 
-  if not is_extendable {
-    @rebuild(name, entry)
-    return @spare.open_to_write(name, create: false)
+  if not is_extendable { @rebuild(name, entry) }
+
+  file = @spare.open_to_write(name, create: false)
+  if is_extendable {
+    if file.size() > previous.size { file.resize(previous.size) }
+    @copy_from(:current, name, previous, copied, chunk => file.add(chunk))
   }
 
-  file = @spare.open_to_write(name, durable: false)
-  if file.size() > previous.size { file.resize(previous.size) }
-  @copy_from(:current, name, previous, copied, chunk => file.add(chunk))
   file
 }
 
 // Extending a file that has a second hard link would change somebody's snapshot.
 fn Trees.can_extend(self, name: Str, previous: Prefix, check: Check) -> Bool {
-  file = file_details.metadata_in(@spare, name) else return previous.size == 0
+  file = file_details.metadata_in(@spare, name) else return false
   file.links == 1 and match check {
     :full => @has(:spare, name, Prefix {}, previous)
     :quick => file.size >= previous.size
