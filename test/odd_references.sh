@@ -11,5 +11,17 @@ try() {
 }
 
 mkdir live
-{ printf '1 ack='; repeat a/; echo a:1; } > live/log
+for word in a/ a: %2Fa %FF ack= 'b:1 ack='; do
+  { printf '1 ack=a'; repeat "$word"; echo a:1; } > live/log
+  try
+done
+
+# Many logs are held back, beside as many links.
+python3 -c '
+import os
+for n in range(60000):
+    with open(f"live/log{n}", "w") as log:
+        log.write(f"1 ack=none{n}:1\n")
+    os.symlink("log", f"live/link{n}")
+'
 try
