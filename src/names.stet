@@ -34,3 +34,13 @@ pub fn folders_above(name: Str) -> List<Text> {
 
   folders
 }
+
+// Returns the name up to its first step that isn't one of these folders. Any record can make up a
+// name with a million steps, so this looks no deeper than the folders go.
+pub fn first_outside(name: Str, folders: Set<Text>) -> Str {
+  for at, byte in name.bytes {
+    if byte == '/' and not folders.has(name[..at]) { return name[..at] }
+  }
+
+  name
+}

@@ -38,7 +38,7 @@ pub type Survey {
   pub readonly logs: List<Log>,
   pub readonly cut: List<Hold?>,
   pub readonly unlisted: Map<Text, io.Error>,
-  pub readonly skipped: List<Text>,
+  pub readonly skipped: Set<Text>,
   pub readonly noted_lengths: ProofOnly<Map<Text, Size>>,
   pub readonly earlier: ProofOnly<Manifest>,
 }
@@ -48,7 +48,13 @@ pub type Survey {
   claim cut.is_consistent(@logs, @cut) and cut.are_explained(@logs, @cut)
   claim cut.is_latest(@logs, @cut)
 
-data Listing { lengths: Map<Text, Size>, unlisted: Map<Text, io.Error>, skipped: List<Text> }
+// `folders` has those that were read, and `unlisted` the others.
+data Listing {
+  lengths: Map<Text, Size> = Map(),
+  folders: Set<Text> = Set(),
+  unlisted: Map<Text, io.Error> = Map(),
+  skipped: Set<Text> = Set(),
+}
 
 pub fn Survey.of(top: io.Folder, earlier: Manifest, check: Check = :full) -> Survey {
   claim never uses files except [files.read]
@@ -84,11 +90,11 @@ fn Survey.within(take listing: Listing, top: io.Folder, earlier: Manifest, check
     spec names_before = catalog.names
     name = copy catalog.names[sources.size]
     entry = earlier.logs.get(name) else Entry {}
-    folders = names.folders_above(name)
     (finding, traced_log) = if listing.lengths.get(name) is not some(length) {
-      failure = folders.filter_map(folder => listing.unlisted.get(folder)).first()
+      failure = listing.unlisted.get(names.first_outside(name, listing.folders))
       (if failure is some(e) { Finding.unreadable(e) } else { Finding.absent }, none)
-    } else if copied_folders.has(name) or folders.any(folder => earlier.logs.has(folder)) {
+    } else if copied_folders.has(name)
+        or names.folders_above(name).any(folder => earlier.logs.has(folder)) {
       (Finding.name_taken, none)
     } else {
       trace_log(top, name, length, entry, check, edit catalog) catch e {
@@ -125,13 +131,13 @@ fn Survey.within(take listing: Listing, top: io.Folder, earlier: Manifest, check
 
 // Every length is noted before any log is read, so that they're as close in time as they can be.
 fn note_lengths(top: io.Folder) -> Listing {
-  var listing = Listing { lengths: Map(), unlisted: Map(), skipped: [] }
+  var listing = Listing {}
   entries = top.walk(enter: _ => true, on_failure: (folder, e) => listing.unlisted[copy folder] = e)
   for entry in entries {
     match entry.stat.kind {
       :file => listing.lengths[entry.name] = Size(entry.stat.size)
-      :folder => {}
-      else => listing.skipped.push(entry.name)
+      :folder => if not listing.unlisted.has(entry.name) { listing.folders.add(entry.name) }
+      else => listing.skipped.add(entry.name)
     }
   }
 
