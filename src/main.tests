@@ -250,6 +250,16 @@ test "a reference to a link needs attention, though the link alone doesn't" with
   })
 }
 
+test "a reference to a log behind a linked folder needs attention" with scenarios {
+  with_logs([("live/real/a", "1\n"), ("live/b", "1 ack=n/a:1\n")], () => {
+    main_host().run_function(
+      () => file_details.make_symlink_below(io.Folder.open_to_edit("live"), "n", "real")
+    )
+    result = extend_copy()
+    expect result.exit_code == 1 and result.stderr.ends_with("logcut: b: stuck without n/a:1\n")
+  })
+}
+
 test "a run that can't mend the copy says so, and leaves it on show" with scenarios {
   with_logs([("live/a", "1\n2\n")], () => {
     expect extend_copy().exit_code == 0
