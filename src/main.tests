@@ -260,6 +260,28 @@ test "a reference to a log behind a linked folder needs attention" with scenario
   })
 }
 
+test "a log that a run can't reach isn't said not to exist, wherever the way is barred"
+    with scenarios {
+  (barred, is_link) = (each("n", "n/m", "n/m/a"), each(false, true))
+  with_logs(
+    [("live/n/m/a", "1\n"), ("live/b", "1 ack=n/m/a:1\n"), ("live/c", "1 ack=z/a:1\n")],
+    () => {
+      main_host().run_function(() => if is_link {
+        live = io.Folder.open_to_edit("live")
+        live.rename(barred, "{barred}-moved")
+        file_details.make_symlink_below(live, barred, "{barred.cut_last('/').1 else barred}-moved")
+      } else {
+        deny_access("live", barred)
+      })
+
+      result = extend_copy()
+      expect result.exit_code == 1
+      expect result.stdout.contains("n/m/a:1, which b:1 acknowledges: that log can't be copied")
+      expect result.stdout.contains("z/a:1, which c:1 acknowledges: there's no such log")
+    },
+  )
+}
+
 test "a run that can't mend the copy says so, and leaves it on show" with scenarios {
   with_logs([("live/a", "1\n2\n")], () => {
     expect extend_copy().exit_code == 0
