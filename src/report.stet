@@ -73,7 +73,7 @@ fn absence(found: Survey, missing: Reference) -> Absence {
   match source.finding {
     :traced(traced) => if traced.damage is none { :not_written } else { :log_damaged }
     :absent if source.earlier is not none => :log_removed
-    :absent if not found.skipped.has(source.name) => :no_log
+    :absent if not found.skips(source.name) => :no_log
     :absent | :unreadable(_) | :name_taken | :rewritten => :log_not_copied
   }
 }

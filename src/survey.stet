@@ -31,14 +31,15 @@ pub type Finding =
 pub data Source { name: Text, earlier: Entry?, finding: Finding }
 
 // `sources`, `logs` and `cut` have an item for each log that's in the tree, is in the earlier copy
-// or is referred to. `unlisted` has the folders that couldn't be read, and `skipped` the links,
-// pipes and devices.
+// or is referred to. `folders` has the folders that were read, `unlisted` those that couldn't be,
+// and `skipped` the links, pipes and devices.
 pub type Survey {
   pub readonly sources: List<Source>,
   pub readonly logs: List<Log>,
   pub readonly cut: List<Hold?>,
   pub readonly unlisted: Map<Text, io.Error>,
   pub readonly skipped: Set<Text>,
+  folders: Set<Text>,
   pub readonly noted_lengths: ProofOnly<Map<Text, Size>>,
   pub readonly earlier: ProofOnly<Manifest>,
 }
@@ -48,7 +49,6 @@ pub type Survey {
   claim cut.is_consistent(@logs, @cut) and cut.are_explained(@logs, @cut)
   claim cut.is_latest(@logs, @cut)
 
-// `folders` has those that were read, and `unlisted` the others.
 data Listing {
   lengths: Map<Text, Size> = Map(),
   folders: Set<Text> = Set(),
@@ -124,6 +124,7 @@ fn Survey.within(take listing: Listing, top: io.Folder, earlier: Manifest, check
     logs,
     unlisted: listing.unlisted,
     skipped: listing.skipped,
+    folders: listing.folders,
     noted_lengths: proof_only(listing.lengths),
     earlier: proof_only(earlier),
   }
@@ -258,6 +259,9 @@ pub fn Survey.kept_numbers(self, log: Size) -> Numbers {
   hold = @cut[log] else return @logs[log].numbers
   @logs[log].numbers.through(hold.blocked.record - 1)
 }
+
+// Whether a link, a pipe or a device has this name, or that of a folder above it.
+pub fn Survey.skips(self, name: Str) -> Bool { @skipped.has(names.first_outside(name, @folders)) }
 
 // A log has a file in the new cut, even an empty one, unless it has never been read.
 pub fn Source.is_in_cut(self) -> Bool { @earlier is not none or @finding is :traced(_) }
