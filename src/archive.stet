@@ -63,6 +63,15 @@ pub fn Archive.advance(take self, source: io.Folder, found: Survey, check: Check
   claim before io.Folder.sync_tree(_, _) { Trees.extend returned _ }
   claim before Trees.extend(_, _, _) { io.Folder.sync returned _ }
 
+  // The side that it's switched to is the one that was synced, and wasn't on show.
+  claim before file_details.make_symlink_below(_, _, target) {
+    io.Folder.sync_tree(_, target) returned _ and target != (old @side)?.folder
+  }
+
+  claim before io.Folder.sync_tree(_, folder) {
+    any save_manifest(_, side, _) returned _ { side.folder == folder }
+  }
+
   // Before that, it's given a manifest that describes the cut and takes nothing back.
   claim before io.Folder.sync_tree(_, _) { save_manifest returned _ }
   claim before save_manifest(_, _, next) {
