@@ -91,30 +91,25 @@ fn Trees.prepare(self, files: Set<Text>) {
 // Makes the spare's file equal to the current cut's, and opens it. It may have the only good copy
 // of some bytes, so none is dropped until it has been found elsewhere.
 fn Trees.catch_up(self, name: Str, entry: Entry, check: Check) -> io.File {
-  Entry { previous, copied, .. } = entry
-  is_extendable = (@can_extend(name, previous, check)
-      and @has(:current, name, previous, copied)) catch _ {
-    false
-  }
-
+  is_extendable = @can_extend(name, entry, check) catch _ { false }
   if not is_extendable { @rebuild(name, entry) }
 
   file = @spare.open_to_write(name, create: false)
   if is_extendable {
-    if file.size() > previous.size { file.resize(previous.size) }
-    @copy_from(:current, name, previous, copied, chunk => file.add(chunk))
+    if file.size() > entry.previous.size { file.resize(entry.previous.size) }
+    @copy_from(:current, name, entry.previous, entry.copied, chunk => file.add(chunk))
   }
 
   file
 }
 
-// Extending a file that has a second hard link would change somebody's snapshot.
-fn Trees.can_extend(self, name: Str, previous: Prefix, check: Check) -> Bool {
+// Whether the spare has the older bytes, and the tree on show the newer. Extending a file that has
+// a second hard link would change somebody's snapshot.
+fn Trees.can_extend(self, name: Str, entry: Entry, check: Check) -> Bool {
   file = file_details.metadata_in(@spare, name) else return false
-  file.links == 1 and match check {
-    :full => @has(:spare, name, Prefix {}, previous)
-    :quick => file.size >= previous.size
-  }
+  if file.links > 1 or file.size < entry.previous.size { return false }
+  if check is :full and not @has(:spare, name, Prefix {}, entry.previous) { return false }
+  @has(:current, name, entry.previous, entry.copied)
 }
 
 fn Trees.rebuild(self, name: Str, entry: Entry) {
