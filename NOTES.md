@@ -6,6 +6,17 @@
 - **What if a log is removed, cut short or rewritten?** SPEC.md only has logs that grow. The copy
   can then no longer be a prefix of its source, and may be all that's left of it. So it's kept as
   it is and reported, and the other logs go on.
+- **Should a run look past the record that it blames?** It names one missing record for each held
+  log. If that one may still arrive, the exit code is 0, even if the log also refers to a skipped
+  number. That shows only once the first has come. A run could report every such reference at once.
+- **Should a copied log that's replaced by a link need attention?** It counts as removed, which is a
+  warning with exit 0. That suits logs that are archived, but a folder that's moved to another disk
+  and linked back is no longer copied.
+- **Should a line have a longest size?** SPEC.md gives none, so an unfinished line is held in memory
+  and gets no warning. A huge file with no newline, such as a preallocated one, can use up memory
+  and so stop the whole run.
+- **Should a damaged manifest be mended?** The other tree's is one cut older, so using it could take
+  records back. For now the copy is refused, and a new one has to be started beside it.
 
 ## Rules that must always hold
 1. Each copied file is an exact prefix of its source, and ends at a whole record.
@@ -22,7 +33,7 @@
   until the source is mended, since nobody can tell what it refers to.
 - Records that refer to each other, or forward, are fine. They're copied once all of them are there.
 - A reference to a log that doesn't exist just waits. One to a skipped number, or to a record that
-  a damaged, unreadable or removed log keeps out, needs attention.
+  a damaged, unreadable, linked or removed log keeps out, needs attention once it's the one blamed.
 - A log that can't be read stays as it was copied, and holds back only what refers to it.
 - So does one that shrinks between the noting of its length and its tracing. It needs attention.
 - No new reference to a rewritten log is met, since its numbers may now mean other records. That
@@ -40,4 +51,5 @@
   inside its trees is removed. Runs on one destination take turns, and `verify` and a dry run
   wait for them.
 - A copy that has lost its link `current`, or whose manifest is damaged, is refused and left as it is.
-- If copied records are damaged and their source can't mend them, `extend` fails and removes none.
+- A damaged file is mended from the other tree or from the source. If they can't mend it, `extend`
+  fails and removes no record. It also fails if it isn't allowed to write part of its copy.

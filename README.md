@@ -49,10 +49,11 @@ attention, as standard error explains, and 2 that the command failed.
 The destination has two trees. A run extends the one that's out of sight, syncs it and switches the
 link `current`, so a crash never leaves half a cut. That takes twice the logs' space.
 
-Memory is about 75 bytes for each reference that isn't copied yet (for `verify`, each reference),
-plus the longest record and a little for each gap in the numbers. A first copy of 2 GB, with 30
-million records and 10 million references, took 4 s and 740 MB, and the second tree 2 s more. After
-that, a run with nothing new took 0.6 s, or 5 ms with `--quick`.
+Memory is about 75 bytes for each reference that isn't copied yet (for `verify`, each reference), as
+much for each gap in the numbers, and 400 for each missing log that's referred to. Add the longest
+line, even an unfinished one. A first copy of 2 GB, with 30 million records and 10 million
+references, took 3 s and 740 MB, and the second tree 2 s more. After that, a run with nothing new
+took 0.9 s, or 5 ms with `--quick`.
 
 ## What's proved
 These are about the bytes that a run reads from each log. src/records.stet says what the records and
@@ -72,8 +73,11 @@ references in some bytes are.
 - **The whole copy.** Suppose that the earlier copy was consistent and matched its manifest, as an
   empty one does. Then the same holds once the cut's bytes are added, for the old records as well as
   the new (src/whole_copy.stet).
-- **Writing.** `current` is switched only after the other tree has been extended, given its manifest
-  and synced. `verify` and a dry run only read and lock.
+- **Writing.** `current` is switched only to the tree that wasn't on show, and only after that tree
+  has been given its manifest and synced, and the logs have been extended. `verify` and a dry run
+  only read and lock.
+- **Verifying.** The tree on show passes only if each log in the manifest was read, and had the
+  manifest's size and checksum.
 
 The proofs stop at the files. They don't show that the bytes that were read are the source's, or
 that the files on disk hold the bytes that were chosen. They also rely on `names.parse` to turn the
@@ -88,9 +92,11 @@ the destination.
 - decoding names, and that a saved manifest reads back
 - that each file on disk is a prefix of its source and keeps what it had, and that the source is
   left as it was
-- that a kill, a power cut or a disk fault leaves a whole cut, and that a damaged copy is mended
+- that a kill, a power cut or a disk fault leaves a whole cut
+- that a damaged copy is mended, that mending loses no record, and that once a full run or `verify`
+  has passed, no quick run shows earlier damage
 - that runs take turns, and that `verify` sees one whole cut while they go on
-- what `verify` finds, the report's words and the exit codes
+- what else `verify` finds, the report's words and the exit codes
 
 The tests compare whole runs with plain models, on logs that grow and on logs that are removed,
 rewritten or garbled. On a simulated machine they try kills, power cuts and disk faults, and change
