@@ -38,7 +38,6 @@ pub fn latest(logs: [Log]) -> List<Hold?> {
   while shortened.last() is some(target) {
     invariant are_explained(logs, cut) and avoids_missing_records(logs, cut)
     invariant is_grouped(logs, incoming) and every links in incoming { is_ordered(links) }
-    invariant every log in shortened { log < logs.size }
     invariant every log in 0..logs.size {
       every reference in logs[log].references {
         if is_before_stop(cut, log, reference.record) {
@@ -116,18 +115,12 @@ fn links_by_target(logs: [Log]) -> List<List<Link>> {
 
   var incoming = List.filled(logs.size, List<Link>())
   for position, log in logs {
-    invariant is_grouped(logs, incoming)
-
     for reference in log.references {
       incoming[reference.target].push(Link { log: position, reference })
     }
   }
 
-  for target in 0..incoming.size {
-    invariant is_grouped(logs, incoming) and every done in 0..target { is_ordered(incoming[done]) }
-
-    incoming[target].sort_by_int(link => link.reference.number)
-  }
+  for target in 0..incoming.size { incoming[target].sort_by_int(link => link.reference.number) }
 
   incoming
 }

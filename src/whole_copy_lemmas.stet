@@ -79,6 +79,7 @@ proof fn new_records_are_supported(found: Survey, after: Files, next: Manifest, 
         and records.has_record(file_of(after, name), reference.number)
     }
   } by {
+    // This is what lets the consistency of the cut apply to the reference.
     prove cut.is_before_stop(found.cut, log, reference.record)
     prove reference.target < found.sources.size
       and found.kept_numbers(reference.target).includes(reference.number)
