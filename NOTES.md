@@ -50,6 +50,6 @@
 - The destination has to be new, empty or a copy, and apart from the source. Anything that's put
   inside its trees is removed. Runs on one destination take turns, and `verify` and a dry run
   wait for them.
-- A copy that has lost its link `current`, or whose manifest is damaged, is refused and left as it is.
+- A copy that has lost its link `current`, or has a damaged manifest, is refused and left as it is.
 - A damaged file is mended from the other tree or from the source. If they can't mend it, `extend`
   fails and removes no record. It also fails if it isn't allowed to write part of its copy.
