@@ -282,6 +282,27 @@ test "a log that a run can't reach isn't said not to exist, wherever the way is 
   )
 }
 
+const in_its_way = "no longer copied, as a link, pipe or device is in its way"
+
+test "a copied folder that's moved and linked back needs attention" with scenarios {
+  with_logs([("live/north/a", "1\n"), ("live/b", "1\n")], () => {
+    expect extend_copy().exit_code == 0
+    write_file("live/north/a", "1\n2\n")
+    main_host().run_function(() => {
+      io.rename("live/north", "disk")
+      file_details.make_symlink("../disk", "live/north")
+    })
+
+    expect extend_copy() == CommandResult {
+      exit_code: 1,
+      stdout: "copied 0 records (0 bytes)\n",
+      stderr: "logcut: north: skipped, as it isn't a regular file\nlogcut: north/a: {in_its_way}\n",
+    }
+
+    expect copied("north/a") == "1\n"
+  })
+}
+
 test "a run that can't mend the copy says so, and leaves it on show" with scenarios {
   with_logs([("live/a", "1\n2\n")], () => {
     expect extend_copy().exit_code == 0
