@@ -303,6 +303,90 @@ test "a copied folder that's moved and linked back needs attention" with scenari
   })
 }
 
+type Obstacle = link | broken_link | pipe
+
+// Moves a part of the source to "moved", and leaves this in its place.
+fn Obstacle.displace(self, name: Str) {
+  main_host().run_function(() => {
+    top: Path = "live"
+    path = top.inside(name) else panic("the name stays below the top")
+    io.rename(path, "moved")
+    match self {
+      :link => file_details.make_symlink("/here/moved", path)
+      :broken_link => file_details.make_symlink("nowhere", path)
+      :pipe => file_details.make_pipe(path, 0x180)
+    }
+  })
+}
+
+fn remove_obstacle(name: Str, puts_back: Bool) {
+  main_host().run_function(() => {
+    here = io.Folder.open_to_edit(".")
+    here.remove("live/{name}")
+    if puts_back { here.rename("moved", "live/{name}") }
+  })
+}
+
+test "a copied log needs attention for just as long as anything is in its way" with scenarios {
+  set_time_limit(120s)
+  (barred, first) = (each("n", "n/m", "n/m/a"), each("", "1\n"))
+  with_logs([("live/n/m/a", first), ("live/b", "")], () => {
+    expect extend_copy().exit_code == 0
+    write_file("live/n/m/a", "1\n2\n")
+    each(Obstacle.all).displace(barred)
+
+    skipped = "logcut: {barred}: skipped, as it isn't a regular file\n"
+    for options in ["--dry-run", "", "--quick", ""] {
+      result = run_command("extend {options} live copy")
+      expect result.exit_code == 1 and result.stderr == "{skipped}logcut: n/m/a: {in_its_way}\n"
+      expect copied("n/m/a") == first
+    }
+
+    comes_back = each(false, true)
+    remove_obstacle(barred, comes_back)
+    result = extend_copy()
+    removed = "logcut: n/m/a: removed from the source, so its copy stays as it is\n"
+    expect result.exit_code == 0 and result.stderr == if comes_back { "" } else { removed }
+    expect copied("n/m/a") == if comes_back { "1\n2\n" } else { first }
+  })
+}
+
+test "only the records that weren't copied are kept out by what's in a log's way" with scenarios {
+  with_logs([("live/n/a", "1\n3\n")], () => {
+    expect extend_copy().exit_code == 0
+    is_rewritten = each(false, true)
+    if is_rewritten {
+      write_file("live/n/a", "7\n")
+      expect extend_copy().exit_code == 1
+    }
+
+    Obstacle.link.displace(each("n", "n/a"))
+    for number in 2..=4 { write_file("live/b{number}", "1 ack=n/a:{number}\n") }
+    result = extend_copy()
+    reason = if is_rewritten { "has been rewritten" } else { "skips that number" }
+    expect result.stdout.contains("n/a:2, which b2:1 acknowledges: that log {reason}\n")
+    expect copied("b3") == if is_rewritten { "" } else { "1 ack=n/a:3\n" }
+    expect result.stdout.contains("n/a:4, which b4:1 acknowledges: that log can't be copied\n")
+  })
+}
+
+test "what's in no copied log's way is only a warning, even beside a removed log" with scenarios {
+  name = each("a", "m/n", "n/ab", "n/a/b", "na")
+  with_logs([("live/n/a", "1\n"), ("live/b", "1\n")], () => {
+    expect extend_copy().exit_code == 0
+    remove_file("live/n/a")
+    write_file("live/{name}", "1\n")
+    each(Obstacle.all).displace(name)
+
+    result = extend_copy()
+    expect result.exit_code == 0 and result.stderr == """
+      logcut: {name}: skipped, as it isn't a regular file
+      logcut: n/a: removed from the source, so its copy stays as it is
+
+      """
+  })
+}
+
 test "a run that can't mend the copy says so, and leaves it on show" with scenarios {
   with_logs([("live/a", "1\n2\n")], () => {
     expect extend_copy().exit_code == 0
