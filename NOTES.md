@@ -9,9 +9,6 @@
 - **Should a run look past the record that it blames?** It names one missing record for each held
   log. If that one may still arrive, the exit code is 0, even if the log also refers to a skipped
   number. That shows only once the first has come. A run could report every such reference at once.
-- **Should a copied log that's replaced by a link need attention?** It counts as removed, which is a
-  warning with exit 0. That suits logs that are archived, but a folder that's moved to another disk
-  and linked back is no longer copied.
 - **Should a line have a longest size?** SPEC.md gives none, so an unfinished line is held in memory
   and gets no warning. A huge file with no newline, such as a preallocated one, can use up memory
   and so stop the whole run.
@@ -26,6 +23,7 @@
 5. A kill, a power cut or a full disk leaves the whole earlier cut or the whole new one.
 6. The record that's blamed for holding a log back really is missing.
 7. The source is never changed.
+8. If `extend` exits with 0, no copied log has a link, pipe or device in its way.
 
 ## Other rules
 - A last line with no newline isn't a record yet.
@@ -43,6 +41,9 @@
 - If the destination can't tell two logs' names apart, as when it ignores case, `extend` fails.
 - Links, pipes and devices are skipped with a warning. Empty folders, modes and times aren't copied,
   and the copy is private to the user who makes it.
+- A copied log needs attention on every run while one of those is at its path, or at a folder above
+  it. Its copy stays, and a reference beyond that gets the reason "that log can't be copied". If the
+  file comes back, copying goes on. If the link is just deleted, it's a removed log.
 - A log that's held at its first record is copied as an empty file.
 - A log and its folders are synced before its records are shown, so that a power cut can't leave the
   copy ahead of it.

@@ -68,13 +68,14 @@ table Absence    | may_arrive: Bool | text: Str {
 
 fn absence(found: Survey, missing: Reference) -> Absence {
   source = found.sources[missing.target]
+  is_beyond_copy = source.earlier is not some(entry) or missing.number > entry.numbers.last()
+  if is_beyond_copy and found.skips(source.name) { return :log_not_copied }
   if survey.is_rewritten(source.earlier else Entry {}, source.finding) { return :log_rewritten }
   if missing.number < found.logs[missing.target].numbers.last() { return :skipped_number }
   match source.finding {
     :traced(traced) => if traced.damage is none { :not_written } else { :log_damaged }
-    :absent if source.earlier is not none => :log_removed
-    :absent if not found.skips(source.name) => :no_log
-    :absent | :unreadable(_) | :name_taken | :rewritten => :log_not_copied
+    :absent => if source.earlier is none { :no_log } else { :log_removed }
+    :unreadable(_) | :name_taken | :rewritten => :log_not_copied
   }
 }
 
@@ -93,7 +94,10 @@ pub fn warnings(found: Survey) -> List<Warning> {
   // Old logs are removed as a matter of course. If they all go, a disk may not be mounted.
   has_any_log = found.sources.any(source => source.finding is not :absent)
   for log, source in found.sources {
-    if trouble(source) is some(text) {
+    if source.earlier is not none and found.skips(source.name) {
+      text = "no longer copied, as a link, pipe or device is in its way"
+      all.push(Warning { text: "{names.spell(source.name)}: {text}" })
+    } else if trouble(source) is some(text) {
       is_serious = source.finding is not :absent or not has_any_log
       all.push(Warning { text: "{names.spell(source.name)}: {text}", is_serious })
     }
