@@ -111,6 +111,69 @@ test "a record that waiting won't bring needs attention, and the other logs go o
   })
 }
 
+// The report on a log a that has the records 1 and 3, and a log b whose first record waits for a:9.
+fn waiting_report(held: Str) -> Text {
+  """
+    copied 2 records (8 bytes)
+      a: 2 records, through 3
+    missing a:9, which b:1 acknowledges: it wasn't written in full when the lengths were noted
+      b:1 waits for a:9 ({held} held back)
+
+    """
+}
+
+test "a skipped number needs attention, though another record is blamed" with scenarios {
+  with_logs([("live/a", "1 x\n3 y\n"), ("live/b", "1 ack=a:9 ack=a:2\n")], () => {
+    expect extend_copy() == CommandResult {
+      exit_code: 1,
+      stdout: waiting_report("1 record"),
+      stderr: "logcut: b:1 will be stuck without a:2 (that log skips that number)\n",
+    }
+  })
+}
+
+test "a mistyped name doesn't hide a later reference to a skipped number" with scenarios {
+  with_logs([("live/a", "1 x\n3 y\n"), ("live/b", "1 ack=typo:1\n2 fine\n3 ack=a:2\n")], () => {
+    expect run_command("extend --dry-run live copy") == CommandResult {
+      exit_code: 1,
+      stdout: """
+        would copy 2 records (8 bytes)
+          a: 2 records, through 3
+        missing typo:1, which b:1 acknowledges: there's no such log
+          b:1 waits for typo:1 (3 records held back)
+
+        """,
+      stderr: "logcut: b:3 will be stuck without a:2 (that log skips that number)\n",
+    }
+  })
+}
+
+test "a held record needs attention as soon as the number it waits for is skipped" with scenarios {
+  b = "1 ack=a:9 ack=a:3\n2 ack=c:1 ack=a:4\n"
+  with_logs([("live/a", "1 x\n3 y\n"), ("live/b", b)], () => {
+    expect extend_copy() == CommandResult { stdout: waiting_report("2 records") }
+
+    write_file("live/a", "1 x\n3 y\n5 z\n")
+    expect run_command("extend --quick live copy") == CommandResult {
+      exit_code: 1,
+      stdout: """
+        copied 1 record (4 bytes)
+          a: 1 record, through 5
+        missing a:9, which b:1 acknowledges: it wasn't written in full when the lengths were noted
+          b:1 waits for a:9 (2 records held back)
+
+        """,
+      stderr: "logcut: b:2 will be stuck without a:4 (that log skips that number)\n",
+    }
+  })
+}
+
+test "a reference in an unfinished line needs no attention yet" with scenarios {
+  with_logs([("live/a", "1 x\n3 y\n"), ("live/b", "1 ack=a:9\n2 ack=a:2")], () => {
+    expect extend_copy() == CommandResult { stdout: waiting_report("1 record") }
+  })
+}
+
 test "a removed log needs attention only when every log is gone" with scenarios {
   with_logs([("live/a", "1\n"), ("live/b", "1\n")], () => {
     expect extend_copy().exit_code == 0
