@@ -689,6 +689,15 @@ fn is_supported(record: Str, kept: [List<Text>]) -> Bool {
   })
 }
 
+// Whether one of the records refers to a number that's below a log's last, and isn't in it.
+fn refers_to_a_gap(logs: [List<Text>]) -> Bool {
+  logs.any(records => records.any(record => Center.all.any(center => {
+    last = logs[Int(center)].last()?.cut(' ').0.to_int() else 0
+    digits = record.trim_end().cut_text("ack={center.file}:").1 else return false
+    digits.to_int() is some(number) and number < last and not is_supported(record, logs)
+  })))
+}
+
 fn plain_cut(texts: [Text]) -> List<Text> {
   var kept = texts.map(text => whole_records(text))
   while kept.find_where(records => not records.all(record => is_supported(record, kept)))
@@ -723,7 +732,8 @@ test "the copy matches a plain model, however the logs grow" (steps: List<Step>)
           result =
             run_command(if is_quick { "extend --quick live copy" } else { "extend live copy" })
           expect Center.all.map(center => copied(center.file) else "no file") == plain_cut(written)
-          expect result.exit_code == if result.stdout.contains("skips that number") { 1 } else { 0 }
+          is_stuck = refers_to_a_gap(written.map(text => whole_records(text)))
+          expect result.exit_code == if is_stuck { 1 } else { 0 }
 
           // Each record that's blamed is in none of the logs.
           for line in result.stdout.lines() {
@@ -788,6 +798,20 @@ fn extend_model(edit logs: [ModelLog]) {
   for at, edit log in logs { log.copied.add(added[at].join("")) }
 }
 
+// A log is rewritten or garbled, they're all gone, or a held record refers to one that's gone.
+fn needs_attention(logs: [ModelLog]) -> Bool {
+  usable = logs.map(log => whole_records(if log.is_rewritten { "" } else { log.copied }))
+  logs.all(log => log.source is none) or logs.any(log => {
+    source = log.source else return false
+    held = source.strip_prefix(log.copied) else return true
+    held.contains("garbled") or whole_records(held).any(record => Center.all.any(center => {
+      logs[Int(center)].source is none
+        and record.contains("ack={center.file}:")
+        and not is_supported(record, usable)
+    }))
+  })
+}
+
 test "the copy matches a plain model, whatever befalls the logs" (events: List<Event>)
     with scenarios {
   set_time_limit(120s)
@@ -805,7 +829,7 @@ test "the copy matches a plain model, whatever befalls the logs" (events: List<E
       result =
         run_command(if event.is_quick { "extend --quick live copy" } else { "extend live copy" })
       extend_model(edit logs)
-      expect result.exit_code != 2
+      expect result.exit_code == if needs_attention(logs) { 1 } else { 0 }
       for at, center in Center.all {
         expect copied(center.file) == logs[at].copied
         expect read_file("live/{center.file}") == logs[at].source
@@ -815,6 +839,75 @@ test "the copy matches a plain model, whatever befalls the logs" (events: List<E
       shown = Center.all.map(center => whole_records(copied(center.file) else ""))
       expect shown.all(records => records.all(record => is_supported(record, shown)))
       expect run_command("verify copy").exit_code == 0
+    }
+  })
+}
+
+// What a reference may lead to. A reason is given where waiting won't bring the record.
+table Aim     | record: Str    | is_missing: Bool | reason: Str {
+  present     | "a:1"          | false            | ""
+  held        | "held:1"       | false            | ""
+  not_written | "a:9"          | true             | ""
+  mistyped    | "typo:1"       | true             | ""
+  skipped     | "a:2"          | true             | "that log skips that number"
+  removed     | "removed:2"    | true             | "that log was removed before the record was copied"
+  damaged     | "damaged:2"    | true             | "that log is damaged before it"
+  rewritten   | "rewritten:1"  | true             | "that log has been rewritten"
+  unreadable  | "unreadable:2" | true             | "that log can't be copied"
+  linked      | "link/a:1"     | true             | "that log can't be copied"
+}
+
+// Upsets only the logs that are aimed at, so that no other can set the exit code.
+fn with_targets(aims: [Aim], scene: fn()) {
+  with_logs([("live/a", "1\n3\n"), ("live/held", "1 ack=a:9\n")], () => {
+    for name in ["removed", "damaged", "rewritten", "unreadable"] {
+      write_file("live/{name}", "1\n")
+    }
+
+    expect extend_copy().exit_code == 0
+    if aims.has(:removed) { remove_file("live/removed") }
+    if aims.has(:damaged) { write_file("live/damaged", "1\nx\n2\n") }
+    if aims.has(:rewritten) { write_file("live/rewritten", "1 new\n") }
+    if aims.has(:unreadable) {
+      main_host().run_function(() => deny_access("live", "unreadable"))
+    }
+
+    write_file("live/link/a", "1\n")
+    Obstacle.link.displace("link")
+    scene()
+  })
+}
+
+// What standard error says of a log b that has these records, numbered from 0.
+fn plain_warning(records: [List<Aim>]) -> Text? {
+  number = try records.find_where(aims => aims.any(aim => aim.reason != ""))
+  aim = try records[number].first_where(aim => aim.reason != "")
+  is_blamed = records[..number].all(aims => aims.all(other => other is :present))
+    and records[number].first_where(other => other.is_missing) == aim
+  if is_blamed { return "logcut: b: stuck without {aim.record}" }
+  "logcut: b:{number} will be stuck without {aim.record} ({aim.reason})"
+}
+
+test "a log's first hopeless reference is reported, wherever it is" (records: List<List<Aim>>)
+    with scenarios {
+  set_time_limit(120s)
+  with_targets(records.flat_map(aims => aims), () => {
+    for (options, written) in [
+      ("--dry-run", records.map(aims => aims.reversed())),
+      ("--dry-run", copy records),
+      ("--quick", copy records),
+      ("", copy records),
+    ] {
+      var text = ""
+      for number, aims in written {
+        text.add("{number}{aims.map(aim => " ack={aim.record}").join("")}\n")
+      }
+
+      write_file("live/b", text)
+      result = run_command("extend {options} live copy")
+      expect result.exit_code == if plain_warning(records) is none { 0 } else { 1 }
+      expect result.stderr.lines().filter(line => line.starts_with("logcut: b:")).join("\n")
+        == (plain_warning(written) else "")
     }
   })
 }

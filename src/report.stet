@@ -82,7 +82,25 @@ fn absence(found: Survey, missing: Reference) -> Absence {
 // Something that the operator should know. It's serious if waiting won't put it right.
 pub data Warning { text: Text, is_serious: Bool = true }
 
+// The record is there, or its log is sound and hasn't reached it yet, or has yet to be started.
+spec fn may_be_met(found: Survey, reference: Reference) -> Bool {
+  source = found.sources.get(reference.target) else return false
+  numbers = found.logs[reference.target].numbers
+  numbers.includes(reference.number) or match source.finding {
+    :traced(traced) => traced.damage is none and every number: Int {
+      if numbers.includes(number) { number < reference.number }
+    }
+    :absent => source.earlier is none and not found.skips(source.name)
+    :unreadable(_) | :name_taken | :rewritten => false
+  }
+}
+
 pub fn warnings(found: Survey) -> List<Warning> {
+  // Unless something needs attention, waiting may bring every record that's referred to.
+  claim result.any(warning => warning.is_serious) or every log in found.logs {
+    every reference in log.references { may_be_met(found, reference) }
+  }
+
   var all = found.unlisted.map((folder, e) => Warning { text: "{names.spell(folder)}: {e.reason}" })
   for name in found.skipped {
     all.push(Warning {
