@@ -6,9 +6,6 @@
 - **What if a log is removed, cut short or rewritten?** SPEC.md only has logs that grow. The copy
   can then no longer be a prefix of its source, and may be all that's left of it. So it's kept as
   it is and reported, and the other logs go on.
-- **Should a run look past the record that it blames?** It names one missing record for each held
-  log. If that one may still arrive, the exit code is 0, even if the log also refers to a skipped
-  number. That shows only once the first has come. A run could report every such reference at once.
 - **Should a line have a longest size?** SPEC.md gives none, so an unfinished line is held in memory
   and gets no warning. A huge file with no newline, such as a preallocated one, can use up memory
   and so stop the whole run.
@@ -24,14 +21,19 @@
 6. The record that's blamed for holding a log back really is missing.
 7. The source is never changed.
 8. If `extend` exits with 0, no copied log has a link, pipe or device in its way.
+9. If `extend` exits with 0, every missing record that a held record refers to may still arrive.
+10. The order of the references in a record never changes the exit code.
 
 ## Other rules
 - A last line with no newline isn't a record yet.
 - A line with no number, a number that doesn't rise or a malformed `ack=` word stops its log there
   until the source is mended, since nobody can tell what it refers to.
 - Records that refer to each other, or forward, are fine. They're copied once all of them are there.
-- A reference to a log that doesn't exist just waits. One to a skipped number, or to a record that
-  a damaged, unreadable, linked or removed log keeps out, needs attention once it's the one blamed.
+- A reference to a log that doesn't exist just waits, whatever its name. One to a skipped number, or
+  to a record that's kept out by a log that's removed, damaged, rewritten or can't be copied, needs
+  attention, in whichever held record it is.
+- A log is "stuck" if the record that's blamed for it is such a one. Otherwise its first such
+  reference gets one line, which says that it "will be stuck", and why.
 - A log that can't be read stays as it was copied, and holds back only what refers to it.
 - So does one that shrinks between the noting of its length and its tracing. It needs attention.
 - No new reference to a rewritten log is met, since its numbers may now mean other records. That

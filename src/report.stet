@@ -120,13 +120,29 @@ pub fn warnings(found: Survey) -> List<Warning> {
       all.push(Warning { text: "{names.spell(source.name)}: {text}", is_serious })
     }
 
-    if found.cut[log] is some(hold) and not absence(found, hold.cause.reference).may_arrive {
-      missing = target_of(found, hold.cause.reference)
-      all.push(Warning { text: "{names.spell(source.name)}: stuck without {missing}" })
-    }
+    if why_stuck(found, log) is some(text) { all.push(Warning { text }) }
   }
 
   all
+}
+
+// Names a record that the log needs, and that waiting won't bring. That needn't be the one that's
+// blamed for holding it back now.
+fn why_stuck(found: Survey, log: Size) -> Text? {
+  hold = try found.cut[log]
+  if is_hopeless(found, hold.cause.reference) {
+    name = names.spell(found.sources[log].name)
+    return "{name}: stuck without {target_of(found, hold.cause.reference)}"
+  }
+
+  first = try found.logs[log].references.first_where(reference => is_hopeless(found, reference))
+  waiting = record_in(found, log, first.record)
+  "{waiting} will be stuck without {target_of(found, first)} ({absence(found, first).text})"
+}
+
+fn is_hopeless(found: Survey, reference: Reference) -> Bool {
+  not found.logs[reference.target].numbers.has(reference.number)
+    and not absence(found, reference).may_arrive
 }
 
 fn trouble(source: Source) -> Text? {
