@@ -174,6 +174,23 @@ test "a reference in an unfinished line needs no attention yet" with scenarios {
   })
 }
 
+test "padding is ignored until a newline follows it, and is then damage" with scenarios {
+  padded = concat(["1 x\n", List.filled(8, u8(0))])
+  with_logs([("live/a", padded), ("live/b", "1 ack=a:1\n")], () => {
+    expect extend_copy() == CommandResult {
+      stdout: "copied 2 records (14 bytes)\n  a: 1 record, through 1\n  b: 1 record, through 1\n",
+    }
+
+    write_file("live/a", concat([padded, "2 y\n"]))
+    write_file("live/b", "1 ack=a:1\n2 more\n")
+    expect extend_copy() == CommandResult {
+      exit_code: 1,
+      stdout: "copied 1 record (7 bytes)\n  b: 1 record, through 2\n",
+      stderr: "logcut: a: the line at byte 4 doesn't begin with a record number\n",
+    }
+  })
+}
+
 test "a removed log needs attention only when every log is gone" with scenarios {
   with_logs([("live/a", "1\n"), ("live/b", "1\n")], () => {
     expect extend_copy().exit_code == 0
