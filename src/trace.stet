@@ -73,6 +73,8 @@ pub type Trace {
 }
   claim is_numbered(@log, @excerpt) and @end == @excerpt.end()
   claim not @unfinished_line.has('\n')
+  // A line that can never be a record takes next to no memory, however long it is.
+  claim @unfinished_line.size <= 1 or @unfinished_line[0] is '0'..='9'
 
 // Starts after the records that have these numbers, and that end at the byte `end`.
 pub fn Trace.after(take known: Numbers, end: Size) -> Trace {

@@ -52,6 +52,16 @@ test "it doesn't matter where the chunks end" {
   expect summary([text[..first], text[first..second], text[second..]]) == summary([text])
 }
 
+test "nothing that follows can make a record of a line that doesn't begin with a digit" {
+  first = u8(each(0..=255))
+  if first.is_digit() or first == '\n' { return }
+  line = concat([[first], "6 ack=b:1"])
+  split = each(0..=line.size)
+  expect summary(["5\n", line[..split], line[split..]]) == "last 5 end 2"
+  expect summary(["5\n", line[..split], line[split..], "\n7\n"]) == "last 5 end 2, no_number"
+  expect summary(["5\n", line[..split], line[split..], "7\n"]) == "last 5 end 2, no_number"
+}
+
 test "whatever the bytes, the trace ends at the end of a line" (bytes: List<u8>) {
   text = concat(["1 a\n2 ack=", bytes])
   var catalog = Catalog {}, trace = Trace.after(Numbers.new(), 0)
