@@ -6,9 +6,6 @@
 - **What if a log is removed, cut short or rewritten?** SPEC.md only has logs that grow. The copy
   can then no longer be a prefix of its source, and may be all that's left of it. So it's kept as
   it is and reported, and the other logs go on.
-- **Should a line have a longest size?** SPEC.md gives none, so an unfinished line is held in memory
-  and gets no warning. A huge file with no newline, such as a preallocated one, can use up memory
-  and so stop the whole run.
 - **Should a damaged manifest be mended?** The other tree's is one cut older, so using it could take
   records back. For now the copy is refused, and a new one has to be started beside it.
 
@@ -25,7 +22,8 @@
 10. The order of the references in a record never changes the exit code.
 
 ## Other rules
-- A last line with no newline isn't a record yet.
+- A last line with no newline isn't a record yet, and gets no warning.
+- A line has no longest size. One that doesn't begin with a digit takes next to no memory.
 - A line with no number, a number that doesn't rise or a malformed `ack=` word stops its log there
   until the source is mended, since nobody can tell what it refers to.
 - Records that refer to each other, or forward, are fine. They're copied once all of them are there.

@@ -50,10 +50,14 @@ The destination has two trees. A run extends the one that's out of sight, syncs 
 link `current`, so a crash never leaves half a cut. That takes twice the logs' space.
 
 Memory is about 75 bytes for each reference that isn't copied yet (for `verify`, each reference), as
-much for each gap in the numbers, and 400 for each missing log that's referred to. Add the longest
-line, even an unfinished one. A first copy of 2 GB, with 30 million records and 10 million
-references, took 3 s and 740 MB, and the second tree 2 s more. After that, a run with nothing new
-took 0.9 s, or 5 ms with `--quick`.
+much for each gap in the numbers, and 400 for each missing log that's referred to. A first copy of
+2 GB, with 30 million records and 10 million references, took 3 s and 740 MB, and the second tree
+2 s more. After that, a run with nothing new took 0.9 s, or 5 ms with `--quick`.
+
+Add the size of the longest line that begins with a digit, even an unfinished one. There's no limit
+on that, so a line of 2 GB takes 2 GB, as does half a record with that much padding after it. Any
+other line takes next to nothing: a run on a log that was padded with zeros to 2 GB, after a whole
+record, took under 15 MB. Each run still reads the padding, even a quick one.
 
 ## What's proved
 These are about the bytes that a run reads from each log. src/records.stet says what the records and

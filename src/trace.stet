@@ -101,14 +101,26 @@ pub fn Trace.add(edit self, chunk: [u8], edit catalog: Catalog) {
     invariant rest.size <= chunk.size and rest == chunk[chunk.size - rest.size..]
     invariant @has_read(old @bytes_read + chunk[..chunk.size - rest.size])
 
-    (line, some(after)) = rest.cut('\n') else return @unfinished_line.extend(rest)
+    (line, some(after)) = rest.cut('\n') else return @add_unfinished(rest)
     if @unfinished_line.is_empty() {
       @add_line(line, edit catalog)
-    } else {
+    } else if @unfinished_line[0].is_digit() {
       @add_line(replace(edit @unfinished_line, []) + line, edit catalog)
+    } else {
+      @damage = :no_number
     }
 
     rest = after
+  }
+}
+
+// If the line doesn't begin with a digit, its first byte is enough to show that it isn't a record.
+fn Trace.add_unfinished(edit self, part: [u8]) {
+  proved require not part.has('\n')
+
+  @unfinished_line.extend(part)
+  if @unfinished_line.first() is some(first) and not first.is_digit() {
+    @unfinished_line.truncate(1)
   }
 }
 

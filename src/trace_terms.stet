@@ -83,13 +83,12 @@ pub spec fn Excerpt.is_taken_from(self, bytes: [u8], numbers: Numbers, damage: D
   if damage is none { after is none } else { after is not none and is_damaged(line, numbers) }
 }
 
-// The trace has been given these bytes.
+// The trace has been given these bytes. It has all of an unfinished line that may become a record.
 pub spec fn Trace.has_read(self, bytes: [u8]) -> Bool {
-  if @damage is none {
-    bytes == @excerpt.bytes + @unfinished_line
-  } else {
-    @excerpt.is_taken_from(bytes, @log.numbers, @damage)
-  }
+  if @damage is not none { return @excerpt.is_taken_from(bytes, @log.numbers, @damage) }
+  kept = @excerpt.bytes + @unfinished_line
+  if @unfinished_line.is_empty() or @unfinished_line[0] is '0'..='9' { return bytes == kept }
+  kept.is_prefix_of(bytes) and not bytes[kept.size..].has('\n')
 }
 
 proof fn one_more_record(earlier: Log, log: Log, excerpt: Excerpt, line: [u8], record: Int) {
