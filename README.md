@@ -43,7 +43,12 @@ If `verify` finds damage in a log, run `extend` without `--quick`. That mends th
 on show, and has the next run replace any damaged file in the other.
 
 It exits with 0 if all is well, even if some records are waiting. 1 means that a log needs
-attention, as standard error explains, and 2 that the command failed.
+attention, as standard error explains, and 2 that the command failed. For instance, `extend` exits
+with 1 if any held record refers to one that waiting won't bring, or if a link, pipe or device has
+taken the place of a copied log or of a folder above it:
+
+    logcut: b:1 will be stuck without a:2 (that log skips that number)
+    logcut: north/a: no longer copied, as a link, pipe or device is in its way
 
 ## What it costs
 The destination has two trees. A run extends the one that's out of sight, syncs it and switches the
@@ -65,7 +70,8 @@ references in some bytes are.
 
 - **Reading.** A log that's traced is read from the end of its copy to exactly its noted length. The
   run finds every record and reference there and no others, and stops early only at an unfinished
-  line or one that really is damaged.
+  line or one that really is damaged. Between reads, it keeps just one byte of an unfinished line
+  that doesn't begin with a digit.
 - **The cut.** No record in it refers to one that's missing or left out, and no consistent cut has a
   record that this one leaves out. The record that's blamed for holding a log back is missing, and
   the held record does depend on it. Here a log that wasn't traced has only its copied records, and
@@ -82,6 +88,9 @@ references in some bytes are.
   only read and lock.
 - **Verifying.** The tree on show passes only if each log in the manifest was read, and had the
   manifest's size and checksum.
+- **Warnings.** If none needs attention, then each missing record that a held one refers to is past
+  the end of an undamaged log, or in a log that's neither in the tree nor in the copy. And no link,
+  pipe or device that the run found is in a copied log's way.
 
 The proofs stop at the files. They don't show that the bytes that were read are the source's, or
 that the files on disk hold the bytes that were chosen. They also rely on `names.parse` to turn the
@@ -92,7 +101,8 @@ nothing is switched. A manifest has to match its own checksum. The runtime refus
 the destination.
 
 **Only tested:**
-- listing the logs and noting their lengths, and telling which are rewritten or can't be read
+- listing the logs and noting their lengths, and telling which are rewritten, can't be read or have
+  a link or a pipe in their way
 - decoding names, and that a saved manifest reads back
 - that each file on disk is a prefix of its source and keeps what it had, and that the source is
   left as it was
@@ -100,7 +110,8 @@ the destination.
 - that a damaged copy is mended, that mending loses no record, and that once a full run or `verify`
   has passed, no quick run shows earlier damage
 - that runs take turns, and that `verify` sees one whole cut while they go on
-- what else `verify` finds, the report's words and the exit codes
+- what else `verify` finds, the report's words, that it raises no false alarm, and the exit codes
+- the memory that a whole run takes on a padded log
 
 The tests compare whole runs with plain models, on logs that grow and on logs that are removed,
 rewritten or garbled. On a simulated machine they try kills, power cuts and disk faults, and change

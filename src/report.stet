@@ -101,6 +101,10 @@ pub fn warnings(found: Survey) -> List<Warning> {
     every reference in log.references { may_be_met(found, reference) }
   }
 
+  // Nor is anything that was skipped in the way of a copied log.
+  claim result.any(warning => warning.is_serious)
+    or every source in found.sources { source.earlier is none or not found.skips(source.name) }
+
   var all = found.unlisted.map((folder, e) => Warning { text: "{names.spell(folder)}: {e.reason}" })
   for name in found.skipped {
     all.push(Warning {
