@@ -1,14 +1,5 @@
 # Notes
 
-## Open questions
-- **What does a record look like?** SPEC.md gives no format. Here a record is a line that begins
-  with its number, and each word `ack=LOG:NUMBER` in it is a reference.
-- **What if a log is removed, cut short or rewritten?** SPEC.md only has logs that grow. The copy
-  can then no longer be a prefix of its source, and may be all that's left of it. So it's kept as
-  it is and reported, and the other logs go on.
-- **Should a damaged manifest be mended?** The other tree's is one cut older, so using it could take
-  records back. For now the copy is refused, and a new one has to be started beside it.
-
 ## Rules that must always hold
 1. Each copied file is an exact prefix of its source, and ends at a whole record.
 2. No copied record refers to a record that isn't in the copy.
@@ -22,6 +13,7 @@
 10. The order of the references in a record never changes the exit code.
 
 ## Other rules
+- A record is a line that begins with its number, and each word `ack=LOG:NUMBER` is a reference.
 - A last line with no newline isn't a record yet, and gets no warning.
 - A line has no longest size. One that doesn't begin with a digit takes next to no memory.
 - A line with no number, a number that doesn't rise or a malformed `ack=` word stops its log there
@@ -34,6 +26,8 @@
   reference gets one line, which says that it "will be stuck", and why.
 - A log that can't be read stays as it was copied, and holds back only what refers to it.
 - So does one that shrinks between the noting of its length and its tracing. It needs attention.
+- A log that's removed, cut short or rewritten keeps its copy, which may be all that's left of it,
+  though that's no longer a prefix of its source. It's reported, and the other logs go on.
 - No new reference to a rewritten log is met, since its numbers may now mean other records. That
   lasts until the log is put back. So a log must keep its name: rotate by starting a new one.
 - A removed log gets a warning, and needs attention only if every log is gone.
@@ -52,5 +46,6 @@
   inside its trees is removed. Runs on one destination take turns, and `verify` and a dry run
   wait for them.
 - A copy that has lost its link `current`, or has a damaged manifest, is refused and left as it is.
+  The other tree's manifest is one cut older, so using it could take records back.
 - A damaged file is mended from the other tree or from the source. If they can't mend it, `extend`
   fails and removes no record. It also fails if it isn't allowed to write part of its copy.
