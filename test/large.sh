@@ -12,6 +12,14 @@ echo 500001 >> chain/a
 "$PROGRAM" extend chain chain-copy > out
 diff -r chain chain-copy/current/logs
 
+# Of a million held references, only the last is to a record that can't arrive.
+awk 'BEGIN { for (n = 1; n < 1000000; n++) print n, "ack=a:" 500001 + n }' > chain/c
+echo '1000000 ack=a:0' >> chain/c
+code=0
+"$PROGRAM" extend chain chain-copy > out 2> err || code=$?
+[ "$code" = 1 ]
+echo 'logcut: c:1000000 will be stuck without a:0 (that log skips that number)' | diff - err
+
 mkdir long
 { printf '1 '; head -c 100000000 /dev/zero; echo ' ack=a:1'; } > long/a
 "$PROGRAM" extend long long-copy > out
