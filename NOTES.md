@@ -19,11 +19,12 @@
 - A line with no number, a number that doesn't rise or a malformed `ack=` word stops its log there
   until the source is mended, since nobody can tell what it refers to.
 - Records that refer to each other, or forward, are fine. They're copied once all of them are there.
-- A reference to a log that doesn't exist just waits, whatever its name. One to a skipped number, or
-  to a record that's kept out by a log that's removed, damaged, rewritten or can't be copied, needs
-  attention, in whichever held record it is.
-- A log is "stuck" if the record that's blamed for it is such a one. Otherwise its first such
-  reference gets one line, which says that it "will be stuck", and why.
+- A reference to a log that doesn't exist just waits. That's so even if the name is a folder's, or
+  is below a log's, where a log couldn't be copied if it came.
+- Waiting won't bring a skipped number, or a record that's kept out by a log that's removed, damaged,
+  rewritten or can't be copied. A reference to one needs attention, in whichever held record it is.
+  If it's the one blamed, the held log is "stuck". Otherwise the log gets one "will be stuck" line,
+  for its first such reference.
 - A log that can't be read stays as it was copied, and holds back only what refers to it.
 - So does one that shrinks between the noting of its length and its tracing. It needs attention.
 - A log that's removed, cut short or rewritten keeps its copy, which may be all that's left of it,
@@ -35,9 +36,10 @@
 - If the destination can't tell two logs' names apart, as when it ignores case, `extend` fails.
 - Links, pipes and devices are skipped with a warning. Empty folders, modes and times aren't copied,
   and the copy is private to the user who makes it.
-- A copied log needs attention on every run while one of those is at its path, or at a folder above
-  it. Its copy stays, and a reference beyond that gets the reason "that log can't be copied". If the
-  file comes back, copying goes on. If the link is just deleted, it's a removed log.
+- A copied log needs attention on every run while a link, pipe or device is at its path, or at a
+  folder above it. Its copy stays, and a reference past the copy's end gets the reason "that log
+  can't be copied". If the file comes back, copying goes on. If the link is just deleted, it's a
+  removed log.
 - A log that's held at its first record is copied as an empty file.
 - A log and its folders are synced before its records are shown, so that a power cut can't leave the
   copy ahead of it.
