@@ -1,7 +1,15 @@
 # Notes
 
+## Open questions
+- If a rotated log has no record in the copy yet, and its oldest part vanishes, there's no record
+  before the next file for it to follow. So its copy begins with that file, and no gap is reported,
+  even if an earlier run held the lost records back. Should that need attention?
+- If a part comes back after `--allow-gaps` has copied past it, its records can't be put in order.
+  The log counts as rewritten until that part is moved away. Should it be ignored instead?
+
 ## Rules that must always hold
-1. Each copied file is an exact prefix of its source, and ends at a whole record.
+1. Each copied file is an exact prefix of its source, and ends at a whole record. With `--rotated`,
+   the source is the log's files joined, deleted ones included.
 2. No copied record refers to a record that isn't in the copy.
 3. The cut is the latest consistent one within the lengths that were noted.
 4. A record that has been copied is never taken back.
@@ -11,6 +19,11 @@
 8. If `extend` exits with 0, no copied log has a link, pipe or device in its way.
 9. If `extend` exits with 0, every missing record that a held record refers to may still arrive.
 10. The order of the references in a record never changes the exit code.
+11. No record of a rotated log is repeated or out of order, and none is passed over unless its file
+    had gone and `--allow-gaps` was given. That's so even if logs rotate during a run, so long as
+    writers finish with one file before they write to the next.
+12. Rotating between runs, with no gap or damage, changes nothing: the copy, standard output and
+    exit code are as if the logs had never been rotated.
 
 ## Other rules
 - A record is a line that begins with its number, and each word `ack=LOG:NUMBER` is a reference.
@@ -30,7 +43,7 @@
 - A log that's removed, cut short or rewritten keeps its copy, which may be all that's left of it,
   though that's no longer a prefix of its source. It's reported, and the other logs go on.
 - No new reference to a rewritten log is met, since its numbers may now mean other records. That
-  lasts until the log is put back. So a log must keep its name: rotate by starting a new one.
+  lasts until the log is put back. So without `--rotated`, a log must keep its name.
 - A removed log gets a warning, and needs attention only if every log is gone.
 - A log isn't copied if it needs a folder where the copy has a file, or the other way around.
 - If the destination can't tell two logs' names apart, as when it ignores case, `extend` fails.
@@ -51,3 +64,30 @@
   The other tree's manifest is one cut older, so using it could take records back.
 - A damaged file is mended from the other tree or from the source. If they can't mend it, `extend`
   fails and removes no record. It also fails if it isn't allowed to write part of its copy.
+
+## Rules for a copy that has been given `--rotated`
+- The copy remembers `--rotated`, though not from a dry run. `--allow-gaps` is for one run, and does
+  nothing in any other copy.
+- A part is a file named LOG plus endings, each a `.` or `-` and digits, where LOG is a file in the
+  tree or a log in the copy. The shortest LOG wins. A compressed part is ignored silently.
+- A log is its parts, in the order of their first records, and then LOG. A file with no whole line
+  adds nothing, but it does keep its log from counting as removed.
+- A reference to a part's name needs attention ("that log can't be copied"), unless that record was
+  copied when the part was taken for a log. That's so for a compressed part too, and whether or not
+  the file is there. A reference to a folder's name still just waits.
+- A part that was copied as a log of its own stays as it is, with no warning.
+- A file that's been copied whole may be deleted or compressed. Parts from before the copy's first
+  record are ignored.
+- A log is rewritten if a file's copied records are edited, if a file grows after the next one was
+  copied from, or if a new LOG reuses copied numbers. Deleting the files doesn't end that: the one
+  with the copy's last record has to be there, as it was copied. A log that was stopped before the
+  copy had `--rotated` doesn't need that file.
+- Each file must begin with the very next number, or the log stops before it and needs attention.
+  So does a reference past the stop ("that log has a gap before it"). If the part comes back,
+  copying goes on. A jump that `--allow-gaps` has let into the copy isn't reported again.
+- A part that ends in an unfinished line is damaged there, once a later file has a whole line. So is
+  a file whose first number doesn't rise. The message names the file, and counts bytes within it.
+- If a part can't be read or doesn't begin with a record, its log stays as it was copied and needs
+  attention. So does a log that rotates while a run is reading it, unless the run fails. A reference
+  past its copy gets the reason "that log can't be copied".
+- A link, pipe or device is never a part. One in LOG's place stops the log, whatever parts it has.
