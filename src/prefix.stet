@@ -1,21 +1,23 @@
-// The first bytes of a file, known by their size and checksum.
+// The first bytes of a log, known by their size and checksum.
 import crc
 import io
 
 pub data Prefix { size: Size = 0, checksum: u64 = 0 }
 
-// Reads the bytes of `file` that follow this prefix, up to the offset `end`, and passes them to
-// `visit`. Returns the prefix that results, which is shorter than `end` if the file is.
+// Reads the bytes that follow this prefix, up to the offset `end`, and passes them to `visit`.
+// `file` has the log's bytes from the offset `start` on. Returns the prefix that results, which is
+// shorter than `end` if the file runs out.
 pub fn Prefix.read_on<E>(
   self,
   file: io.File,
   end: Size,
+  start: Size = 0,
   visit: fn([u8]) fails E | io.Error,
 ) -> Prefix {
-  require @size <= end
+  require start <= @size <= end
 
   var longer = self
-  file.read_with(at: @size, max_bytes: end - @size, chunk => {
+  file.read_with(at: @size - start, max_bytes: end - @size, chunk => {
     longer = Prefix { size: longer.size + chunk.size, checksum: crc.crc64(longer.checksum, chunk) }
     visit(chunk)
   })

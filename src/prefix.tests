@@ -20,3 +20,9 @@ test "a prefix begins only the files that have its bytes" {
   expect known.begins(file_with(each("abc", "abcd")))
   expect not known.begins(file_with(each("", "ab", "xbc", "abxc")))
 }
+
+test "a prefix is the same whether it's read from one file or from two" {
+  whole = Prefix {}.read_on(file_with("abcdef"), 6, _ => {})
+  first = Prefix {}.read_on(file_with("abcd"), each(2..=4), _ => {})
+  expect first.read_on(file_with("cdefg"), 6, start: 2, _ => {}) == whole
+}

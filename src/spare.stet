@@ -5,7 +5,7 @@ import io
 import ./manifest { Entry, Manifest }
 import ./names
 import ./prefix { Check, Prefix }
-import ./survey { Survey }
+import ./survey { Stretch, Survey }
 
 // The bytes that were copied from this log are in neither tree, and no longer in its source.
 pub data Lost { name: Text }
@@ -36,7 +36,12 @@ pub fn Trees.extend(self, found: Survey, check: Check) -> Manifest {
 
     var copied = earlier.copied, tail_checksum = earlier.tail_checksum
     if source.finding is :traced(traced) and found.stop(log) > copied.size {
-      copied = append_traced(file, @source.open(source.name), copied, found.stop(log), traced.seen)
+      for stretch in traced.stretches {
+        stop = min(found.stop(log), stretch.seen.size)
+        if stop <= copied.size { continue }
+        copied = append_traced(file, @source.open(stretch.file), stretch, copied, stop)
+      }
+
       tail_checksum = prefix.tail_checksum(file, copied.size)
       grown.push(source.name)
     }
@@ -179,18 +184,19 @@ fn Trees.open(self, origin: Origin, name: Str) -> io.File? {
 }
 
 // Appends the source's bytes up to `stop`, and returns the longer prefix. It fails unless the
-// source still begins with `seen`, so that only bytes whose references were traced can be shown.
+// source still has all the stretch, so that only bytes whose references were traced can be shown.
 fn append_traced(
   file: io.File,
   source: io.File,
+  stretch: Stretch,
   copied: Prefix,
   stop: Size,
-  seen: Prefix,
 ) -> Prefix {
   claim if succeeds { result.size == stop }
 
-  longer = copied.read_on(source, stop, chunk => file.add(chunk))
-  if longer.size != stop or longer.read_on(source, seen.size, _ => {}) != seen {
+  Stretch { start, seen, .. } = stretch
+  longer = copied.read_on(source, stop, start, chunk => file.add(chunk))
+  if longer.size != stop or longer.read_on(source, seen.size, start, _ => {}) != seen {
     fail source.error(:changed)
   }
 

@@ -11,9 +11,14 @@ import ./prefix { Check, Prefix }
 import ./records
 import ./trace { Catalog, Damage, Excerpt, Trace, are_references_of }
 
-// `seen` is the log up to its noted length, and `end` is where its last whole record ends.
-// `bytes_read` are those between the earlier copy's end and the noted length.
+// A file that a log was traced in. It begins at the log's byte `start`, and `seen` is the log up to
+// the file's noted length.
+pub data Stretch { file: Text, start: Size, seen: Prefix }
+
+// `seen` is the log as far as it was read, and `end` is where its last whole record ends.
+// `bytes_read` are those between the earlier copy's end and that of `seen`.
 pub data Traced {
+  stretches: List<Stretch>,
   seen: Prefix,
   end: Size,
   damage: Damage?,
@@ -170,10 +175,25 @@ fn trace_log(
   }
 
   var trace = Trace.after(entry.numbers, entry.copied.size)
-  seen = entry.copied.read_on(file, length, chunk => {
-    // The trace goes on from the earlier copy, and has taken in each chunk so far.
-    invariant trace.excerpt.known == entry.numbers
-      and trace.excerpt.start == entry.copied.size
+  seen = trace_file(edit trace, file, 0, length, entry.copied, edit catalog)
+  (:traced(Traced.of(trace, [Stretch { file: name, start: 0, seen }], seen)), trace.log)
+}
+
+// Gives the trace the bytes that follow `from`, in a file that begins at the log's byte `start` and
+// has this noted length. Returns the log up to there.
+fn trace_file(
+  edit trace: Trace,
+  file: io.File,
+  start: Size,
+  length: Size,
+  from: Prefix,
+  edit catalog: Catalog,
+) -> Prefix {
+  spec before = trace.excerpt
+  seen = from.read_on(file, start + length, start, chunk => {
+    // The trace goes on from where it was, and has taken in each chunk so far.
+    invariant trace.excerpt.known == before.known
+      and trace.excerpt.start == before.start
       and trace.has_read(trace.bytes_read)
 
     // New names only go at the catalog's end, so earlier references keep their meaning.
@@ -183,16 +203,19 @@ fn trace_log(
     trace.add(chunk, edit catalog)
   })
 
-  if seen.size < length { fail file.error(:changed) }
-  traced = Traced {
+  if seen.size < start + length { fail file.error(:changed) }
+  seen
+}
+
+fn Traced.of(trace: Trace, take stretches: List<Stretch>, seen: Prefix) -> Traced {
+  Traced {
+    stretches,
     seen,
     end: trace.end,
     damage: trace.damage,
     bytes_read: trace.bytes_read,
     excerpt: trace.excerpt,
   }
-
-  (:traced(traced), trace.log)
 }
 
 // A log that's known to have been rewritten may still have the same tail.
