@@ -1,0 +1,38 @@
+import system { FakeDisk }
+import ./trace { Catalog, Trace }
+
+with Fs, Disk, FileInfo, FileControl = FakeDisk.new()
+
+fn file_with(text: Str) -> io.File {
+  io.save("log", text)
+  io.open("log")
+}
+
+test "lines are found wherever the blocks end" {
+  padding = "0".repeat(each(0, 252, 253, 254, 255, 256, 767, 200_000))
+  first = "{padding}7 x\n"
+  text = "{first}{padding}8\n9 {padding}"
+  file = file_with(text)
+  expect number_at(file, 0, text.size) == 7 and second_line(file, text.size) == first.size
+  expect number_at(file, first.size, text.size) == 8 and last_number(file, 0, text.size) == 8
+}
+
+test "nothing outside the bounds is looked at" {
+  file = file_with("12 x\n34 y\n")
+  expect second_line(file, 4) is none and number_at(file, 0, 2) is none
+  expect last_number(file, 0, 4) is none and last_number(file, 0, 9) == 12
+  expect last_number(file, 4, 10) == 34 and last_number(file, 6, 10) is none
+}
+
+test "a file that's shorter than its noted length has changed" {
+  expect second_line(file_with("12"), 3) fails io.Error { reason: :changed, .. }
+}
+
+test "a line's number is the one that a trace finds" {
+  word = each("", "0", "007", "-6", "+6", "6x", "9223372036854775807", "9223372036854775808")
+  line = "{word}{each("", " x", "\tx", "\r", ":")}\n"
+  var catalog = Catalog.of([]), traced = Trace.after(numbers.Numbers.new(), 0)
+  traced.add(line, edit catalog)
+  expect (number_at(file_with(line), 0, line.size) else numbers.before_any)
+    == traced.log.numbers.last()
+}
