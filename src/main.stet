@@ -8,6 +8,7 @@ import ./manifest { Manifest }
 import ./names
 import ./prefix { Check }
 import ./report
+import ./rotation
 import ./spare
 import ./survey { Survey }
 
@@ -22,6 +23,7 @@ type Command =
 data Extend {
   dry_run: Bool,  // show the cut and what holds it back, and change nothing
   quick: Bool,    // trust that logs only grow, and recheck just the end of what was copied
+  rotated: Bool,  // take a.log.1 and the like for parts of a.log, in this run and all later ones
 }
 
 Options is cli.Cli { command as "COMMAND" }
@@ -39,32 +41,33 @@ fn extend(source: Path, destination: Path, options: Extend) -> Outcome {
   if io.is_within(source, destination) or io.is_within(destination, source) { fail Overlap {} }
   logs = io.Folder.open_to_read(source)
   check = if options.quick { Check.quick } else { Check.full }
+  rules = rotation.Options { is_rotated: options.rotated }
   found = if options.dry_run {
-    preview(logs, destination, check)
+    preview(logs, destination, check, rules)
   } else {
-    advance(logs, destination, check)
+    advance(logs, destination, check, rules)
   }
 
   progress = report.progress(found, if options.dry_run { "would copy" } else { "copied" })
   Outcome { output: progress + report.explanation(found), warnings: report.warnings(found) }
 }
 
-fn advance(logs: io.Folder, destination: Path, check: Check) -> Survey {
+fn advance(logs: io.Folder, destination: Path, check: Check, rules: rotation.Options) -> Survey {
   top = io.Folder.open_or_create(destination)
   _lock = top.lock()
   earlier = Archive.load(top)
-  found = Survey.of(logs, earlier.manifest, check)
+  found = Survey.of(logs, earlier.manifest, check, rules)
   earlier.advance(logs, found, check)
   found
 }
 
-fn preview(logs: io.Folder, destination: Path, check: Check) -> Survey {
+fn preview(logs: io.Folder, destination: Path, check: Check, rules: rotation.Options) -> Survey {
   top = io.Folder.open_to_read(destination) catch io.Error { reason: :missing, .. } {
-    return Survey.of(logs, Manifest {})
+    return Survey.of(logs, Manifest {}, check, rules)
   }
 
   _lock = top.lock(shared: true)
-  Survey.of(logs, Archive.load(top).manifest, check)
+  Survey.of(logs, Archive.load(top).manifest, check, rules)
 }
 
 fn verify(destination: Path) -> Outcome {

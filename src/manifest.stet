@@ -1,21 +1,40 @@
 // What a copy holds. It's saved with each cut, so that the next run needn't trace those records.
 import bytes { Bytes }
 import crc
-import ./numbers { Numbers }
+import ./numbers { Number, Numbers }
 import ./prefix { Prefix }
+
+// What was copied from one of a rotated log's files. That began with the record `first`, and `end`
+// is the log up to where the piece ends.
+pub data Piece { first: Number, end: Prefix, tail_checksum: u64 }
 
 // `previous` is how much of the log the other tree can be trusted to have. That's what the cut
 // before this one had, or nothing if that file was found damaged. `is_rewritten` says that the
-// source didn't begin with the copy when they were last compared.
+// source didn't begin with the copy when they were last compared. `pieces` is empty until the log
+// has been traced as a rotated one.
 pub data Entry {
   copied: Prefix = Prefix {},
   tail_checksum: u64 = 0,
   numbers: Numbers = Numbers.new(),
   previous: Prefix = Prefix {},
   is_rewritten: Bool = false,
+  pieces: List<Piece> = [],
 } where previous.size <= copied.size
 
-pub data Manifest { logs: Map<Text, Entry> = Map() }
+// Whatever was copied without --rotated came from one file.
+pub fn Entry.all_pieces(self) -> List<Piece> {
+  if not @pieces.is_empty() { return @pieces }
+  first = @numbers.first() else return []
+  [Piece { first, end: @copied, tail_checksum: @tail_checksum }]
+}
+
+// Returns the position of the piece that begins with this record.
+pub fn find_piece(pieces: [Piece], first: Number) -> Size? {
+  position = pieces.partition_point(piece => piece.first < first)
+  if pieces.get(position)?.first == first { position } else { none }
+}
+
+pub data Manifest { logs: Map<Text, Entry> = Map(), is_rotated: Bool = false }
 
 pub Manifest is Bytes { is_saved = true }
 

@@ -32,6 +32,8 @@ pub fn Numbers.has(self, number: Int) -> Bool {
   position < @runs.size and @runs[position].first <= number
 }
 
+pub fn Numbers.first(self) -> Number? { @runs.first()?.first }
+
 pub fn Numbers.last(self) -> Int {
   claim result == before_any or @includes(result)
   claim every number: Int {

@@ -1,4 +1,5 @@
 // Tells which names are those of a rotated log's parts, such as a.log.1 and a.log-2027-01-09.
+import io
 
 // The names that a part's may be made from: the files in the tree, and the logs in the copy.
 pub type Stems { names: Set<Text>, longest: Size }
@@ -35,4 +36,12 @@ fn endings_start(name: Str) -> Size {
   }
 
   start
+}
+
+// The files of each log: its parts, and the one that has its own name.
+pub type Families { pub readonly stems: Stems, pub readonly files: Map<Text, List<io.Entry>> }
+
+pub fn Families.of(files: [io.Entry], copied_logs: [Text]) -> Families {
+  stems = Stems.of(files.map(file => file.name) + copied_logs)
+  Families { files: files.group_by(file => stems.log_of(file.name) else file.name), stems }
 }

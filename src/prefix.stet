@@ -34,9 +34,9 @@ pub type Check = full | quick
 
 const tail_size = 4096
 
-// Returns the checksum of the last bytes before the offset `end`, for a quick check.
-pub fn tail_checksum(file: io.File, end: Size) -> u64 {
-  start = max(end - tail_size, 0)
+// Returns the checksum of the last bytes between two offsets, for a quick check.
+pub fn tail_checksum(file: io.File, end: Size, from: Size = 0) -> u64 {
+  start = max(end - tail_size, from)
   tail = file.read_exact(start, end - start) else fail file.error(:changed)
   crc.crc64(0, tail)
 }

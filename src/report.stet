@@ -2,7 +2,9 @@
 import ./cut { Hold, Reference }
 import ./manifest { Entry, Manifest }
 import ./names
+import ./rotation { BadFile }
 import ./survey { Source, Survey }
+import ./trace { Damage }
 
 // Says what the cut adds to each log, and in all.
 pub fn progress(found: Survey, verb: Str) -> Text {
@@ -68,6 +70,7 @@ table Absence    | may_arrive: Bool | text: Str {
 
 fn absence(found: Survey, missing: Reference) -> Absence {
   source = found.sources[missing.target]
+  if source.finding is :part_name { return :log_not_copied }
   is_beyond_copy = source.earlier is not some(entry) or missing.number > entry.numbers.last()
   if is_beyond_copy and found.skips(source.name) { return :log_not_copied }
   if survey.is_rewritten(source.earlier else Entry {}, source.finding) { return :log_rewritten }
@@ -75,7 +78,7 @@ fn absence(found: Survey, missing: Reference) -> Absence {
   match source.finding {
     :traced(traced) => if traced.damage is none { :not_written } else { :log_damaged }
     :absent => if source.earlier is none { :no_log } else { :log_removed }
-    :unreadable(_) | :name_taken | :rewritten => :log_not_copied
+    :unreadable(_) | :name_taken | :rewritten | :part_name | :bad_file(_) => :log_not_copied
   }
 }
 
@@ -91,7 +94,7 @@ spec fn may_be_met(found: Survey, reference: Reference) -> Bool {
       if numbers.includes(number) { number < reference.number }
     }
     :absent => source.earlier is none and not found.skips(source.name)
-    :unreadable(_) | :name_taken | :rewritten => false
+    :unreadable(_) | :name_taken | :rewritten | :part_name | :bad_file(_) => false
   }
 }
 
@@ -114,14 +117,14 @@ pub fn warnings(found: Survey) -> List<Warning> {
   }
 
   // Old logs are removed as a matter of course. If they all go, a disk may not be mounted.
-  has_any_log = found.sources.any(source => source.finding is not :absent)
+  has_any_log = found.sources.any(source => source.finding is not :absent | :part_name)
   for log, source in found.sources {
     if source.earlier is not none and found.skips(source.name) {
       text = "no longer copied, as a link, pipe or device is in its way"
       all.push(Warning { text: "{names.spell(source.name)}: {text}" })
-    } else if trouble(source) is some(text) {
+    } else if trouble(source) is some((file, text)) {
       is_serious = source.finding is not :absent or not has_any_log
-      all.push(Warning { text: "{names.spell(source.name)}: {text}", is_serious })
+      all.push(Warning { text: "{names.spell(file)}: {text}", is_serious })
     }
 
     if why_stuck(found, log) is some(text) { all.push(Warning { text }) }
@@ -149,12 +152,30 @@ fn is_hopeless(found: Survey, reference: Reference) -> Bool {
     and not absence(found, reference).may_arrive
 }
 
-fn trouble(source: Source) -> Text? {
-  match source.finding {
-    :traced(traced) => "the line at byte {traced.end} {(try traced.damage).text}"
-    :absent => source.earlier.map(_ => "removed from the source, so its copy stays as it is")
+// Returns the file or the log that something is wrong with, and what that is.
+fn trouble(source: Source) -> (Text, Text)? {
+  text = match source.finding {
+    :traced(traced) => {
+      damage = try traced.damage
+      stretch = traced.stretches.last() else panic("a damaged line was read from some file")
+      return (stretch.file, "the line at byte {traced.end - stretch.start} {damage.text}")
+    }
+    :bad_file(bad) => return (bad.name, why_bad(bad, source.name))
+    :part_name => return none
+    :absent => try source.earlier.map(_ => "removed from the source, so its copy stays as it is")
     :unreadable(e) => "{e.reason}"
     :rewritten => "no longer begins with what was copied, so its copy stays as it is"
     :name_taken => "not copied, as its path clashes with a log that was copied before"
   }
+
+  (source.name, text)
+}
+
+fn why_bad(file: BadFile, log: Str) -> Text {
+  text = match file.problem {
+    :unreadable(e) => "{e.reason}"
+    :no_record => "the line at byte 0 {Damage.no_number.text}"
+  }
+
+  if file.name == log { text } else { "{text}, so nothing is added to {names.spell(log)}" }
 }

@@ -2,7 +2,7 @@
 // an interrupted run added to it. Nothing here is durable until the caller syncs the tree.
 import file_details
 import io
-import ./manifest { Entry, Manifest }
+import ./manifest { Entry, Manifest, Piece }
 import ./names
 import ./prefix { Check, Prefix }
 import ./survey { Stretch, Survey }
@@ -20,7 +20,7 @@ pub fn Trees.extend(self, found: Survey, check: Check) -> Manifest {
 
   @prepare(Set.of(found.sources.filter(source => source.is_in_cut()).map(source => source.name)))
 
-  var next = Manifest {}, grown = List<Text>()
+  var next = Manifest { is_rotated: found.is_rotated }, grown = List<Text>()
   for log, source in found.sources {
     invariant every done in 0..log {
       if found.sources[done].is_in_cut() {
@@ -35,11 +35,22 @@ pub fn Trees.extend(self, found: Survey, check: Check) -> Manifest {
     file = @catch_up(source.name, earlier, check)
 
     var copied = earlier.copied, tail_checksum = earlier.tail_checksum
+    var pieces = if found.is_rotated and source.finding is :traced(_) {
+      earlier.all_pieces()
+    } else {
+      earlier.pieces
+    }
+
     if source.finding is :traced(traced) and found.stop(log) > copied.size {
       for stretch in traced.stretches {
         stop = min(found.stop(log), stretch.seen.size)
         if stop <= copied.size { continue }
         copied = append_traced(file, @source.open(stretch.file), stretch, copied, stop)
+        if stretch.first is some(first) {
+          if pieces.last()?.first == first { _ = pieces.pop() }
+          tail = prefix.tail_checksum(file, stop, from: stretch.start)
+          pieces.push(Piece { first, end: copied, tail_checksum: tail })
+        }
       }
 
       tail_checksum = prefix.tail_checksum(file, copied.size)
@@ -52,6 +63,7 @@ pub fn Trees.extend(self, found: Survey, check: Check) -> Manifest {
       numbers: found.kept_numbers(log),
       previous: @trusted_part(source.name, earlier, check),
       is_rewritten: survey.is_rewritten(earlier, source.finding),
+      pieces,
     }
 
     file.close()

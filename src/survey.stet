@@ -6,14 +6,16 @@ import io
 import ./cut { Hold, Log }
 import ./manifest { Entry, Manifest }
 import ./names
-import ./numbers { Numbers }
+import ./numbers { Number, Numbers }
+import ./parts { Families }
 import ./prefix { Check, Prefix }
 import ./records
+import ./rotation { BadFile, Member }
 import ./trace { Catalog, Damage, Excerpt, Trace, are_references_of }
 
 // A file that a log was traced in. It begins at the log's byte `start`, and `seen` is the log up to
-// the file's noted length.
-pub data Stretch { file: Text, start: Size, seen: Prefix }
+// the file's noted length. `first` is the number that it begins with, if the log is rotated.
+pub data Stretch { file: Text, start: Size, seen: Prefix, first: Number? = none }
 
 // `seen` is the log as far as it was read, and `end` is where its last whole record ends.
 // `bytes_read` are those between the earlier copy's end and that of `seen`.
@@ -32,6 +34,8 @@ pub type Finding =
   | unreadable(io.Error)
   | rewritten   // The log no longer begins with what was copied from it.
   | name_taken  // The copy has a log where this one needs a folder, or the other way around.
+  | part_name   // The name is that of a part of a rotated log.
+  | bad_file(BadFile)
 
 pub data Source { name: Text, earlier: Entry?, finding: Finding }
 
@@ -45,6 +49,7 @@ pub type Survey {
   pub readonly unlisted: Map<Text, io.Error>,
   pub readonly skipped: Set<Text>,
   folders: Set<Text>,
+  pub readonly is_rotated: Bool,
   pub readonly noted_lengths: ProofOnly<Map<Text, Size>>,
   pub readonly earlier: ProofOnly<Manifest>,
 }
@@ -56,12 +61,18 @@ pub type Survey {
 
 data Listing {
   lengths: Map<Text, Size> = Map(),
+  files: List<io.Entry> = [],
   folders: Set<Text> = Set(),
   unlisted: Map<Text, io.Error> = Map(),
   skipped: Set<Text> = Set(),
 }
 
-pub fn Survey.of(top: io.Folder, earlier: Manifest, check: Check = :full) -> Survey {
+pub fn Survey.of(
+  top: io.Folder,
+  earlier: Manifest,
+  check: Check = :full,
+  options: rotation.Options = rotation.Options {},
+) -> Survey {
   claim never uses files except [files.read]
   claim if succeeds { identical(result.earlier, earlier) }
   claim if succeeds {
@@ -69,17 +80,29 @@ pub fn Survey.of(top: io.Folder, earlier: Manifest, check: Check = :full) -> Sur
       and any note_lengths(_) returned listing { identical(result.noted_lengths, listing.lengths) }
   }
 
-  Survey.within(note_lengths(top), top, earlier, check)
+  Survey.within(note_lengths(top), top, earlier, check, options)
 }
 
 // Traces each log up to the length in the listing, whatever has happened to it since.
-fn Survey.within(take listing: Listing, top: io.Folder, earlier: Manifest, check: Check) -> Survey {
+fn Survey.within(
+  take listing: Listing,
+  top: io.Folder,
+  earlier: Manifest,
+  check: Check,
+  options: rotation.Options = rotation.Options {},
+) -> Survey {
   claim if succeeds { identical(result.earlier, earlier) }
   claim if succeeds { identical(result.noted_lengths, (old listing).lengths) }
 
   var catalog = Catalog.of((listing.lengths.keys() + earlier.logs.keys()).sorted())
   var copied_folders = Set<Text>()
   for name, _ in earlier.logs { copied_folders.extend(names.folders_above(name)) }
+  is_rotated = options.is_rotated or earlier.is_rotated
+  families = if is_rotated {
+    Families.of(listing.files, earlier.logs.keys())
+  } else {
+    Families.of([], [])
+  }
 
   // Tracing adds to the catalog when it meets a reference to a log that isn't there.
   var sources = List<Source>(), logs = List<Log>()
@@ -95,14 +118,22 @@ fn Survey.within(take listing: Listing, top: io.Folder, earlier: Manifest, check
     spec names_before = catalog.names
     name = copy catalog.names[sources.size]
     entry = earlier.logs.get(name) else Entry {}
-    (finding, traced_log) = if listing.lengths.get(name) is not some(length) {
+    has_file =
+      listing.lengths.has(name) or (families.files.has(name) and not listing.skipped.has(name))
+    (finding, traced_log) = if families.stems.has_part(name) and not listing.has_folder(name) {
+      (Finding.part_name, none)
+    } else if not has_file {
       failure = listing.unlisted.get(names.first_outside(name, listing.folders))
       (if failure is some(e) { Finding.unreadable(e) } else { Finding.absent }, none)
     } else if copied_folders.has(name)
         or names.folders_above(name).any(folder => earlier.logs.has(folder)) {
       (Finding.name_taken, none)
+    } else if is_rotated {
+      trace_rotated(top, name, families.files[name], entry, check, edit catalog) catch bad {
+        (Finding.bad_file(bad), none)
+      }
     } else {
-      trace_log(top, name, length, entry, check, edit catalog) catch e {
+      trace_log(top, name, listing.lengths[name], entry, check, edit catalog) catch e {
         (if e.reason is :missing { Finding.absent } else { Finding.unreadable(e) }, none)
       }
     }
@@ -130,6 +161,7 @@ fn Survey.within(take listing: Listing, top: io.Folder, earlier: Manifest, check
     unlisted: listing.unlisted,
     skipped: listing.skipped,
     folders: listing.folders,
+    is_rotated,
     noted_lengths: proof_only(listing.lengths),
     earlier: proof_only(earlier),
   }
@@ -141,7 +173,10 @@ fn note_lengths(top: io.Folder) -> Listing {
   entries = top.walk(enter: _ => true, on_failure: (folder, e) => listing.unlisted[copy folder] = e)
   for entry in entries {
     match entry.stat.kind {
-      :file => listing.lengths[entry.name] = Size(entry.stat.size)
+      :file => {
+        listing.lengths[entry.name] = Size(entry.stat.size)
+        listing.files.push(entry)
+      }
       :folder => if not listing.unlisted.has(entry.name) { listing.folders.add(entry.name) }
       else => listing.skipped.add(entry.name)
     }
@@ -149,6 +184,8 @@ fn note_lengths(top: io.Folder) -> Listing {
 
   listing
 }
+
+fn Listing.has_folder(self, name: Str) -> Bool { @folders.has(name) or @unlisted.has(name) }
 
 fn trace_log(
   top: io.Folder,
@@ -177,6 +214,53 @@ fn trace_log(
   var trace = Trace.after(entry.numbers, entry.copied.size)
   seen = trace_file(edit trace, file, 0, length, entry.copied, edit catalog)
   (:traced(Traced.of(trace, [Stretch { file: name, start: 0, seen }], seen)), trace.log)
+}
+
+fn trace_rotated(
+  top: io.Folder,
+  name: Str,
+  files: [io.Entry],
+  entry: Entry,
+  check: Check,
+  edit catalog: Catalog,
+) -> (Finding, Log?) {
+  match rotation.plan(top, name, files, entry, check) {
+    :rewritten => (:rewritten, none)
+    :follow(start, members) => {
+      (traced, log) = trace_joined(top, members, start, entry, edit catalog)
+      (:traced(traced), log)
+    }
+  }
+}
+
+// Traces the files as one log, of which the first file begins at the byte `first_start`.
+fn trace_joined(
+  top: io.Folder,
+  files: [Member],
+  first_start: Size,
+  entry: Entry,
+  edit catalog: Catalog,
+) -> (Traced, Log) {
+  var trace = Trace.after(entry.numbers, entry.copied.size)
+  var stretches = List<Stretch>(), seen = entry.copied
+  for file in files {
+    if trace.damage is not none { break }
+    start = if stretches.is_empty() { first_start } else { seen.size }
+    seen = trace_file(
+      edit trace,
+      top.open(file.name),
+      start,
+      file.length,
+      seen,
+      edit catalog,
+    ) catch e {
+      fail BadFile { name: file.name, problem: :unreadable(e) }
+    }
+
+    stretches.push(Stretch { file: file.name, start, seen, first: file.first })
+  }
+
+  (Traced.of(trace, stretches, seen), trace.log)
 }
 
 // Gives the trace the bytes that follow `from`, in a file that begins at the log's byte `start` and
@@ -233,12 +317,13 @@ fn untraced_log(entry: Entry, finding: Finding) -> Log {
   }
 }
 
-// A rewritten log stays so until its source is seen to begin with the copy again.
+// A rewritten log stays so until its source is seen to begin with the copy again, or until it turns
+// out to be a part, whose name goes to another file at each rotation.
 pub fn is_rewritten(entry: Entry, finding: Finding) -> Bool {
   match finding {
     :rewritten => true
-    :traced(_) => false
-    :absent | :unreadable(_) | :name_taken => entry.is_rewritten
+    :traced(_) | :part_name => false
+    :absent | :unreadable(_) | :name_taken | :bad_file(_) => entry.is_rewritten
   }
 }
 

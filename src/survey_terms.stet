@@ -12,7 +12,8 @@ pub spec fn Source.copied_size(self) -> Int { @earlier?.copied.size else 0 }
 pub spec fn Source.copied_numbers(self) -> Numbers { @earlier?.numbers else Numbers.new() }
 
 spec fn Source.counts_as_rewritten(self) -> Bool {
-  @finding is :rewritten or (@earlier is some(entry) and entry.is_rewritten)
+  @finding is :rewritten
+    or (@finding is not :part_name and @earlier is some(entry) and entry.is_rewritten)
 }
 
 // The log was read from the end of the earlier copy to exactly its noted length. Every finished

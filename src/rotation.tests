@@ -1,0 +1,115 @@
+// These tests run the real main on a simulated machine, on logs that are rotated.
+import file_details
+import server/scenarios { CommandResult, main_host, read_file, run_command, write_file }
+import ./main
+
+fn on_machine(scene: fn()) { scenarios.run(main.main, autostart: false, scene) }
+
+// Makes these the only files in the source, and extends the copy.
+fn extend(options: Str, files: [(Str, Str)]) -> CommandResult {
+  main_host().run_function(() => io.remove_tree("live"))
+  for (name, text) in files { write_file("live/{name}", text) }
+  run_command("extend {options} live copy")
+}
+
+fn copied(name: Str) -> Text? {
+  main_host().run_function(() => {
+    top: Path = "copy/current/logs"
+    path = top.inside(name) else panic("a log's name stays below the top")
+    some(io.read_text(path)) catch io.Error { reason: :missing, .. } { none }
+  })
+}
+
+const nothing_new = "copied 0 records (0 bytes)\n"
+
+test "parts are joined in the order of their first records, and a dry run isn't remembered"
+    with scenarios {
+  on_machine(() => {
+    files = [
+      ("n/a-2027-01-08", "8 x\n9 y\n"),
+      ("n/a.1", "10 ack=relay-2:1\n11 ack=relay-2:2\n"),
+      ("n/a.2", ""),
+      ("n/a", "12 z\n"),
+      ("relay-1", "1 ack=n/a:9\n"),
+      ("relay-2", "1 q\n"),
+    ]
+    if each(false, true) { expect extend("", [("relay-2", "")]).exit_code == 0 }
+    expect extend("--rotated --dry-run", files) == CommandResult {
+      stdout: """
+        would copy 5 records (41 bytes)
+          n/a: 3 records, through 10
+          relay-1: 1 record, through 1
+          relay-2: 1 record, through 1
+        missing relay-2:2, which n/a:11 acknowledges: it wasn't written in full when the lengths were noted
+          n/a:11 waits for relay-2:2 (2 records held back)
+
+        """,
+    }
+
+    _ = extend("", files)
+    expect copied("n/a") == "12 z\n"
+  })
+}
+
+test "the copy remembers --rotated, and its old parts may go" with scenarios {
+  options = each("", "--quick")
+  on_machine(() => {
+    expect extend("--rotated", [("a.1", "1\n"), ("a", "2\n")]).exit_code == 0
+    expect extend(options, [("a.3", "1\n"), ("a.2", "2\n3\n"), ("a.1", "4\n"), ("a", "5\n")])
+      == CommandResult { stdout: "copied 3 records (6 bytes)\n  a: 3 records, through 5\n" }
+    for left in [("a.3", "1\n"), ("a.1", "5\n"), ("a", ""), ("a", "6 unfinished")] {
+      expect extend(options, [("a.2.gz", "not text\n"), left])
+        == CommandResult { stdout: nothing_new }
+    }
+
+    expect extend(options, [("a.4", "1\n"), ("a", "6\n")]).exit_code == 0
+    expect copied("a") == "1\n2\n3\n4\n5\n6\n" and copied("a.1") is none
+    expect run_command("verify copy").stdout
+      == "the copy is whole and consistent: 6 records in 1 log\n"
+  })
+}
+
+const rewritten = "logcut: a: no longer begins with what was copied, so its copy stays as it is\n"
+
+test "a log is rewritten if a copied record is edited or its number is reused" with scenarios {
+  (part, log) = each(
+    ("1 x\n2 Y\n", "3 z\n4\n"),
+    ("1 x\n", "3 z\n4\n"),
+    ("2 y\n", "3 z\n4\n"),
+    ("1 x\n2 y\n3 late\n", "3 z\n4\n"),
+    ("1 x\n2 y\n", "3 Z\n4\n"),
+    ("1 x\n2 y\n", "2 new\n"),
+    ("", "1 x\n2 y\n"),
+  )
+  options = each("", "--quick")
+  on_machine(() => {
+    expect extend("--rotated", [("a.1", "1 x\n2 y\n"), ("a", "3 z\n")]).exit_code == 0
+    expect extend(options, [("a.1", part), ("a", log)])
+      == CommandResult { exit_code: 1, stdout: nothing_new, stderr: rewritten }
+    expect extend(options, [("a.2", "1 x\n2 y\n"), ("a.1", "3 z\n"), ("a", "4\n")]).exit_code == 0
+    expect copied("a") == "1 x\n2 y\n3 z\n4\n"
+  })
+}
+
+test "a part that can't be read or placed leaves its log as it was copied" with scenarios {
+  (part, why) = each(
+    ("x\n2\n", "the line at byte 0 doesn't begin with a record number"),
+    ("2\n", "access is denied"),
+  )
+  on_machine(() => {
+    expect extend("--rotated", [("a", "1\n")]).exit_code == 0
+    for (name, text) in [("a", "1\n2\n"), ("a.1", part), ("b", "1 ack=a:1\n2 ack=a:2\n")] {
+      write_file("live/{name}", text)
+    }
+
+    if part == "2\n" {
+      main_host().run_function(() => file_details.chmod("live/a.1", 0))
+    }
+
+    result = run_command("extend live copy")
+    expect result.exit_code == 1 and copied("a") == "1\n" and copied("b") == "1 ack=a:1\n"
+    expect result.stderr
+      == "logcut: a.1: {why}, so nothing is added to a\nlogcut: b: stuck without a:2\n"
+    expect result.stdout.contains("a:2, which b:2 acknowledges: that log can't be copied\n")
+  })
+}
