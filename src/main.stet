@@ -21,9 +21,10 @@ type Command =
   | verify(destination: cli.File)  // check that a copy is whole and consistent
 
 data Extend {
-  dry_run: Bool,  // show the cut and what holds it back, and change nothing
-  quick: Bool,    // trust that logs only grow, and recheck just the end of what was copied
-  rotated: Bool,  // take a.log.1 and the like for parts of a.log, in this run and all later ones
+  dry_run: Bool,     // show the cut and what holds it back, and change nothing
+  quick: Bool,       // trust that logs only grow, and recheck just the end of what was copied
+  rotated: Bool,     // take a.log.1 and the like for parts of a.log, in this run and all later ones
+  allow_gaps: Bool,  // take a jump between a rotated log's files for skipped numbers, in this run
 }
 
 Options is cli.Cli { command as "COMMAND" }
@@ -41,7 +42,7 @@ fn extend(source: Path, destination: Path, options: Extend) -> Outcome {
   if io.is_within(source, destination) or io.is_within(destination, source) { fail Overlap {} }
   logs = io.Folder.open_to_read(source)
   check = if options.quick { Check.quick } else { Check.full }
-  rules = rotation.Options { is_rotated: options.rotated }
+  rules = rotation.Options { is_rotated: options.rotated, allows_gaps: options.allow_gaps }
   found = if options.dry_run {
     preview(logs, destination, check, rules)
   } else {

@@ -3,7 +3,7 @@ import ./cut { Hold, Reference }
 import ./manifest { Entry, Manifest }
 import ./names
 import ./rotation { BadFile }
-import ./survey { Source, Survey }
+import ./survey { Survey }
 import ./trace { Damage }
 
 // Says what the cut adds to each log, and in all.
@@ -64,6 +64,7 @@ table Absence    | may_arrive: Bool | text: Str {
   skipped_number | false            | "that log skips that number"
   log_removed    | false            | "that log was removed before the record was copied"
   log_damaged    | false            | "that log is damaged before it"
+  log_has_gap    | false            | "that log has a gap before it"
   log_rewritten  | false            | "that log has been rewritten"
   log_not_copied | false            | "that log can't be copied"
 }
@@ -76,7 +77,11 @@ fn absence(found: Survey, missing: Reference) -> Absence {
   if survey.is_rewritten(source.earlier else Entry {}, source.finding) { return :log_rewritten }
   if missing.number < found.logs[missing.target].numbers.last() { return :skipped_number }
   match source.finding {
-    :traced(traced) => if traced.damage is none { :not_written } else { :log_damaged }
+    :traced(traced) => match traced.halt {
+      some(:gap(_)) => :log_has_gap
+      some(:torn) => :log_damaged
+      none => if traced.damage is none { :not_written } else { :log_damaged }
+    }
     :absent => if source.earlier is none { :no_log } else { :log_removed }
     :unreadable(_) | :name_taken | :rewritten | :part_name | :bad_file(_) => :log_not_copied
   }
@@ -90,7 +95,7 @@ spec fn may_be_met(found: Survey, reference: Reference) -> Bool {
   source = found.sources.get(reference.target) else return false
   numbers = found.logs[reference.target].numbers
   numbers.includes(reference.number) or match source.finding {
-    :traced(traced) => traced.damage is none and every number: Int {
+    :traced(traced) => traced.damage is none and traced.halt is none and every number: Int {
       if numbers.includes(number) { number < reference.number }
     }
     :absent => source.earlier is none and not found.skips(source.name)
@@ -122,7 +127,7 @@ pub fn warnings(found: Survey) -> List<Warning> {
     if source.earlier is not none and found.skips(source.name) {
       text = "no longer copied, as a link, pipe or device is in its way"
       all.push(Warning { text: "{names.spell(source.name)}: {text}" })
-    } else if trouble(source) is some((file, text)) {
+    } else if trouble(found, log) is some((file, text)) {
       is_serious = source.finding is not :absent or not has_any_log
       all.push(Warning { text: "{names.spell(file)}: {text}", is_serious })
     }
@@ -152,13 +157,18 @@ fn is_hopeless(found: Survey, reference: Reference) -> Bool {
     and not absence(found, reference).may_arrive
 }
 
+const torn_line = "is unfinished, though the log goes on in another file"
+
 // Returns the file or the log that something is wrong with, and what that is.
-fn trouble(source: Source) -> (Text, Text)? {
+fn trouble(found: Survey, log: Size) -> (Text, Text)? {
+  source = found.sources[log]
   text = match source.finding {
+    :traced(traced) if traced.halt is some(:gap(next)) =>
+      "a part may be missing between records {found.logs[log].numbers.last()} and {next}"
     :traced(traced) => {
-      damage = try traced.damage
+      damage = if traced.halt is some(:torn) { torn_line } else { (try traced.damage).text }
       stretch = traced.stretches.last() else panic("a damaged line was read from some file")
-      return (stretch.file, "the line at byte {traced.end - stretch.start} {damage.text}")
+      return (stretch.file, "the line at byte {traced.end - stretch.start} {damage}")
     }
     :bad_file(bad) => return (bad.name, why_bad(bad, source.name))
     :part_name => return none

@@ -7,7 +7,7 @@ import ./peek
 import ./prefix { Check, Prefix }
 
 // What the command line asks for.
-pub data Options { is_rotated: Bool = false }
+pub data Options { is_rotated: Bool = false, allows_gaps: Bool = false }
 
 // A file that can't be given a place, so that nothing can be added to its log.
 pub data BadFile { name: Text, problem: Problem }
@@ -105,4 +105,16 @@ fn Copied.arrange(self, files: [Member]) -> Plan {
   }
 
   :follow(start, rest)
+}
+
+// Why a log can't go on into its next file.
+pub type Halt =
+  | torn               // The file before ends in an unfinished line.
+  | gap(next: Number)  // The next file's first number jumps.
+
+// `last` is the number of the record before the file. One that doesn't rise is left to the trace.
+pub fn halt_before(file: Member, last: Int, is_torn: Bool, allows_gaps: Bool) -> Halt? {
+  if is_torn { return :torn }
+  first = try file.first
+  if last == numbers.before_any or first - 1 <= last or allows_gaps { none } else { :gap(first) }
 }

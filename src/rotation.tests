@@ -113,3 +113,128 @@ test "a part that can't be read or placed leaves its log as it was copied" with 
     expect result.stdout.contains("a:2, which b:2 acknowledges: that log can't be copied\n")
   })
 }
+
+const b_records = "1 ack=a.log:2\n2 ack=a.log:4\n3 ack=a.log:1 ack=a.log:6\n4 ack=a.log:9\n"
+
+test "a week of rotations, from a copy that's stopped to a gap that's allowed" with scenarios {
+  b = [1, 2, 3, 4].map(count => b_records.lines()[..count].join("\n") + "\n")
+  on_machine(() => {
+    expect extend("", [("a.log", "1 x\n2 y\n"), ("b.log", b[0])]) == CommandResult {
+      stdout: "copied 3 records (22 bytes)\n  a.log: 2 records, through 2\n  b.log: 1 record, through 1\n",
+    }
+
+    stopped = extend("", [("a.log.1", "1 x\n2 y\n3 z\n"), ("a.log", "4 w\n"), ("b.log", b[1])])
+    expect stopped.exit_code == 1 and stopped.stderr.contains("stuck") and stopped.stdout == """
+      copied 3 records (12 bytes)
+        a.log.1: 3 records, through 3
+      missing a.log:4, which b.log:2 acknowledges: that log has been rewritten
+        b.log:2 waits for a.log:4 (1 record held back)
+
+      """
+
+    expect run_command("extend --rotated live copy") == CommandResult {
+      stdout: "copied 3 records (22 bytes)\n  a.log: 2 records, through 4\n  b.log: 1 record, through 2\n",
+    }
+
+    wednesday = [
+      ("a.log.3.gz", "not text\n"),
+      ("a.log.2", "4 w\n5 v\n"),
+      ("a.log.1", "6 u\n"),
+      ("b.log", b[2][..]),
+    ]
+    expect extend("--quick", wednesday) == CommandResult {
+      stdout: "copied 3 records (34 bytes)\n  a.log: 2 records, through 6\n  b.log: 1 record, through 3\n",
+    }
+
+    expect extend("", [("a.log", "9 t\n"), ("b.log", b[3])]) == CommandResult {
+      exit_code: 1,
+      stdout: """
+        copied 0 records (0 bytes)
+        missing a.log:9, which b.log:4 acknowledges: that log has a gap before it
+          b.log:4 waits for a.log:9 (1 record held back)
+
+        """,
+      stderr: """
+        logcut: a.log: a part may be missing between records 6 and 9
+        logcut: b.log: stuck without a.log:9
+
+        """,
+    }
+
+    expect run_command("extend --allow-gaps live copy") == CommandResult {
+      stdout: "copied 2 records (18 bytes)\n  a.log: 1 record, through 9\n  b.log: 1 record, through 4\n",
+    }
+
+    expect extend("", [("a.log", "9 t\n"), ("b.log", b[3])])
+      == CommandResult { stdout: nothing_new }
+    expect copied("a.log") == "1 x\n2 y\n3 z\n4 w\n5 v\n6 u\n9 t\n"
+    expect copied("a.log.1") == "1 x\n2 y\n3 z\n" and run_command("verify copy").exit_code == 0
+  })
+}
+
+test "any number past a gap needs attention, until the part comes back" with scenarios {
+  number = each(2, 3, 4)
+  files: List<(Str, Str)> = [("a.2", "1\n"), ("a", "3\n")]
+  b = "1 ack=a:{number}\n"
+  on_machine(() => {
+    result = extend("--rotated", files + [("b", b[..])])
+    expect result.exit_code == 1 and copied("a") == "1\n"
+    expect result.stdout.contains("which b:1 acknowledges: that log has a gap before it\n")
+    expect extend("", files + [("a.1", "2\n"), ("b", b[..])]).exit_code == 0
+    expect copied("a") == "1\n2\n3\n"
+  })
+}
+
+test "--allow-gaps lasts for one run, and makes skipped numbers of a jump" with scenarios {
+  files = [("a.1", "1\n"), ("a", "3 ack=b:1\n")]
+  on_machine(() => {
+    expect extend("--rotated --allow-gaps", files).exit_code == 0 and copied("a") == "1\n"
+    expect extend("", files).stderr == "logcut: a: a part may be missing between records 1 and 3\n"
+    write_file("live/b", "1\n2 ack=a:2\n")
+    expect run_command("extend --allow-gaps live copy").stdout
+      .contains("that log skips that number")
+    expect copied("a") == "1\n3 ack=b:1\n"
+  })
+}
+
+test "a part is damaged at an unfinished line, and its own name can't be referred to"
+    with scenarios {
+  on_machine(() => {
+    files = [
+      ("a.2", "1 x\n"),
+      ("a.1", "2 y\n3 hal"),
+      ("a", "3 z\n"),
+      ("b", "1 ack=a:2\n2 ack=a:3\n"),
+      ("c", "1 ack=a.2:1\n"),
+    ]
+    expect extend(each("--rotated", "--rotated --allow-gaps"), files) == CommandResult {
+      exit_code: 1,
+      stdout: """
+        copied 3 records (18 bytes)
+          a: 2 records, through 2
+          b: 1 record, through 1
+        missing a:3, which b:2 acknowledges: that log is damaged before it
+          b:2 waits for a:3 (1 record held back)
+        missing a.2:1, which c:1 acknowledges: that log can't be copied
+          c:1 waits for a.2:1 (1 record held back)
+
+        """,
+      stderr: """
+        logcut: a.1: the line at byte 4 is unfinished, though the log goes on in another file
+        logcut: b: stuck without a:3
+        logcut: c: stuck without a.2:1
+
+        """,
+    }
+  })
+}
+
+test "an unfinished line isn't damage until a later file has a whole one" with scenarios {
+  on_machine(() => {
+    expect extend("--rotated", [("a.1", "1\n2 ha"), ("a", each("", "3 un"))]).exit_code == 0
+    expect extend("", [("a.1", "1\n2 ha"), ("a", "3\n")]).stderr
+      .starts_with("logcut: a.1: the line at byte 2 ")
+    expect extend("", [("a.1", "1\n2 half\n"), ("a", "3\n")]).exit_code == 0
+    expect copied("a") == "1\n2 half\n3\n"
+  })
+}

@@ -10,7 +10,7 @@ import ./numbers { Number, Numbers }
 import ./parts { Families }
 import ./prefix { Check, Prefix }
 import ./records
-import ./rotation { BadFile, Member }
+import ./rotation { BadFile, Halt, Member }
 import ./trace { Catalog, Damage, Excerpt, Trace, are_references_of }
 
 // A file that a log was traced in. It begins at the log's byte `start`, and `seen` is the log up to
@@ -18,12 +18,14 @@ import ./trace { Catalog, Damage, Excerpt, Trace, are_references_of }
 pub data Stretch { file: Text, start: Size, seen: Prefix, first: Number? = none }
 
 // `seen` is the log as far as it was read, and `end` is where its last whole record ends.
-// `bytes_read` are those between the earlier copy's end and that of `seen`.
+// `bytes_read` are those between the earlier copy's end and that of `seen`. `halt` says why a
+// rotated log's later files were left out, unless that was `damage`.
 pub data Traced {
   stretches: List<Stretch>,
   seen: Prefix,
   end: Size,
   damage: Damage?,
+  halt: Halt?,
   bytes_read: ProofOnly<List<u8>>,
   excerpt: ProofOnly<Excerpt>,
 }
@@ -129,7 +131,15 @@ fn Survey.within(
         or names.folders_above(name).any(folder => earlier.logs.has(folder)) {
       (Finding.name_taken, none)
     } else if is_rotated {
-      trace_rotated(top, name, families.files[name], entry, check, edit catalog) catch bad {
+      trace_rotated(
+        top,
+        name,
+        families.files[name],
+        entry,
+        check,
+        options.allows_gaps,
+        edit catalog,
+      ) catch bad {
         (Finding.bad_file(bad), none)
       }
     } else {
@@ -222,12 +232,13 @@ fn trace_rotated(
   files: [io.Entry],
   entry: Entry,
   check: Check,
+  allows_gaps: Bool,
   edit catalog: Catalog,
 ) -> (Finding, Log?) {
   match rotation.plan(top, name, files, entry, check) {
     :rewritten => (:rewritten, none)
     :follow(start, members) => {
-      (traced, log) = trace_joined(top, members, start, entry, edit catalog)
+      (traced, log) = trace_joined(top, members, start, entry, allows_gaps, edit catalog)
       (:traced(traced), log)
     }
   }
@@ -239,13 +250,20 @@ fn trace_joined(
   files: [Member],
   first_start: Size,
   entry: Entry,
+  allows_gaps: Bool,
   edit catalog: Catalog,
 ) -> (Traced, Log) {
   var trace = Trace.after(entry.numbers, entry.copied.size)
-  var stretches = List<Stretch>(), seen = entry.copied
+  var stretches = List<Stretch>(), seen = entry.copied, halt: Halt? = none
   for file in files {
     if trace.damage is not none { break }
     start = if stretches.is_empty() { first_start } else { seen.size }
+    if start == seen.size {
+      is_torn = trace.end < seen.size
+      halt = rotation.halt_before(file, trace.log.numbers.last(), is_torn, allows_gaps)
+      if halt is not none { break }
+    }
+
     seen = trace_file(
       edit trace,
       top.open(file.name),
@@ -260,7 +278,7 @@ fn trace_joined(
     stretches.push(Stretch { file: file.name, start, seen, first: file.first })
   }
 
-  (Traced.of(trace, stretches, seen), trace.log)
+  (Traced.of(trace, stretches, seen, halt), trace.log)
 }
 
 // Gives the trace the bytes that follow `from`, in a file that begins at the log's byte `start` and
@@ -291,12 +309,18 @@ fn trace_file(
   seen
 }
 
-fn Traced.of(trace: Trace, take stretches: List<Stretch>, seen: Prefix) -> Traced {
+fn Traced.of(
+  trace: Trace,
+  take stretches: List<Stretch>,
+  seen: Prefix,
+  halt: Halt? = none,
+) -> Traced {
   Traced {
     stretches,
     seen,
     end: trace.end,
     damage: trace.damage,
+    halt,
     bytes_read: trace.bytes_read,
     excerpt: trace.excerpt,
   }
