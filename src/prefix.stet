@@ -32,7 +32,7 @@ pub fn Prefix.begins(self, file: io.File) -> Bool {
 // How much of what was copied before is read again, to see that it hasn't changed.
 pub type Check = full | quick
 
-const tail_size = 4096
+pub const tail_size = 4096
 
 // Returns the checksum of the last bytes between two offsets, for a quick check.
 pub fn tail_checksum(file: io.File, end: Size, from: Size = 0) -> u64 {

@@ -17,13 +17,15 @@ pub type Problem = unreadable(io.Error) | no_record
 pub type Content =
   | unfinished    // It has no whole line.
   | copied(Size)  // It's the file that this piece was copied from.
-  | overlapping   // It's no such file, and yet it doesn't begin after the copy's last record.
-  | later
+  | earlier       // It begins and ends before the copy's first record.
+  | later         // It begins after the copy's last record, if it has a number at all.
+  | overlapping
 
 // One of a log's files, with its noted length. Only LOG itself can have lines and no `first`.
 pub data Member { name: Text, length: Size, first: Number?, content: Content }
 
 pub type Plan =
+  | removed  // It has only parts from before the copy.
   | rewritten
   // These files are to be traced in turn. The first begins at the log's byte `start`.
   | follow(start: Size, files: List<Member>)
@@ -44,30 +46,49 @@ pub fn plan(top: io.Folder, log: Str, files: [io.Entry], entry: Entry, check: Ch
     fail BadFile { name: noted.name, problem: :unreadable(e) }
   })
 
-  copied.arrange(members.sorted_by(file => (file.name == log, file.first else 0)))
+  copied.arrange(copied.in_order(members))
 }
 
 fn Copied.examine(self, top: io.Folder, noted: io.Entry) -> Member {
   file = top.open(noted.name)
   length = Size(noted.stat.size)
   first = peek.number_at(file, 0, length)
-  content = @content_of(file, length, first)
-  if first is none and content is not :unfinished and noted.name != @log {
+  is_part = noted.name != @log
+  content = @content_of(file, length, first, is_part)
+  if is_part and first is none and content is not :unfinished {
     fail BadFile { name: noted.name, problem: :no_record }
   }
 
   Member { name: noted.name, length, first, content }
 }
 
-fn Copied.content_of(self, file: io.File, length: Size, first: Number?) -> Content {
-  if first is some(number)
-      and manifest.find_piece(@pieces, number) is some(piece)
-      and @is_in(piece, file, length) {
-    return :copied(piece)
+fn Copied.content_of(self, file: io.File, length: Size, first: Number?, is_part: Bool) -> Content {
+  // A quick run reads little of an old file, however long its first line is.
+  if first is some(number) {
+    if manifest.find_piece(@pieces, number) is some(piece) and @is_in(piece, file, length) {
+      return :copied(piece)
+    }
+
+    if is_part and @is_before_copy(number) { return @older_content(file, length) }
   }
 
-  if peek.second_line(file, length) is none { return :unfinished }
-  if first is some(number) and number <= @entry.numbers.last() { :overlapping } else { :later }
+  second = peek.second_line(file, length) else return :unfinished
+
+  // If the first line is garbled, the next may show that the file reuses copied numbers.
+  number = first else peek.number_at(file, second, length) else return :later
+  if number > @entry.numbers.last() { return :later }
+  if @is_before_copy(number) { @older_content(file, length) } else { :overlapping }
+}
+
+// The file begins before the copy. So would a copied one whose first number had been lowered.
+fn Copied.older_content(self, file: io.File, length: Size) -> Content {
+  start = if @check is :quick { max(length - prefix.tail_size, 0) } else { 0 }
+  last = peek.last_number(file, start, length) else return :earlier
+  if @is_before_copy(last) { :earlier } else { :overlapping }
+}
+
+fn Copied.is_before_copy(self, number: Number) -> Bool {
+  @entry.numbers.first() is some(first) and number < first
 }
 
 // Whether the file has this piece. Only the last piece may have more after it.
@@ -86,25 +107,61 @@ fn Copied.before(self, piece: Size) -> Prefix {
 
 fn Copied.is_last(self, piece: Size) -> Bool { piece == @pieces.size - 1 }
 
-// `files` are in the order that they're joined.
+fn Copied.last_number_in(self, piece: Size) -> Int {
+  next = @pieces.get(piece + 1) else return @entry.numbers.last()
+  @entry.numbers.through(next.first - 1).last()
+}
+
+// Leaves out the parts from before the copy, and puts the other files in the order that they're
+// joined. Of two parts that begin alike, one that was copied comes first.
+fn Copied.in_order(self, files: [Member]) -> List<Member> {
+  has_first_piece = files.any(file => file.content is :copied(0))
+  files
+    .filter(file => {
+      is_earlier = file.content is :earlier
+        or (has_first_piece and file.first is some(number) and @is_before_copy(number))
+      file.name == @log or not is_earlier
+    })
+    .sorted_by(file => (file.name == @log, file.first else 0, file.content is not :copied(_)))
+}
+
 fn Copied.arrange(self, files: [Member]) -> Plan {
-  var start = @entry.copied.size, rest = List<Member>()
+  if files.is_empty() { return :removed }
+
+  // `found` is the latest piece whose file has been met. `rest` begins with the last piece's file,
+  // if that's there, unless one before it is damaged.
+  var found: Size? = none, start = @entry.copied.size, rest = List<Member>(), has_stray = false
   for file in files {
-    match file.content {
-      :unfinished => {}
-      :copied(piece) => if @is_last(piece) {
-        if not rest.is_empty() { return :rewritten }
-        start = @before(piece).size
-        rest.push(file)
-      } else if file.name == @log {
-        return :rewritten
-      }
-      :overlapping => return :rewritten
-      :later => rest.push(file)
+    if file.content is :unfinished { continue }
+    if file.content is :later {
+      rest.push(file)
+    } else if file.content is :copied(piece)
+        and found != piece
+        and (file.name != @log or @is_last(piece)) {
+      found = piece
+      if not @is_last(piece) { continue }
+      if rest.is_empty() { start = @before(piece).size }
+      rest.push(file)
+    } else if found is some(piece) and @is_stray(file, after: piece) {
+      has_stray = true
+      rest.push(file)
+    } else {
+      return :rewritten
     }
   }
 
+  // Deleting the files that showed a log to be rewritten doesn't put it back. One with no pieces
+  // was compared without its parts, and may only have been rotated.
+  is_put_back = found is some(piece) and @is_last(piece) and not has_stray
+  if @entry.is_rewritten and not @entry.pieces.is_empty() and not is_put_back { return :rewritten }
   :follow(start, rest)
+}
+
+// Whether a file that doesn't begin after the copy is only out of order, and follows this piece's
+// file with a number that doesn't rise. Any other may be an edited one, or reuses copied numbers.
+fn Copied.is_stray(self, file: Member, after: Size) -> Bool {
+  if file.name == @log { return file.content is :earlier and @is_last(after) }
+  file.first is some(first) and first <= @last_number_in(after)
 }
 
 // Why a log can't go on into its next file.

@@ -76,9 +76,12 @@ test "a log is rewritten if a copied record is edited or its number is reused" w
     ("1 x\n2 Y\n", "3 z\n4\n"),
     ("1 x\n", "3 z\n4\n"),
     ("2 y\n", "3 z\n4\n"),
+    ("0 x\n2 y\n", "3 z\n4\n"),
     ("1 x\n2 y\n3 late\n", "3 z\n4\n"),
     ("1 x\n2 y\n", "3 Z\n4\n"),
     ("1 x\n2 y\n", "2 new\n"),
+    ("1 x\n2 y\n", "1 x\n2 y\n"),
+    ("1 x\n2 y\n", "garbled\n3 z\n"),
     ("", "1 x\n2 y\n"),
   )
   options = each("", "--quick")
@@ -236,5 +239,122 @@ test "an unfinished line isn't damage until a later file has a whole one" with s
       .starts_with("logcut: a.1: the line at byte 2 ")
     expect extend("", [("a.1", "1\n2 half\n"), ("a", "3\n")]).exit_code == 0
     expect copied("a") == "1\n2 half\n3\n"
+  })
+}
+
+test "parts from before the copy are ignored, and don't keep a log from being removed"
+    with scenarios {
+  options = each("", "--quick")
+  old_part = ("a.9", each("1\n2\n", "1\nx\n", "1\n2 ha", "1 ack=none:1\n4\n"))
+  on_machine(() => {
+    expect extend(each("", "--rotated"), [("a", "5\n"), ("b", "")]).exit_code == 0
+    expect extend("--rotated {options}", [
+      old_part,
+      ("a.1", each("5\n", "")),
+      ("a", "6\n"),
+      ("b", ""),
+    ]) == CommandResult { stdout: "copied 1 record (2 bytes)\n  a: 1 record, through 6\n" }
+    expect extend(options, [old_part, ("a.1.gz", ""), ("b", "")]) == CommandResult {
+      stdout: nothing_new,
+      stderr: "logcut: a: removed from the source, so its copy stays as it is\n",
+    }
+
+    expect extend(options, [old_part]).exit_code == 1 and copied("a") == "5\n6\n"
+  })
+}
+
+test "a file whose first number doesn't rise is damaged, on every run" with scenarios {
+  (name, text) = each(("a.1", "6\n7\n"), ("a.3", "5\n6\n"), ("a.3", "5 other\n"), ("a", "1\n2\n"))
+  on_machine(() => {
+    for options in ["--rotated", "", "--quick"] {
+      result = extend(options, [("a.2", "5\n6\n"), ("a", ""), (name, text), ("b", "1 ack=a:6\n")])
+      expect result.exit_code == 1 and copied("a") == "5\n6\n" and copied("b") == "1 ack=a:6\n"
+      expect result.stderr
+        == "logcut: {name}: the line at byte 0 has a number that isn't above the one before\n"
+    }
+  })
+}
+
+test "damage is counted within its file, and copying goes on once it's mended" with scenarios {
+  (part, log, place) = each(
+    ("2\nx\n", "3\n", "a.1: the line at byte 2"),
+    ("2\n", "x\n3\n", "a: the line at byte 0"),
+    ("2\n", "3\nx\n", "a: the line at byte 2"),
+  )
+  on_machine(() => {
+    expect extend("--rotated", [("a", "1 first\n")]).exit_code == 0
+    for _ in 0..2 {
+      expect extend("", [("a.1", part), ("a", log)]).stderr
+        == "logcut: {place} doesn't begin with a record number\n"
+    }
+
+    expect extend("", [("a", "3\n4\n")]).exit_code == 0 and copied("a") == "1 first\n2\n3\n4\n"
+  })
+}
+
+test "a log that starts its numbers again stays rewritten, however it's rotated" with scenarios {
+  on_machine(() => {
+    expect extend("--rotated", [("a", "1 old\n")]).exit_code == 0
+    expect extend("", [("a.1", "1 old\n"), ("a", "1 new\n")]).stderr == rewritten
+    expect extend("", [("a.2", "1 old\n"), ("a.1", "1 new\n"), ("a", "2\n")]).stderr == rewritten
+    expect extend("", [("a", "2\n"), ("b", "1 ack=a:1\n")]).exit_code == 1
+    expect copied("a") == "1 old\n" and copied("b") == ""
+    expect extend("", [("a.1", "1 old\n"), ("a", "2\n"), ("b", "1 ack=a:1\n")]).exit_code == 0
+  })
+}
+
+test "a part that comes back too late needs attention until it's moved away" with scenarios {
+  files: List<(Str, Str)> = [("a.2", "1\n"), ("a", "3\n")]
+  on_machine(() => {
+    expect extend("--rotated --allow-gaps", files).exit_code == 0
+    expect extend("", files + [("a.1", "2\n")]).stderr == rewritten
+    expect extend("", files).exit_code == 0 and copied("a") == "1\n3\n"
+  })
+}
+
+test "a stopped copy goes on without its first file, and keeps the parts that it took for logs"
+    with scenarios {
+  on_machine(() => {
+    expect extend("", [("a", "1\n")]).exit_code == 0
+    expect extend("", [("a.1", "1\n"), ("a", "2\n")]).exit_code == 1
+    files: List<(Str, Str)> = [("a.2.gz", "not text\n"), ("a.1", "2\n"), ("a", "3\n")]
+    expect extend("", files).exit_code == 1
+
+    expect extend("--rotated", files + [("a.0", "junk\n")]).exit_code == 1
+    expect extend(each("", "--quick"), files + [("b", "1 ack=a.1:1 ack=a:3\n")]).stderr == ""
+    expect extend("", [("a", "3\n"), ("b", "1 ack=a.1:1 ack=a:3\n")])
+      == CommandResult { stdout: nothing_new }
+    expect copied("a") == "1\n2\n3\n" and copied("a.1") == "1\n" and copied("a.2.gz") == ""
+    expect run_command("verify copy").exit_code == 0
+  })
+}
+
+test "a reference to any part's name needs attention, and one to a folder's waits" with scenarios {
+  (name, exit_code, reason) = each(
+    ("a.1", 1, "that log can't be copied"),
+    ("a.7", 1, "that log can't be copied"),
+    ("a.2.gz", 1, "that log can't be copied"),
+    ("a.3", 0, "there's no such log"),
+    ("c.1", 0, "there's no such log"),
+  )
+  on_machine(() => {
+    result =
+      extend("--rotated", [("a.1", "1\n"), ("a", ""), ("a.3/log", ""), ("b", "1 ack={name}:1\n")])
+    expect result.exit_code == u8(exit_code) and result.stdout.contains("acknowledges: {reason}\n")
+  })
+}
+
+test "a link in a rotated log's place stops it, whatever parts it has" with scenarios {
+  on_machine(() => {
+    expect extend("--rotated", [("a", "1\n")]).exit_code == 0
+    write_file("live/a.1", "1\n2\n")
+    main_host().run_function(() => {
+      io.remove("live/a")
+      file_details.make_symlink("a.1", "live/a")
+    })
+
+    result = run_command("extend live copy")
+    expect result.exit_code == 1 and result.stderr.contains("a: no longer copied, as a link")
+    expect copied("a") == "1\n"
   })
 }

@@ -236,6 +236,7 @@ fn trace_rotated(
   edit catalog: Catalog,
 ) -> (Finding, Log?) {
   match rotation.plan(top, name, files, entry, check) {
+    :removed => (:absent, none)
     :rewritten => (:rewritten, none)
     :follow(start, members) => {
       (traced, log) = trace_joined(top, members, start, entry, allows_gaps, edit catalog)
