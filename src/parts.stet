@@ -38,10 +38,30 @@ fn endings_start(name: Str) -> Size {
   start
 }
 
-// The files of each log: its parts, and the one that has its own name.
-pub type Families { pub readonly stems: Stems, pub readonly files: Map<Text, List<io.Entry>> }
+// A log's parts, and the file that has its own name. A listing can miss a file that's being
+// renamed, so a family is settled only if a second listing found the same files under the same
+// names.
+pub data Family { files: List<io.Entry> = [], is_settled: Bool = true }
 
-pub fn Families.of(files: [io.Entry], copied_logs: [Text]) -> Families {
-  stems = Stems.of(files.map(file => file.name) + copied_logs)
-  Families { files: files.group_by(file => stems.log_of(file.name) else file.name), stems }
+pub type Families { pub readonly stems: Stems, pub readonly by_log: Map<Text, Family> }
+
+pub fn Families.empty() -> Families { Families { stems: Stems.of([]), by_log: Map() } }
+
+pub fn Families.of(files: [io.Entry], listed_again: [io.Entry], copied_logs: [Text]) -> Families {
+  stems = Stems.of((files + listed_again).map(file => file.name) + copied_logs)
+  var by_log = Map<Text, Family>()
+  for file in files {
+    by_log.get_or_insert(stems.log_of(file.name) else file.name, Family {}).files.push(file)
+  }
+
+  (first, second) = (identities(files), identities(listed_again))
+  for (name, _, _) in first.difference(second).union(second.difference(first)) {
+    if edit by_log.get(stems.log_of(name) else name) is some(family) { family.is_settled = false }
+  }
+
+  Families { stems, by_log }
+}
+
+fn identities(files: [io.Entry]) -> Set<(Text, Int, Int)> {
+  Set.of(files.map(file => (file.name, file.stat.device, file.stat.inode)))
 }

@@ -1,8 +1,10 @@
 // Puts a rotated log's files in order, and finds where its copy ends in them. A file's name changes
 // with each rotation, so it's known by the number of its first record.
 import io
+import system
 import ./manifest { Entry, Piece }
 import ./numbers { Number }
+import ./parts { Family }
 import ./peek
 import ./prefix { Check, Prefix }
 
@@ -13,6 +15,12 @@ pub data Options { is_rotated: Bool = false, allows_gaps: Bool = false }
 pub data BadFile { name: Text, problem: Problem }
 pub type Problem = unreadable(io.Error) | no_record
 
+// A file that was listed and is missing has just been renamed or deleted.
+pub fn BadFile.of(name: Str, e: io.Error) -> BadFile {
+  reason = if e.reason is :missing { system.FsError.changed } else { e.reason }
+  BadFile { name, problem: :unreadable(io.Error { ..e, reason }) }
+}
+
 // How a file compares with its log's copy.
 pub type Content =
   | unfinished    // It has no whole line.
@@ -22,7 +30,24 @@ pub type Content =
   | overlapping
 
 // One of a log's files, with its noted length. Only LOG itself can have lines and no `first`.
-pub data Member { name: Text, length: Size, first: Number?, content: Content }
+pub data Member {
+  name: Text,
+  length: Size,
+  first: Number?,
+  content: Content,
+  stat: io.Stat,
+  has_grown: Bool,
+}
+
+// Fails if another file has taken the name. That may have the inode of one that was deleted.
+pub fn Member.open(self, top: io.Folder) -> io.File {
+  file = top.open(@name)
+  if not file.stat().is_same_file(@stat) or peek.number_at(file, 0, @length) != @first {
+    fail file.error(:changed)
+  }
+
+  file
+}
 
 pub type Plan =
   | removed  // It has only parts from before the copy.
@@ -33,7 +58,9 @@ pub type Plan =
 // A log's copy, and how closely its files are to be compared with that.
 data Copied { log: Str, entry: read Entry, pieces: List<Piece>, check: Check }
 
-pub fn plan(top: io.Folder, log: Str, files: [io.Entry], entry: Entry, check: Check) -> Plan {
+pub fn plan(top: io.Folder, log: Str, family: Family, entry: Entry, check: Check) -> Plan {
+  if not family.is_settled { fail BadFile.of(log, top.error(log, :changed)) }
+
   // A log that's known to have been rewritten may still have the same tails.
   copied = Copied {
     log,
@@ -42,16 +69,28 @@ pub fn plan(top: io.Folder, log: Str, files: [io.Entry], entry: Entry, check: Ch
     check: if entry.is_rewritten { :full } else { check },
   }
 
-  members = files.map(noted => copied.examine(top, noted) catch io.Error(e) {
-    fail BadFile { name: noted.name, problem: :unreadable(e) }
-  })
+  files = copied.in_order(family.files.map(noted => copied.examine(top, noted) catch io.Error(e) {
+    fail BadFile.of(noted.name, e)
+  }))
 
-  copied.arrange(copied.in_order(members))
+  // A writer may have finished one part and begun the next while their lengths were being noted.
+  // The end of the first would then be passed over.
+  newest = files.last_where(file => file.content is not :unfinished)?.name
+  for file in files {
+    if file.has_grown and file.name != log and file.name != newest {
+      fail BadFile.of(file.name, top.error(file.name, :changed))
+    }
+  }
+
+  copied.arrange(files)
 }
 
 fn Copied.examine(self, top: io.Folder, noted: io.Entry) -> Member {
   file = top.open(noted.name)
   length = Size(noted.stat.size)
+  stat = file.stat()
+  if not stat.is_same_file(noted.stat) or stat.size < length { fail file.error(:changed) }
+
   first = peek.number_at(file, 0, length)
   is_part = noted.name != @log
   content = @content_of(file, length, first, is_part)
@@ -59,7 +98,7 @@ fn Copied.examine(self, top: io.Folder, noted: io.Entry) -> Member {
     fail BadFile { name: noted.name, problem: :no_record }
   }
 
-  Member { name: noted.name, length, first, content }
+  Member { name: noted.name, length, first, content, stat, has_grown: stat.size > length }
 }
 
 fn Copied.content_of(self, file: io.File, length: Size, first: Number?, is_part: Bool) -> Content {

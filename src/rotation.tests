@@ -1,5 +1,6 @@
 // These tests run the real main on a simulated machine, on logs that are rotated.
 import file_details
+import sim
 import server/scenarios { CommandResult, main_host, read_file, run_command, write_file }
 import ./main
 
@@ -356,5 +357,77 @@ test "a link in a rotated log's place stops it, whatever parts it has" with scen
     result = run_command("extend live copy")
     expect result.exit_code == 1 and result.stderr.contains("a: no longer copied, as a link")
     expect copied("a") == "1\n"
+  })
+}
+
+// Renames each file that has a number from `from` up, as a rotation does. The log itself is 0.
+fn shift_files(from: Int) {
+  main_host().run_function(() => {
+    live = io.Folder.open_to_edit("live")
+    for number in reverse from..9 {
+      name = if number == 0 { "a" } else { "a.{number}" }
+      if live.exists(name) { live.rename(name, "a.{number + 1}") }
+    }
+  })
+}
+
+fn append(name: Str, text: Str) {
+  main_host().run_function(() => io.Folder.open_to_edit("live").open_to_write(name).add(text))
+}
+
+fn records(first: Int, last: Int) -> Text {
+  List.filled_by(last - first + 1, at => "{first + at}\n").join("")
+}
+
+// What may happen to a log as a run reads it. Each but the first adds the records 5 and 6.
+type Turn = oldest_renamed | rotated | rotated_twice | dated | writer_moves_on
+
+fn Turn.happen(self) {
+  match self {
+    :oldest_renamed => shift_files(from: 2)
+    :rotated | :rotated_twice => for number in 5..=6 {
+      if number == 5 or self is :rotated_twice { shift_files(from: 0) }
+      append("a", records(number, number))
+    }
+    :dated => {
+      append("a", "5\n")
+      main_host().run_function(() => io.rename("live/a", "live/a-2027-01-09"))
+      append("a", "6\n")
+    }
+    :writer_moves_on => {
+      append("a-1", "5\n")
+      append("a-2", "6\n")
+    }
+  }
+}
+
+test "a log that rotates at any instant of a run loses no record, even with --allow-gaps"
+    with scenarios {
+  set_time_limit(300s)
+  (turn, has_copy) = (each(Turn.all), each(false, true))
+  on_machine(() => {
+    if has_copy { expect extend("--rotated", [("a", "1\n")]).exit_code == 0 }
+    for (name, text) in [("a.2", "1\n2\n"), ("a.1", "3\n"), ("a", "4\n")] {
+      write_file("live/{name}", text)
+    }
+
+    if turn is :writer_moves_on {
+      for (name, text) in [("a-1", "4\n"), ("a-2", ""), ("a", "")] {
+        write_file("live/{name}", text)
+      }
+    }
+
+    last_operation = 240
+    operation = each(1..=last_operation)
+    command = "extend --rotated --allow-gaps --quick live copy"
+    (result, turned) =
+      sim.pause_at_file_operation(operation, 5s, () => run_command(command), _ => turn.happen())
+    expect operation < last_operation or turned is none
+
+    all = records(1, if turned is none or turn is :oldest_renamed { 4 } else { 6 })
+    shown = copied("a") else ""
+    expect all.starts_with(shown) and (result.exit_code != 0 or shown.starts_with(records(1, 4)))
+    expect not result.stderr.contains("no longer begins")
+    expect run_command(command).exit_code == 0 and copied("a") == all
   })
 }

@@ -7,7 +7,7 @@ import ./cut { Hold, Log }
 import ./manifest { Entry, Manifest }
 import ./names
 import ./numbers { Number, Numbers }
-import ./parts { Families }
+import ./parts { Families, Family }
 import ./prefix { Check, Prefix }
 import ./records
 import ./rotation { BadFile, Halt, Member }
@@ -101,9 +101,9 @@ fn Survey.within(
   for name, _ in earlier.logs { copied_folders.extend(names.folders_above(name)) }
   is_rotated = options.is_rotated or earlier.is_rotated
   families = if is_rotated {
-    Families.of(listing.files, earlier.logs.keys())
+    Families.of(listing.files, list_files(top), earlier.logs.keys())
   } else {
-    Families.of([], [])
+    Families.empty()
   }
 
   // Tracing adds to the catalog when it meets a reference to a log that isn't there.
@@ -121,7 +121,7 @@ fn Survey.within(
     name = copy catalog.names[sources.size]
     entry = earlier.logs.get(name) else Entry {}
     has_file =
-      listing.lengths.has(name) or (families.files.has(name) and not listing.skipped.has(name))
+      listing.lengths.has(name) or (families.by_log.has(name) and not listing.skipped.has(name))
     (finding, traced_log) = if families.stems.has_part(name) and not listing.has_folder(name) {
       (Finding.part_name, none)
     } else if not has_file {
@@ -131,15 +131,8 @@ fn Survey.within(
         or names.folders_above(name).any(folder => earlier.logs.has(folder)) {
       (Finding.name_taken, none)
     } else if is_rotated {
-      trace_rotated(
-        top,
-        name,
-        families.files[name],
-        entry,
-        check,
-        options.allows_gaps,
-        edit catalog,
-      ) catch bad {
+      family = families.by_log[name]
+      trace_rotated(top, name, family, entry, check, options.allows_gaps, edit catalog) catch bad {
         (Finding.bad_file(bad), none)
       }
     } else {
@@ -195,6 +188,11 @@ fn note_lengths(top: io.Folder) -> Listing {
   listing
 }
 
+// A folder that can't be read has been noted already, or else its logs will seem to have changed.
+fn list_files(top: io.Folder) -> List<io.Entry> {
+  top.walk(enter: _ => true, on_failure: (_, _) => {}).filter(entry => entry.stat.kind is :file)
+}
+
 fn Listing.has_folder(self, name: Str) -> Bool { @folders.has(name) or @unlisted.has(name) }
 
 fn trace_log(
@@ -229,13 +227,13 @@ fn trace_log(
 fn trace_rotated(
   top: io.Folder,
   name: Str,
-  files: [io.Entry],
+  family: Family,
   entry: Entry,
   check: Check,
   allows_gaps: Bool,
   edit catalog: Catalog,
 ) -> (Finding, Log?) {
-  match rotation.plan(top, name, files, entry, check) {
+  match rotation.plan(top, name, family, entry, check) {
     :removed => (:absent, none)
     :rewritten => (:rewritten, none)
     :follow(start, members) => {
@@ -265,15 +263,8 @@ fn trace_joined(
       if halt is not none { break }
     }
 
-    seen = trace_file(
-      edit trace,
-      top.open(file.name),
-      start,
-      file.length,
-      seen,
-      edit catalog,
-    ) catch e {
-      fail BadFile { name: file.name, problem: :unreadable(e) }
+    seen = trace_file(edit trace, file.open(top), start, file.length, seen, edit catalog) catch e {
+      fail BadFile.of(file.name, e)
     }
 
     stretches.push(Stretch { file: file.name, start, seen, first: file.first })
