@@ -431,3 +431,45 @@ test "a log that rotates at any instant of a run loses no record, even with --al
     expect run_command(command).exit_code == 0 and copied("a") == all
   })
 }
+
+// Leaves side b on show with the records 1 to 5, and side a with 1 to 3.
+fn copy_twice() {
+  expect extend("--rotated", [("a.1", "1\n2\n"), ("a", "3\n")]).exit_code == 0
+  expect extend("", [("a.2", "1\n2\n"), ("a.1", "3\n4\n"), ("a", "5\n")]).exit_code == 0
+}
+
+test "a damaged record is mended from its part, even if the other parts have gone" with scenarios {
+  number = each(1..=5)
+  part = ["1\n2\n", "3\n4\n", "5\n"][(number - 1) / 2]
+  damaged = records(1, 5).replace("{number}", "X")
+  on_machine(() => {
+    copy_twice()
+    for side in ["a", "b"] { write_file("copy/.logcut-{side}/logs/a", damaged) }
+    expect extend("", [("a", "6\n")]) == CommandResult {
+      exit_code: 2,
+      stderr: "logcut: the copy of a is damaged, and its source can't mend it\n",
+    }
+
+    expect extend("", [("a.7", part), ("a", "6\n")]).exit_code == 0 and copied("a") == records(1, 6)
+    expect run_command("verify copy").exit_code == 0
+  })
+}
+
+test "whatever fails, a rotated log's copy is the earlier cut or the new one" with scenarios {
+  set_time_limit(300s)
+  on_machine(() => {
+    copy_twice()
+    if each(false, true) { scenarios.remove_file("copy/.logcut-a/logs/a") }
+    append("a", "6\n")
+    shift_files(from: 0)
+    write_file("live/a", "7\n")
+
+    result = simulate(() => run_command("extend --allow-gaps live copy"))
+    if each(false, true) { scenarios.power_loss() }
+    expect copied("a") == records(1, 7) or (result.exit_code != 0 and copied("a") == records(1, 5))
+    for _ in 0..2 {
+      expect run_command("extend --quick live copy").exit_code == 0 and copied("a") == records(1, 7)
+      expect run_command("verify copy").exit_code == 0
+    }
+  })
+}

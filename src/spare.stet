@@ -4,6 +4,8 @@ import file_details
 import io
 import ./manifest { Entry, Manifest, Piece }
 import ./names
+import ./numbers { Number }
+import ./peek
 import ./prefix { Check, Prefix }
 import ./survey { Stretch, Survey }
 
@@ -32,7 +34,7 @@ pub fn Trees.extend(self, found: Survey, check: Check) -> Manifest {
 
     if not source.is_in_cut() { continue }
     earlier = source.earlier else Entry {}
-    file = @catch_up(source.name, earlier, check)
+    file = @catch_up(source.name, found.parts_of(source.name), earlier, check)
 
     var copied = earlier.copied, tail_checksum = earlier.tail_checksum
     var pieces = if found.is_rotated and source.finding is :traced(_) {
@@ -107,9 +109,9 @@ fn Trees.prepare(self, files: Set<Text>) {
 
 // Makes the spare's file equal to the current cut's, and opens it. It may have the only good copy
 // of some bytes, so none is dropped until it has been found elsewhere.
-fn Trees.catch_up(self, name: Str, entry: Entry, check: Check) -> io.File {
+fn Trees.catch_up(self, name: Str, parts: [Text], entry: Entry, check: Check) -> io.File {
   is_extendable = @can_extend(name, entry, check) catch _ { false }
-  if not is_extendable { @rebuild(name, entry) }
+  if not is_extendable { @rebuild(name, parts, entry) }
 
   file = @spare.open_to_write(name, create: false)
   if is_extendable {
@@ -129,15 +131,36 @@ fn Trees.can_extend(self, name: Str, entry: Entry, check: Check) -> Bool {
   @has(:current, name, entry.previous, entry.copied)
 }
 
-fn Trees.rebuild(self, name: Str, entry: Entry) {
-  older = @origin_of(name, Prefix {}, entry.previous)
-  newer = @origin_of(name, entry.previous, entry.copied)
+// Each span of the log is taken from wherever it's still whole. A span lies within one piece, since
+// the source may have only some of a rotated log's files.
+fn Trees.rebuild(self, name: Str, parts: [Text], entry: Entry) {
+  // A part that can't be told by its first number is tried for every piece.
+  firsts = parts.map(part => (part, @first_number(part) catch _ { none }))
+  var spans = List<(Origin, Prefix, Prefix)>(), from = Prefix {}
+  for piece in entry.all_pieces() {
+    var origins: List<Origin> = [:current, :spare, :source(name, from.size)]
+    for (part, first) in firsts {
+      if first is none or first == piece.first { origins.push(:source(part, from.size)) }
+    }
+
+    for to in [entry.previous, piece.end] {
+      if not from.size < to.size <= piece.end.size { continue }
+      spans.push((@origin_of(origins, name, from, to), from, to))
+      from = to
+    }
+  }
+
+  if from != entry.copied { panic("a log's pieces end where its copy does") }
 
   // The next run relies on what this name holds, so the new file takes it only once it's durable.
   @spare.save_with(name, add => {
-    @copy_from(older, name, Prefix {}, entry.previous, add)
-    @copy_from(newer, name, entry.previous, entry.copied, add)
+    for (origin, start, end) in spans { @copy_from(origin, name, start, end, add) }
   })
+}
+
+fn Trees.first_number(self, part: Str) -> Number? {
+  file = @source.open(part)
+  peek.number_at(file, 0, file.size())
 }
 
 // The tree on show is the next run's spare, and a quick run doesn't reread that. So a full run
@@ -147,13 +170,18 @@ fn Trees.trusted_part(self, name: Str, entry: Entry, check: Check) -> Prefix {
   if is_trusted { entry.copied } else { Prefix {} }
 }
 
-// Where bytes that were copied before may be found, in the order that they're tried.
-type Origin = current | spare | source
+// Where bytes that were copied before may be found. A file of the source begins at the log's byte
+// `start`.
+type Origin = current | spare | source(file: Text, start: Size)
+
+fn Origin.start(self) -> Size {
+  if self is :source(_, start) { start } else { 0 }
+}
 
 // A log isn't called lost while a failed read may be all that's wrong.
-fn Trees.origin_of(self, name: Str, from: Prefix, to: Prefix) -> Origin {
+fn Trees.origin_of(self, origins: [Origin], name: Str, from: Prefix, to: Prefix) -> Origin {
   var failure: io.Error? = none
-  for origin in Origin.all {
+  for origin in origins {
     has_bytes = @has(origin, name, from, to) catch e {
       failure = e
       continue
@@ -168,7 +196,9 @@ fn Trees.origin_of(self, name: Str, from: Prefix, to: Prefix) -> Origin {
 
 // Whether this tree's file has the bytes that lead from one prefix to the other.
 fn Trees.has(self, origin: Origin, name: Str, from: Prefix, to: Prefix) -> Bool {
-  from == to or (@open(origin, name) is some(file) and from.read_on(file, to.size, _ => {}) == to)
+  from == to
+    or (@open(origin, name) is some(file)
+      and from.read_on(file, to.size, origin.start(), _ => {}) == to)
 }
 
 fn Trees.copy_from(
@@ -181,7 +211,7 @@ fn Trees.copy_from(
 ) {
   if from == to { return }
   file = @open(origin, name) else fail @spare.error(name, :changed)
-  if from.read_on(file, to.size, add) != to { fail file.error(:changed) }
+  if from.read_on(file, to.size, origin.start(), add) != to { fail file.error(:changed) }
 }
 
 // Returns none if the tree has no such file.
@@ -189,7 +219,7 @@ fn Trees.open(self, origin: Origin, name: Str) -> io.File? {
   match origin {
     :current => some((try @current).open(name))
     :spare => some(@spare.open(name))
-    :source => some(@source.open(name))
+    :source(file, _) => some(@source.open(file))
   } catch io.Error { reason: :missing, .. } {
     none
   }

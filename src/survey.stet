@@ -52,6 +52,7 @@ pub type Survey {
   pub readonly skipped: Set<Text>,
   folders: Set<Text>,
   pub readonly is_rotated: Bool,
+  families: Families,
   pub readonly noted_lengths: ProofOnly<Map<Text, Size>>,
   pub readonly earlier: ProofOnly<Manifest>,
 }
@@ -165,6 +166,7 @@ fn Survey.within(
     skipped: listing.skipped,
     folders: listing.folders,
     is_rotated,
+    families,
     noted_lengths: proof_only(listing.lengths),
     earlier: proof_only(earlier),
   }
@@ -386,6 +388,11 @@ pub fn Survey.kept_numbers(self, log: Size) -> Numbers {
 
 // Whether a link, a pipe or a device has this name, or that of a folder above it.
 pub fn Survey.skips(self, name: Str) -> Bool { @skipped.has(names.first_outside(name, @folders)) }
+
+pub fn Survey.parts_of(self, log: Str) -> List<Text> {
+  family = @families.by_log.get(log) else return []
+  family.files.map(file => file.name).filter(name => name != log)
+}
 
 // A log has a file in the new cut, even an empty one, unless it has never been read.
 pub fn Source.is_in_cut(self) -> Bool { @earlier is not none or @finding is :traced(_) }
