@@ -113,6 +113,12 @@ pub fn warnings(found: Survey) -> List<Warning> {
   claim result.any(warning => warning.is_serious)
     or every source in found.sources { source.earlier is none or not found.skips(source.name) }
 
+  // Nor has any log stopped at damage, at a gap or at a file that can't be placed.
+  claim result.any(warning => warning.is_serious) or every source in found.sources {
+    source.finding is not :bad_file(_)
+      and (source.finding is not :traced(traced) or (traced.damage is none and traced.halt is none))
+  }
+
   var all = found.unlisted.map((folder, e) => Warning { text: "{names.spell(folder)}: {e.reason}" })
   for name in found.skipped {
     all.push(Warning {

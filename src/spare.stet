@@ -19,6 +19,7 @@ pub type Trees { pub source: read io.Folder, pub current: io.Folder?, pub spare:
 pub fn Trees.extend(self, found: Survey, check: Check) -> Manifest {
   claim if succeeds { found.is_described_by(result) }
   claim if succeeds { result.keeps_all_of(found.earlier) }
+  claim if succeeds { result.is_rotated == found.is_rotated }
 
   @prepare(Set.of(found.sources.filter(source => source.is_in_cut()).map(source => source.name)))
 
@@ -44,17 +45,7 @@ pub fn Trees.extend(self, found: Survey, check: Check) -> Manifest {
     }
 
     if source.finding is :traced(traced) and found.stop(log) > copied.size {
-      for stretch in traced.stretches {
-        stop = min(found.stop(log), stretch.seen.size)
-        if stop <= copied.size { continue }
-        copied = append_traced(file, @source.open(stretch.file), stretch, copied, stop)
-        if stretch.first is some(first) {
-          if pieces.last()?.first == first { _ = pieces.pop() }
-          tail = prefix.tail_checksum(file, stop, from: stretch.start)
-          pieces.push(Piece { first, end: copied, tail_checksum: tail })
-        }
-      }
-
+      copied = @append(file, traced.stretches, copied, found.stop(log), edit pieces)
       tail_checksum = prefix.tail_checksum(file, copied.size)
       grown.push(source.name)
     }
@@ -73,6 +64,37 @@ pub fn Trees.extend(self, found: Survey, check: Check) -> Manifest {
 
   @sync_names(grown)
   next
+}
+
+// Appends the log's bytes up to `stop` from the files that they were traced in, and returns the
+// longer prefix. A rotated log gets a piece for each of those files.
+fn Trees.append(
+  self,
+  file: io.File,
+  stretches: [Stretch],
+  from: Prefix,
+  stop: Size,
+  edit pieces: List<Piece>,
+) -> Prefix {
+  proved require from.size < stop and stretches.last() is some(last) and stop <= last.seen.size
+
+  claim if succeeds { result.size == stop }
+
+  var copied = from
+  for at, stretch in stretches {
+    invariant copied.size <= stop
+    invariant at == 0 or copied.size >= min(stop, stretches[at - 1].seen.size)
+
+    end = min(stop, stretch.seen.size)
+    if end <= copied.size { continue }
+    copied = append_traced(file, @source.open(stretch.file), stretch, copied, end)
+    first = stretch.first else continue
+    if pieces.last()?.first == first { _ = pieces.pop() }
+    tail_checksum = prefix.tail_checksum(file, end, from: stretch.start)
+    pieces.push(Piece { first, end: copied, tail_checksum })
+  }
+
+  copied
 }
 
 // Otherwise a power cut could take these logs' names from the source, and leave them in the copy.

@@ -58,6 +58,7 @@ pub type Survey {
 }
   claim covers(@sources, @noted_lengths, @earlier)
   claim are_surveyed(@logs, @sources, @noted_lengths)
+  claim @is_rotated or every source in @sources { source.is_one_file(@noted_lengths) }
   claim are_linked(@logs, @sources, @sources.map(source => source.name))
   claim cut.is_consistent(@logs, @cut) and cut.are_explained(@logs, @cut)
   claim cut.is_latest(@logs, @cut)
@@ -79,6 +80,10 @@ pub fn Survey.of(
   claim never uses files except [files.read]
   claim if succeeds { identical(result.earlier, earlier) }
   claim if succeeds {
+    result.is_rotated == (options.is_rotated or earlier.is_rotated)
+  }
+
+  claim if succeeds {
     note_lengths.calls.size == 1
       and any note_lengths(_) returned listing { identical(result.noted_lengths, listing.lengths) }
   }
@@ -96,6 +101,9 @@ fn Survey.within(
 ) -> Survey {
   claim if succeeds { identical(result.earlier, earlier) }
   claim if succeeds { identical(result.noted_lengths, (old listing).lengths) }
+  claim if succeeds {
+    result.is_rotated == (options.is_rotated or earlier.is_rotated)
+  }
 
   var catalog = Catalog.of((listing.lengths.keys() + earlier.logs.keys()).sorted())
   var copied_folders = Set<Text>()
@@ -111,6 +119,7 @@ fn Survey.within(
   var sources = List<Source>(), logs = List<Log>()
   while sources.size < catalog.names.size {
     invariant are_surveyed(logs, sources, listing.lengths)
+    invariant is_rotated or every source in sources { source.is_one_file(listing.lengths) }
     invariant are_linked(logs, sources, catalog.names)
     invariant sources.size <= catalog.names.size
     invariant every log in 0..sources.size { sources[log].name == catalog.names[log] }
@@ -133,7 +142,16 @@ fn Survey.within(
       (Finding.name_taken, none)
     } else if is_rotated {
       family = families.by_log[name]
-      trace_rotated(top, name, family, entry, check, options.allows_gaps, edit catalog) catch bad {
+      trace_rotated(
+        top,
+        name,
+        family,
+        listing.lengths,
+        entry,
+        check,
+        options,
+        edit catalog,
+      ) catch bad {
         (Finding.bad_file(bad), none)
       }
     } else {
@@ -209,7 +227,13 @@ fn trace_log(
   claim if succeeds {
     if result.0 is :traced(traced) {
       result.1 is some(log)
-        and is_traced(log, traced, entry.numbers, entry.copied.size, length)
+        and is_traced(log, traced, entry.numbers, entry.copied.size)
+        and traced.seen.size == length
+        and entry.copied.size <= length
+        and traced.stretches.size == 1
+        and traced.stretches[0].file == name
+        and traced.stretches[0].start == 0
+        and traced.stretches[0].seen == traced.seen
         and are_references_of(log.references, traced.excerpt.bytes, catalog.names)
     } else {
       result.1 is none
@@ -230,16 +254,30 @@ fn trace_rotated(
   top: io.Folder,
   name: Str,
   family: Family,
+  lengths: Map<Text, Size>,
   entry: Entry,
   check: Check,
-  allows_gaps: Bool,
+  options: rotation.Options,
   edit catalog: Catalog,
 ) -> (Finding, Log?) {
+  claim (old catalog.names).is_prefix_of(catalog.names)
+  claim if succeeds {
+    if result.0 is :traced(traced) {
+      result.1 is some(log)
+        and is_traced(log, traced, entry.numbers, entry.copied.size)
+        and are_joined(traced.stretches, entry.copied.size, traced.seen.size, lengths)
+        and are_references_of(log.references, traced.excerpt.bytes, catalog.names)
+    } else {
+      result.1 is none
+    }
+  }
+
   match rotation.plan(top, name, family, entry, check) {
     :removed => (:absent, none)
     :rewritten => (:rewritten, none)
     :follow(start, members) => {
-      (traced, log) = trace_joined(top, members, start, entry, allows_gaps, edit catalog)
+      (traced, log) =
+        trace_joined(top, members, start, lengths, entry, options.allows_gaps, edit catalog)
       (:traced(traced), log)
     }
   }
@@ -250,13 +288,56 @@ fn trace_joined(
   top: io.Folder,
   files: [Member],
   first_start: Size,
+  lengths: Map<Text, Size>,
   entry: Entry,
   allows_gaps: Bool,
   edit catalog: Catalog,
 ) -> (Traced, Log) {
+  require first_start <= entry.copied.size
+
+  claim (old catalog.names).is_prefix_of(catalog.names)
+  claim if succeeds {
+    is_traced(result.1, result.0, entry.numbers, entry.copied.size)
+      and are_joined(result.0.stretches, entry.copied.size, result.0.seen.size, lengths)
+      and are_references_of(result.1.references, result.0.excerpt.bytes, catalog.names)
+  }
+
+  // No record is made from the ends of two files, and no jump between them is taken unasked.
+  claim if succeeds {
+    every stretch in result.0.stretches {
+      follows_on(stretch, entry, result.0.bytes_read, allows_gaps)
+    }
+  }
+
+  // The files are taken in turn, and one is left out only for a reason that's reported.
+  claim if succeeds {
+    result.0.stretches.size <= files.size
+      and (every at, stretch in result.0.stretches {
+        stretch.file == files[at].name and stretch.first == files[at].first
+      })
+      and (result.0.stretches.size == files.size
+        or result.0.damage is not none
+        or result.0.halt is not none)
+  }
+
   var trace = Trace.after(entry.numbers, entry.copied.size)
   var stretches = List<Stretch>(), seen = entry.copied, halt: Halt? = none
-  for file in files {
+  for position, file in files {
+    invariant (old catalog.names).is_prefix_of(catalog.names)
+    invariant trace.excerpt.known == entry.numbers and trace.excerpt.start == entry.copied.size
+    invariant trace.has_read(trace.bytes_read)
+    invariant are_references_of(trace.log.references, trace.excerpt.bytes, catalog.names)
+    invariant entry.copied.size + trace.bytes_read.size == seen.size
+    invariant are_joined(stretches, entry.copied.size, seen.size, lengths)
+    invariant every stretch in stretches {
+      follows_on(stretch, entry, trace.bytes_read, allows_gaps)
+    }
+
+    invariant stretches.size == position and halt is none
+    invariant every at, stretch in stretches {
+      stretch.file == files[at].name and stretch.first == files[at].first
+    }
+
     if trace.damage is not none { break }
     start = if stretches.is_empty() { first_start } else { seen.size }
     if start == seen.size {
@@ -265,7 +346,8 @@ fn trace_joined(
       if halt is not none { break }
     }
 
-    seen = trace_file(edit trace, file.open(top), start, file.length, seen, edit catalog) catch e {
+    length = lengths[file.name]
+    seen = trace_file(edit trace, file.open(top), start, length, seen, edit catalog) catch e {
       fail BadFile.of(file.name, e)
     }
 
@@ -285,11 +367,28 @@ fn trace_file(
   from: Prefix,
   edit catalog: Catalog,
 ) -> Prefix {
-  spec before = trace.excerpt
+  proved require trace.has_read(trace.bytes_read)
+  proved require are_references_of(trace.log.references, trace.excerpt.bytes, catalog.names)
+  claim (old catalog.names).is_prefix_of(catalog.names)
+  claim if succeeds {
+    trace.excerpt.known == old trace.excerpt.known
+      and trace.excerpt.start == old trace.excerpt.start
+      and trace.has_read(trace.bytes_read)
+      and are_references_of(trace.log.references, trace.excerpt.bytes, catalog.names)
+  }
+
+  // It's read to exactly its noted length.
+  claim if succeeds {
+    result.size == start + length
+      and (old trace.bytes_read).is_prefix_of(trace.bytes_read)
+      and trace.bytes_read.size - (old trace.bytes_read).size == result.size - from.size
+  }
+
   seen = from.read_on(file, start + length, start, chunk => {
     // The trace goes on from where it was, and has taken in each chunk so far.
-    invariant trace.excerpt.known == before.known
-      and trace.excerpt.start == before.start
+    invariant trace.excerpt.known == old trace.excerpt.known
+      and trace.excerpt.start == old trace.excerpt.start
+      and (old trace.bytes_read).is_prefix_of(trace.bytes_read)
       and trace.has_read(trace.bytes_read)
 
     // New names only go at the catalog's end, so earlier references keep their meaning.
@@ -352,9 +451,17 @@ pub fn Survey.stop(self, log: Size) -> Size {
   // It's at the end of a record, and not below the earlier copy.
   claim @sources[log].excerpt().is_boundary(result) and result >= @sources[log].copied_size()
 
-  // Whatever is added is within the length that was noted.
-  claim if result > @sources[log].copied_size() {
+  // Whatever is added is within the length that was noted, or for a rotated log, within that of the
+  // last file that was traced.
+  claim if result > @sources[log].copied_size() and not @is_rotated {
     @noted_lengths.get(@sources[log].name) is some(length) and result <= length
+  }
+
+  claim if result > @sources[log].copied_size() {
+    @sources[log].finding is :traced(traced)
+      and traced.stretches.last() is some(last)
+      and @noted_lengths.get(last.file) is some(length)
+      and result <= last.start + length
   }
 
   source = @sources[log]

@@ -16,24 +16,63 @@ spec fn Source.counts_as_rewritten(self) -> Bool {
     or (@finding is not :part_name and @earlier is some(entry) and entry.is_rewritten)
 }
 
-// The log was read from the end of the earlier copy to exactly its noted length. Every finished
-// line in that was taken, unless one is damaged.
-spec fn is_traced(log: Log, traced: Traced, known: Numbers, start: Int, length: Int) -> Bool {
+// The log was read from the end of the earlier copy to that of `seen`. Every finished line in that
+// was taken, unless one is damaged.
+spec fn is_traced(log: Log, traced: Traced, known: Numbers, start: Int) -> Bool {
   traced.excerpt.known == known
     and traced.excerpt.start == start
     and traced.excerpt.end() == traced.end
-    and traced.seen.size == length
-    and start + traced.bytes_read.size == length
+    and start + traced.bytes_read.size == traced.seen.size
     and traced.excerpt.is_taken_from(traced.bytes_read, log.numbers, traced.damage)
     and trace.is_numbered(log, traced.excerpt)
+}
+
+// Each file was read to exactly its noted length, and the next begins there. The first reaches back
+// to the earlier copy, which has this size, and the last reaches to `seen`.
+spec fn are_joined(stretches: [Stretch], copied: Int, seen: Int, lengths: Map<Text, Size>) -> Bool {
+  (every stretch in stretches {
+    lengths.get(stretch.file) is some(length) and stretch.seen.size == stretch.start + length
+  })
+    and (every at in 1..stretches.size { stretches[at].start == stretches[at - 1].seen.size })
+    and if stretches.size == 0 {
+      seen == copied
+    } else {
+      stretches[0].start <= copied and stretches[stretches.size - 1].seen.size == seen
+    }
+}
+
+// If the log was traced, that was in the file of its own name, to exactly its noted length.
+pub spec fn Source.is_one_file(self, lengths: Map<Text, Size>) -> Bool {
+  @finding is not :traced(traced) or lengths.get(@name) == traced.seen.size
+}
+
+// A file that begins in the bytes that were read does so at the end of a line. Unless gaps are
+// allowed, its first number is no more than one above some record before it, if there are any.
+spec fn follows_on(stretch: Stretch, entry: Entry, bytes_read: [u8], allows_gaps: Bool) -> Bool {
+  offset = stretch.start - entry.copied.size
+  if offset < 0 { return true }
+  offset <= bytes_read.size
+    and is_next(stretch.first, entry.numbers, bytes_read[..offset], allows_gaps)
+}
+
+spec fn is_next(first: Number?, known: Numbers, before: [u8], allows_gaps: Bool) -> Bool {
+  if not records.is_whole(before) { return false }
+  number = first else return true
+  allows_gaps
+    or (every other: Int {
+      not known.includes(other) and not records.has_record(before, other)
+    })
+    or any other: Int {
+      (known.includes(other) or records.has_record(before, other)) and number <= other + 1
+    }
 }
 
 // A log that wasn't traced adds nothing. Its copied records can be referred to, unless it has been
 // rewritten.
 spec fn is_surveyed(log: Log, source: Source, lengths: Map<Text, Size>) -> Bool {
   if source.finding is :traced(traced) {
-    lengths.get(source.name) is some(length)
-      and is_traced(log, traced, source.copied_numbers(), source.copied_size(), length)
+    is_traced(log, traced, source.copied_numbers(), source.copied_size())
+      and are_joined(traced.stretches, source.copied_size(), traced.seen.size, lengths)
   } else {
     log.references.is_empty() and every number: Int {
       log.numbers.includes(number)
