@@ -54,9 +54,14 @@ pub fn Families.of(files: [io.Entry], listed_again: [io.Entry], copied_logs: [Te
     by_log.get_or_insert(stems.log_of(file.name) else file.name, Family {}).files.push(file)
   }
 
+  // A new log that only the second listing found is simply left for the next run.
+  copied = Set.of(copied_logs)
   (first, second) = (identities(files), identities(listed_again))
   for (name, _, _) in first.difference(second).union(second.difference(first)) {
-    if edit by_log.get(stems.log_of(name) else name) is some(family) { family.is_settled = false }
+    log = stems.log_of(name) else name
+    if by_log.has(log) or copied.has(log) {
+      by_log.get_or_insert(log, Family {}).is_settled = false
+    }
   }
 
   Families { stems, by_log }

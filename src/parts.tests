@@ -1,3 +1,5 @@
+import system
+
 fn stems() -> Stems { Stems.of(["a.log", "a.log.1", "n/é", "relay-1", "relay-2"]) }
 
 test "a part is a log's name with endings, and the shortest log wins" {
@@ -32,4 +34,24 @@ test "the log is the one that a plain search finds" (letters: List<Letter>, size
   logs = sizes.map(size => copy name[..size % (name.size + 1)])
   expect Stems.of(logs).log_of(name)
     == logs.filter(log => are_endings(name[log.size..])).min_by(log => log.size)
+}
+
+fn listed(name: Str, inode: Int) -> io.Entry {
+  io.Entry {
+    name,
+    stat: io.Stat {
+      kind: :file,
+      size: 0,
+      modified: system.FileTime { seconds: 0, subsecond_nanos: 0 },
+      device: 0,
+      inode,
+    },
+  }
+}
+
+test "a copied log whose only file was missed as it was renamed hasn't been removed" {
+  again = [listed("a.1", 1), listed("b", 2), listed("new", 3)]
+  families = Families.of([listed("b", 2)], again, ["a", "b"])
+  expect not families.by_log["a"].is_settled and families.by_log["b"].is_settled
+  expect not families.by_log.has("new")
 }
