@@ -6,7 +6,7 @@ set -eu
 repeat() { awk -v word="$1" 'BEGIN { for (n = 0; n < 500000; n++) printf "%s", word }'; }
 
 try() {
-  timeout 5 "$PROGRAM" extend --dry-run live copy > out 2> err
+  timeout 5 "$PROGRAM" extend --dry-run "$@" live copy > out 2> err
   grep -q "^missing .*: there's no such log" out
 }
 
@@ -15,6 +15,10 @@ for word in a/ a: %2Fa %FF ack= 'b:1 ack='; do
   { printf '1 ack=a'; repeat "$word"; echo a:1; } > live/log
   try
 done
+
+# A name may have any number of the endings that a part has.
+{ printf '1 ack=a'; repeat .1; echo :1; } > live/log
+try --rotated
 
 # Many logs are held back, beside as many links.
 python3 -c '
@@ -25,3 +29,4 @@ for n in range(60000):
     os.symlink("log", f"live/link{n}")
 '
 try
+try --rotated
