@@ -6,7 +6,8 @@ rest. It's for Linux. Build it with `stet release -o out/logcut`, and put out/ o
 
 A **record** is a line that begins with its number. Numbers rise within a log, and may skip. Each
 word `ack=LOG:NUMBER` is a **reference**, where LOG is a path below the top of the tree, with `%20`
-for a space and `%25` for a percent sign. Every regular file in the tree is a log.
+for a space and `%25` for a percent sign. Every regular file in the tree is a log, unless it's a
+part of a rotated one (see below).
 
     $ mkdir live
     $ printf '1 open breaker 4\n2 close brea' > live/north.log
@@ -36,6 +37,8 @@ shared lock on the folder, as the last line does.
 |-|-|
 | `extend SOURCE DESTINATION` | Makes a copy or extends it. It rereads what was copied before, to notice a rewritten log and to mend a damaged copy. |
 | `extend --quick …` | Rereads only the last 4 KB that was copied from each log, so it misses an edit before that, or damage inside the copy. It suits frequent runs, with a full one now and then. |
+| `extend --rotated …` | Follows logs that are rotated by renaming. The copy remembers it, so later runs needn't repeat it. |
+| `extend --allow-gaps …` | Takes a jump between a rotated log's files as skipped numbers, for that run only. |
 | `extend --dry-run …` | Prints the same report, and changes nothing. |
 | `verify DESTINATION` | Checks a copy's references, and the checksums in both its trees, without its source. |
 
@@ -50,6 +53,33 @@ taken the place of a copied log or of a folder above it:
     logcut: b:1 will be stuck without a:2 (that log skips that number)
     logcut: north/a: no longer copied, as a link, pipe or device is in its way
 
+## Rotated logs
+With `--rotated`, a.log.1 and a.log-2027-01-09 are **parts** of a.log, so long as that's a file in
+the tree or a log in the copy. A part's name is its log's plus one or more endings, each a `.` or `-`
+and digits. The log is its parts, in the order of their first records, and then a.log itself. The
+copy has them all in one file, a.log, and references still say `ack=a.log:N`. A copy that rotation
+has already stopped goes on once it's given `--rotated`.
+
+A file that's been copied whole may be deleted or compressed. Parts that end in `.gz`, `.xz`, `.bz2`
+or `.zst` are ignored, and so are those from before the copy's first record. A quick run rereads the
+last 4 KB that was copied from each file. Writers must finish with one file before they write to the
+next. A run that meets a rotation may fail, or leave that log for the next run and exit with 1.
+
+Each file must begin with the very next number, or the log stops before it:
+
+    logcut: a.log: a part may be missing between records 6 and 9
+
+Put the part back, uncompressed, or run once with `--allow-gaps`. If a log is reported as rewritten,
+undo the edit or move the odd file away. The file with the copy's last record has to be there too.
+
+There are limits:
+- A separate log that's named like a part is taken for one, as relay-2 would be beside relay.
+- `--allow-gaps` can't tell a skip from a loss. It applies to every log, and can't be undone: if the
+  part then comes back, its log counts as rewritten until the part is moved away.
+- A part that's lost before its log has any record in the copy leaves no gap to notice.
+- A copy can't go back to running without `--rotated`, and a logcut from before that option can't
+  open it.
+
 ## What it costs
 The destination has two trees. A run extends the one that's out of sight, syncs it and switches the
 link `current`, so a crash never leaves half a cut. That takes twice the logs' space.
@@ -57,7 +87,8 @@ link `current`, so a crash never leaves half a cut. That takes twice the logs' s
 Memory is about 75 bytes for each reference that isn't copied yet (for `verify`, each reference), as
 much for each gap in the numbers, and 400 for each missing log that's referred to. A first copy of
 2 GB, with 30 million records and 10 million references, took 3 s and 740 MB, and the second tree
-2 s more. After that, a run with nothing new took 0.9 s, or 5 ms with `--quick`.
+2 s more. After that, a run with nothing new took 0.9 s, or 5 ms with `--quick`. Those logs
+cost about the same in 300 parts, except that a quick run reads a few KB of each, and took 26 ms.
 
 Add the size of the longest line that begins with a digit, even an unfinished one. There's no limit
 on that, so a line of 2 GB takes 2 GB, as does half a record with that much padding after it. Any
@@ -72,12 +103,17 @@ references in some bytes are.
   run finds every record and reference there and no others, and stops early only at an unfinished
   line or one that really is damaged. Between reads, it keeps just one byte of an unfinished line
   that doesn't begin with a digit.
+- **Joining.** A rotated log is read in the same way, through the files that were chosen for it.
+  They're taken in turn, each to exactly its noted length, and none is left out unless the log is
+  reported as damaged or as having a gap. No record is made from the ends of two files. Without
+  `--allow-gaps`, no file is taken whose first number was found to jump. Choosing the files, putting
+  them in order and finding their first numbers are only tested.
 - **The cut.** No record in it refers to one that's missing or left out, and no consistent cut has a
   record that this one leaves out. The record that's blamed for holding a log back is missing, and
   the held record does depend on it. Here a log that wasn't traced has only its copied records, and
   a rewritten one has none.
 - **Where each log stops.** That's at the end of a record, and never below the earlier copy. What's
-  added is within the noted length.
+  added is within the noted length (for a rotated log, that of the last file that was read).
 - **The manifest.** It gives each log that size, and the numbers of just the records in those bytes.
   It drops no log or record of the earlier manifest.
 - **The whole copy.** Suppose that the earlier copy was consistent and matched its manifest, as an
@@ -90,7 +126,8 @@ references in some bytes are.
   manifest's size and checksum.
 - **Warnings.** If none needs attention, then each missing record that a held one refers to is past
   the end of an undamaged log, or in a log that's neither in the tree nor in the copy. And no link,
-  pipe or device that the run found is in a copied log's way.
+  pipe or device that the run found is in a copied log's way. Nor has any log stopped at
+  damage, at a gap or at a part that can't be used.
 
 The proofs stop at the files. They don't show that the bytes that were read are the source's, or
 that the files on disk hold the bytes that were chosen. They also rely on `names.parse` to turn the
@@ -103,6 +140,8 @@ the destination.
 **Only tested:**
 - listing the logs and noting their lengths, and telling which are rewritten, can't be read or have
   a link or a pipe in their way
+- which files are a log's parts, where its copy ends in them, that rotating between runs changes
+  nothing, and that rotating during one passes over no record
 - decoding names, and that a saved manifest reads back
 - that each file on disk is a prefix of its source and keeps what it had, and that the source is
   left as it was
@@ -111,9 +150,9 @@ the destination.
   has passed, no quick run shows earlier damage
 - that runs take turns, and that `verify` sees one whole cut while they go on
 - what else `verify` finds, the report's words, that it raises no false alarm, and the exit codes
-- the memory that a whole run takes on a padded log
+- the memory that a whole run takes on a padded log, and how little a quick run reads of each part
 
 The tests compare whole runs with plain models, on logs that grow and on logs that are removed,
-rewritten or garbled. On a simulated machine they try kills, power cuts and disk faults, and change
-a log or start other runs before each file operation. They also kill the real program beside live
-writers.
+rewritten, garbled or rotated. On a simulated machine they try kills, power cuts and disk faults,
+and change or rotate a log or start other runs before each file operation. They also kill the real
+program beside live writers, and run it beside live rotations.
