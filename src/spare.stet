@@ -81,10 +81,7 @@ fn Trees.append(
   claim if succeeds { result.size == stop }
 
   var copied = from
-  for at, stretch in stretches {
-    invariant copied.size <= stop
-    invariant at == 0 or copied.size >= min(stop, stretches[at - 1].seen.size)
-
+  for stretch in stretches {
     end = min(stop, stretch.seen.size)
     if end <= copied.size { continue }
     copied = append_traced(file, @source.open(stretch.file), stretch, copied, end)

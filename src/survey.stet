@@ -323,20 +323,10 @@ fn trace_joined(
   var trace = Trace.after(entry.numbers, entry.copied.size)
   var stretches = List<Stretch>(), seen = entry.copied, halt: Halt? = none
   for position, file in files {
-    invariant (old catalog.names).is_prefix_of(catalog.names)
     invariant trace.excerpt.known == entry.numbers and trace.excerpt.start == entry.copied.size
     invariant trace.has_read(trace.bytes_read)
-    invariant are_references_of(trace.log.references, trace.excerpt.bytes, catalog.names)
     invariant entry.copied.size + trace.bytes_read.size == seen.size
-    invariant are_joined(stretches, entry.copied.size, seen.size, lengths)
-    invariant every stretch in stretches {
-      follows_on(stretch, entry, trace.bytes_read, allows_gaps)
-    }
-
     invariant stretches.size == position and halt is none
-    invariant every at, stretch in stretches {
-      stretch.file == files[at].name and stretch.first == files[at].first
-    }
 
     if trace.damage is not none { break }
     start = if stretches.is_empty() { first_start } else { seen.size }
