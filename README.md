@@ -55,10 +55,10 @@ taken the place of a copied log or of a folder above it:
 
 ## Rotated logs
 With `--rotated`, a.log.1 and a.log-2027-01-09 are **parts** of a.log, so long as that's a file in
-the tree or a log in the copy. A part's name is its log's plus one or more endings, each a `.` or `-`
-and digits. The log is its parts, in the order of their first records, and then a.log itself. The
-copy has them all in one file, a.log, and references still say `ack=a.log:N`. A copy that rotation
-has already stopped goes on once it's given `--rotated`.
+the tree or a log in the copy. A part's name is its log's plus one or more endings, each a `.` or
+`-` and digits. The log is its parts, in the order of their first records, and then a.log itself.
+The copy has them all in one file, a.log, and references still say `ack=a.log:N`. A copy that
+rotation has already stopped goes on once it's given `--rotated`.
 
 A file that's been copied whole may be deleted or compressed. Parts that end in `.gz`, `.xz`, `.bz2`
 or `.zst` are ignored, and so are those from before the copy's first record. A quick run rereads the
@@ -77,8 +77,10 @@ There are limits:
 - `--allow-gaps` can't tell a skip from a loss. It applies to every log, and can't be undone: if the
   part then comes back, its log counts as rewritten until the part is moved away.
 - A part that's lost before its log has any record in the copy leaves no gap to notice.
-- A copy can't go back to running without `--rotated`, and a logcut from before that option can't
-  open it.
+- A copy can't go back to running without `--rotated`.
+
+Older copies still open. But a logcut from before `--rotated` calls the manifest of any copy that
+this one has extended damaged, and leaves that copy as it is.
 
 ## What it costs
 The destination has two trees. A run extends the one that's out of sight, syncs it and switches the
