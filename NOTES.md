@@ -73,11 +73,11 @@
 - A log is its parts, in the order of their first records, and then LOG. A file with no whole line
   adds nothing, but it does keep its log from counting as removed.
 - A reference to a part's name needs attention ("that log can't be copied"), unless that record was
-  copied when the part was taken for a log. That's so for a compressed part too, and whether or not
-  the file is there. A reference to a folder's name still just waits.
+  copied when the part was taken for a log, even one that then counted as rewritten. That's so for a
+  compressed part too, and whether or not the file is there. A reference to a folder's name waits.
 - A part that was copied as a log of its own stays as it is, with no warning.
-- A file that's been copied whole may be deleted or compressed. Parts from before the copy's first
-  record are ignored.
+- A file that's been copied whole may be deleted, emptied or compressed. Parts from before the
+  copy's first record are ignored, so a log that has only those counts as removed.
 - A log is rewritten if a file's copied records are edited, if a file grows after the next one was
   copied from, or if a new LOG reuses copied numbers. Deleting the files doesn't end that: the one
   with the copy's last record has to be there, as it was copied. A log that was stopped before the
@@ -87,6 +87,8 @@
   copying goes on. A jump that `--allow-gaps` has let into the copy isn't reported again.
 - A part that ends in an unfinished line is damaged there, once a later file has a whole line. So is
   a file whose first number doesn't rise. The message names the file, and counts bytes within it.
+- If LOG's first line has no number, it's damaged there, unless the second line reuses a copied
+  number. Then the log is rewritten.
 - If a part can't be read or doesn't begin with a record, its log stays as it was copied and needs
   attention. So does a log that rotates while a run is reading it, unless the run fails. A reference
   past its copy gets the reason "that log can't be copied".
