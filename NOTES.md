@@ -1,13 +1,15 @@
 # Notes
 
 ## Open questions
-- If a rotated log has no record in the copy yet, and its oldest part vanishes, there's no record
-  before the next file for it to follow. So its copy begins with that file, and no gap is reported,
-  even if an earlier run held the lost records back. Should that need attention?
-- If a part comes back after `--allow-gaps` has copied past it, its records can't be put in order.
-  The log counts as rewritten until that part is moved away. Should it be ignored instead?
+- A reference to an excluded log that isn't in the copy just waits, as if there were no such log. So
+  a pattern that's too wide can hold other logs back while runs exit with 0. Should that need
+  attention?
+- If a copied log is excluded, but a link, pipe or device in place of its folder isn't, rule 8 is
+  kept: the log needs attention until that's excluded too. Should excluding the log be enough?
 
 ## Rules that must always hold
+To a run with `--exclude`, the tree is what's left without the things that it excludes.
+
 1. Each copied file is an exact prefix of its source, and ends at a whole record. With `--rotated`,
    the source is the log's files joined, deleted ones included.
 2. No copied record refers to a record that isn't in the copy.
@@ -20,10 +22,14 @@
 9. If `extend` exits with 0, every missing record that a held record refers to may still arrive.
 10. The order of the references in a record never changes the exit code.
 11. No record of a rotated log is repeated or out of order, and none is passed over unless its file
-    had gone and `--allow-gaps` was given. That's so even if logs rotate during a run, so long as
-    writers finish with one file before they write to the next.
+    had gone and `--allow-gaps` was given, or it went before any record of its log was seen. That's
+    so even if logs rotate during a run, so long as writers finish with one file before they write
+    to the next.
 12. Rotating between runs, with no gap or damage, changes nothing: the copy, standard output and
     exit code are as if the logs had never been rotated.
+13. A run copies nothing from a file that it excludes, even to mend a damaged copy.
+14. Patterns that match nothing, in the tree or in the copy, change neither the copy, the output nor
+    the exit code.
 
 ## Other rules
 - A record is a line that begins with its number, and each word `ack=LOG:NUMBER` is a reference.
@@ -65,6 +71,19 @@
 - A damaged file is mended from the other tree or from the source. If they can't mend it, `extend`
   fails and removes no record. It also fails if it isn't allowed to write part of its copy.
 
+## Rules for `--exclude`
+- It's for one run. Whatever matches, or is below a folder that does, is neither read nor warned
+  about, and the run goes on as if it weren't in the tree.
+- In a pattern, `*` is any number of characters other than `/`, and nothing else is special. One with
+  no `/` matches a whole name at any depth, and one with a `/` a whole path from the top. One that's
+  empty, or begins or ends with `/`, is refused. One may begin with a dash.
+- A copied log that's excluded is like a removed one, but gets no warning, whether or not its file
+  is still there. Its copy stays, and a reference past the copy's end needs attention.
+- An excluded file doesn't count as a log that's left when all the others are gone.
+- Each of a rotated log's files is matched by its own name. An excluded part is like a lost one. If
+  only LOG is excluded, its parts go on being copied and reported on: as LOG if that's in the copy,
+  and otherwise as logs of their own.
+
 ## Rules for a copy that has been given `--rotated`
 - The copy remembers `--rotated`, though not from a dry run. `--allow-gaps` is for one run, and does
   nothing in any other copy.
@@ -85,6 +104,11 @@
 - Each file must begin with the very next number, or the log stops before it and needs attention.
   So does a reference past the stop ("that log has a gap before it"). If the part comes back,
   copying goes on. A jump that `--allow-gaps` has let into the copy isn't reported again.
+- While a log has no record in the copy, the copy remembers the lowest first record that a run has
+  traced in it, even a run from before `--rotated`. Beginning at a later number is a gap. Nothing is
+  remembered from a dry run, a run that fails, or one that can't use one of the log's files.
+- A part that comes back after `--allow-gaps` has copied past it makes its log rewritten until it's
+  moved away, unless it's from before the copy's first record.
 - A part that ends in an unfinished line is damaged there, once a later file has a whole line. So is
   a file whose first number doesn't rise. The message names the file, and counts bytes within it.
 - If LOG's first line has no number, it's damaged there, unless the second line reuses a copied
