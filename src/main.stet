@@ -4,6 +4,7 @@ import io
 import system
 import ./archive { Archive }
 import ./audit
+import ./exclusions { Exclusions }
 import ./manifest { Manifest }
 import ./names
 import ./prefix { Check }
@@ -25,10 +26,14 @@ data Extend {
   quick: Bool,       // trust that logs only grow, and recheck just the end of what was copied
   rotated: Bool,     // take a.log.1 and the like for parts of a.log, in this run and all later ones
   allow_gaps: Bool,  // take a jump between a rotated log's files for skipped numbers, in this run
+  // leave out whatever has this name, or this path below the top, in this run; * is a wildcard
+  exclude: List<cli.AnyText>,
 }
+  where exclude.all(pattern => exclusions.is_pattern(pattern.text())),
+    "a pattern can't be empty, or begin or end with /"
 
 Options is cli.Cli { command as "COMMAND" }
-Extend is cli.Cli { dry_run as "-n --dry-run" }
+Extend is cli.Cli { dry_run as "-n --dry-run", exclude as "--exclude PATTERN" }
 
 data Outcome { output: Text, warnings: List<report.Warning> }
 
@@ -43,32 +48,45 @@ fn extend(source: Path, destination: Path, options: Extend) -> Outcome {
   logs = io.Folder.open_to_read(source)
   check = if options.quick { Check.quick } else { Check.full }
   rules = rotation.Options { is_rotated: options.rotated, allows_gaps: options.allow_gaps }
+  excluded = Exclusions.of(options.exclude.map(pattern => pattern.text()))
   found = if options.dry_run {
-    preview(logs, destination, check, rules)
+    preview(logs, destination, check, rules, excluded)
   } else {
-    advance(logs, destination, check, rules)
+    advance(logs, destination, check, rules, excluded)
   }
 
   progress = report.progress(found, if options.dry_run { "would copy" } else { "copied" })
   Outcome { output: progress + report.explanation(found), warnings: report.warnings(found) }
 }
 
-fn advance(logs: io.Folder, destination: Path, check: Check, rules: rotation.Options) -> Survey {
+fn advance(
+  logs: io.Folder,
+  destination: Path,
+  check: Check,
+  rules: rotation.Options,
+  excluded: Exclusions,
+) -> Survey {
   top = io.Folder.open_or_create(destination)
   _lock = top.lock()
   earlier = Archive.load(top)
-  found = Survey.of(logs, earlier.manifest, check, rules)
+  found = Survey.of(logs, earlier.manifest, check, rules, excluded)
   earlier.advance(logs, found, check)
   found
 }
 
-fn preview(logs: io.Folder, destination: Path, check: Check, rules: rotation.Options) -> Survey {
+fn preview(
+  logs: io.Folder,
+  destination: Path,
+  check: Check,
+  rules: rotation.Options,
+  excluded: Exclusions,
+) -> Survey {
   top = io.Folder.open_to_read(destination) catch io.Error { reason: :missing, .. } {
-    return Survey.of(logs, Manifest {}, check, rules)
+    return Survey.of(logs, Manifest {}, check, rules, excluded)
   }
 
   _lock = top.lock(shared: true)
-  Survey.of(logs, Archive.load(top).manifest, check, rules)
+  Survey.of(logs, Archive.load(top).manifest, check, rules, excluded)
 }
 
 fn verify(destination: Path) -> Outcome {

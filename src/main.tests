@@ -1054,3 +1054,192 @@ test "a reader sees one whole cut, however many runs come while it reads" with s
     expect result.exit_code == 0 and (result == before or result == run_command(reader))
   })
 }
+
+const nothing_new = "copied 0 records (0 bytes)\n"
+
+fn excluding(patterns: Str, options: Str = "") -> CommandResult {
+  run_command(
+    "extend {options} {patterns.words().map(word => "--exclude '{word}'").join(" ")} live copy"
+  )
+}
+
+test "what's excluded is left out for one run, even if an earlier one complained of it"
+    with scenarios {
+  with_logs(
+    [
+      ("live/README", "These are the logs.\n"),
+      ("live/.pid", "7\n"),
+      ("live/north/README", "So are these.\n"),
+      ("live/north/logger.pid", "4242\n"),
+      ("live/north/a.log", "1 x\n2 y\n"),
+      ("live/b.log", "1 ack=north/a.log:2\n"),
+    ],
+    () => {
+      expect excluding("README *.pid") == CommandResult {
+        stdout: "copied 3 records (28 bytes)\n  b.log: 1 record, through 1\n  north/a.log: 2 records, through 2\n",
+      }
+
+      expect copied(each("README", ".pid", "north/README", "north/logger.pid")) is none
+
+      write_file("live/north/logger.pid", "977\n")
+      damage = "the line at byte 0 doesn't begin with a record number"
+      expect excluding("*.pid") == CommandResult {
+        exit_code: 1,
+        stdout: nothing_new,
+        stderr: "logcut: README: {damage}\nlogcut: north/README: {damage}\n",
+      }
+
+      write_file("live/north/a.log", "1 x\n2 y\n3 z\n")
+      write_file("live/b.log", "1 ack=north/a.log:2\n2 ack=north/a.log:4\n")
+      expect excluding("*.pid README *.swp", "--quick") == CommandResult {
+        stdout: """
+          copied 1 record (4 bytes)
+            north/a.log: 1 record, through 3
+          missing north/a.log:4, which b.log:2 acknowledges: it wasn't written in full when the lengths were noted
+            b.log:2 waits for north/a.log:4 (1 record held back)
+
+          """,
+      }
+
+      expect run_command("verify copy").exit_code == 0
+    },
+  )
+}
+
+test "a pattern matches whole names or whole paths, and takes all below a folder" with scenarios {
+  with_logs(
+    [
+      ("live/scratch/x", "junk\n"),
+      ("live/north/scratch/deep/y", "junk\n"),
+      ("live/north/a.tmp", "junk\n"),
+      ("live/south/old/z", "junk\n"),
+      ("live/scratchpad", "1 a\n"),
+      ("live/east/Scratch", "2 b\n"),
+      ("live/north/new/b.tmp", "3 c\n"),
+      ("live/south/north/c.tmp", "4 d\n"),
+      ("live/old", "5 e\n"),
+    ],
+    () => {
+      expect excluding("scratch north/*.tmp */old", "--dry-run") == CommandResult {
+        stdout: """
+          would copy 5 records (20 bytes)
+            east/Scratch: 1 record, through 2
+            north/new/b.tmp: 1 record, through 3
+            old: 1 record, through 5
+            scratchpad: 1 record, through 1
+            south/north/c.tmp: 1 record, through 4
+
+          """,
+      }
+    },
+  )
+}
+
+test "only a star is special in a pattern, even one that begins with a dash" with scenarios {
+  with_logs(
+    [
+      ("live/a.1", "1 x\n"),
+      ("live/a", "2 y\n"),
+      ("live/b", "1 ack=a:2\n"),
+      ("live/c1", "1 q\n"),
+      ("live/xzy", "1 r\n"),
+    ],
+    () => {
+      for name in ["[b]", "c?", "my notes", "xyz", "xzyzz", "-old"] {
+        write_file("live/{name}", "junk\n")
+      }
+
+      expect excluding("c? [b] x*y*z -old", "--rotated --exclude 'my notes'") == CommandResult {
+        stdout: """
+          copied 5 records (26 bytes)
+            a: 2 records, through 2
+            b: 1 record, through 1
+            c1: 1 record, through 1
+            xzy: 1 record, through 1
+
+          """,
+      }
+    },
+  )
+}
+
+test "a pattern that's empty or has a slash at either end is refused, with nothing written"
+    with scenarios {
+  pattern = each("scratch/", "/scratch", "/", "")
+  with_logs([("live/a", "1 x\n"), ("live/scratch/x", "junk\n")], () => {
+    changes = main_host().edit_disk(disk => disk.changes_tried)
+    result = run_command("extend --exclude README --exclude '{pattern}' live copy")
+    expect result.exit_code == 2 and result.stdout == ""
+    expect result.stderr.contains("can't be empty, or begin or end with /")
+    expect main_host().edit_disk(disk => disk.changes_tried) == changes
+  })
+}
+
+test "an excluded log gets no warning, whatever has befallen it, and its copy stays"
+    with scenarios {
+  with_logs([("live/n/a", "1\n"), ("live/b", "")], () => {
+    expect extend_copy().exit_code == 0
+    write_file("live/n/a", each("1\n2\n", "7\n", "1\nx\n"))
+    match each(0..5) {
+      0 => {}
+      1 => remove_file("live/n/a")
+      2 => main_host().run_function(() => deny_access("live", "n/a"))
+      3 => main_host().run_function(() => deny_access("live", "n"))
+      else => each(Obstacle.all).displace(each("n", "n/a"))
+    }
+
+    expect excluding("n", each("", "--rotated")) == CommandResult { stdout: nothing_new }
+    expect copied("n/a") == "1\n"
+  })
+}
+
+test "what bars the way to an excluded log is reported, unless it's excluded too" with scenarios {
+  with_logs([("live/n/a", "1\n"), ("live/b", "")], () => {
+    expect extend_copy().exit_code == 0
+    stderr = if each(false, true) {
+      Obstacle.link.displace("n")
+      "logcut: n: skipped, as it isn't a regular file\nlogcut: n/a: {in_its_way}\n"
+    } else {
+      main_host().run_function(() => deny_access("live", "n"))
+      "logcut: n: access is denied\n"
+    }
+
+    expect excluding("a") == CommandResult { exit_code: 1, stdout: nothing_new, stderr }
+  })
+}
+
+test "a reference to an excluded log is like one to a log that isn't there" with scenarios {
+  with_logs([("live/a", "1\n")], () => {
+    expect extend_copy().exit_code == 0
+    for name in ["a", "new"] { write_file("live/{name}", "1\n2\n") }
+    write_file("live/b", "1 ack=a:1\n2 ack=a:2\n")
+    write_file("live/c", "1 ack=new:1\n")
+    expect excluding("a new") == CommandResult {
+      exit_code: 1,
+      stdout: """
+        copied 1 record (10 bytes)
+          b: 1 record, through 1
+        missing a:2, which b:2 acknowledges: that log was removed before the record was copied
+          b:2 waits for a:2 (1 record held back)
+        missing new:1, which c:1 acknowledges: there's no such log
+          c:1 waits for new:1 (1 record held back)
+
+        """,
+      stderr: "logcut: b: stuck without a:2\n",
+    }
+
+    expect extend_copy().exit_code == 0 and copied("c") == "1 ack=new:1\n"
+  })
+}
+
+test "an excluded file doesn't hide that every log is gone" with scenarios {
+  with_logs([("live/a", "1\n"), ("live/README", "words\n")], () => {
+    _ = excluding(each("README", ""))
+    remove_file("live/a")
+    expect excluding("README") == CommandResult {
+      exit_code: 1,
+      stdout: nothing_new,
+      stderr: "logcut: a: removed from the source, so its copy stays as it is\n",
+    }
+  })
+}

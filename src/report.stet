@@ -168,6 +168,12 @@ const torn_line = "is unfinished, though the log goes on in another file"
 // Returns the file or the log that something is wrong with, and what that is.
 fn trouble(found: Survey, log: Size) -> (Text, Text)? {
   source = found.sources[log]
+
+  // An excluded log has any other finding only from its parts, which weren't excluded.
+  if source.finding is :absent | :unreadable(_) and found.excluded.covers(source.name) {
+    return none
+  }
+
   text = match source.finding {
     :traced(traced) if traced.halt is some(:gap(next)) =>
       "a part may be missing between records {found.logs[log].numbers.last()} and {next}"

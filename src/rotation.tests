@@ -360,6 +360,27 @@ test "a link in a rotated log's place stops it, whatever parts it has" with scen
   })
 }
 
+test "an excluded part is like a lost one, and leaves its log settled" with scenarios {
+  files = [("a.2", "1\n"), ("a.1", "2\n"), ("a", "3\n"), ("a.0", "junk\n")]
+  on_machine(() => {
+    expect extend("--rotated --exclude a.0 --exclude a.1", files).stderr
+      == "logcut: a: a part may be missing between records 1 and 3\n"
+    expect copied("a") == "1\n"
+    expect extend("--exclude a.0", files).exit_code == 0 and copied("a") == "1\n2\n3\n"
+  })
+}
+
+test "an excluded log's parts go on, as its own if it's in the copy" with scenarios {
+  has_copy = each(false, true)
+  on_machine(() => {
+    if has_copy { expect extend("", [("a", "1\n")]).exit_code == 0 }
+    expect extend("--rotated --exclude a", [("a.1", "1\n2\nx\n"), ("a", "3\n")]).stderr
+      == "logcut: a.1: the line at byte 4 doesn't begin with a record number\n"
+    expect copied(if has_copy { "a" } else { "a.1" }) == "1\n2\n"
+    expect copied(if has_copy { "a.1" } else { "a" }) is none
+  })
+}
+
 // Renames each file that has a number from `from` up, as a rotation does. The log itself is 0.
 fn shift_files(from: Int) {
   main_host().run_function(() => {

@@ -4,6 +4,7 @@ part survey_terms
 
 import io
 import ./cut { Hold, Log }
+import ./exclusions { Exclusions }
 import ./manifest { Entry, Manifest }
 import ./names
 import ./numbers { Number, Numbers }
@@ -43,7 +44,7 @@ pub data Source { name: Text, earlier: Entry?, finding: Finding }
 
 // `sources`, `logs` and `cut` have an item for each log that's in the tree, is in the earlier copy
 // or is referred to. `folders` has the folders that were read, `unlisted` those that couldn't be,
-// and `skipped` the links, pipes and devices.
+// and `skipped` the links, pipes and devices. The tree is taken to have nothing that's `excluded`.
 pub type Survey {
   pub readonly sources: List<Source>,
   pub readonly logs: List<Log>,
@@ -51,6 +52,7 @@ pub type Survey {
   pub readonly unlisted: Map<Text, io.Error>,
   pub readonly skipped: Set<Text>,
   folders: Set<Text>,
+  pub readonly excluded: Exclusions,
   pub readonly is_rotated: Bool,
   families: Families,
   pub readonly noted_lengths: ProofOnly<Map<Text, Size>>,
@@ -64,6 +66,7 @@ pub type Survey {
   claim cut.is_latest(@logs, @cut)
 
 data Listing {
+  excluded: Exclusions,
   lengths: Map<Text, Size> = Map(),
   files: List<io.Entry> = [],
   folders: Set<Text> = Set(),
@@ -76,6 +79,7 @@ pub fn Survey.of(
   earlier: Manifest,
   check: Check = :full,
   options: rotation.Options = rotation.Options {},
+  excluded: Exclusions = Exclusions.empty(),
 ) -> Survey {
   claim never uses files except [files.read]
   claim if succeeds { identical(result.earlier, earlier) }
@@ -84,11 +88,12 @@ pub fn Survey.of(
   }
 
   claim if succeeds {
-    note_lengths.calls.size == 1
-      and any note_lengths(_) returned listing { identical(result.noted_lengths, listing.lengths) }
+    note_lengths.calls.size == 1 and any note_lengths(_, _) returned listing {
+      identical(result.noted_lengths, listing.lengths)
+    }
   }
 
-  Survey.within(note_lengths(top), top, earlier, check, options)
+  Survey.within(note_lengths(top, excluded), top, earlier, check, options)
 }
 
 // Traces each log up to the length in the listing, whatever has happened to it since.
@@ -110,7 +115,7 @@ fn Survey.within(
   for name, _ in earlier.logs { copied_folders.extend(names.folders_above(name)) }
   is_rotated = options.is_rotated or earlier.is_rotated
   families = if is_rotated {
-    Families.of(listing.files, list_files(top), earlier.logs.keys())
+    Families.of(listing.files, list_files(top, listing.excluded), earlier.logs.keys())
   } else {
     Families.empty()
   }
@@ -183,6 +188,7 @@ fn Survey.within(
     unlisted: listing.unlisted,
     skipped: listing.skipped,
     folders: listing.folders,
+    excluded: listing.excluded,
     is_rotated,
     families,
     noted_lengths: proof_only(listing.lengths),
@@ -191,9 +197,9 @@ fn Survey.within(
 }
 
 // Every length is noted before any log is read, so that they're as close in time as they can be.
-fn note_lengths(top: io.Folder) -> Listing {
-  var listing = Listing {}
-  entries = top.walk(enter: _ => true, on_failure: (folder, e) => listing.unlisted[copy folder] = e)
+fn note_lengths(top: io.Folder, excluded: Exclusions = Exclusions.empty()) -> Listing {
+  var listing = Listing { excluded }
+  entries = list_tree(top, excluded, (folder, e) => listing.unlisted[copy folder] = e)
   for entry in entries {
     match entry.stat.kind {
       :file => {
@@ -209,8 +215,19 @@ fn note_lengths(top: io.Folder) -> Listing {
 }
 
 // A folder that can't be read has been noted already, or else its logs will seem to have changed.
-fn list_files(top: io.Folder) -> List<io.Entry> {
-  top.walk(enter: _ => true, on_failure: (_, _) => {}).filter(entry => entry.stat.kind is :file)
+fn list_files(top: io.Folder, excluded: Exclusions) -> List<io.Entry> {
+  list_tree(top, excluded, (_, _) => {}).filter(entry => entry.stat.kind is :file)
+}
+
+// An excluded folder isn't even read, so it may be huge or private.
+fn list_tree(
+  top: io.Folder,
+  excluded: Exclusions,
+  on_failure: fn(Str, io.Error),
+) -> List<io.Entry> {
+  var entries = top.walk(enter: folder => not excluded.covers(folder), on_failure: on_failure)
+  entries.retain(entry => not excluded.covers(entry.name))
+  entries
 }
 
 fn Listing.has_folder(self, name: Str) -> Bool { @folders.has(name) or @unlisted.has(name) }
