@@ -89,7 +89,13 @@ pub fn Archive.advance(take self, source: io.Folder, found: Survey, check: Check
   @top.make_folders(side.folder)
   @top.make_folders("{side.folder}/logs", durable: false)
   on_show = @current() catch io.Error { reason: :missing, .. } { none }
-  trees = Trees { source, current: on_show, spare: @top.subfolder("{side.folder}/logs") }
+  trees = Trees {
+    source,
+    excluded: found.excluded,
+    current: on_show,
+    spare: @top.subfolder("{side.folder}/logs"),
+  }
+
   extended = trees.extend(found, check)
   proof whole_copy.each_run_stays_sound(found, extended)
   save_manifest(@top, side, extended)

@@ -1243,3 +1243,20 @@ test "an excluded file doesn't hide that every log is gone" with scenarios {
     }
   })
 }
+
+test "an excluded log's copy is mended from the other tree, but never from its source"
+    with scenarios {
+  (pattern, options) = (each("n", "a"), each("", "--rotated"))
+  with_two_cuts(() => {
+    Harm.older_record_changed.befall("b")
+    Harm.older_record_changed.befall("a")
+    expect excluding(pattern, options) == CommandResult {
+      exit_code: 2,
+      stderr: "logcut: the copy of n/a is damaged, and its source can't mend it\n",
+    }
+
+    expect surviving_records() == ["2 newer\n"]
+    write_file("copy/.logcut-a/logs/n/a", "1 older\n")
+    expect excluding(pattern, options).exit_code == 0 and copied("n/a") == both_records
+  })
+}

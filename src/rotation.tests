@@ -471,6 +471,7 @@ test "a damaged record is mended from its part, even if the other parts have gon
       stderr: "logcut: the copy of a is damaged, and its source can't mend it\n",
     }
 
+    expect extend("--exclude a.7", [("a.7", part), ("a", "6\n")]).exit_code == 2
     expect extend("", [("a.7", part), ("a", "6\n")]).exit_code == 0 and copied("a") == records(1, 6)
     expect run_command("verify copy").exit_code == 0
   })

@@ -2,6 +2,7 @@
 // an interrupted run added to it. Nothing here is durable until the caller syncs the tree.
 import file_details
 import io
+import ./exclusions { Exclusions }
 import ./manifest { Entry, Manifest, Piece }
 import ./names
 import ./numbers { Number }
@@ -13,7 +14,12 @@ import ./survey { Stretch, Survey }
 pub data Lost { name: Text }
 
 // `current` is none before the first cut, or if someone has removed that tree.
-pub type Trees { pub source: read io.Folder, pub current: io.Folder?, pub spare: io.Folder }
+pub type Trees {
+  pub source: read io.Folder,
+  pub excluded: read Exclusions,
+  pub current: io.Folder?,
+  pub spare: io.Folder,
+}
 
 // Makes the spare tree hold the survey's cut and nothing else, and returns its manifest.
 pub fn Trees.extend(self, found: Survey, check: Check) -> Manifest {
@@ -233,12 +239,12 @@ fn Trees.copy_from(
   if from.read_on(file, to.size, origin.start(), add) != to { fail file.error(:changed) }
 }
 
-// Returns none if the tree has no such file.
+// Returns none if the tree has no such file, or if it's excluded from the source.
 fn Trees.open(self, origin: Origin, name: Str) -> io.File? {
   match origin {
     :current => some((try @current).open(name))
     :spare => some(@spare.open(name))
-    :source(file, _) => some(@source.open(file))
+    :source(file, _) => if @excluded.covers(file) { none } else { some(@source.open(file)) }
   } catch io.Error { reason: :missing, .. } {
     none
   }
