@@ -11,7 +11,8 @@ pub data Piece { first: Number, end: Prefix, tail_checksum: u64 }
 // `previous` is how much of the log the other tree can be trusted to have. That's what the cut
 // before this one had, or nothing if that file was found damaged. `is_rewritten` says that the
 // source didn't begin with the copy when they were last compared. `pieces` is empty until the log
-// has been traced as a rotated one.
+// has been traced as a rotated one. `held_first` is the lowest record that has been traced in a log
+// whose copy is still empty.
 pub data Entry {
   copied: Prefix = Prefix {},
   tail_checksum: u64 = 0,
@@ -19,6 +20,7 @@ pub data Entry {
   previous: Prefix = Prefix {},
   is_rewritten: Bool = false,
   pieces: List<Piece> = [],
+  held_first: Number? = none,
 } where previous.size <= copied.size
 
 // Whatever was copied without --rotated came from one file.

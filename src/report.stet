@@ -2,6 +2,7 @@
 import ./cut { Hold, Reference }
 import ./manifest { Entry, Manifest }
 import ./names
+import ./numbers
 import ./rotation { BadFile }
 import ./survey { Survey }
 import ./trace { Damage }
@@ -175,8 +176,10 @@ fn trouble(found: Survey, log: Size) -> (Text, Text)? {
   }
 
   text = match source.finding {
-    :traced(traced) if traced.halt is some(:gap(next)) =>
-      "a part may be missing between records {found.logs[log].numbers.last()} and {next}"
+    :traced(traced) if traced.halt is some(:gap(next)) => match found.logs[log].numbers.last() {
+      numbers.before_any => "a part may be missing before record {next}"
+      last => "a part may be missing between records {last} and {next}"
+    }
     :traced(traced) => {
       damage = if traced.halt is some(:torn) { torn_line } else { (try traced.damage).text }
       stretch = traced.stretches.last() else panic("a damaged line was read from some file")

@@ -206,11 +206,19 @@ fn Copied.is_stray(self, file: Member, after: Size) -> Bool {
 // Why a log can't go on into its next file.
 pub type Halt =
   | torn               // The file before ends in an unfinished line.
-  | gap(next: Number)  // The next file's first number jumps.
+  | gap(next: Number)  // The next file's first number jumps, or is above a held first record.
 
 // `last` is the number of the record before the file. One that doesn't rise is left to the trace.
-pub fn halt_before(file: Member, last: Int, is_torn: Bool, allows_gaps: Bool) -> Halt? {
+// If there's no such record, the log may begin anywhere up to a first one that an earlier run held.
+pub fn halt_before(
+  file: Member,
+  last: Int,
+  held_first: Number?,
+  is_torn: Bool,
+  allows_gaps: Bool,
+) -> Halt? {
   if is_torn { return :torn }
   first = try file.first
-  if last == numbers.before_any or first - 1 <= last or allows_gaps { none } else { :gap(first) }
+  jumps = if last == numbers.before_any { first > (try held_first) } else { first - 1 > last }
+  if jumps and not allows_gaps { :gap(first) } else { none }
 }

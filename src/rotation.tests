@@ -201,6 +201,85 @@ test "--allow-gaps lasts for one run, and makes skipped numbers of a jump" with 
   })
 }
 
+const gap_before_3 = "logcut: a: a part may be missing before record 3\n"
+
+fn hold_first_record(options: Str) -> CommandResult {
+  extend(options, [("a", "1 ack=b:1\n2 x\n"), ("b", "")])
+}
+
+test "losing a held first record is a gap, until its part comes back or gaps are allowed"
+    with scenarios {
+  files: List<(Str, Str)> = [("a", "3 y\n"), ("b", "1 q\n")]
+  on_machine(() => {
+    expect hold_first_record(each("--rotated", "")) == CommandResult {
+      stdout: """
+        copied 0 records (0 bytes)
+        missing b:1, which a:1 acknowledges: it wasn't written in full when the lengths were noted
+          a:1 waits for b:1 (2 records held back)
+
+        """,
+    }
+
+    expect extend("--rotated", files) == CommandResult {
+      exit_code: 1,
+      stdout: "copied 1 record (4 bytes)\n  b: 1 record, through 1\n",
+      stderr: gap_before_3,
+    }
+
+    for options in ["--dry-run", "--quick", ""] {
+      expect extend(options, files).stderr == gap_before_3
+    }
+
+    expect extend("", files + [("a.1", "2 x\n")]).stderr == gap_before_3.replace("3", "2")
+    if each(false, true) {
+      expect extend("--allow-gaps", files).exit_code == 0
+      expect extend("", files) == CommandResult { stdout: nothing_new } and copied("a") == "3 y\n"
+    } else {
+      expect extend("", files + [("a.1", "1 ack=b:1\n2 x\n")]).exit_code == 0
+      expect copied("a") == "1 ack=b:1\n2 x\n3 y\n"
+    }
+  })
+}
+
+test "a held first record is remembered, whatever the runs in between find" with scenarios {
+  (options, name, text) = each(
+    ("", "a", ""),
+    ("", "a", "x\n"),
+    ("", "a.1", "x\n"),
+    ("", "a.1.gz", ""),
+    ("--exclude a", "a", "1 ack=b:1\n"),
+    ("--allow-gaps", "a", "3 ack=b:1\n"),
+  )
+  on_machine(() => {
+    expect hold_first_record("--rotated").exit_code == 0
+    _ = extend(options, [(name, text), ("b", "")])
+    result = extend("", [("a", "3 y\n"), ("b", "1 ack=a:1\n")])
+    expect result.stderr == "{gap_before_3}logcut: b: stuck without a:1\n" and copied("a") == ""
+    expect result.stdout.contains("which b:1 acknowledges: that log has a gap before it\n")
+  })
+}
+
+test "a log may begin anywhere after a dry run or an unfinished line, or if it isn't rotated"
+    with scenarios {
+  (before, first, options) = each(
+    ("--rotated --dry-run", "1 ack=b:1\n", "--rotated"),
+    ("--rotated", "1 unfinished", ""),
+    ("", "1 ack=b:1\n", ""),
+  )
+  on_machine(() => {
+    expect extend(before, [("a", first)]).exit_code == 0
+    expect extend(options, [("a", "3 y\n")]).exit_code == 0 and copied("a") == "3 y\n"
+  })
+}
+
+test "a log may begin before its held first record, and then has to begin there" with scenarios {
+  on_machine(() => {
+    expect extend("--rotated", [("a", "3 ack=b:1\n")]).exit_code == 0
+    expect extend("", [("a.1", "0 ack=b:1\n2\n"), ("a", "3 ack=b:1\n")]).exit_code == 0
+    expect extend("", [("a", "3 ack=b:1\n")]).stderr == gap_before_3
+  })
+}
+
 test "a part is damaged at an unfinished line, and its own name can't be referred to"
     with scenarios {
   on_machine(() => {
@@ -523,6 +602,7 @@ data ModelLog {
   files: List<ModelFile> = [ModelFile {}],
   is_torn: Bool = false,
   copied: List<Record> = [],
+  seen: List<Int> = [],  // The numbers that any run has reached.
 }
 
 fn ModelLog.last_copied(self) -> Int { @copied.last()?.number else 0 }
@@ -590,6 +670,8 @@ fn ModelLog.reach(self, allows_gaps: Bool) -> (List<Record>, Text?) {
         if record.number > last + 1 and not allows_gaps {
           return (reached, "a part may be missing between records {last} and {record.number}")
         }
+      } else if @seen.any(number => number < record.number) and not allows_gaps {
+        return (reached, "a part may be missing before record {record.number}")
       }
 
       reached.push(record)
@@ -612,7 +694,11 @@ fn extend_model(edit logs: [ModelLog], allows_gaps: Bool) -> (List<Text>, Bool) 
     _ = kept[at].pop()
   }
 
-  for at, edit log in logs { log.copied = kept[at] }
+  for at, edit log in logs {
+    log.copied = kept[at]
+    log.seen.append(reaches[at].0.map(record => record.number))
+  }
+
   gaps = Center.all.filter_map(
     center => reaches[Int(center)].1.map(gap => "logcut: {center.file}: {gap}")
   )

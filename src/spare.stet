@@ -63,6 +63,7 @@ pub fn Trees.extend(self, found: Survey, check: Check) -> Manifest {
       previous: @trusted_part(source.name, earlier, check),
       is_rewritten: survey.is_rewritten(earlier, source.finding),
       pieces,
+      held_first: found.held_first(log),
     }
 
     file.close()

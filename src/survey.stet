@@ -349,7 +349,8 @@ fn trace_joined(
     start = if stretches.is_empty() { first_start } else { seen.size }
     if start == seen.size {
       is_torn = trace.end < seen.size
-      halt = rotation.halt_before(file, trace.log.numbers.last(), is_torn, allows_gaps)
+      halt =
+        rotation.halt_before(file, trace.log.numbers.last(), entry.held_first, is_torn, allows_gaps)
       if halt is not none { break }
     }
 
@@ -498,6 +499,17 @@ pub fn Survey.kept_numbers(self, log: Size) -> Numbers {
   if source.finding is not :traced(_) { return source.earlier?.numbers else Numbers.new() }
   hold = @cut[log] else return @logs[log].numbers
   @logs[log].numbers.through(hold.blocked.record - 1)
+}
+
+// Returns the lowest record that this run or an earlier one has traced in a log, unless the new cut
+// has some of that log.
+pub fn Survey.held_first(self, log: Size) -> Number? {
+  require log < @sources.size
+
+  if @stop(log) > 0 { return none }
+  traced = @logs[log].numbers.first()
+  before = @sources[log].earlier?.held_first else return traced
+  min(before, traced else before)
 }
 
 // Whether a link, a pipe or a device has this name, or that of a folder above it.
