@@ -1260,3 +1260,102 @@ test "an excluded log's copy is mended from the other tree, but never from its s
     expect excluding(pattern, options).exit_code == 0 and copied("n/a") == both_records
   })
 }
+
+// The names that a tree may have, and patterns with those of them that each one excludes.
+table Place | file: Str {
+  log       | "a"
+  part      | "a.1"
+  old_part  | "a.2"
+  inner     | "n/a"
+  deep      | "n/m/b"
+}
+
+table Rule | pattern: Str | files: Str {
+  log      | "a"          | "a n/a"
+  part     | "a.1"        | "a.1"
+  parts    | "*.*"        | "a.1 a.2"
+  folder   | "n"          | "n/a n/m/b"
+  inner    | "*/m"        | "n/m/b"
+  all      | "*"          | "a a.1 a.2 n/a n/m/b"
+}
+
+type Fill = records(first: Small, reply_to: (Place, Small)?) | junk | link | nothing
+
+data Round { changes: List<(Place, Fill)>, rules: [Rule?; 2], is_quick: Bool, allows_gaps: Bool }
+
+fn Fill.put(self, top: io.Folder, name: Str) {
+  match self {
+    :records(first, reply_to) => {
+      body = if reply_to is some((to, number)) { "ack={to.file}:{number}" } else { "open" }
+      top.save(name, "{first} {body}\n{first + 1}\n")
+    }
+    :junk => top.save(name, "junk\n")
+    :link => file_details.make_symlink_below(top, name, "nowhere")
+    :nothing => {}
+  }
+}
+
+fn fill_tree(folder: Str, fills: [Fill], without: [Text]) {
+  main_host().run_function(() => {
+    here = io.Folder.open_to_edit(".")
+    here.remove_tree(folder)
+    here.make_folders("{folder}/n/m")
+    for place in Place.all {
+      if not without.has(place.file) { fills[Int(place)].put(here.subfolder(folder), place.file) }
+    }
+  })
+}
+
+// The manifest and each log that's on show.
+fn all_shown(folder: Str) -> List<List<u8>?> {
+  main_host().run_function(() => {
+    shown = Archive.load(io.Folder.open_to_read(".").subfolder(folder))
+    logs = shown.current() else panic("a cut has been shown")
+    [some(shown.manifest.encode())]
+      + Place.all.map(place => some(logs.read(place.file)) catch io.Error { reason: :missing, .. } {
+        none
+      })
+  })
+}
+
+test "a run is like one on a tree without what it excludes, and idle patterns change nothing" (
+  start: [Fill; 5],
+  rounds: List<Round>,
+  is_rotated: Bool,
+) with scenarios {
+  set_time_limit(120s)
+  var fills = start
+  with_logs(
+    [],
+    () => for round in rounds {
+      for (place, fill) in round.changes { fills[Int(place)] = fill }
+      rules = round.rules.filter_map(rule => rule)
+      excluded = rules.flat_map(rule => rule.files.words().map(file => copy file))
+      fill_tree("live", fills, [])
+      fill_tree("pruned", fills, excluded)
+
+      options = [
+        (is_rotated, "--rotated"),
+        (round.is_quick, "--quick"),
+        (round.allows_gaps, "--allow-gaps"),
+      ]
+        .filter(option => option.0)
+        .map(option => option.1)
+        .join(" ")
+      plain = run_command("extend {options} pruned plain")
+      expect run_command("extend {options} --exclude A --exclude m/b --exclude 'a.?' pruned idle")
+        == plain
+      expect all_shown("idle") == all_shown("plain")
+
+      // The only difference is that an excluded log isn't said to have been removed.
+      result = excluding(rules.map(rule => rule.pattern).join(" "), options)
+      warnings = plain.stderr.lines()
+        .filter(line => not excluded.any(file => line.starts_with("logcut: {file}: removed")))
+      expect result.stdout == plain.stdout and result.stderr.lines() == warnings
+      is_quieted = warnings.size < plain.stderr.lines().size
+        and warnings.all(line => line.contains(": skipped, "))
+      expect result.exit_code == if is_quieted { 0 } else { plain.exit_code }
+      expect all_shown("copy") == all_shown("plain")
+    },
+  )
+}
