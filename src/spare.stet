@@ -23,6 +23,8 @@ pub type Trees {
 
 // Makes the spare tree hold the survey's cut and nothing else, and returns its manifest.
 pub fn Trees.extend(self, found: Survey, check: Check) -> Manifest {
+  proved require identical(@excluded, found.excluded)
+
   claim if succeeds { found.is_described_by(result) }
   claim if succeeds { result.keeps_all_of(found.earlier) }
   claim if succeeds { result.is_rotated == found.is_rotated }
@@ -84,6 +86,7 @@ fn Trees.append(
   edit pieces: List<Piece>,
 ) -> Prefix {
   proved require from.size < stop and stretches.last() is some(last) and stop <= last.seen.size
+  proved require every stretch in stretches { not @excluded.covers(stretch.file) }
 
   claim if succeeds { result.size == stop }
 
@@ -91,7 +94,7 @@ fn Trees.append(
   for stretch in stretches {
     end = min(stop, stretch.seen.size)
     if end <= copied.size { continue }
-    copied = append_traced(file, @source.open(stretch.file), stretch, copied, end)
+    copied = append_traced(file, @open_source(stretch.file), stretch, copied, end)
     first = stretch.first else continue
     if pieces.last()?.first == first { _ = pieces.pop() }
     tail_checksum = prefix.tail_checksum(file, end, from: stretch.start)
@@ -185,7 +188,7 @@ fn Trees.rebuild(self, name: Str, parts: [Text], entry: Entry) {
 }
 
 fn Trees.first_number(self, part: Str) -> Number? {
-  file = @source.open(part)
+  file = try @open(:source(part, 0), part)
   peek.number_at(file, 0, file.size())
 }
 
@@ -245,10 +248,17 @@ fn Trees.open(self, origin: Origin, name: Str) -> io.File? {
   match origin {
     :current => some((try @current).open(name))
     :spare => some(@spare.open(name))
-    :source(file, _) => if @excluded.covers(file) { none } else { some(@source.open(file)) }
+    :source(file, _) => if @excluded.covers(file) { none } else { some(@open_source(file)) }
   } catch io.Error { reason: :missing, .. } {
     none
   }
+}
+
+// Every file of the source that's copied from, or mended from, is opened here.
+fn Trees.open_source(self, file: Str) -> io.File {
+  proved require not @excluded.covers(file)
+
+  @source.open(file)
 }
 
 // Appends the source's bytes up to `stop`, and returns the longer prefix. It fails unless the

@@ -64,8 +64,10 @@ pub type Survey {
   claim are_linked(@logs, @sources, @sources.map(source => source.name))
   claim cut.is_consistent(@logs, @cut) and cut.are_explained(@logs, @cut)
   claim cut.is_latest(@logs, @cut)
+  // A file is traced only if its length was noted, so none that's excluded is.
+  claim every name, _ in @noted_lengths { not @excluded.covers(name) }
 
-data Listing {
+type Listing {
   excluded: Exclusions,
   lengths: Map<Text, Size> = Map(),
   files: List<io.Entry> = [],
@@ -73,6 +75,7 @@ data Listing {
   unlisted: Map<Text, io.Error> = Map(),
   skipped: Set<Text> = Set(),
 }
+  claim every name, _ in @lengths { not @excluded.covers(name) }
 
 pub fn Survey.of(
   top: io.Folder,
@@ -82,6 +85,7 @@ pub fn Survey.of(
   excluded: Exclusions = Exclusions.empty(),
 ) -> Survey {
   claim never uses files except [files.read]
+  claim if succeeds { identical(result.excluded, excluded) }
   claim if succeeds { identical(result.earlier, earlier) }
   claim if succeeds {
     result.is_rotated == (options.is_rotated or earlier.is_rotated)
@@ -106,6 +110,7 @@ fn Survey.within(
 ) -> Survey {
   claim if succeeds { identical(result.earlier, earlier) }
   claim if succeeds { identical(result.noted_lengths, (old listing).lengths) }
+  claim if succeeds { identical(result.excluded, (old listing).excluded) }
   claim if succeeds {
     result.is_rotated == (options.is_rotated or earlier.is_rotated)
   }
@@ -505,6 +510,15 @@ pub fn Survey.kept_numbers(self, log: Size) -> Numbers {
 // has some of that log.
 pub fn Survey.held_first(self, log: Size) -> Number? {
   require log < @sources.size
+
+  // Until some of the log is copied, no record that has been seen in it is forgotten.
+  claim if @stop(log) == 0 {
+    every number: Int {
+      if @logs[log].numbers.includes(number) or @sources[log].earlier?.held_first == number {
+        result is some(first) and first <= number
+      }
+    }
+  }
 
   if @stop(log) > 0 { return none }
   traced = @logs[log].numbers.first()

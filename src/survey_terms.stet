@@ -47,23 +47,23 @@ pub spec fn Source.is_one_file(self, lengths: Map<Text, Size>) -> Bool {
 }
 
 // A file that begins in the bytes that were read does so at the end of a line. Unless gaps are
-// allowed, its first number is no more than one above some record before it, if there are any.
+// allowed, its first number is no more than one above some record before it. If there are none,
+// it's no later than a first record that was held.
 spec fn follows_on(stretch: Stretch, entry: Entry, bytes_read: [u8], allows_gaps: Bool) -> Bool {
   offset = stretch.start - entry.copied.size
   if offset < 0 { return true }
-  offset <= bytes_read.size
-    and is_next(stretch.first, entry.numbers, bytes_read[..offset], allows_gaps)
+  offset <= bytes_read.size and is_next(stretch.first, entry, bytes_read[..offset], allows_gaps)
 }
 
-spec fn is_next(first: Number?, known: Numbers, before: [u8], allows_gaps: Bool) -> Bool {
+spec fn is_next(first: Number?, entry: Entry, before: [u8], allows_gaps: Bool) -> Bool {
   if not records.is_whole(before) { return false }
   number = first else return true
   allows_gaps
-    or (every other: Int {
-      not known.includes(other) and not records.has_record(before, other)
+    or ((entry.held_first is not some(held) or number <= held) and every other: Int {
+      not entry.numbers.includes(other) and not records.has_record(before, other)
     })
     or any other: Int {
-      (known.includes(other) or records.has_record(before, other)) and number <= other + 1
+      (entry.numbers.includes(other) or records.has_record(before, other)) and number <= other + 1
     }
 }
 
@@ -113,8 +113,12 @@ pub spec fn Survey.has_in_cut(self, name: Text) -> Bool {
 }
 
 // The entry has the log's size in the new cut, and the numbers of the records in that many bytes.
+// It also has any first record that's held.
 pub spec fn Survey.is_entry_for(self, log: Size, entry: Entry) -> Bool {
-  log < @sources.size and entry.copied.size == @stop(log) and entry.numbers == @kept_numbers(log)
+  log < @sources.size
+    and entry.copied.size == @stop(log)
+    and entry.numbers == @kept_numbers(log)
+    and entry.held_first == @held_first(log)
 }
 
 // The manifest has an entry for each log in the new cut, and no others.
