@@ -24,6 +24,13 @@ cmp "live/$odd" "copy/current/logs/$odd"
 [ ! -e copy/current/logs/link ]
 [ "$(stat -c %a copy/current/logs/reply)" = 600 ]
 
+# Any of them may be excluded, even by a pattern that isn't UTF-8.
+"$PROGRAM" extend --exclude link --exclude 'p*' --exclude "$(printf '*\351*')" --exclude reply \
+  live empty-copy > out 2> err
+echo 'copied 0 records (0 bytes)' | diff - out
+[ ! -s err ]
+[ -z "$(ls empty-copy/current/logs)" ]
+
 # A run waits for a reader that holds the lock.
 echo 2 >> live/reply
 code=0

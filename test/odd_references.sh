@@ -14,6 +14,7 @@ mkdir live
 for word in a/ a: %2Fa %FF ack= 'b:1 ack='; do
   { printf '1 ack=a'; repeat "$word"; echo a:1; } > live/log
   try
+  try --exclude '*a*a*a*a*b' --exclude 'a/*/b'
 done
 
 # A name may have any number of the endings that a part has.
@@ -30,3 +31,5 @@ for n in range(60000):
 '
 try
 try --rotated
+try --rotated --exclude 'link*' --exclude '*1*2*3' --exclude 'log*/*'
+[ ! -s err ]
