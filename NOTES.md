@@ -72,17 +72,12 @@ To a run with `--exclude`, the tree is what's left without the things that it ex
   fails and removes no record. It also fails if it isn't allowed to write part of its copy.
 
 ## Rules for `--exclude`
-- It's for one run. Whatever matches, or is below a folder that does, is neither read nor warned
-  about, and the run goes on as if it weren't in the tree.
-- In a pattern, `*` is any number of characters other than `/`, and nothing else is special. One with
-  no `/` matches a whole name at any depth, and one with a `/` a whole path from the top. One that's
-  empty, or begins or ends with `/`, is refused. One may begin with a dash.
-- A copied log that's excluded is like a removed one, but gets no warning, whether or not its file
-  is still there. Its copy stays, and a reference past the copy's end needs attention.
+- An excluded folder isn't read. A pattern may begin with a dash.
+- A copied log that matches gets no warning, whether or not its file is still there. If its copy is
+  damaged and the other tree can't mend it, `extend` fails.
 - An excluded file doesn't count as a log that's left when all the others are gone.
-- Each of a rotated log's files is matched by its own name. An excluded part is like a lost one. If
-  only LOG is excluded, its parts go on being copied and reported on: as LOG if that's in the copy,
-  and otherwise as logs of their own.
+- If only a rotated log's own file is excluded, its parts go on being copied and reported on: as
+  that log if it's in the copy, and otherwise as logs of their own.
 
 ## Rules for a copy that has been given `--rotated`
 - The copy remembers `--rotated`, though not from a dry run. `--allow-gaps` is for one run, and does

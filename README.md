@@ -6,8 +6,8 @@ rest. It's for Linux. Build it with `stet release -o out/logcut`, and put out/ o
 
 A **record** is a line that begins with its number. Numbers rise within a log, and may skip. Each
 word `ack=LOG:NUMBER` is a **reference**, where LOG is a path below the top of the tree, with `%20`
-for a space and `%25` for a percent sign. Every regular file in the tree is a log, unless it's a
-part of a rotated one (see below).
+for a space and `%25` for a percent sign. Every regular file in the tree is a log, unless it's
+excluded or is a part of a rotated one (see below).
 
     $ mkdir live
     $ printf '1 open breaker 4\n2 close brea' > live/north.log
@@ -39,6 +39,7 @@ shared lock on the folder, as the last line does.
 | `extend --quick …` | Rereads only the last 4 KB that was copied from each log, so it misses an edit before that, or damage inside the copy. It suits frequent runs, with a full one now and then. |
 | `extend --rotated …` | Follows logs that are rotated by renaming. The copy remembers it, so later runs needn't repeat it. |
 | `extend --allow-gaps …` | Takes a jump between a rotated log's files as skipped numbers, for that run only. |
+| `extend --exclude PATTERN …` | Leaves out whatever matches, for that run only. It may be given several times. |
 | `extend --dry-run …` | Prints the same report, and changes nothing. |
 | `verify DESTINATION` | Checks a copy's references, and the checksums in both its trees, without its source. |
 
@@ -53,6 +54,22 @@ taken the place of a copied log or of a folder above it:
     logcut: b:1 will be stuck without a:2 (that log skips that number)
     logcut: north/a: no longer copied, as a link, pipe or device is in its way
 
+## Leaving files out
+
+    $ logcut extend --exclude README --exclude '*.pid' --exclude north/scratch live copy
+
+The run goes on as if whatever matches weren't in the tree, be it a file, a link, a pipe, a device
+or a folder with all that's below it. In a pattern, `*` stands for any number of characters other
+than `/`, even none or a leading dot. Every other character stands for itself, and case matters. A
+pattern with no `/` must match a whole name, at any depth, and one with a `/` the whole path below
+the top. One that's empty, or begins or ends with `/`, is refused.
+
+- What was copied from a file before stays in the copy, with no warning. The file isn't used to mend
+  that, and a reference past the copy's end needs attention, as for a removed log.
+- A reference to an excluded log that isn't in the copy just waits: "there's no such log".
+- A rotated log's files are matched one by one, so use `a.log*` to leave out a.log and its parts. An
+  excluded part is like a lost one, so it may leave a gap that `--allow-gaps` would copy past.
+
 ## Rotated logs
 With `--rotated`, a.log.1 and a.log-2027-01-09 are **parts** of a.log, so long as that's a file in
 the tree or a log in the copy. A part's name is its log's plus one or more endings, each a `.` or
@@ -65,9 +82,11 @@ or `.zst` are ignored, and so are those from before the copy's first record. A q
 last 4 KB that was copied from each file. Writers must finish with one file before they write to the
 next. A run that meets a rotation may fail, or leave that log for the next run and exit with 1.
 
-Each file must begin with the very next number, or the log stops before it:
+Each file must begin with the very next number, or the log stops before it. Nor may a log begin
+later than a first record that an earlier run saw and held back:
 
     logcut: a.log: a part may be missing between records 6 and 9
+    logcut: b.log: a part may be missing before record 3
 
 Put the part back, uncompressed, or run once with `--allow-gaps`. If a log is reported as rewritten,
 undo the edit or move the odd file away. The file with the copy's last record has to be there too.
@@ -76,11 +95,13 @@ There are limits:
 - A separate log that's named like a part is taken for one, as relay-2 would be beside relay.
 - `--allow-gaps` can't tell a skip from a loss. It applies to every log, and can't be undone: if the
   part then comes back, its log counts as rewritten until the part is moved away.
-- A part that's lost before its log has any record in the copy leaves no gap to notice.
+- A part that's lost or excluded before any record of its log was seen leaves no gap to notice. A
+  dry run sees none, and nor does a run that fails or that can't use one of the log's files.
 - A copy can't go back to running without `--rotated`.
 
-Older copies still open. But a logcut from before `--rotated` calls the manifest of any copy that
-this one has extended damaged, and leaves that copy as it is.
+Older copies still open. But a logcut from before `--exclude` calls the manifest of any copy that
+this one has extended damaged, and leaves that copy as it is. It didn't note a held first record, so
+that's seen only at the next run.
 
 ## What it costs
 The destination has two trees. A run extends the one that's out of sight, syncs it and switches the
@@ -108,8 +129,11 @@ references in some bytes are.
 - **Joining.** A rotated log is read in the same way, through the files that were chosen for it.
   They're taken in turn, each to exactly its noted length, and none is left out unless the log is
   reported as damaged or as having a gap. No record is made from the ends of two files. Without
-  `--allow-gaps`, no file is taken whose first number was found to jump. Choosing the files, putting
-  them in order and finding their first numbers are only tested.
+  `--allow-gaps`, no file is taken whose first number was found to jump, or to begin the log after
+  the held first record that the manifest has. Choosing the files, putting them in order and finding
+  their first numbers are only tested.
+- **Excluding.** No new record is taken from a file that's found to be excluded. Telling which paths
+  a pattern matches is only tested, as is that such a file isn't used to mend the copy.
 - **The cut.** No record in it refers to one that's missing or left out, and no consistent cut has a
   record that this one leaves out. The record that's blamed for holding a log back is missing, and
   the held record does depend on it. Here a log that wasn't traced has only its copied records, and
@@ -117,7 +141,8 @@ references in some bytes are.
 - **Where each log stops.** That's at the end of a record, and never below the earlier copy. What's
   added is within the noted length (for a rotated log, that of the last file that was read).
 - **The manifest.** It gives each log that size, and the numbers of just the records in those bytes.
-  It drops no log or record of the earlier manifest.
+  It drops no log or record of the earlier manifest. While a log's copy is empty, it keeps a first
+  number that's no later than any record traced in that log, or than the one that it had before.
 - **The whole copy.** Suppose that the earlier copy was consistent and matched its manifest, as an
   empty one does. Then the same holds once the cut's bytes are added, for the old records as well as
   the new (src/whole_copy.stet).
@@ -129,7 +154,7 @@ references in some bytes are.
 - **Warnings.** If none needs attention, then each missing record that a held one refers to is past
   the end of an undamaged log, or in a log that's neither in the tree nor in the copy. And no link,
   pipe or device that the run found is in a copied log's way. Nor has any log stopped at
-  damage, at a gap or at a part that can't be used.
+  damage, at a gap or at a part that can't be used. Here the tree is without what's excluded.
 
 The proofs stop at the files. They don't show that the bytes that were read are the source's, or
 that the files on disk hold the bytes that were chosen. They also rely on `names.parse` to turn the
@@ -144,6 +169,8 @@ the destination.
   a link or a pipe in their way
 - which files are a log's parts, where its copy ends in them, that rotating between runs changes
   nothing, and that rotating during one passes over no record
+- that a run is otherwise like one on a tree without what it excludes, and that patterns that match
+  nothing change nothing
 - decoding names, and that a saved manifest reads back
 - that each file on disk is a prefix of its source and keeps what it had, and that the source is
   left as it was
@@ -155,6 +182,6 @@ the destination.
 - the memory that a whole run takes on a padded log, and how little a quick run reads of each part
 
 The tests compare whole runs with plain models, on logs that grow and on logs that are removed,
-rewritten, garbled or rotated. On a simulated machine they try kills, power cuts and disk faults,
-and change or rotate a log or start other runs before each file operation. They also kill the real
-program beside live writers, and run it beside live rotations.
+rewritten, garbled, rotated or excluded. On a simulated machine they try kills, power cuts and disk
+faults, and change or rotate a log or start other runs before each file operation. They also kill
+the real program beside live writers, and run it beside live rotations.
