@@ -119,59 +119,64 @@ other line takes next to nothing: a run on a log that was padded with zeros to 2
 record, took under 15 MB. Each run still reads the padding, even a quick one.
 
 ## What's proved
-These are about the bytes that a run reads from each log. src/records.stet says what the records and
-references in some bytes are.
+To **trace** a log is to read the records that aren't copied yet, and their references.
+src/records.stet says what those are. The **manifest** is the copy's list of its logs, with their
+sizes, checksums and record numbers.
 
 - **Reading.** A log that's traced is read from the end of its copy to exactly its noted length. The
   run finds every record and reference there and no others, and stops early only at an unfinished
   line or one that really is damaged. Between reads, it keeps just one byte of an unfinished line
   that doesn't begin with a digit.
-- **Joining.** A rotated log is read in the same way, through the files that were chosen for it.
-  They're taken in turn, each to exactly its noted length, and none is left out unless the log is
-  reported as damaged or as having a gap. No record is made from the ends of two files. Without
-  `--allow-gaps`, no file is taken whose first number was found to jump, or to begin the log after
-  the held first record that the manifest has. Choosing the files, putting them in order and finding
-  their first numbers are only tested.
-- **Excluding.** No new record is taken from a file that's found to be excluded. Telling which paths
-  a pattern matches is only tested, as is that such a file isn't used to mend the copy.
+- **Joining.** The files that were chosen for a rotated log are read in turn, each to its noted
+  length. None of them is left out unless the log is reported as damaged or as having a gap, and no
+  record is made from the ends of two. Without `--allow-gaps`, no file is taken whose first
+  number jumps, and the log doesn't begin later than a first record that was held back. Choosing the
+  files, ordering them, and finding their first numbers and where the copy ends in them are only
+  tested. So it isn't proved that no record is passed over.
+- **Excluding.** No new record is taken from an excluded file. Which files a pattern matches is only
+  tested, as is that they aren't used to mend the copy.
 - **The cut.** No record in it refers to one that's missing or left out, and no consistent cut has a
   record that this one leaves out. The record that's blamed for holding a log back is missing, and
   the held record does depend on it. Here a log that wasn't traced has only its copied records, and
-  a rewritten one has none.
-- **Where each log stops.** That's at the end of a record, and never below the earlier copy. What's
-  added is within the noted length (for a rotated log, that of the last file that was read).
-- **The manifest.** It gives each log that size, and the numbers of just the records in those bytes.
-  It drops no log or record of the earlier manifest. While a log's copy is empty, it keeps a first
-  number that's no later than any record traced in that log, or than the one that it had before.
-- **The whole copy.** Suppose that the earlier copy was consistent and matched its manifest, as an
-  empty one does. Then the same holds once the cut's bytes are added, for the old records as well as
-  the new (src/whole_copy.stet).
-- **Writing.** `current` is switched only to the tree that wasn't on show, and only after that tree
-  has been given its manifest and synced, and the logs have been extended. `verify` and a dry run
-  only read and lock.
-- **Verifying.** The tree on show passes only if each log in the manifest was read, and had the
-  manifest's size and checksum.
-- **Warnings.** If none needs attention, then each missing record that a held one refers to is past
-  the end of an undamaged log, or in a log that's neither in the tree nor in the copy. And no link,
-  pipe or device that the run found is in a copied log's way. Nor has any log stopped at
-  damage, at a gap or at a part that can't be used. Here the tree is without what's excluded.
+  one that's found to be rewritten has none.
+- **Where each log stops.** It stops at the end of a record, and never before the end of its earlier
+  copy. Nothing is added from past a noted length.
+- **The manifest.** It has each log's size at that stop, and the numbers of just the records before
+  it. It never drops a log or a record. Until some of a log is copied, it notes a first number no
+  later than any record traced there, and never raises that. Its checksums are only tested.
+- **The whole copy.** If a copy was consistent and matched its manifest, as an empty one does, then
+  that's still so once the cut is added, for old records as well as new (src/whole_copy.stet).
+- **Writing.** The link `current` is switched only to the tree that was out of sight, and only after
+  the logs have been extended and that tree has been given its manifest and synced. That the logs
+  are written in that tree is only tested. `verify` and a dry run only read and lock.
+- **Verifying.** A tree passes only if each log in the manifest was read, and had the size and
+  checksum that the manifest gives.
+- **Warnings.** If nothing needs attention, then each missing record that a held one refers to is
+  past the end of an undamaged log, or in a log that's never been copied and is absent or excluded.
+  Also, no log has stopped at damage, a gap or a part that can't be used, and no link, pipe or
+  device was found in a copied log's way. That a rewritten or unreadable log needs attention even
+  when nothing refers to it is only tested.
 
-The proofs stop at the files. They don't show that the bytes that were read are the source's, or
-that the files on disk hold the bytes that were chosen. They also rely on `names.parse` to turn the
-LOG of a reference into the right path.
+These rules all depend on some things that are only tested:
+- **Which logs are traced.** A run that missed a log, or wrongly took it for rewritten, would still
+  meet every rule above.
+- **Noticing that a log was rewritten.** A reference is matched by name and number alone. So if a
+  run misses a rewrite, as a quick one can, a new reference may be met by the old record.
+- **The files.** The rules are about the bytes that a run reads and chooses. They don't show that
+  those are the source's, or that they reach the disk.
+- **Names and options.** A reference's LOG has to be turned into the right path, and options such as
+  `--allow-gaps` have to be passed on as they were given.
 
 **Checked on every run:** the bytes that are added have the checksum of those that were traced, or
 nothing is switched. A manifest has to match its own checksum. The runtime refuses any write outside
 the destination.
 
-**Only tested:**
-- listing the logs and noting their lengths, and telling which are rewritten, can't be read or have
-  a link or a pipe in their way
-- which files are a log's parts, where its copy ends in them, that rotating between runs changes
-  nothing, and that rotating during one passes over no record
+**Also only tested:**
+- noting the lengths, and telling which logs can't be read or have a link or a pipe in their way
+- that rotating between runs changes nothing, and that rotating during one passes over no record
 - that a run is otherwise like one on a tree without what it excludes, and that patterns that match
   nothing change nothing
-- decoding names, and that a saved manifest reads back
+- that a saved manifest reads back
 - that each file on disk is a prefix of its source and keeps what it had, and that the source is
   left as it was
 - that a kill, a power cut or a disk fault leaves a whole cut
