@@ -105,3 +105,90 @@ Other things:
 - If every log in a folder vanishes, as when its disk isn't mounted, runs warn but exit with 0.
 - Logs that are numbered by the time cost memory for every record ever copied. With 20 million
   (280 MB), a quick run with nothing new took 1.8 GB and 2 s.
+
+## 2027-01-09, a second review, at 4faf0b7
+Four more bugs were found. The code is as it was at the first review, so its four are still open.
+
+These went well: 5,100 runs of the built program, with an error or a kill at each of its file calls
+in turn; real permission errors in the source, the copy and the folders above them; default ACLs;
+empty, dangling and `..` paths; 255-byte names, and folders 1,200 deep; closed and full output; a
+4.6 GB log; and chains of 2 million references. About 80,000 random runs with edits and restarted
+numbers took no record back and left a copy that `verify` passed. In 48,000 with damage to either
+tree, every full run mended it, and the only false alarms were in quick runs, as in bug 3 above. The
+order of the syncs was read from a trace, but no power cut was tried.
+
+### Bugs, worst first
+Each starts from an empty folder `live` and no `copy`.
+
+**5. A rewritten log is forgiven, with exit 0, when it next rotates.** It happens if the writer starts
+its numbers again below the copy's first record, while the first file that was copied is still there.
+
+    printf '5 old\n6 old\n' > live/a;  logcut extend --rotated live copy
+    mv live/a live/a.1;  seq -f '%g new' 1 9 > live/a;  echo '1 ack=a:6' > live/b
+    logcut extend live copy   # exits with 1: a is rewritten, and b is stuck
+    mv live/a.1 live/a.2;  mv live/a live/a.1;  : > live/a
+    logcut extend live copy
+
+- *Right:* exit 1, with nothing copied, since nothing has been put back. Nor is a.1 a part from before
+  the copy: it has other records 5 and 6, and then 7 to 9. The run does exit with 1 if the new numbers
+  begin at 5.
+- *Seen:* exit 0 and no warning. b:1 is copied, so it now acknowledges `6 old` where it meant `6 new`.
+  Unlike in bug 2, every run is a `--rotated` one, and no file is deleted.
+- Then put `10 new` in `a`. The run says "a part may be missing between records 6 and 10", and
+  `--allow-gaps` copies past 7 to 9 with exit 0, though their file is there (rule 11).
+
+**6. One preallocated log that's being written stops every log.** README.md allows for a log that's
+padded with zeros, and the ticket at 7a56cdd asked that one not stop the others.
+
+    echo '1 y' > live/b;  truncate -s 64M live/a
+    for i in $(seq 1000); do echo "$i x"; sleep 0.01; done 1<> live/a &
+    logcut extend live copy
+
+- *Right:* exit 0, with `b` copied, and `a` as far as it was traced. NOTES.md lets a run fail if a
+  log's new records change, but none does. Later ones just take the place of the padding.
+- *Seen:* exit 2, "live/a: it has changed since it was read", and nothing is copied from any log. That
+  was so in 59 of 60 runs, with or without `--quick` or `--rotated`. With 2 GB of padding and ten
+  records a second, it was 11 of 20. Beside a writer that appends, none of 20 failed.
+
+**7. Mending a rotated log from its source takes minutes if many of its parts are empty.** This is
+two years of hourly rotation, for a log that's idle half the time:
+
+    for i in $(seq 8760); do echo "$i x" > live/a.$((2*i));  : > live/a.$((2*i+1)); done
+    : > live/a;  logcut extend --rotated live copy
+    rm copy/current/logs/a;  logcut extend live copy
+
+- *Right:* a second or two. The log has 60 KB, and its first copy took 1.4 s. Without the empty parts,
+  mending it takes 0.4 s.
+- *Seen:* it's mended, but in 185 s, with the copy locked. With 3,000 parts of each kind it took 21 s.
+
+**8. A pattern that matches nothing can change the warnings.** This one is small, and the exit code
+stays 1. It needs a user whom permissions bind.
+
+    mkdir live/n;  chmod 0 live/n;  echo '1 ack=n/x:1' > live/b
+    logcut extend --dry-run live copy
+    logcut extend --dry-run --exclude x live copy
+
+- *Right:* the same output twice, since nothing in the tree or the copy is named `x` (rule 14).
+- *Seen:* only the first run says "n/x: access is denied".
+
+### For the owner to decide
+README.md or NOTES.md allows each of these, or doesn't rule it out. Each was seen, and could hurt.
+
+- A writer that starts its numbers again in the same file makes its log damaged, not rewritten. So a
+  new `ack=a:2` is copied for good, and is met by the old a:2. The same goes for a new file that
+  reuses numbers, if it's rotated before a run sees it. Both runs exit with 1.
+- Held records drop out of the report if their part is compressed. Say that a:2 and a:3 are held,
+  `a` rotates, and a.1 is compressed. Runs then exit with 0 and never mention them while `a` stays
+  empty, as a retired log does.
+- A first copy may never finish if some log always rotates during it, since a failed run keeps
+  nothing. With 1.8 GB, and one of 200 small logs rotating each second, 12 of 12 runs failed with 2.
+- A quick run that finds damage mends it without a word, and the next quick run puts the damaged
+  file back on show, with exit 0. No run that mends a copy says so, which would hide a failing disk.
+- `verify` passes when a file in the hidden tree has been emptied, though that's the only spare of a
+  removed log. And a dry run exits with 0 on a copy that's too damaged for a real run, which gives
+  2.
+- One empty file such as `.keep` counts as a log that's left, so a run exits with 0 when all the
+  real logs are gone.
+- After about 10 s behind a reader's shared lock, such as README.md's `tar`, a run prints the
+  runtime's advice to "end the run that has it". It has no time limit, so a hung reader stops all
+  copying and no run exits to say so.
