@@ -383,6 +383,26 @@ test "a log that starts its numbers again stays rewritten, however it's rotated"
   })
 }
 
+const stuck_on_rewritten = """
+  copied 0 records (0 bytes)
+  missing a:6, which b:1 acknowledges: that log has been rewritten
+    b:1 waits for a:6 (1 record held back)
+
+  """
+
+test "a part that begins below the copy and reaches it makes its log rewritten" with scenarios {
+  restarted = records(1, 9).replace("\n", " new\n")
+  on_machine(() => {
+    expect extend("--rotated", [("a", "5 old\n6 old\n")]).exit_code == 0
+    files = [("a.2", "5 old\n6 old\n"), ("a.1", restarted[..]), ("a", ""), ("b", "1 ack=a:6\n")]
+    expect extend(each("", "--quick"), files) == CommandResult {
+      exit_code: 1,
+      stdout: stuck_on_rewritten,
+      stderr: "{rewritten}logcut: b: stuck without a:6\n",
+    }
+  })
+}
+
 test "a part that comes back too late needs attention until it's moved away" with scenarios {
   files: List<(Str, Str)> = [("a.2", "1\n"), ("a", "3\n")]
   on_machine(() => {
