@@ -21,6 +21,10 @@ fn copied(name: Str) -> Text? {
   })
 }
 
+fn flags(is_quick: Bool, allows_gaps: Bool) -> Text {
+  "{if is_quick { "--quick" } else { "" }} {if allows_gaps { "--allow-gaps" } else { "" }}"
+}
+
 const nothing_new = "copied 0 records (0 bytes)\n"
 
 test "parts are joined in the order of their first records, and a dry run isn't remembered"
@@ -403,6 +407,36 @@ test "a part that begins below the copy and reaches it makes its log rewritten" 
   })
 }
 
+// The copy begins at 4. A line with no number is junk.
+test "an older part is ignored only if none of its records reaches the copy" (
+  lines: List<Small?>,
+  keeps_copied_file: Bool,
+  is_long: Bool,
+  is_quick: Bool,
+  allows_gaps: Bool,
+) with scenarios {
+  body = "x".repeat(if is_long { 5000 } else { 1 })
+  part = ([some(Small(1))] + lines.first_items(6))
+    .map(line => if line is some(number) { "{number} {body}\n" } else { "junk\n" })
+    .join("")
+  on_machine(() => {
+    expect extend("--rotated", [("a", "4 old\n")]).exit_code == 0
+    result = extend(flags(is_quick, allows_gaps), [
+      ("a.2", if keeps_copied_file { "4 old\n" } else { "" }),
+      ("a.1", "{part}7 unfinished"),
+      ("a", "8\n"),
+      ("b", "1 ack=a:4\n"),
+    ])
+
+    // A quick run may miss a long record, so long as it doesn't copy past it.
+    reaches = lines.first_items(6).any(line => line is some(number) and number >= 4)
+    is_rewritten = reaches and not (is_long and is_quick and not allows_gaps)
+    expect result.stderr.starts_with(rewritten) == is_rewritten
+    expect (copied("b") == "") == is_rewritten
+    expect copied("a") == if allows_gaps and not reaches { "4 old\n8\n" } else { "4 old\n" }
+  })
+}
+
 test "a part that comes back too late needs attention until it's moved away" with scenarios {
   files: List<(Str, Str)> = [("a.2", "1\n"), ("a", "3\n")]
   on_machine(() => {
@@ -742,7 +776,7 @@ fn try_history(events: [Event]) {
       main_host().run_function(() => io.remove_tree("live"))
       for at, center in Center.all { logs[at].write(center.file) }
 
-      options = "{if event.is_quick { "--quick" } else { "" }} {if event.allows_gaps { "--allow-gaps" } else { "" }}"
+      options = flags(event.is_quick, event.allows_gaps)
       result = run_command("extend {options} live copy")
       (gaps, is_stuck) = extend_model(edit logs, event.allows_gaps)
       for at, center in Center.all { expect copied(center.file) == text_of(logs[at].copied) }
