@@ -90,8 +90,10 @@ To a run with `--exclude`, the tree is what's left without the things that it ex
   copied when the part was taken for a log, even one that then counted as rewritten. That's so for a
   compressed part too, and whether or not the file is there. A reference to a folder's name waits.
 - A part that was copied as a log of its own stays as it is, with no warning.
-- A file that's been copied whole may be deleted, emptied or compressed. Parts from before the
+- A file that's been copied whole may be deleted, emptied or compressed. Parts that end before the
   copy's first record are ignored, so a log that has only those counts as removed.
+- A part reaches the copy if any of its whole lines has a number as high as the copy's first, even
+  after a damaged line.
 - A log is rewritten if a file's copied records are edited, if a file grows after the next one was
   copied from, or if a new LOG reuses copied numbers. Deleting the files doesn't end that: the one
   with the copy's last record has to be there, as it was copied. A log that was stopped before the

@@ -78,9 +78,10 @@ The copy has them all in one file, a.log, and references still say `ack=a.log:N`
 rotation has already stopped goes on once it's given `--rotated`.
 
 A file that's been copied whole may be deleted or compressed. Parts that end in `.gz`, `.xz`, `.bz2`
-or `.zst` are ignored, and so are those from before the copy's first record. A quick run rereads the
-last 4 KB that was copied from each file. Writers must finish with one file before they write to the
-next. A run that meets a rotation may fail, or leave that log for the next run and exit with 1.
+or `.zst` are ignored, and so are those that end before the copy's first record. One that begins
+below that record and reaches it makes its log rewritten. A quick run rereads the last 4 KB that was
+copied from each file. Writers must finish with one file before they write to the next. A run that
+meets a rotation may fail, or leave that log for the next run and exit with 1.
 
 Each file must begin with the very next number, or the log stops before it. Nor may a log begin
 later than a first record that an earlier run saw and held back:
@@ -93,6 +94,10 @@ undo the edit or move the odd file away. The file with the copy's last record ha
 
 There are limits:
 - A separate log that's named like a part is taken for one, as relay-2 would be beside relay.
+- A part that ends below the copy's first record is never copied, and doesn't show a rewrite. So if a
+  writer starts its numbers again and is rotated before it reaches that record, the log counts as put
+  back. A quick run looks only at the whole lines in such a part's last 4 KB, unless `--allow-gaps`
+  might take it past a jump.
 - `--allow-gaps` can't tell a skip from a loss. It applies to every log, and can't be undone: if the
   part then comes back, its log counts as rewritten until the part is moved away.
 - A part that's lost or excluded before any record of its log was seen leaves no gap to notice. A

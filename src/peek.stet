@@ -1,4 +1,5 @@
-// Looks at single lines of a file, and reads little else. Nothing at or past `end` is looked at.
+// Looks for lines in a file, and reads little past the one that's wanted. Nothing at or past `end`
+// is looked at.
 import io
 import ./numbers { Number }
 
@@ -22,37 +23,51 @@ fn find(file: io.File, start: Size, end: Size, find_in: fn([u8]) -> Int?) -> Siz
   none
 }
 
-fn find_last_newline(file: io.File, start: Size, end: Size) -> Size? {
-  var at = end, block_size = first_block_size
-  while at > start {
-    block = read(file, max(at - block_size, start), at)
-    at -= block.size
-    if block.find_last('\n') is some(offset) { return at + offset }
-    block_size = min(block_size * 2, largest_block_size)
-  }
-
-  none
+// Returns where the line after the one at `start` begins.
+fn next_line(file: io.File, start: Size, end: Size) -> Size? {
+  (try find(file, start, end, block => block.find('\n'))) + 1
 }
 
 // Returns where the second line starts, or none if the file has no whole line.
-pub fn second_line(file: io.File, end: Size) -> Size? {
-  (try find(file, 0, end, block => block.find('\n'))) + 1
-}
+pub fn second_line(file: io.File, end: Size) -> Size? { next_line(file, 0, end) }
 
 // Returns the number that the line at `start` begins with. The line needn't be finished.
 pub fn number_at(file: io.File, start: Size, end: Size) -> Number? {
   after = try find(file, start, end, block => block.find_where(byte => not byte.is_digit()))
-  word = read(file, start, after + 1)
-  if word.last() is not some(' ' | '\t' | '\r' | '\n') { return none }
-  Number.of(try word[..word.size - 1].parse_digits(10))
+  number_of(read(file, start, after + 1))
 }
 
-// Returns the number of the last whole line, unless that can't be found from `start` on.
-pub fn last_number(file: io.File, start: Size, end: Size) -> Number? {
-  last = try find_last_newline(file, start, end)
-  if find_last_newline(file, start, last) is some(before) {
-    return number_at(file, before + 1, end)
+const blank = ascii_set(" \t\r\n")
+
+fn number_of(line: [u8]) -> Number? {
+  Number.of(try line[..line.find_in_or_end(blank)].parse_digits(10))
+}
+
+// Returns the number of the first whole line that's wanted, even if it follows a damaged one.
+// Unless `start` is 0, the line that it's in is left out.
+pub fn find_number(
+  file: io.File,
+  start: Size,
+  end: Size,
+  is_wanted: fn(Number) -> Bool,
+) -> Number? {
+  var at = if start == 0 { start } else { try next_line(file, start, end) }
+  var block_size = first_block_size
+  while at < end {
+    block = read(file, at, min(at + block_size, end))
+    block_size = min(block_size * 2, largest_block_size)
+    if block.find_last('\n') is some(last) {
+      for line in block[..last].split('\n') {
+        if number_of(line) is some(number) and is_wanted(number) { return number }
+      }
+
+      at += last + 1
+    } else {
+      next = try next_line(file, at + block.size, end)
+      if number_at(file, at, end) is some(number) and is_wanted(number) { return number }
+      at = next
+    }
   }
 
-  if start == 0 { number_at(file, 0, end) } else { none }
+  none
 }

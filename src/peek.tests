@@ -8,20 +8,30 @@ fn file_with(text: Str) -> io.File {
   io.open("log")
 }
 
+fn numbers_in(file: io.File, start: Size, end: Size) -> List<Int> {
+  var all = List<Int>()
+  _ = find_number(file, start, end, number => {
+    all.push(number)
+    false
+  })
+
+  all
+}
+
 test "lines are found wherever the blocks end" {
   padding = "0".repeat(each(0, 252, 253, 254, 255, 256, 767, 200_000))
   first = "{padding}7 x\n"
   text = "{first}{padding}8\n9 {padding}"
   file = file_with(text)
   expect number_at(file, 0, text.size) == 7 and second_line(file, text.size) == first.size
-  expect number_at(file, first.size, text.size) == 8 and last_number(file, 0, text.size) == 8
+  expect number_at(file, first.size, text.size) == 8 and numbers_in(file, 0, text.size) == [7, 8]
 }
 
 test "nothing outside the bounds is looked at" {
   file = file_with("12 x\n34 y\n")
   expect second_line(file, 4) is none and number_at(file, 0, 2) is none
-  expect last_number(file, 0, 4) is none and last_number(file, 0, 9) == 12
-  expect last_number(file, 4, 10) == 34 and last_number(file, 6, 10) is none
+  expect numbers_in(file, 0, 4).is_empty() and numbers_in(file, 0, 9) == [12]
+  expect numbers_in(file, 4, 10) == [34] and numbers_in(file, 6, 10).is_empty()
 }
 
 test "a file that's shorter than its noted length has changed" {
@@ -35,4 +45,6 @@ test "a line's number is the one that a trace finds" {
   traced.add(line, edit catalog)
   expect (number_at(file_with(line), 0, line.size) else numbers.before_any)
     == traced.log.numbers.last()
+  expect find_number(file_with("junk\n{line}"), 0, line.size + 5, _ => true)
+    == traced.log.numbers.first()
 }

@@ -25,7 +25,7 @@ pub fn BadFile.of(name: Str, e: io.Error) -> BadFile {
 pub type Content =
   | unfinished    // It has no whole line.
   | copied(Size)  // It's the file that this piece was copied from.
-  | earlier       // It begins and ends before the copy's first record.
+  | earlier       // All its records are below the copy's first.
   | later         // It begins after the copy's last record, if it has a number at all.
   | overlapping
 
@@ -58,7 +58,14 @@ pub type Plan =
 // A log's copy, and how closely its files are to be compared with that.
 data Copied { log: Str, entry: read Entry, pieces: List<Piece>, check: Check }
 
-pub fn plan(top: io.Folder, log: Str, family: Family, entry: Entry, check: Check) -> Plan {
+pub fn plan(
+  top: io.Folder,
+  log: Str,
+  family: Family,
+  entry: Entry,
+  check: Check,
+  allows_gaps: Bool,
+) -> Plan {
   if not family.is_settled { fail BadFile.of(log, top.error(log, :changed)) }
 
   // A log that's known to have been rewritten may still have the same tails.
@@ -69,9 +76,17 @@ pub fn plan(top: io.Folder, log: Str, family: Family, entry: Entry, check: Check
     check: if entry.is_rewritten { :full } else { check },
   }
 
-  files = copied.in_order(family.files.map(noted => copied.examine(top, noted) catch io.Error(e) {
+  examined = family.files.map(noted => copied.examine(top, noted) catch io.Error(e) {
     fail BadFile.of(noted.name, e)
-  }))
+  })
+
+  // A jump can't be undone, so none is taken on a quick look at a part that seems to be older.
+  may_jump = allows_gaps and examined.any(file => file.content is :later)
+  if may_jump and copied.check is :quick and examined.any(file => file.content is :earlier) {
+    return plan(top, log, family, entry, :full, allows_gaps)
+  }
+
+  files = copied.in_order(examined)
 
   // A writer may have finished one part and begun the next while their lengths were being noted.
   // The end of the first would then be passed over.
@@ -119,11 +134,12 @@ fn Copied.content_of(self, file: io.File, length: Size, first: Number?, is_part:
   if @is_before_copy(number) { @older_content(file, length) } else { :overlapping }
 }
 
-// The file begins before the copy. So would a copied one whose first number had been lowered.
+// The file begins before the copy. So would a copied one whose first number had been lowered, or
+// one whose writer had started its numbers again.
 fn Copied.older_content(self, file: io.File, length: Size) -> Content {
   start = if @check is :quick { max(length - prefix.tail_size, 0) } else { 0 }
-  last = peek.last_number(file, start, length) else return :earlier
-  if @is_before_copy(last) { :earlier } else { :overlapping }
+  reaching = peek.find_number(file, start, length, number => not @is_before_copy(number))
+  if reaching is none { :earlier } else { :overlapping }
 }
 
 fn Copied.is_before_copy(self, number: Number) -> Bool {
@@ -154,13 +170,8 @@ fn Copied.last_number_in(self, piece: Size) -> Int {
 // Leaves out the parts from before the copy, and puts the other files in the order that they're
 // joined. Of two parts that begin alike, one that was copied comes first.
 fn Copied.in_order(self, files: [Member]) -> List<Member> {
-  has_first_piece = files.any(file => file.content is :copied(0))
   files
-    .filter(file => {
-      is_earlier = file.content is :earlier
-        or (has_first_piece and file.first is some(number) and @is_before_copy(number))
-      file.name == @log or not is_earlier
-    })
+    .filter(file => file.name == @log or file.content is not :earlier)
     .sorted_by(file => (file.name == @log, file.first else 0, file.content is not :copied(_)))
 }
 

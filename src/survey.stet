@@ -294,7 +294,7 @@ fn trace_rotated(
     }
   }
 
-  match rotation.plan(top, name, family, entry, check) {
+  match rotation.plan(top, name, family, entry, check, options.allows_gaps) {
     :removed => (:absent, none)
     :rewritten => (:rewritten, none)
     :follow(start, members) => {
