@@ -437,6 +437,23 @@ test "an older part is ignored only if none of its records reaches the copy" (
   })
 }
 
+test "a rewrite that the first --rotated run finds lasts until it's put back" with scenarios {
+  b = ("b", "1 ack=a:6\n")
+  on_machine(() => {
+    expect extend("", [("a", "6 old\n")])
+      == CommandResult { stdout: "copied 1 record (6 bytes)\n  a: 1 record, through 6\n" }
+    for (options, a) in [("--rotated", "6 new\n"), ("", "7 new\n")] {
+      expect extend(options, [("a", a), b]) == CommandResult {
+        exit_code: 1,
+        stdout: stuck_on_rewritten,
+        stderr: "{rewritten}logcut: b: stuck without a:6\n",
+      }
+    }
+
+    expect extend("", [("a.1", "6 old\n"), ("a", "7 new\n"), b]).exit_code == 0
+  })
+}
+
 test "a part that comes back too late needs attention until it's moved away" with scenarios {
   files: List<(Str, Str)> = [("a.2", "1\n"), ("a", "3\n")]
   on_machine(() => {
