@@ -25,6 +25,10 @@ fn flags(is_quick: Bool, allows_gaps: Bool) -> Text {
   "{if is_quick { "--quick" } else { "" }} {if allows_gaps { "--allow-gaps" } else { "" }}"
 }
 
+fn rotated_if(is_rotated: Bool) -> Str {
+  if is_rotated { "--rotated" } else { "" }
+}
+
 const nothing_new = "copied 0 records (0 bytes)\n"
 
 test "parts are joined in the order of their first records, and a dry run isn't remembered"
@@ -451,6 +455,53 @@ test "a rewrite that the first --rotated run finds lasts until it's put back" wi
     }
 
     expect extend("", [("a.1", "6 old\n"), ("a", "7 new\n"), b]).exit_code == 0
+  })
+}
+
+// What a file may hold, if its log's copy is "2 old".
+table Version | text: Str        | reuses_number: Bool {
+  as_copied   | "2 old\n"        | false
+  edited      | "2 new\n"        | true
+  restarted   | "1 new\n2 new\n" | true
+  next        | "3 new\n"        | false
+  empty       | ""               | false
+}
+
+// `has_stem` adds a file of which the log a-1 would be a part.
+data Visit {
+  own: Version?,
+  part: Version?,
+  has_stem: Bool,
+  is_rotated: Bool,
+  is_quick: Bool,
+  allows_gaps: Bool,
+}
+
+test "no new reference to a rewritten log is met until it's put back" (
+  begins_rotated: Bool,
+  finds_rotated: Bool,
+  visits: List<Visit>,
+) with scenarios {
+  set_time_limit(120s)
+  on_machine(() => {
+    expect extend(rotated_if(begins_rotated), [("a-1", "2 old\n")]).exit_code == 0
+    expect extend(rotated_if(finds_rotated), [("a-1", "2 new\n")]).exit_code == 1
+    var is_rotated = begins_rotated or finds_rotated
+    for visit in visits {
+      is_rotated = is_rotated or visit.is_rotated
+      versions = [("a-1", visit.own), ("a-1.1", visit.part)]
+      files = versions.filter_map(((name, version)) => version.map(it => (name, it.text)))
+      result = extend(
+        "{rotated_if(is_rotated)} {flags(visit.is_quick, visit.allows_gaps)}",
+        files + [("b", "1 ack=a-1:2\n"), (if visit.has_stem { "a" } else { "c" }, "")],
+      )
+
+      own_files = if is_rotated { [visit.own, visit.part] } else { [visit.own, none] }
+      is_put_back = own_files.has(some(:as_copied))
+        and not own_files.any(version => version?.reuses_number == true)
+      if is_put_back { return }
+      expect result.exit_code == 1 and copied("a-1") == "2 old\n" and copied("b") == ""
+    }
   })
 }
 
