@@ -87,8 +87,9 @@ To a run with `--exclude`, the tree is what's left without the things that it ex
 - A log is its parts, in the order of their first records, and then LOG. A file with no whole line
   adds nothing, but it does keep its log from counting as removed.
 - A reference to a part's name needs attention ("that log can't be copied"), unless that record was
-  copied when the part was taken for a log, even one that then counted as rewritten. That's so for a
-  compressed part too, and whether or not the file is there. A reference to a folder's name waits.
+  copied when the part was taken for a log, and that log was never rewritten but by a rotation.
+  That's so for a compressed part too, and whether or not the file is there. A reference to a
+  folder's name waits.
 - A part that was copied as a log of its own stays as it is, with no warning.
 - A file that's been copied whole may be deleted, emptied or compressed. Parts that end before the
   copy's first record are ignored, so a log that has only those counts as removed.
@@ -96,8 +97,10 @@ To a run with `--exclude`, the tree is what's left without the things that it ex
   after a damaged line.
 - A log is rewritten if a file's copied records are edited, if a file grows after the next one was
   copied from, or if a new LOG reuses copied numbers. Deleting the files doesn't end that: the one
-  with the copy's last record has to be there, as it was copied. A log that was stopped before the
-  copy had `--rotated` doesn't need that file.
+  with the copy's last record has to be there, as it was copied.
+- A log that a rotation stopped before the copy had `--rotated` doesn't need that file. It does once
+  a plain run has seen LOG begin at or below the copy's last number, or a `--rotated` one has called
+  it rewritten.
 - Each file must begin with the very next number, or the log stops before it and needs attention.
   So does a reference past the stop ("that log has a gap before it"). If the part comes back,
   copying goes on. A jump that `--allow-gaps` has let into the copy isn't reported again.

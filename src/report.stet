@@ -84,7 +84,7 @@ fn absence(found: Survey, missing: Reference) -> Absence {
       none => if traced.damage is none { :not_written } else { :log_damaged }
     }
     :absent => if source.earlier is none { :no_log } else { :log_removed }
-    :unreadable(_) | :name_taken | :rewritten | :part_name | :bad_file(_) => :log_not_copied
+    :unreadable(_) | :name_taken | :rewritten(_) | :part_name | :bad_file(_) => :log_not_copied
   }
 }
 
@@ -100,7 +100,7 @@ spec fn may_be_met(found: Survey, reference: Reference) -> Bool {
       if numbers.includes(number) { number < reference.number }
     }
     :absent => source.earlier is none and not found.skips(source.name)
-    :unreadable(_) | :name_taken | :rewritten | :part_name | :bad_file(_) => false
+    :unreadable(_) | :name_taken | :rewritten(_) | :part_name | :bad_file(_) => false
   }
 }
 
@@ -189,7 +189,7 @@ fn trouble(found: Survey, log: Size) -> (Text, Text)? {
     :part_name => return none
     :absent => try source.earlier.map(_ => "removed from the source, so its copy stays as it is")
     :unreadable(e) => "{e.reason}"
-    :rewritten => "no longer begins with what was copied, so its copy stays as it is"
+    :rewritten(_) => "no longer begins with what was copied, so its copy stays as it is"
     :name_taken => "not copied, as its path clashes with a log that was copied before"
   }
 

@@ -200,10 +200,9 @@ fn Copied.arrange(self, files: [Member]) -> Plan {
     }
   }
 
-  // Deleting the files that showed a log to be rewritten doesn't put it back. One with no pieces
-  // was compared without its parts, and may only have been rotated.
+  // Deleting the files that showed a log to be rewritten doesn't put it back.
   is_put_back = found is some(piece) and @is_last(piece) and not has_stray
-  if @entry.is_rewritten and not @entry.pieces.is_empty() and not is_put_back { return :rewritten }
+  if @entry.must_be_put_back() and not is_put_back { return :rewritten }
   :follow(start, rest)
 }
 

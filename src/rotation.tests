@@ -458,6 +458,18 @@ test "a rewrite that the first --rotated run finds lasts until it's put back" wi
   })
 }
 
+test "a log that was put back in a plain copy can grow, be mended and be rotated" with scenarios {
+  on_machine(() => {
+    for (a, exit_code) in [("1\n", 0), ("1 new\n", 1), ("1\n2\n", 0)] {
+      expect extend("", [("a", a)]).exit_code == u8(exit_code)
+    }
+
+    for side in ["a", "b"] { write_file("copy/.logcut-{side}/logs/a", "X\n") }
+    expect extend("--rotated", [("a.1", "1\n2\n"), ("a", "3\n")]).exit_code == 0
+    expect copied("a") == "1\n2\n3\n"
+  })
+}
+
 // What a file may hold, if its log's copy is "2 old".
 table Version | text: Str        | reuses_number: Bool {
   as_copied   | "2 old\n"        | false

@@ -46,10 +46,10 @@ pub fn Trees.extend(self, found: Survey, check: Check) -> Manifest {
     file = @catch_up(source.name, found.parts_of(source.name), earlier, check)
 
     var copied = earlier.copied, tail_checksum = earlier.tail_checksum
-    var pieces = if found.is_rotated and source.finding is :traced(_) {
-      earlier.all_pieces()
-    } else {
-      earlier.pieces
+    var pieces = match source.finding {
+      :traced(_) => if found.is_rotated { earlier.all_pieces() } else { [] }
+      :rewritten(may_be_rotated) if not may_be_rotated => earlier.all_pieces()
+      else => earlier.pieces
     }
 
     if source.finding is :traced(traced) and found.stop(log) > copied.size {

@@ -9,6 +9,7 @@ import ./manifest { Entry, Manifest }
 import ./names
 import ./numbers { Number, Numbers }
 import ./parts { Families, Family }
+import ./peek
 import ./prefix { Check, Prefix }
 import ./records
 import ./rotation { BadFile, Halt, Member }
@@ -35,9 +36,9 @@ pub type Finding =
   | traced(Traced)
   | absent
   | unreadable(io.Error)
-  | rewritten   // The log no longer begins with what was copied from it.
+  | rewritten(may_be_rotated: Bool)  // The log no longer begins with what was copied from it.
   | name_taken  // The copy has a log where this one needs a folder, or the other way around.
-  | part_name   // The name is that of a part of a rotated log.
+  | part_name  // The name is that of a part of a rotated log.
   | bad_file(BadFile)
 
 pub data Source { name: Text, earlier: Entry?, finding: Finding }
@@ -264,7 +265,7 @@ fn trace_log(
 
   file = top.open(name)
   if length < entry.copied.size or not begins_with_copy(file, entry, check) {
-    return (:rewritten, none)
+    return (:rewritten(may_be_rotated: may_be_rotated(file, length, entry)), none)
   }
 
   var trace = Trace.after(entry.numbers, entry.copied.size)
@@ -296,7 +297,7 @@ fn trace_rotated(
 
   match rotation.plan(top, name, family, entry, check, options.allows_gaps) {
     :removed => (:absent, none)
-    :rewritten => (:rewritten, none)
+    :rewritten => (:rewritten(may_be_rotated: false), none)
     :follow(start, members) => {
       (traced, log) =
         trace_joined(top, members, start, lengths, entry, options.allows_gaps, edit catalog)
@@ -438,6 +439,13 @@ fn begins_with_copy(file: io.File, entry: Entry, check: Check) -> Bool {
   prefix.tail_checksum(file, entry.copied.size) == entry.tail_checksum
 }
 
+// A rotation leaves a file that has no record yet, or that begins after the copy. If the file can't
+// be read to see that, the log is still rewritten.
+fn may_be_rotated(file: io.File, length: Size, entry: Entry) -> Bool {
+  first = peek.find_number(file, 0, length, _ => true) catch _ { return false }
+  first is not some(number) or number > entry.numbers.last()
+}
+
 // Once a log has been rewritten, a number may mean a different record from the one in the copy. So
 // no new reference to that log can be met.
 fn untraced_log(entry: Entry, finding: Finding) -> Log {
@@ -448,11 +456,12 @@ fn untraced_log(entry: Entry, finding: Finding) -> Log {
 }
 
 // A rewritten log stays so until its source is seen to begin with the copy again, or until it turns
-// out to be a part, whose name goes to another file at each rotation.
+// out to be a part, whose name had only gone to another file at a rotation.
 pub fn is_rewritten(entry: Entry, finding: Finding) -> Bool {
   match finding {
-    :rewritten => true
-    :traced(_) | :part_name => false
+    :rewritten(_) => true
+    :traced(_) => false
+    :part_name => entry.must_be_put_back()
     :absent | :unreadable(_) | :name_taken | :bad_file(_) => entry.is_rewritten
   }
 }

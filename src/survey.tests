@@ -48,7 +48,7 @@ test "a removed log's copied records can still be referred to" {
 
 test "a rewritten log stays as it was copied, and can't be referred to" {
   survey = survey_of([("a", each("", "1 y\n", "1 y\n2\n")), ("b", "1 ack=a:1\n")], copy_of_a())
-  expect survey.stops() == "a 4, b 0" and survey.sources[0].finding is :rewritten
+  expect survey.stops() == "a 4, b 0" and survey.sources[0].finding is :rewritten(_)
   expect survey.kept_numbers(0).has(1)
 }
 
@@ -116,5 +116,5 @@ test "a log that was short when its length was noted isn't traced, even if it's 
   listing = note_lengths(top)
   write("a", "1 x\n2\n")
   survey = Survey.within(listing, top, copy_of_a(), each(Check.all))
-  expect survey.stops() == "a 4" and survey.sources[0].finding is :rewritten
+  expect survey.stops() == "a 4" and survey.sources[0].finding is :rewritten(_)
 }

@@ -12,8 +12,10 @@ pub spec fn Source.copied_size(self) -> Int { @earlier?.copied.size else 0 }
 pub spec fn Source.copied_numbers(self) -> Numbers { @earlier?.numbers else Numbers.new() }
 
 spec fn Source.counts_as_rewritten(self) -> Bool {
-  @finding is :rewritten
-    or (@finding is not :part_name and @earlier is some(entry) and entry.is_rewritten)
+  @finding is :rewritten(_)
+    or (@earlier is some(entry)
+      and entry.is_rewritten
+      and (@finding is not :part_name or not entry.pieces.is_empty()))
 }
 
 // The log was read from the end of the earlier copy to that of `seen`. Every finished line in that
