@@ -583,6 +583,18 @@ test "an excluded part is like a lost one, and leaves its log settled" with scen
   })
 }
 
+test "a log neither begins after an excluded part nor jumps over one" with scenarios {
+  (part, kept, place) =
+    each(("a.2", "", "before record 3"), ("a.1", "1\n2\n", "between records 2 and 4"))
+  files = [("a.2", "1\n2\n"), ("a.1", "3\n"), ("a", "4\n")]
+  on_machine(() => {
+    result = extend("--rotated --allow-gaps --exclude {part}", files)
+    expect result.exit_code == 1 and copied("a") == kept
+    expect result.stderr == "logcut: a: a part may be missing {place}, as {part} is excluded\n"
+    expect extend("", files).exit_code == 0 and copied("a") == records(1, 4)
+  })
+}
+
 test "an excluded log's parts go on, as its own if it's in the copy" with scenarios {
   has_copy = each(false, true)
   on_machine(() => {
