@@ -595,6 +595,52 @@ test "a log neither begins after an excluded part nor jumps over one" with scena
   })
 }
 
+type Few = Int where 0 <= it <= 2
+type Fate = there | excluded | excluded_with_junk | lost
+
+// The files hold the records from 1 on. An earlier run has copied `head` of those in the first.
+test "no run skips a record whose file is there, whatever it excludes" (
+  files: [(Few, Fate); 4],
+  head: Few,
+  is_quick: Bool,
+  allows_gaps: Bool,
+) with scenarios {
+  names = ["a.3", "a.2", "a.1", "a"]
+  start = min(head, files[0].0)
+  var sound = List<(Str, Text)>()
+  var shown = List<(Str, Text)>()
+  var options = flags(is_quick, allows_gaps)
+  var first = 1, reached = records(1, start), everything = records(1, start)
+  var jumps = false, passes_excluded = false, is_stopped = false
+  for at, (size, fate) in files {
+    text = records(first, first + size - 1)
+    new = records(max(first, start + 1), first + size - 1)
+    first += size
+    is_excluded = fate is :excluded | :excluded_with_junk
+    if is_excluded { options.add(" --exclude {names[at]}") }
+    if fate is not :lost {
+      sound.push((names[at], text))
+      shown.push((names[at], if fate is :excluded_with_junk { "junk\n{text}junk\n" } else { text }))
+      everything.add(new)
+    }
+
+    if new == "" { continue }
+    is_stopped = is_stopped
+      or (fate is :there and (passes_excluded or (jumps and reached != "" and not allows_gaps)))
+    if fate is :there and not is_stopped { reached.add(new) }
+    jumps = fate is not :there
+    passes_excluded = passes_excluded or is_excluded
+  }
+
+  on_machine(() => {
+    expect extend("--rotated", [("a", records(1, start)[..]), ("b", "")]).exit_code == 0
+    result = extend(options, shown.map(file => (file.0, file.1[..])) + [("b", "")])
+    expect copied("a") == reached and result.exit_code == if is_stopped { 1 } else { 0 }
+    result_after = extend("--allow-gaps", sound.map(file => (file.0, file.1[..])) + [("b", "")])
+    expect result_after.exit_code == 0 and copied("a") == everything
+  })
+}
+
 test "an excluded log's parts go on, as its own if it's in the copy" with scenarios {
   has_copy = each(false, true)
   on_machine(() => {
