@@ -4,11 +4,9 @@
 - A reference to an excluded log that isn't in the copy just waits, as if there were no such log. So
   a pattern that's too wide can hold other logs back while runs exit with 0. Should that need
   attention?
-- If a copied log is excluded, but a link, pipe or device in place of its folder isn't, rule 8 is
-  kept: the log needs attention until that's excluded too. Should excluding the log be enough?
 
 ## Rules that must always hold
-To a run with `--exclude`, the tree is what's left without the things that it excludes.
+They're about the real tree, excluded files included.
 
 1. Each copied file is an exact prefix of its source, and ends at a whole record. With `--rotated`,
    the source is the log's files joined, deleted ones included.
@@ -18,7 +16,8 @@ To a run with `--exclude`, the tree is what's left without the things that it ex
 5. A kill, a power cut or a full disk leaves the whole earlier cut or the whole new one.
 6. The record that's blamed for holding a log back really is missing.
 7. The source is never changed.
-8. If `extend` exits with 0, no copied log has a link, pipe or device in its way.
+8. If `extend` exits with 0, no copied log has a link, pipe or device in its way, unless that's
+   itself excluded.
 9. If `extend` exits with 0, every missing record that a held record refers to may still arrive.
 10. The order of the references in a record never changes the exit code.
 11. No record of a rotated log is repeated or out of order, and none is passed over unless its file
@@ -76,6 +75,9 @@ To a run with `--exclude`, the tree is what's left without the things that it ex
 - A copied log that matches gets no warning, whether or not its file is still there. If its copy is
   damaged and the other tree can't mend it, `extend` fails.
 - An excluded file doesn't count as a log that's left when all the others are gone.
+- An excluded file's records are all its whole lines that begin with a number, even after damage. One
+  that can't be read may have any record, so its log neither begins nor jumps. A reference past such
+  a stop gets the reason "that log has a gap before it".
 - If only a rotated log's own file is excluded, its parts go on being copied and reported on: as
   that log if it's in the copy, and otherwise as logs of their own.
 

@@ -67,8 +67,10 @@ the top. One that's empty, or begins or ends with `/`, is refused.
 - What was copied from a file before stays in the copy, with no warning. The file isn't used to mend
   that, and a reference past the copy's end needs attention, as for a removed log.
 - A reference to an excluded log that isn't in the copy just waits: "there's no such log".
-- A rotated log's files are matched one by one, so use `a.log*` to leave out a.log and its parts. An
-  excluded part is like a lost one, so it may leave a gap that `--allow-gaps` would copy past.
+- A rotated log's files are matched one by one, so use `a.log*` to leave out a.log and its parts.
+- A log stops and needs attention where its beginning, or a jump between its files, would skip a
+  record in an excluded one, even with `--allow-gaps`. To see that, a run that may begin a log or take
+  a jump reads its excluded files.
 
 ## Rotated logs
 With `--rotated`, a.log.1 and a.log-2027-01-09 are **parts** of a.log, so long as that's a file in
@@ -100,8 +102,8 @@ There are limits:
   might take it past a jump.
 - `--allow-gaps` can't tell a skip from a loss. It applies to every log, and can't be undone: if the
   part then comes back, its log counts as rewritten until the part is moved away.
-- A part that's lost or excluded before any record of its log was seen leaves no gap to notice. A
-  dry run sees none, and nor does a run that fails or that can't use one of the log's files.
+- A part that's lost before any record of its log was seen leaves no gap to notice. A dry run sees
+  none, and nor does a run that fails or that can't use one of the log's files.
 - A copy can't go back to running without `--rotated`.
 
 Older copies still open. But a logcut from before `--exclude` calls the manifest of any copy that

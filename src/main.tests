@@ -1347,8 +1347,14 @@ test "a run is like one on a tree without what it excludes, and idle patterns ch
         == plain
       expect all_shown("idle") == all_shown("plain")
 
-      // The only difference is that an excluded log isn't said to have been removed.
+      // An excluded file may stop a rotated log, as rotation.tests checks. The copies then differ.
       result = excluding(rules.map(rule => rule.pattern).join(" "), options)
+      if excluded.any(file => result.stderr.contains(", as {file} is excluded\n")) {
+        expect is_rotated and result.exit_code == 1
+        return
+      }
+
+      // Otherwise the only difference is that an excluded log isn't said to have been removed.
       warnings = plain.stderr.lines()
         .filter(line => not excluded.any(file => line.starts_with("logcut: {file}: removed")))
       expect result.stdout == plain.stdout and result.stderr.lines() == warnings

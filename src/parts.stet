@@ -39,15 +39,24 @@ fn endings_start(name: Str) -> Size {
 }
 
 // A log's parts, and the file that has its own name. A listing can miss a file that's being
-// renamed, so a family is settled only if a second listing found the same files under the same
-// names.
-pub data Family { files: List<io.Entry> = [], is_settled: Bool = true }
+// renamed, so a family is settled only if a second listing found the same `files` under the same
+// names. `excluded` has the others, from both listings.
+pub data Family {
+  files: List<io.Entry> = [],
+  excluded: List<io.Entry> = [],
+  is_settled: Bool = true,
+}
 
 pub type Families { pub readonly stems: Stems, pub readonly by_log: Map<Text, Family> }
 
 pub fn Families.empty() -> Families { Families { stems: Stems.of([]), by_log: Map() } }
 
-pub fn Families.of(files: [io.Entry], listed_again: [io.Entry], copied_logs: [Text]) -> Families {
+pub fn Families.of(
+  files: [io.Entry],
+  listed_again: [io.Entry],
+  copied_logs: [Text],
+  excluded: [io.Entry] = [],
+) -> Families {
   stems = Stems.of((files + listed_again).map(file => file.name) + copied_logs)
   var by_log = Map<Text, Family>()
   for file in files {
@@ -64,9 +73,17 @@ pub fn Families.of(files: [io.Entry], listed_again: [io.Entry], copied_logs: [Te
     }
   }
 
+  var met = Set<(Text, Int, Int)>()
+  for file in excluded {
+    log = stems.log_of(file.name) else file.name
+    if (by_log.has(log) or copied.has(log)) and met.add(identity(file)) {
+      by_log.get_or_insert(log, Family {}).excluded.push(file)
+    }
+  }
+
   Families { stems, by_log }
 }
 
-fn identities(files: [io.Entry]) -> Set<(Text, Int, Int)> {
-  Set.of(files.map(file => (file.name, file.stat.device, file.stat.inode)))
-}
+fn identity(file: io.Entry) -> (Text, Int, Int) { (file.name, file.stat.device, file.stat.inode) }
+
+fn identities(files: [io.Entry]) -> Set<(Text, Int, Int)> { Set.of(files.map(identity)) }

@@ -79,7 +79,7 @@ fn absence(found: Survey, missing: Reference) -> Absence {
   if missing.number < found.logs[missing.target].numbers.last() { return :skipped_number }
   match source.finding {
     :traced(traced) => match traced.halt {
-      some(:gap(_)) => :log_has_gap
+      some(:gap(_, _)) => :log_has_gap
       some(:torn) => :log_damaged
       none => if traced.damage is none { :not_written } else { :log_damaged }
     }
@@ -176,9 +176,14 @@ fn trouble(found: Survey, log: Size) -> (Text, Text)? {
   }
 
   text = match source.finding {
-    :traced(traced) if traced.halt is some(:gap(next)) => match found.logs[log].numbers.last() {
-      numbers.before_any => "a part may be missing before record {next}"
-      last => "a part may be missing between records {last} and {next}"
+    :traced(traced) if traced.halt is some(:gap(next, excluded)) => {
+      place = match found.logs[log].numbers.last() {
+        numbers.before_any => "before record {next}"
+        last => "between records {last} and {next}"
+      }
+
+      cause = excluded.map(record => ", as {names.spell(record.file)} is excluded") else ""
+      "a part may be missing {place}{cause}"
     }
     :traced(traced) => {
       damage = if traced.halt is some(:torn) { torn_line } else { (try traced.damage).text }

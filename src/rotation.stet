@@ -2,6 +2,7 @@
 // with each rotation, so it's known by the number of its first record.
 import io
 import system
+import ./excluded_files { ExcludedRecord }
 import ./manifest { Entry, Piece }
 import ./numbers { Number }
 import ./parts { Family }
@@ -30,6 +31,7 @@ pub type Content =
   | overlapping
 
 // One of a log's files, with its noted length. Only LOG itself can have lines and no `first`.
+// `excluded_before` is the highest record in an excluded file that a jump to this one might skip.
 pub data Member {
   name: Text,
   length: Size,
@@ -37,6 +39,7 @@ pub data Member {
   content: Content,
   stat: io.Stat,
   has_grown: Bool,
+  excluded_before: ExcludedRecord? = none,
 }
 
 // Fails if another file has taken the name. That may have the inode of one that was deleted.
@@ -86,7 +89,7 @@ pub fn plan(
     return plan(top, log, family, entry, :full, allows_gaps)
   }
 
-  files = copied.in_order(examined)
+  var files = copied.in_order(examined)
 
   // A writer may have finished one part and begun the next while their lengths were being noted.
   // The end of the first would then be passed over.
@@ -97,7 +100,20 @@ pub fn plan(
     }
   }
 
+  if allows_gaps or entry.copied.size == 0 { note_excluded(edit files, top, family.excluded) }
   copied.arrange(files)
+}
+
+// This reads the excluded files whole, so it's only for a log that may begin or jump.
+fn note_excluded(edit files: [Member], top: io.Folder, excluded: [io.Entry]) {
+  firsts = files.filter(file => file.content is :later).filter_map(file => file.first).sorted()
+  if firsts.is_empty() { return }
+  highest = excluded_files.highest_below(top, excluded, firsts)
+  for edit file in files {
+    if file.content is :later and file.first is some(number) {
+      file.excluded_before = highest[firsts.partition_point(first => first < number)]
+    }
+  }
 }
 
 fn Copied.examine(self, top: io.Folder, noted: io.Entry) -> Member {
@@ -215,8 +231,9 @@ fn Copied.is_stray(self, file: Member, after: Size) -> Bool {
 
 // Why a log can't go on into its next file.
 pub type Halt =
-  | torn               // The file before ends in an unfinished line.
-  | gap(next: Number)  // The next file's first number jumps, or is above a held first record.
+  | torn  // The file before ends in an unfinished line.
+  // The next file's first number jumps, or is above a held first record or one that's `excluded`.
+  | gap(next: Number, excluded: ExcludedRecord?)
 
 // `last` is the number of the record before the file. One that doesn't rise is left to the trace.
 // If there's no such record, the log may begin anywhere up to a first one that an earlier run held.
@@ -229,6 +246,7 @@ pub fn halt_before(
 ) -> Halt? {
   if is_torn { return :torn }
   first = try file.first
+  if file.excluded_before is some(record) and record.number > last { return :gap(first, record) }
   jumps = if last == numbers.before_any { first > (try held_first) } else { first - 1 > last }
-  if jumps and not allows_gaps { :gap(first) } else { none }
+  if jumps and not allows_gaps { :gap(first, none) } else { none }
 }

@@ -573,11 +573,12 @@ test "a link in a rotated log's place stops it, whatever parts it has" with scen
   })
 }
 
-test "an excluded part is like a lost one, and leaves its log settled" with scenarios {
+test "an excluded part leaves a gap, and one that has no record leaves its log settled"
+    with scenarios {
   files = [("a.2", "1\n"), ("a.1", "2\n"), ("a", "3\n"), ("a.0", "junk\n")]
   on_machine(() => {
     expect extend("--rotated --exclude a.0 --exclude a.1", files).stderr
-      == "logcut: a: a part may be missing between records 1 and 3\n"
+      == "logcut: a: a part may be missing between records 1 and 3, as a.1 is excluded\n"
     expect copied("a") == "1\n"
     expect extend("--exclude a.0", files).exit_code == 0 and copied("a") == "1\n2\n3\n"
   })
@@ -592,6 +593,29 @@ test "a log neither begins after an excluded part nor jumps over one" with scena
     expect result.exit_code == 1 and copied("a") == kept
     expect result.stderr == "logcut: a: a part may be missing {place}, as {part} is excluded\n"
     expect extend("", files).exit_code == 0 and copied("a") == records(1, 4)
+  })
+}
+
+test "an excluded part is ignored if none of its records would be skipped" with scenarios {
+  part = each("junk\n", "1\n2\n", "2\n9\n", "7\n", "3 unfinished", "")
+  on_machine(() => {
+    expect extend("--rotated", [("a", "2\n")]).exit_code == 0
+    expect extend("--allow-gaps --exclude a.1", [("a.1", part), ("a", "5\n")]).exit_code == 0
+    expect copied("a") == "2\n5\n"
+  })
+}
+
+test "an excluded part that can't be read may have any record that would be skipped"
+    with scenarios {
+  on_machine(() => {
+    expect extend("--rotated", [("a", "1\n")]).exit_code == 0
+    for (name, text) in [("a.2", "2\n"), ("a.1", "3\n"), ("a", "4\n")] {
+      write_file("live/{name}", text)
+    }
+
+    main_host().run_function(() => file_details.chmod("live/a.1", 0))
+    expect run_command("extend --allow-gaps --exclude a.1 live copy").exit_code == 1
+    expect copied("a") == "1\n2\n"
   })
 }
 
@@ -721,6 +745,24 @@ test "a log that rotates at any instant of a run loses no record, even with --al
     expect all.starts_with(shown) and (result.exit_code != 0 or shown.starts_with(records(1, 4)))
     expect not result.stderr.contains("no longer begins")
     expect run_command(command).exit_code == 0 and copied("a") == all
+  })
+}
+
+test "nor does it lose a record that's rotated to or from an excluded name" with scenarios {
+  set_time_limit(300s)
+  (turn, part) = (each(Turn.oldest_renamed, :rotated), each("a.2", "a.3"))
+  on_machine(() => {
+    for (name, text) in [("a.2", "1\n2\n"), ("a.1", "3\n"), ("a", "4\n")] {
+      write_file("live/{name}", text)
+    }
+
+    last_operation = 240
+    operation = each(1..=last_operation)
+    command = "extend --rotated --allow-gaps --exclude {part} live copy"
+    (_, turned) =
+      sim.pause_at_file_operation(operation, 5s, () => run_command(command), _ => turn.happen())
+    expect operation < last_operation or turned is none
+    expect records(1, 6).starts_with(copied("a") else "")
   })
 }
 

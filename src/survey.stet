@@ -75,6 +75,7 @@ type Listing {
   folders: Set<Text> = Set(),
   unlisted: Map<Text, io.Error> = Map(),
   skipped: Set<Text> = Set(),
+  left_out: List<io.Entry> = [],
 }
   claim every name, _ in @lengths { not @excluded.covers(name) }
 
@@ -120,11 +121,7 @@ fn Survey.within(
   var copied_folders = Set<Text>()
   for name, _ in earlier.logs { copied_folders.extend(names.folders_above(name)) }
   is_rotated = options.is_rotated or earlier.is_rotated
-  families = if is_rotated {
-    Families.of(listing.files, list_files(top, listing.excluded), earlier.logs.keys())
-  } else {
-    Families.empty()
-  }
+  families = if is_rotated { listing.families(top, earlier) } else { Families.empty() }
 
   // Tracing adds to the catalog when it meets a reference to a log that isn't there.
   var sources = List<Source>(), logs = List<Log>()
@@ -207,6 +204,11 @@ fn note_lengths(top: io.Folder, excluded: Exclusions = Exclusions.empty()) -> Li
   var listing = Listing { excluded }
   entries = list_tree(top, excluded, (folder, e) => listing.unlisted[copy folder] = e)
   for entry in entries {
+    if excluded.covers(entry.name) {
+      listing.left_out.push(entry)
+      continue
+    }
+
     match entry.stat.kind {
       :file => {
         listing.lengths[entry.name] = Size(entry.stat.size)
@@ -220,9 +222,16 @@ fn note_lengths(top: io.Folder, excluded: Exclusions = Exclusions.empty()) -> Li
   listing
 }
 
-// A folder that can't be read has been noted already, or else its logs will seem to have changed.
-fn list_files(top: io.Folder, excluded: Exclusions) -> List<io.Entry> {
-  list_tree(top, excluded, (_, _) => {}).filter(entry => entry.stat.kind is :file)
+// Lists the tree again. A folder that can't be read has been noted already, or else its logs will
+// seem to have changed.
+fn Listing.families(self, top: io.Folder, earlier: Manifest) -> Families {
+  var files = List<io.Entry>(), excluded = @left_out.filter(entry => entry.stat.kind is :file)
+  for entry in take list_tree(top, @excluded, (_, _) => {}) {
+    if entry.stat.kind is not :file { continue }
+    if @excluded.covers(entry.name) { excluded.push(entry) } else { files.push(entry) }
+  }
+
+  Families.of(@files, files, earlier.logs.keys(), excluded)
 }
 
 // An excluded folder isn't even read, so it may be huge or private.
@@ -231,9 +240,7 @@ fn list_tree(
   excluded: Exclusions,
   on_failure: fn(Str, io.Error),
 ) -> List<io.Entry> {
-  var entries = top.walk(enter: folder => not excluded.covers(folder), on_failure: on_failure)
-  entries.retain(entry => not excluded.covers(entry.name))
-  entries
+  top.walk(enter: folder => not excluded.covers(folder), on_failure: on_failure)
 }
 
 fn Listing.has_folder(self, name: Str) -> Bool { @folders.has(name) or @unlisted.has(name) }
