@@ -470,6 +470,19 @@ test "a log that was put back in a plain copy can grow, be mended and be rotated
   })
 }
 
+test "excluding the file that shows a rewrite doesn't put its log back" with scenarios {
+  (odd, other) = each(("a", "a.1"), ("a.1", "a"))
+  files: List<(Str, Str)> = [("a.2", "6 old\n"), (other, ""), ("b", "1 ack=a:6\n")]
+  on_machine(() => {
+    expect extend("--rotated", [("a", "6 old\n")]).exit_code == 0
+    for options in ["", "--exclude {odd}"] {
+      expect extend(options, files + [(odd, "5 new\n6 new\n")]).stdout == stuck_on_rewritten
+    }
+
+    expect extend("--exclude a.3", files + [("a.3", "junk\n")]).exit_code == 0
+  })
+}
+
 // What a file may hold, if its log's copy is "2 old".
 table Version | text: Str        | reuses_number: Bool {
   as_copied   | "2 old\n"        | false
@@ -483,6 +496,8 @@ table Version | text: Str        | reuses_number: Bool {
 data Visit {
   own: Version?,
   part: Version?,
+  excludes_own: Bool,
+  excludes_part: Bool,
   has_stem: Bool,
   is_rotated: Bool,
   is_quick: Bool,
@@ -503,8 +518,11 @@ test "no new reference to a rewritten log is met until it's put back" (
       is_rotated = is_rotated or visit.is_rotated
       versions = [("a-1", visit.own), ("a-1.1", visit.part)]
       files = versions.filter_map(((name, version)) => version.map(it => (name, it.text)))
+      var options = "{rotated_if(is_rotated)} {flags(visit.is_quick, visit.allows_gaps)}"
+      if visit.excludes_own { options.add(" --exclude a-1") }
+      if visit.excludes_part { options.add(" --exclude a-1.1") }
       result = extend(
-        "{rotated_if(is_rotated)} {flags(visit.is_quick, visit.allows_gaps)}",
+        options,
         files + [("b", "1 ack=a-1:2\n"), (if visit.has_stem { "a" } else { "c" }, "")],
       )
 
