@@ -4,6 +4,9 @@
 - A reference to an excluded log that isn't in the copy just waits, as if there were no such log. So
   a pattern that's too wide can hold other logs back while runs exit with 0. Should that need
   attention?
+- Excluding the file that has shown a log to be rewritten doesn't put the log back (rule 15), though
+  other excluded parts are ignored. So a separate log that's named like a part, and was noticed too
+  late, has to be moved away for one run. Should excluding it be enough?
 
 ## Rules that must always hold
 They're about the real tree, excluded files included.
@@ -29,6 +32,9 @@ They're about the real tree, excluded files included.
 13. A run copies nothing from a file that it excludes, even to mend a damaged copy.
 14. Patterns that match nothing, in the tree or in the copy, change neither the copy, the output nor
     the exit code.
+15. A log that's found rewritten meets no new reference until it's put back. A part that ends below
+    the copy's first record doesn't show a rewrite, and nor does what a plain run finds after a
+    rotation.
 
 ## Other rules
 - A record is a line that begins with its number, and each word `ack=LOG:NUMBER` is a reference.

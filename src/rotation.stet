@@ -101,7 +101,13 @@ pub fn plan(
   }
 
   if allows_gaps or entry.copied.size == 0 { note_excluded(edit files, top, family.excluded) }
-  copied.arrange(files)
+  arranged = copied.arrange(files)
+  if arranged is not :follow(_, _) { return arranged }
+  if entry.must_be_put_back() and copied.is_rewritten_with(top, files, family.excluded) {
+    return :rewritten
+  }
+
+  arranged
 }
 
 // This reads the excluded files whole, so it's only for a log that may begin or jump.
@@ -114,6 +120,22 @@ fn note_excluded(edit files: [Member], top: io.Folder, excluded: [io.Entry]) {
       file.excluded_before = highest[firsts.partition_point(first => first < number)]
     }
   }
+}
+
+// Excluding the file that shows a rewrite doesn't put the log back. One that can't be read may be
+// it.
+fn Copied.is_rewritten_with(self, top: io.Folder, files: [Member], excluded: [io.Entry]) -> Bool {
+  var all = copy files
+  for noted in excluded {
+    all.push(@examine(top, noted) catch failure {
+      match failure {
+        BadFile(_) => continue
+        io.Error(_) => return true
+      }
+    })
+  }
+
+  @arrange(@in_order(all)) is :rewritten
 }
 
 fn Copied.examine(self, top: io.Folder, noted: io.Entry) -> Member {

@@ -479,6 +479,8 @@ test "excluding the file that shows a rewrite doesn't put its log back" with sce
       expect extend(options, files + [(odd, "5 new\n6 new\n")]).stdout == stuck_on_rewritten
     }
 
+    expect extend("--exclude 'a*'", [("a", "6 new\n"), ("b", "")])
+      == CommandResult { stdout: nothing_new }
     expect extend("--exclude a.3", files + [("a.3", "junk\n")]).exit_code == 0
   })
 }
