@@ -546,6 +546,39 @@ test "a part that comes back too late needs attention until it's moved away" wit
   })
 }
 
+fn begins_later(part: Str, log: Str) -> Text {
+  "logcut: {part}: begins later than its log's own file, so nothing is added to {log}\n"
+}
+
+test "nothing is added to a log while a part begins later than its own file" with scenarios {
+  on_machine(() => {
+    expect extend("--rotated", [("a", "5 old\n6 old\n"), ("c", "1 x\n2 x\n3 x\n")])
+      == CommandResult {
+        stdout: "copied 5 records (24 bytes)\n  a: 2 records, through 6\n  c: 3 records, through 3\n",
+      }
+
+    c = "1 x\n2 x\n3 x\n4 x\n5 x\n"
+    expect extend(each("", "--allow-gaps"), [
+      ("a.2", "1 older\n2 older\n3 older\n4 older\n"),
+      ("a.1", "5 old\n6 old\n"),
+      ("a", "7 next\n"),
+      ("b", "1 ack=a:6\n"),
+      ("c", c),
+      ("c-2027-01-09", "6 y\n7 y\n"),
+      ("d", "1 x\n"),
+      ("d-2", "2 y\n"),
+    ])
+      == CommandResult {
+        exit_code: 1,
+        stdout: "copied 2 records (17 bytes)\n  a: 1 record, through 7\n  b: 1 record, through 1\n",
+        stderr: begins_later("c-2027-01-09", "c") + begins_later("d-2", "d"),
+      }
+
+    expect extend("", [("c.1", c), ("c-2027-01-09", "6 y\n7 y\n")]).exit_code == 0
+    expect copied("c") == "{c}6 y\n7 y\n"
+  })
+}
+
 test "a stopped copy goes on without its first file, and keeps the parts that it took for logs"
     with scenarios {
   on_machine(() => {
