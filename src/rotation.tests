@@ -579,6 +579,43 @@ test "nothing is added to a log while a part begins later than its own file" wit
   })
 }
 
+// Three files hold the records from 1 on, and `own` is the one with the log's name. An earlier run
+// has copied `head` of those in the first.
+test "no run skips a record, whichever file has the log's name" (
+  sizes: [Few; 3],
+  own: Few,
+  head: Few,
+  is_own_garbled: Bool,
+  is_own_excluded: Bool,
+  is_quick: Bool,
+  allows_gaps: Bool,
+) with scenarios {
+  start = min(head, sizes[0])
+  texts = List.filled_by(3, at => records(sizes[..at].sum() + 1, sizes[..=at].sum()))
+  is_garbled = is_own_garbled and (own > 0 or start == 0)
+  own_text = if is_garbled { "junk\n{texts[own]}" } else { texts[own] }
+  on_machine(() => {
+    expect extend("--rotated", [("a", records(1, start)[..])]).exit_code == 0
+    var files = [0, 1, 2].map(at => (["a-0", "a-1", "a-2"][at], texts[at][..]))
+    files[own] = ("a", own_text[..])
+    result = extend(
+      "{flags(is_quick, allows_gaps)} {if is_own_excluded { "--exclude a" } else { "" }}",
+      files,
+    )
+    expect not result.stderr.contains("no longer begins")
+    if sizes[own] > 0 and sizes[own + 1..].sum() > 0 {
+      expect result.exit_code == 1 and result.stderr.contains(": begins later than")
+      expect copied("a") == records(1, start)
+    } else {
+      left_out = if is_garbled or is_own_excluded { sizes[own] } else { 0 }
+      expect copied("a") == records(1, max(start, sizes.sum() - left_out))
+    }
+
+    files[own] = ("a-3", texts[own][..])
+    expect extend("", files).exit_code == 0 and copied("a") == texts.join("")
+  })
+}
+
 test "a stopped copy goes on without its first file, and keeps the parts that it took for logs"
     with scenarios {
   on_machine(() => {
