@@ -23,10 +23,11 @@ They're about the real tree, excluded files included.
    itself excluded.
 9. If `extend` exits with 0, every missing record that a held record refers to may still arrive.
 10. The order of the references in a record never changes the exit code.
-11. No record of a rotated log is repeated or out of order, and none is passed over unless its file
-    had gone and `--allow-gaps` was given, or it went before any record of its log was seen. That's
-    so even if logs rotate during a run, so long as writers finish with one file before they write
-    to the next.
+11. No record of a rotated log is repeated or out of order. None is passed over while its file is
+    there uncompressed, even if that's excluded, unless it's a part that ends below the copy's first
+    record. If its file has gone, that takes `--allow-gaps`, or it went before any record of its log
+    was seen. That's so even if logs rotate during a run, so long as writers finish with one file
+    before they write to the next.
 12. Rotating between runs, with no gap or damage, changes nothing: the copy, standard output and
     exit code are as if the logs had never been rotated.
 13. A run copies nothing from a file that it excludes, even to mend a damaged copy.
@@ -119,6 +120,9 @@ They're about the real tree, excluded files included.
   moved away, unless it's from before the copy's first record.
 - A part that ends in an unfinished line is damaged there, once a later file has a whole line. So is
   a file whose first number doesn't rise. The message names the file, and counts bytes within it.
+- While a part with something new begins later than LOG's first record, even if LOG is excluded,
+  nothing is added to the log and it needs attention. A reference past its copy gets the reason "that
+  log can't be copied". If the log is rewritten as well, that's what is reported.
 - If LOG's first line has no number, it's damaged there, unless the second line reuses a copied
   number. Then the log is rewritten.
 - If a part can't be read or doesn't begin with a record, its log stays as it was copied and needs

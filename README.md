@@ -91,7 +91,9 @@ later than a first record that an earlier run saw and held back:
     logcut: a.log: a part may be missing between records 6 and 9
     logcut: b.log: a part may be missing before record 3
 
-Put the part back, uncompressed, or run once with `--allow-gaps`. If a log is reported as rewritten,
+Put the part back, uncompressed, or run once with `--allow-gaps`. Nothing is added to a log while a
+part begins later than the log's own file, as when a writer changes over to dated names. Rename the
+old file to a part's name, or exclude the part if it isn't that log's. If a log is reported as rewritten,
 undo the edit or move the odd file away. The file with the copy's last record has to be there too.
 
 There are limits:

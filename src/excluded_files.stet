@@ -6,20 +6,13 @@ import ./peek
 
 pub data ExcludedRecord { file: Text, number: Int }
 
-// Fails if another file has taken the name.
-pub fn open(top: io.Folder, noted: io.Entry) -> io.File {
-  file = top.open(noted.name)
-  if not file.stat().is_same_file(noted.stat) { fail file.error(:changed) }
-  file
-}
-
 // For each of these rising numbers, returns the files' highest record between it and the one
 // before. A file that can't be read may have any record.
 pub fn highest_below(top: io.Folder, files: [io.Entry], firsts: [Number]) -> List<ExcludedRecord?> {
   var highest = List.filled(firsts.size, (numbers.before_any, Size(0)))
   for position, noted in files {
     {
-      file = open(top, noted)
+      file = peek.open_listed(top, noted)
 
       // Its writer may have added to it, and moved on to the next file, since it was listed.
       _ = peek.find_number(file, 0, file.size(), number => {

@@ -7,6 +7,13 @@ import ./numbers { Number }
 const first_block_size = 256
 const largest_block_size = 65536
 
+// Fails if another file has taken the name.
+pub fn open_listed(top: io.Folder, listed: io.Entry) -> io.File {
+  file = top.open(listed.name)
+  if not file.stat().is_same_file(listed.stat) { fail file.error(:changed) }
+  file
+}
+
 fn read(file: io.File, start: Size, end: Size) -> List<u8> {
   file.read_exact(start, end - start) else fail file.error(:changed)
 }

@@ -205,6 +205,7 @@ fn why_bad(file: BadFile, log: Str) -> Text {
   text = match file.problem {
     :unreadable(e) => "{e.reason}"
     :no_record => "the line at byte 0 {Damage.no_number.text}"
+    :begins_later_than_log => "begins later than its log's own file"
   }
 
   if file.name == log { text } else { "{text}, so nothing is added to {names.spell(log)}" }

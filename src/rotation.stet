@@ -14,7 +14,7 @@ pub data Options { is_rotated: Bool = false, allows_gaps: Bool = false }
 
 // A file that can't be given a place, so that nothing can be added to its log.
 pub data BadFile { name: Text, problem: Problem }
-pub type Problem = unreadable(io.Error) | no_record
+pub type Problem = unreadable(io.Error) | no_record | begins_later_than_log
 
 // A file that was listed and is missing has just been renamed or deleted.
 pub fn BadFile.of(name: Str, e: io.Error) -> BadFile {
@@ -107,6 +107,7 @@ pub fn plan(
     return :rewritten
   }
 
+  copied.check_own_file_is_last(top, files, family)
   arranged
 }
 
@@ -120,6 +121,33 @@ fn note_excluded(edit files: [Member], top: io.Folder, excluded: [io.Entry]) {
       file.excluded_before = highest[firsts.partition_point(first => first < number)]
     }
   }
+}
+
+// LOG is joined last, even if it's excluded, so a part that began later would be copied past it.
+fn Copied.check_own_file_is_last(self, top: io.Folder, files: [Member], family: Family) {
+  part = files.last_where(file => file.name != @log and @has_more(file)) else return
+  included = family.files.first_where(file => file.name == @log)
+  own = included else family.excluded.first_where(file => file.name == @log) else return
+
+  // Its writer may have added to it, and moved on to the part, since it was listed.
+  own_first = {
+    file = peek.open_listed(top, own)
+    peek.find_number(file, 0, file.size(), _ => true)
+  } catch e {
+    // An excluded file that can't be read stops its log only at a beginning or a jump.
+    if included is none { return }
+    fail BadFile.of(@log, e)
+  }
+
+  if own_first is some(low) and part.first is some(high) and low < high {
+    fail BadFile { name: part.name, problem: :begins_later_than_log }
+  }
+}
+
+// Whether the file goes on past the copy.
+fn Copied.has_more(self, file: Member) -> Bool {
+  :copied(piece) = file.content else return file.content is :later
+  file.length > @pieces[piece].end.size - @before(piece).size
 }
 
 // Excluding the file that shows a rewrite doesn't put the log back. One that can't be read may be

@@ -354,6 +354,8 @@ test "parts from before the copy are ignored, and don't keep a log from being re
 test "a file whose first number doesn't rise is damaged, on every run" with scenarios {
   (name, text) = each(("a.1", "6\n7\n"), ("a.3", "5\n6\n"), ("a.3", "5 other\n"), ("a", "1\n2\n"))
   on_machine(() => {
+    // With nothing copied yet, a.2 would be a part that begins later than its log's own file.
+    if name == "a" { expect extend("--rotated", [("a", "5\n6\n")]).exit_code == 0 }
     for options in ["--rotated", "", "--quick"] {
       result = extend(options, [("a.2", "5\n6\n"), ("a", ""), (name, text), ("b", "1 ack=a:6\n")])
       expect result.exit_code == 1 and copied("a") == "5\n6\n" and copied("b") == "1 ack=a:6\n"
