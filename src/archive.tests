@@ -53,6 +53,13 @@ test "nor is one that's changed before its stop, while its later records are hel
   expect not io.exists("copy/current")
 }
 
+test "a record that replaces padding after the tracing is left for the next run" {
+  write("a", "1\n\0\0\0\0")
+  write("b", "1\n")
+  advance_around(() => write("a", "1\n2\n\0\0"))
+  expect copied("a") == "1\n" and copied("b") == "1\n"
+}
+
 test "a quick run doesn't trust the spare beyond the cut that it last held" {
   advance_twice()
   io.save("copy/.logcut-a/logs/a", "1\nX\n")
