@@ -996,6 +996,30 @@ test "at every instant of a run, the copy is a whole cut, even as the logs grow"
   })
 }
 
+// The new records span several reads, so a run may see some padding and then what came after it.
+test "a log that gains records in place at any instant of a run raises no alarm" with scenarios {
+  set_time_limit(300s)
+  (options, written) = (each("", "--rotated"), each(0, 6))
+  all = "1 x\n2 {"x".repeat(300_000)}\n3 x\n"
+  with_logs([("live/b", "1\n")], () => {
+    write_file("live/a", concat([all[..written], List.filled(all.size + 9 - written, u8(0))]))
+
+    last_operation = 200
+    operation = each(1..=last_operation)
+    (result, filled) = sim.pause_at_file_operation(
+      operation,
+      5s,
+      () => run_command("extend {options} live copy"),
+      _ => main_host().run_function(() => io.open_to_write("live/a").write_at(0, all)),
+    )
+
+    expect operation < last_operation or filled is none
+    expect result.exit_code == 0 and result.stderr == "" and copied("b") == "1\n"
+    expect copied("a") == all or copied("a") == whole_records(all[..written]).join("")
+    expect extend_copy().exit_code == 0 and (filled is none or copied("a") == all)
+  })
+}
+
 test "a log that's cut back at any instant of a run leaves a whole cut" with scenarios {
   set_time_limit(300s)
   with_logs([], () => {
