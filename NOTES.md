@@ -68,7 +68,9 @@ They're about the real tree, excluded files included.
 - A log that's held at its first record is copied as an empty file.
 - A log and its folders are synced before its records are shown, so that a power cut can't leave the
   copy ahead of it.
-- If a log's new records change between their tracing and their copying, the run fails.
+- If a log's new records change between their tracing and their copying, the run fails. What follows
+  them may change, as when a writer overwrites the zeros that pad a preallocated log. A record that
+  replaces padding during a run is copied by that run or the next.
 - The destination has to be new, empty or a copy, and apart from the source. Anything that's put
   inside its trees is removed. Runs on one destination take turns, and `verify` and a dry run
   wait for them.

@@ -4,6 +4,10 @@ import io
 
 pub data Prefix { size: Size = 0, checksum: u64 = 0 }
 
+pub fn Prefix.followed_by(self, bytes: [u8]) -> Prefix {
+  Prefix { size: @size + bytes.size, checksum: crc.crc64(@checksum, bytes) }
+}
+
 // Reads the bytes that follow this prefix, up to the offset `end`, and passes them to `visit`.
 // `file` has the log's bytes from the offset `start` on. Returns the prefix that results, which is
 // shorter than `end` if the file runs out.
@@ -18,7 +22,7 @@ pub fn Prefix.read_on<E>(
 
   var longer = self
   file.read_with(at: @size - start, max_bytes: end - @size, chunk => {
-    longer = Prefix { size: longer.size + chunk.size, checksum: crc.crc64(longer.checksum, chunk) }
+    longer = longer.followed_by(chunk)
     visit(chunk)
   })
 

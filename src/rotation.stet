@@ -172,9 +172,19 @@ fn Copied.examine(self, top: io.Folder, noted: io.Entry) -> Member {
   stat = file.stat()
   if not stat.is_same_file(noted.stat) or stat.size < length { fail file.error(:changed) }
 
-  first = peek.number_at(file, 0, length)
+  // Padding may be overwritten at any time, so a line has no number only if that's so once it's
+  // whole.
+  var first = peek.number_at(file, 0, length)
+  is_unfinished = first is none and peek.second_line(file, length) is none
+  if first is none and not is_unfinished { first = peek.number_at(file, 0, length) }
+
   is_part = noted.name != @log
-  content = @content_of(file, length, first, is_part)
+  content = if is_unfinished {
+    Content.unfinished
+  } else {
+    @content_of(file, length, first, is_part)
+  }
+
   if is_part and first is none and content is not :unfinished {
     fail BadFile { name: noted.name, problem: :no_record }
   }

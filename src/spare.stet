@@ -262,7 +262,8 @@ fn Trees.open_source(self, file: Str) -> io.File {
 }
 
 // Appends the source's bytes up to `stop`, and returns the longer prefix. It fails unless the
-// source still has all the stretch, so that only bytes whose references were traced can be shown.
+// source still has all the stretch's records, so that only bytes whose references were traced can
+// be shown. What followed them may have been padding, and have been overwritten.
 fn append_traced(
   file: io.File,
   source: io.File,
@@ -272,9 +273,9 @@ fn append_traced(
 ) -> Prefix {
   claim if succeeds { result.size == stop }
 
-  Stretch { start, seen, .. } = stretch
+  Stretch { start, whole, .. } = stretch
   longer = copied.read_on(source, stop, start, chunk => file.add(chunk))
-  if longer.size != stop or longer.read_on(source, seen.size, start, _ => {}) != seen {
+  if longer.size != stop or longer.read_on(source, whole.size, start, _ => {}) != whole {
     fail source.error(:changed)
   }
 

@@ -8,6 +8,7 @@ import ./exclusions { Exclusions }
 import ./manifest { Entry, Manifest }
 import ./names
 import ./numbers { Number, Numbers }
+import ./padding
 import ./parts { Families, Family }
 import ./peek
 import ./prefix { Check, Prefix }
@@ -16,8 +17,9 @@ import ./rotation { BadFile, Halt, Member }
 import ./trace { Catalog, Damage, Excerpt, Trace, are_references_of }
 
 // A file that a log was traced in. It begins at the log's byte `start`, and `seen` is the log up to
-// the file's noted length. `first` is the number that it begins with, if the log is rotated.
-pub data Stretch { file: Text, start: Size, seen: Prefix, first: Number? = none }
+// the file's noted length. `whole` is the log up to the last whole record in that. `first` is the
+// number that the file begins with, if the log is rotated.
+pub data Stretch { file: Text, start: Size, seen: Prefix, whole: Prefix, first: Number? = none }
 
 // `seen` is the log as far as it was read, and `end` is where its last whole record ends.
 // `bytes_read` are those between the earlier copy's end and that of `seen`. `halt` says why a
@@ -276,8 +278,8 @@ fn trace_log(
   }
 
   var trace = Trace.after(entry.numbers, entry.copied.size)
-  seen = trace_file(edit trace, file, 0, length, entry.copied, edit catalog)
-  (:traced(Traced.of(trace, [Stretch { file: name, start: 0, seen }], seen)), trace.log)
+  (seen, whole) = trace_file(edit trace, file, 0, length, entry.copied, edit catalog)
+  (:traced(Traced.of(trace, [Stretch { file: name, start: 0, seen, whole }], seen)), trace.log)
 }
 
 fn trace_rotated(
@@ -368,18 +370,26 @@ fn trace_joined(
     }
 
     length = lengths[file.name]
-    seen = trace_file(edit trace, file.open(top), start, length, seen, edit catalog) catch e {
+    (longer, whole) = trace_file(
+      edit trace,
+      file.open(top),
+      start,
+      length,
+      seen,
+      edit catalog,
+    ) catch e {
       fail BadFile.of(file.name, e)
     }
 
-    stretches.push(Stretch { file: file.name, start, seen, first: file.first })
+    seen = longer
+    stretches.push(Stretch { file: file.name, start, seen, whole, first: file.first })
   }
 
   (Traced.of(trace, stretches, seen, halt), trace.log)
 }
 
 // Gives the trace the bytes that follow `from`, in a file that begins at the log's byte `start` and
-// has this noted length. Returns the log up to there.
+// has this noted length. Returns the log up to there, and up to its last whole record.
 fn trace_file(
   edit trace: Trace,
   file: io.File,
@@ -387,7 +397,7 @@ fn trace_file(
   length: Size,
   from: Prefix,
   edit catalog: Catalog,
-) -> Prefix {
+) -> (Prefix, Prefix) {
   proved require trace.has_read(trace.bytes_read)
   proved require are_references_of(trace.log.references, trace.excerpt.bytes, catalog.names)
   claim (old catalog.names).is_prefix_of(catalog.names)
@@ -400,12 +410,13 @@ fn trace_file(
 
   // It's read to exactly its noted length.
   claim if succeeds {
-    result.size == start + length
+    result.0.size == start + length
       and (old trace.bytes_read).is_prefix_of(trace.bytes_read)
-      and trace.bytes_read.size - (old trace.bytes_read).size == result.size - from.size
+      and trace.bytes_read.size - (old trace.bytes_read).size == result.0.size - from.size
   }
 
-  seen = from.read_on(file, start + length, start, chunk => {
+  var seen = from, whole = from
+  padding.read(file, from.size - start, length, chunk => {
     // The trace goes on from where it was, and has taken in each chunk so far.
     invariant trace.excerpt.known == old trace.excerpt.known
       and trace.excerpt.start == old trace.excerpt.start
@@ -417,10 +428,14 @@ fn trace_file(
       and are_references_of(trace.log.references, trace.excerpt.bytes, catalog.names)
 
     trace.add(chunk, edit catalog)
+    taken = max(trace.end - seen.size, 0)
+    seen = seen.followed_by(chunk[..taken])
+    if taken > 0 { whole = seen }
+    seen = seen.followed_by(chunk[taken..])
   })
 
   if seen.size < start + length { fail file.error(:changed) }
-  seen
+  (seen, whole)
 }
 
 fn Traced.of(
