@@ -757,14 +757,33 @@ test "no run skips a record whose file is there, whatever it excludes" (
   })
 }
 
-test "an excluded log's parts go on, as its own if it's in the copy" with scenarios {
-  has_copy = each(false, true)
+test "an excluded log's parts go on as its own if it's in the copy" with scenarios {
   on_machine(() => {
-    if has_copy { expect extend("", [("a", "1\n")]).exit_code == 0 }
+    expect extend("", [("a", "1\n")]).exit_code == 0
     expect extend("--rotated --exclude a", [("a.1", "1\n2\nx\n"), ("a", "3\n")]).stderr
       == "logcut: a.1: the line at byte 4 doesn't begin with a record number\n"
-    expect copied(if has_copy { "a" } else { "a.1" }) == "1\n2\n"
-    expect copied(if has_copy { "a.1" } else { "a" }) is none
+    expect copied("a") == "1\n2\n" and copied("a.1") is none
+  })
+}
+
+fn stranded(part: Str, log: Str) -> Text {
+  "logcut: {part}: not copied, as it's a part of {log}, which is excluded\n"
+}
+
+test "otherwise they aren't copied, and need attention until they're excluded too" with scenarios {
+  files = [("a.3.gz", "not text\n"), ("a.2", "1\n2\n"), ("a.1", "3\n"), ("a", "4\n")]
+  on_machine(() => {
+    expect extend("--rotated --exclude a", files) == CommandResult {
+      exit_code: 1,
+      stdout: nothing_new,
+      stderr: stranded("a.1", "a") + stranded("a.2", "a"),
+    }
+
+    expect extend("--exclude a --exclude a.1", files).stderr == stranded("a.2", "a")
+    expect extend("--exclude a --exclude a.1 --exclude a.2", files)
+      == CommandResult { stdout: nothing_new }
+    expect extend("", files).exit_code == 0 and copied("a") == records(1, 4)
+    expect copied(each("a.1", "a.2", "a.3.gz")) is none
   })
 }
 
