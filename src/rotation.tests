@@ -787,6 +787,50 @@ test "otherwise they aren't copied, and need attention until they're excluded to
   })
 }
 
+type Presence = missing | there | excluded
+
+// Each name is a part of those before it, apart from a.2. An earlier run took some for logs.
+test "excluding a file makes no new log, and stops none that's copied" (
+  states: [(Presence, Bool); 4],
+) with scenarios {
+  names = ["a", "a.1", "a.1.1", "a.2"]
+  stems: List<List<Int>> = [[], [0], [0, 1], [0]]
+  places = [0, 1, 2, 3]
+  on_machine(() => {
+    copied_before = places.filter(at => states[at].1)
+    expect extend("", copied_before.map(at => (names[at], ""[..])) + [("b", "")]).exit_code == 0
+
+    // Only the first file that isn't excluded has a record, so that no log is out of order.
+    first = places.first_where(at => states[at].0 is :there)
+    texts = places.map(at => records(1, if at == first { 1 } else { 0 }))
+    files = places.filter(at => states[at].0 is not :missing)
+    result = extend(
+      "--rotated{files.filter(at => states[at].0 is :excluded).map(at => " --exclude {names[at]}").join("")}",
+      files.map(at => (names[at], texts[at][..])) + [("b", "")],
+    )
+
+    var warnings = ""
+    for at in places {
+      stem = stems[at].first_where(other => files.has(other) or copied_before.has(other))
+      if not copied_before.has(at) {
+        expect (copied(names[at]) is not none) == (states[at].0 is :there and stem is none)
+      }
+
+      if states[at].0 is not :there { continue }
+      log = stems[at].first_where(other => copied_before.has(other)) else at
+      if stem is some(own) and states[own].0 is :excluded and not copied_before.has(log) {
+        warnings.add(stranded(names[at], names[own]))
+      } else if at == first {
+        expect copied(names[log]) == "1\n"
+      }
+    }
+
+    expect result.stderr.lines().filter(line => not line.contains(": removed from"))
+      == warnings.lines()
+    expect result.exit_code == if warnings == "" { 0 } else { 1 }
+  })
+}
+
 // Renames each file that has a number from `from` up, as a rotation does. The log itself is 0.
 fn shift_files(from: Int) {
   main_host().run_function(() => {
