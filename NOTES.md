@@ -87,8 +87,10 @@ They're about the real tree, excluded files included.
 - An excluded file's records are all its whole lines that begin with a number, even after damage. One
   that can't be read may have any record, so its log neither begins nor jumps. A reference past such
   a stop gets the reason "that log has a gap before it".
-- If only a rotated log's own file is excluded, its parts go on being copied and reported on: as
-  that log if it's in the copy, and otherwise as logs of their own.
+- If only a rotated log's own file is excluded, and the log is in the copy, its parts go on being
+  copied and reported on as that log.
+- If it isn't in the copy, even an empty part needs attention, though a compressed one is ignored. A
+  part that was copied as a log goes on as one, with any parts of its own.
 
 ## Rules for a copy that has been given `--rotated`
 - The copy remembers `--rotated`, though not from a dry run. `--allow-gaps` is for one run, and does

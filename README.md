@@ -67,7 +67,9 @@ the top. One that's empty, or begins or ends with `/`, is refused.
 - What was copied from a file before stays in the copy, with no warning. The file isn't used to mend
   that, and a reference past the copy's end needs attention, as for a removed log.
 - A reference to an excluded log that isn't in the copy just waits: "there's no such log".
-- A rotated log's files are matched one by one, so use `a.log*` to leave out a.log and its parts.
+- A rotated log's files are matched one by one, so use `a.log*` to leave out a.log and its parts. If
+  an excluded file isn't a log in the copy, its parts aren't copied, and need attention until they're
+  excluded too. Any that were already copied as logs go on.
 - A log stops and needs attention where its beginning, or a jump between its files, would skip a
   record in an excluded one, even with `--allow-gaps`. To see that, a run that may begin a log or take
   a jump reads its excluded files.

@@ -1371,9 +1371,11 @@ test "a run is like one on a tree without what it excludes, and idle patterns ch
         == plain
       expect all_shown("idle") == all_shown("plain")
 
-      // An excluded file may stop a rotated log, as rotation.tests checks. The copies then differ.
+      // An excluded file may stop a rotated log, or strand its parts, as rotation.tests checks. The
+      // copies then differ.
       result = excluding(rules.map(rule => rule.pattern).join(" "), options)
-      if excluded.any(file => result.stderr.contains(", as {file} is excluded\n")) {
+      signs = excluded.flat_map(file => [", as {file} is excluded", "of {file}, which is excluded"])
+      if signs.any(sign => result.stderr.contains(sign)) {
         expect is_rotated and result.exit_code == 1
         return
       }

@@ -47,9 +47,16 @@ pub data Family {
   is_settled: Bool = true,
 }
 
-pub type Families { pub readonly stems: Stems, pub readonly by_log: Map<Text, Family> }
+// A `stranded` file is a part of an excluded one that isn't a log in the copy, whose name is given.
+// One that was itself copied as a log isn't stranded, and goes on as that.
+pub type Families {
+  stems: Stems,
+  excluded_stems: Stems,
+  pub readonly by_log: Map<Text, Family>,
+  pub readonly stranded: Map<Text, Text>,
+}
 
-pub fn Families.empty() -> Families { Families { stems: Stems.of([]), by_log: Map() } }
+pub fn Families.empty() -> Families { Families.of([], [], []) }
 
 pub fn Families.of(
   files: [io.Entry],
@@ -57,10 +64,17 @@ pub fn Families.of(
   copied_logs: [Text],
   excluded: [io.Entry] = [],
 ) -> Families {
-  stems = Stems.of((files + listed_again).map(file => file.name) + copied_logs)
-  var by_log = Map<Text, Family>()
+  excluded_stems = Stems.of(excluded.map(file => file.name))
+  listed = (files + listed_again).map(file => file.name)
+  stems = Stems.of(listed.filter(name => not excluded_stems.has_part(name)) + copied_logs)
+  var by_log = Map<Text, Family>(), stranded = Map<Text, Text>()
   for file in files {
-    by_log.get_or_insert(stems.log_of(file.name) else file.name, Family {}).files.push(file)
+    log = stems.log_of(file.name) else file.name
+    if not stems.names.has(log) and excluded_stems.log_of(log) is some(excluded_log) {
+      stranded[file.name] = excluded_log
+    } else {
+      by_log.get_or_insert(log, Family {}).files.push(file)
+    }
   }
 
   // A new log that only the second listing found is simply left for the next run.
@@ -81,7 +95,12 @@ pub fn Families.of(
     }
   }
 
-  Families { stems, by_log }
+  Families { stems, excluded_stems, by_log, stranded }
+}
+
+// Whether this is the name of a part, even a compressed one, be its file there or not.
+pub fn Families.has_part(self, name: Str) -> Bool {
+  @stems.has_part(name) or (@excluded_stems.has_part(name) and not @stems.names.has(name))
 }
 
 fn identity(file: io.Entry) -> (Text, Int, Int) { (file.name, file.stat.device, file.stat.inode) }

@@ -191,7 +191,10 @@ fn trouble(found: Survey, log: Size) -> (Text, Text)? {
       return (stretch.file, "the line at byte {traced.end - stretch.start} {damage}")
     }
     :bad_file(bad) => return (bad.name, why_bad(bad, source.name))
-    :part_name => return none
+    :part_name => {
+      excluded_log = try found.families.stranded.get(source.name)
+      "not copied, as it's a part of {names.spell(excluded_log)}, which is excluded"
+    }
     :absent => try source.earlier.map(_ => "removed from the source, so its copy stays as it is")
     :unreadable(e) => "{e.reason}"
     :rewritten(_) => "no longer begins with what was copied, so its copy stays as it is"

@@ -57,7 +57,7 @@ pub type Survey {
   folders: Set<Text>,
   pub readonly excluded: Exclusions,
   pub readonly is_rotated: Bool,
-  families: Families,
+  pub readonly families: Families,
   pub readonly noted_lengths: ProofOnly<Map<Text, Size>>,
   pub readonly earlier: ProofOnly<Manifest>,
 }
@@ -142,7 +142,7 @@ fn Survey.within(
     entry = earlier.logs.get(name) else Entry {}
     has_file =
       listing.lengths.has(name) or (families.by_log.has(name) and not listing.skipped.has(name))
-    (finding, traced_log) = if families.stems.has_part(name) and not listing.has_folder(name) {
+    (finding, traced_log) = if families.has_part(name) and not listing.has_folder(name) {
       (Finding.part_name, none)
     } else if not has_file {
       failure = listing.unlisted.get(names.first_outside(name, listing.folders))
