@@ -1232,7 +1232,7 @@ test "what bars the way to an excluded log is reported, unless it's excluded too
   })
 }
 
-test "a reference to an excluded log is like one to a log that isn't there" with scenarios {
+test "a reference to an excluded log needs attention, unless its record was copied" with scenarios {
   with_logs([("live/a", "1\n")], () => {
     expect extend_copy().exit_code == 0
     for name in ["a", "new"] { write_file("live/{name}", "1\n2\n") }
@@ -1243,13 +1243,13 @@ test "a reference to an excluded log is like one to a log that isn't there" with
       stdout: """
         copied 1 record (10 bytes)
           b: 1 record, through 1
-        missing a:2, which b:2 acknowledges: that log was removed before the record was copied
+        missing a:2, which b:2 acknowledges: that log is excluded
           b:2 waits for a:2 (1 record held back)
-        missing new:1, which c:1 acknowledges: there's no such log
+        missing new:1, which c:1 acknowledges: that log is excluded
           c:1 waits for new:1 (1 record held back)
 
         """,
-      stderr: "logcut: b: stuck without a:2\n",
+      stderr: "logcut: b: stuck without a:2\nlogcut: c: stuck without new:1\n",
     }
 
     expect extend_copy().exit_code == 0 and copied("c") == "1 ack=new:1\n"

@@ -787,6 +787,55 @@ test "otherwise they aren't copied, and need attention until they're excluded to
   })
 }
 
+test "whatever a run's patterns have held back is copied once they're dropped" with scenarios {
+  files = [
+    ("a.2", "1 x\n2 x\n"),
+    ("a.1", "3 x\n"),
+    ("a", "4 x\n"),
+    ("b.2", "1 y\n"),
+    ("b", "2 y\n"),
+    ("c.1", "1 z\n"),
+    ("c", "2 z\n"),
+    ("d.tmp", "1 t\n"),
+    ("e", "1 ack=d.tmp:1\n"),
+    ("f.1", "junk\n"),
+    ("f", "5 w\n"),
+  ]
+  patterns = "--exclude a.1 --exclude b.2 --exclude c --exclude '*.tmp' --exclude f.1"
+  on_machine(() => {
+    expect extend("--rotated --allow-gaps {patterns}", files) == CommandResult {
+      exit_code: 1,
+      stdout: """
+        copied 3 records (12 bytes)
+          a: 2 records, through 2
+          f: 1 record, through 5
+        missing d.tmp:1, which e:1 acknowledges: that log is excluded
+          e:1 waits for d.tmp:1 (1 record held back)
+
+        """,
+      stderr: """
+        logcut: a: a part may be missing between records 2 and 4, as a.1 is excluded
+        logcut: b: a part may be missing before record 2, as b.2 is excluded
+        logcut: c.1: not copied, as it's a part of c, which is excluded
+        logcut: e: stuck without d.tmp:1
+
+        """,
+    }
+
+    expect extend("--exclude f.1", files) == CommandResult {
+      stdout: """
+        copied 8 records (42 bytes)
+          a: 2 records, through 4
+          b: 2 records, through 2
+          c: 2 records, through 2
+          d.tmp: 1 record, through 1
+          e: 1 record, through 1
+
+        """,
+    }
+  })
+}
+
 type Presence = missing | there | excluded
 
 // Each name is a part of those before it, apart from a.2. An earlier run took some for logs.
