@@ -1256,6 +1256,40 @@ test "a reference to an excluded log needs attention, unless its record was copi
   })
 }
 
+// The tree has n/a.1 with the records 2 and 3, n/a with what's given, and n/link. The reason is the
+// one for the record under --rotated, if a plain run has copied n/a:1.
+table Miss       | pattern: Str | own: Str | record: Str  | reason: Str {
+  in_own_file    | "a"          | "4\n"    | "n/a:4"      | "that log is excluded"
+  in_all_files   | "a*"         | "4\n"    | "n/a:2"      | "that log is excluded"
+  in_last_part   | "a.1"        | ""       | "n/a:3"      | "that log is excluded"
+  in_newer_part  | "a.1"        | "1\n"    | "n/a:2"      | "that log is excluded"
+  past_last_part | "a.1"        | ""       | "n/a:4"      | "it wasn't written in full when the lengths were noted"
+  past_own_file  | "link"       | "4\n"    | "n/a:5"      | "it wasn't written in full when the lengths were noted"
+  in_new_log     | "new"        | "4\n"    | "n/new:1"    | "that log is excluded"
+  in_folder      | "n"          | "4\n"    | "n/new:1"    | "that log is excluded"
+  behind_link    | "link"       | "4\n"    | "n/link/a:1" | "that log is excluded"
+  no_file        | "new*"       | "4\n"    | "n/newer:1"  | "there's no such log"
+  below_file     | "new"        | "4\n"    | "n/new/a:1"  | "there's no such log"
+  folder_name    | "m"          | "4\n"    | "m:1"        | "there's no such log"
+}
+
+test "a record is said to be excluded just when a pattern is what keeps it out" with scenarios {
+  miss = each(Miss.all)
+  with_logs([("live/n/a", "1\n")], () => {
+    expect extend_copy().exit_code == 0
+    for (name, text) in [("n/a.1", "2\n3\n"), ("n/a", miss.own), ("n/new", "1\n"), ("m/a", "")] {
+      write_file("live/{name}", text)
+    }
+
+    write_file("live/n/link", "")
+    Obstacle.link.displace("n/link")
+    write_file("live/b", "1 ack=n/a:1\n2 ack={miss.record}\n")
+    result = excluding(miss.pattern, "--rotated {each("--quick", "--dry-run", "")}")
+    expect result.stdout.contains("missing {miss.record}, which b:2 acknowledges: {miss.reason}\n")
+    expect result.exit_code == if miss.reason == "that log is excluded" { 1 } else { 0 }
+  })
+}
+
 test "an excluded file doesn't hide that every log is gone" with scenarios {
   with_logs([("live/a", "1\n"), ("live/README", "words\n")], () => {
     _ = excluding(each("README", ""))

@@ -836,6 +836,31 @@ test "whatever a run's patterns have held back is copied once they're dropped" w
   })
 }
 
+// The log's files hold two records each, from 1 to 6, and an earlier run may have copied the first.
+test "a run that exits with 0 holds back no record for one that's in the tree" (
+  is_excluded: [Bool; 3],
+  has_copy: Bool,
+  wanted: Small,
+  is_quick: Bool,
+) with scenarios {
+  names = ["a.2", "a.1", "a"]
+  reply = "1 ack=a:{wanted}\n"
+  on_machine(() => {
+    if has_copy { expect extend("", [("a", "1\n")]).exit_code == 0 }
+    var options = "--rotated {flags(is_quick, false)}"
+    for at, name in names {
+      if is_excluded[at] { options.add(" --exclude {name}") }
+    }
+
+    result =
+      extend(options, [("a.2", "1\n2\n"), ("a.1", "3\n4\n"), ("a", "5\n6\n"), ("b", reply[..])])
+    expect copied("b") == reply or result.exit_code == 1
+    expect not ["no such log", "removed", "wasn't written"].any(
+      words => result.stdout.contains(words)
+    )
+  })
+}
+
 type Presence = missing | there | excluded
 
 // Each name is a part of those before it, apart from a.2. An earlier run took some for logs.
