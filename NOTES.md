@@ -1,9 +1,6 @@
 # Notes
 
 ## Open questions
-- A reference to an excluded log that isn't in the copy just waits, as if there were no such log. So
-  a pattern that's too wide can hold other logs back while runs exit with 0. Should that need
-  attention?
 - Excluding the file that has shown a log to be rewritten doesn't put the log back (rule 15), though
   other excluded parts are ignored. So a separate log that's named like a part, and was noticed too
   late, has to be moved away for one run. Should excluding it be enough?
@@ -47,7 +44,7 @@ They're about the real tree, excluded files included.
 - A reference to a log that doesn't exist just waits. That's so even if the name is a folder's, or
   is below a log's, where a log couldn't be copied if it came.
 - Waiting won't bring a skipped number, or a record that's kept out by a log that's removed, damaged,
-  rewritten or can't be copied. A reference to one needs attention, in whichever held record it is.
+  rewritten, excluded or can't be copied. A reference to one needs attention, in whichever held record it is.
   If it's the one blamed, the held log is "stuck". Otherwise the log gets one "will be stuck" line,
   for its first such reference.
 - A log that can't be read stays as it was copied, and holds back only what refers to it.
@@ -83,6 +80,10 @@ They're about the real tree, excluded files included.
 - An excluded folder isn't read. A pattern may begin with a dash.
 - A copied log that matches gets no warning, whether or not its file is still there. If its copy is
   damaged and the other tree can't mend it, `extend` fails.
+- The reason "that log is excluded" is given for a log that matches and is in the tree or the copy,
+  and for any name below an excluded folder or link. A name that matches, but has no file, just waits.
+- It's also given for a record in an excluded part, unless that begins no later than LOG's own file.
+- Excluding a copied log doesn't quiet a link, pipe or device in its way. That has to be excluded.
 - An excluded file doesn't count as a log that's left when all the others are gone.
 - An excluded file's records are all its whole lines that begin with a number, even after damage. One
   that can't be read may have any record, so its log neither begins nor jumps. A reference past such

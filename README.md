@@ -58,15 +58,15 @@ taken the place of a copied log or of a folder above it:
 
     $ logcut extend --exclude README --exclude '*.pid' --exclude north/scratch live copy
 
-The run goes on as if whatever matches weren't in the tree, be it a file, a link, a pipe, a device
-or a folder with all that's below it. In a pattern, `*` stands for any number of characters other
+Whatever matches isn't copied or warned about, be it a file, a link, a pipe, a device or a folder
+with all that's below it. In a pattern, `*` stands for any number of characters other
 than `/`, even none or a leading dot. Every other character stands for itself, and case matters. A
 pattern with no `/` must match a whole name, at any depth, and one with a `/` the whole path below
 the top. One that's empty, or begins or ends with `/`, is refused.
 
-- What was copied from a file before stays in the copy, with no warning. The file isn't used to mend
-  that, and a reference past the copy's end needs attention, as for a removed log.
-- A reference to an excluded log that isn't in the copy just waits: "there's no such log".
+- What was copied from a file before stays in the copy, with no warning, and references to those
+  records are still met. The file isn't used to mend that.
+- A reference to any other record of an excluded log needs attention: "that log is excluded".
 - A rotated log's files are matched one by one, so use `a.log*` to leave out a.log and its parts. If
   an excluded file isn't a log in the copy, its parts aren't copied, and need attention until they're
   excluded too. Any that were already copied as logs go on.

@@ -2,7 +2,9 @@
 // still the log's, so their records mustn't be passed over.
 import io
 import ./numbers { Number }
+import ./parts { Family }
 import ./peek
+import ./prefix
 
 pub data ExcludedRecord { file: Text, number: Int }
 
@@ -30,4 +32,43 @@ pub fn highest_below(top: io.Folder, files: [io.Entry], firsts: [Number]) -> Lis
   } else {
     some(ExcludedRecord { file: files[position].name, number })
   })
+}
+
+pub data Span { first: Number, last: Number }
+
+// Returns the numbers in each excluded part that may have the log's latest records. One that begins
+// no later than LOG doesn't. This only chooses a reason, so a file that can't be read is left out.
+pub fn latest_spans(top: io.Folder, log: Str, family: Family) -> List<Span> {
+  if family.excluded.is_empty() { return [] }
+  own = family.files.first_where(file => file.name == log)
+  own_first = (if own is some(listed) {
+    first_number(peek.open_listed(top, listed))
+  } else {
+    none
+  }) catch _ {
+    none
+  }
+
+  family.excluded.filter_map(listed => {
+    span_after(peek.open_listed(top, listed), own_first else numbers.before_any) catch _ { none }
+  })
+}
+
+fn first_number(file: io.File) -> Number? { peek.number_at(file, 0, file.size()) }
+
+fn span_after(file: io.File, number: Int) -> Span? {
+  first = try first_number(file)
+  if first <= number { return none }
+  last = highest_from(file, max(file.size() - prefix.tail_size, 0)) else try highest_from(file, 0)
+  Span { first, last }
+}
+
+fn highest_from(file: io.File, start: Size) -> Number? {
+  var highest: Number? = none
+  _ = peek.find_number(file, start, file.size(), number => {
+    highest = max(number, highest else number)
+    false
+  })
+
+  highest
 }

@@ -1376,6 +1376,16 @@ fn all_shown(folder: Str) -> List<List<u8>?> {
   })
 }
 
+fn without_removals(result: CommandResult, excluded: [Text]) -> List<Str> {
+  result.stderr.lines()
+    .filter(line => not excluded.any(file => line.starts_with("logcut: {file}: removed")))
+}
+
+fn without_reasons(result: CommandResult, excluded: [Text]) -> List<Str> {
+  result.stdout.lines().map(line => line.cut_text(" acknowledges: ").0)
+    + without_removals(result, excluded).filter(line => not line.contains("stuck"))
+}
+
 test "a run is like one on a tree without what it excludes, and idle patterns change nothing" (
   start: [Fill; 5],
   rounds: List<Round>,
@@ -1414,14 +1424,28 @@ test "a run is like one on a tree without what it excludes, and idle patterns ch
         return
       }
 
+      expect all_shown("copy") == all_shown("plain")
+
+      // A reference to a log that has an excluded file may get another reason, and so be stuck.
+      is_affected = fills.any(fill => {
+        :records(_, some((to, _))) = fill else return false
+        excluded.any(
+          file => file == to.file or (is_rotated and file[0] == 'a' and to.file[0] == 'a')
+        )
+      })
+
+      if is_affected and result.stderr.contains("stuck") {
+        expect result.exit_code == 1
+          and without_reasons(result, excluded) == without_reasons(plain, excluded)
+        continue
+      }
+
       // Otherwise the only difference is that an excluded log isn't said to have been removed.
-      warnings = plain.stderr.lines()
-        .filter(line => not excluded.any(file => line.starts_with("logcut: {file}: removed")))
+      warnings = without_removals(plain, excluded)
       expect result.stdout == plain.stdout and result.stderr.lines() == warnings
       is_quieted = warnings.size < plain.stderr.lines().size
         and warnings.all(line => line.contains(": skipped, "))
       expect result.exit_code == if is_quieted { 0 } else { plain.exit_code }
-      expect all_shown("copy") == all_shown("plain")
     },
   )
 }

@@ -64,6 +64,7 @@ table Absence    | may_arrive: Bool | text: Str {
   no_log         | true             | "there's no such log"
   skipped_number | false            | "that log skips that number"
   log_removed    | false            | "that log was removed before the record was copied"
+  log_excluded   | false            | "that log is excluded"
   log_damaged    | false            | "that log is damaged before it"
   log_has_gap    | false            | "that log has a gap before it"
   log_rewritten  | false            | "that log has been rewritten"
@@ -77,12 +78,15 @@ fn absence(found: Survey, missing: Reference) -> Absence {
   if is_beyond_copy and found.skips(source.name) { return :log_not_copied }
   if survey.is_rewritten(source.earlier else Entry {}, source.finding) { return :log_rewritten }
   if missing.number < found.logs[missing.target].numbers.last() { return :skipped_number }
+  is_excluded = found.excludes(source, missing.number)
   match source.finding {
     :traced(traced) => match traced.halt {
       some(:gap(_, _)) => :log_has_gap
       some(:torn) => :log_damaged
-      none => if traced.damage is none { :not_written } else { :log_damaged }
+      none if traced.damage is not none => :log_damaged
+      none => if is_excluded { :log_excluded } else { :not_written }
     }
+    :absent if is_excluded => :log_excluded
     :absent => if source.earlier is none { :no_log } else { :log_removed }
     :unreadable(_) | :name_taken | :rewritten(_) | :part_name | :bad_file(_) => :log_not_copied
   }
@@ -91,11 +95,13 @@ fn absence(found: Survey, missing: Reference) -> Absence {
 // Something that the operator should know. It's serious if waiting won't put it right.
 pub data Warning { text: Text, is_serious: Bool = true }
 
-// The record is there, or its log is sound and hasn't reached it yet, or has yet to be started.
+// The record is there. Or else it isn't excluded, and its log is sound and hasn't reached it yet,
+// or has yet to be started.
 spec fn may_be_met(found: Survey, reference: Reference) -> Bool {
   source = found.sources.get(reference.target) else return false
   numbers = found.logs[reference.target].numbers
-  numbers.includes(reference.number) or match source.finding {
+  if numbers.includes(reference.number) { return true }
+  not found.excludes(source, reference.number) and match source.finding {
     :traced(traced) => traced.damage is none and traced.halt is none and every number: Int {
       if numbers.includes(number) { number < reference.number }
     }
@@ -118,6 +124,11 @@ pub fn warnings(found: Survey) -> List<Warning> {
   claim result.any(warning => warning.is_serious) or every source in found.sources {
     source.finding is not :bad_file(_)
       and (source.finding is not :traced(traced) or (traced.damage is none and traced.halt is none))
+  }
+
+  // Nor has a part been left out because its log is excluded.
+  claim result.any(warning => warning.is_serious) or every source in found.sources {
+    source.finding is not :part_name or not found.families.stranded.has(source.name)
   }
 
   var all = found.unlisted.map((folder, e) => Warning { text: "{names.spell(folder)}: {e.reason}" })

@@ -3,7 +3,9 @@
 part survey_terms
 
 import io
+import system
 import ./cut { Hold, Log }
+import ./excluded_files { Span }
 import ./exclusions { Exclusions }
 import ./manifest { Entry, Manifest }
 import ./names
@@ -43,11 +45,13 @@ pub type Finding =
   | part_name  // The name is that of a part of a rotated log.
   | bad_file(BadFile)
 
-pub data Source { name: Text, earlier: Entry?, finding: Finding }
+// `excluded_spans` has the latest records of a rotated log that are in its excluded parts.
+pub data Source { name: Text, earlier: Entry?, finding: Finding, excluded_spans: List<Span> = [] }
 
 // `sources`, `logs` and `cut` have an item for each log that's in the tree, is in the earlier copy
 // or is referred to. `folders` has the folders that were read, `unlisted` those that couldn't be,
-// and `skipped` the links, pipes and devices. The tree is taken to have nothing that's `excluded`.
+// and `skipped` the links, pipes and devices. None of those has what's `excluded`, which is in
+// `left_out`, apart from what's below an excluded folder.
 pub type Survey {
   pub readonly sources: List<Source>,
   pub readonly logs: List<Log>,
@@ -56,6 +60,7 @@ pub type Survey {
   pub readonly skipped: Set<Text>,
   folders: Set<Text>,
   pub readonly excluded: Exclusions,
+  left_out: Map<Text, system.FileKind>,
   pub readonly is_rotated: Bool,
   pub readonly families: Families,
   pub readonly noted_lengths: ProofOnly<Map<Text, Size>>,
@@ -182,7 +187,10 @@ fn Survey.within(
     }
 
     logs.push(traced_log else untraced_log(entry, finding))
-    sources.push(Source { name, earlier: earlier.logs.get(name), finding })
+    excluded_spans = families.by_log.get(name)
+        .map(family => excluded_files.latest_spans(top, name, family))
+      else []
+    sources.push(Source { name, earlier: earlier.logs.get(name), finding, excluded_spans })
   }
 
   prove sources.map(source => source.name) == catalog.names
@@ -194,6 +202,7 @@ fn Survey.within(
     skipped: listing.skipped,
     folders: listing.folders,
     excluded: listing.excluded,
+    left_out: Map.of(listing.left_out, entry => (entry.name, entry.stat.kind)),
     is_rotated,
     families,
     noted_lengths: proof_only(listing.lengths),
@@ -559,6 +568,20 @@ pub fn Survey.held_first(self, log: Size) -> Number? {
 
 // Whether a link, a pipe or a device has this name, or that of a folder above it.
 pub fn Survey.skips(self, name: Str) -> Bool { @skipped.has(names.first_outside(name, @folders)) }
+
+// Whether a pattern keeps this record from being traced. One that matches only a name that someone
+// has made up doesn't. An excluded folder isn't read, so any log may be there.
+pub fn Survey.excludes(self, source: Source, number: Number) -> Bool {
+  if source.excluded_spans.any(span => span.first <= number <= span.last) { return true }
+  if source.earlier is not none { return @excluded.covers(source.name) }
+  step = names.first_outside(source.name, @folders)
+  kind = @left_out.get(step) else return false
+  match kind {
+    :file => step == source.name
+    :folder => step != source.name
+    else => true
+  }
+}
 
 pub fn Survey.parts_of(self, log: Str) -> List<Text> {
   family = @families.by_log.get(log) else return []
