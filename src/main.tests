@@ -530,6 +530,21 @@ test "one full run is enough, even if both trees are damaged" with scenarios {
   })
 }
 
+test "after a mend, no quick run calls a sound log rewritten" with scenarios {
+  with_logs([("live/a", "1 aaa\n")], () => {
+    for _ in 0..2 { expect extend_copy().exit_code == 0 }
+    write_file("copy/.logcut-a/logs/a", "1 aXa\n")
+    write_file("live/a", "1 aaa\n2 b\n")
+    for command in ["extend --quick live copy", "extend live copy", "verify copy"] {
+      expect run_command(command).exit_code == 0
+    }
+
+    for _ in 0..4 {
+      expect run_command("extend --quick live copy") == CommandResult { stdout: nothing_new }
+    }
+  })
+}
+
 // What may befall the log n/a in one of the copy's trees.
 type Harm =
   | older_record_changed
