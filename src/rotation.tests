@@ -1019,6 +1019,38 @@ test "a damaged record is mended from its part, even if the other parts have gon
   })
 }
 
+// A run follows each of these. It may find either tree damaged.
+data Day { damages: [Bool; 2], grows: Bool, rotates: Bool, is_quick: Bool }
+
+test "a log that has only gained records raises no alarm, whatever befalls its copy" (
+  is_rotated: Bool,
+  days: List<Day>,
+) with scenarios {
+  set_time_limit(120s)
+  var last = 1
+  on_machine(() => {
+    for _ in 0..2 {
+      expect extend(rotated_if(is_rotated), [("a", "1\n")]).exit_code == 0
+    }
+
+    for day in days.first_items(8) {
+      for at, side in ["a", "b"] {
+        path = "copy/.logcut-{side}/logs/a"
+        if day.damages[at] {
+          write_file(path, (read_file(path) else "").replace("\n", "X"))
+        }
+      }
+
+      if day.rotates and is_rotated { shift_files(from: 0) }
+      if day.grows { last += 1 }
+      append("a", if day.grows { records(last, last) } else { "" })
+      result = run_command("extend {flags(day.is_quick, false)} live copy")
+      expect result.exit_code == 0 and result.stderr == ""
+      expect day.is_quick or copied("a") == records(1, last)
+    }
+  })
+}
+
 test "whatever fails, a rotated log's copy is the earlier cut or the new one" with scenarios {
   set_time_limit(300s)
   on_machine(() => {
