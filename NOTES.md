@@ -33,6 +33,8 @@ They're about the real tree, excluded files included.
 15. A log that's found rewritten meets no new reference until it's put back. A part that ends below
     the copy's first record doesn't show a rewrite, and nor does what a plain run finds after a
     rotation.
+16. A log that has only gained records, even in place of its padding, is never called rewritten, and
+    never makes a run fail.
 
 ## Other rules
 - A record is a line that begins with its number, and each word `ack=LOG:NUMBER` is a reference.
@@ -51,6 +53,7 @@ They're about the real tree, excluded files included.
 - So does one that shrinks between the noting of its length and its tracing. It needs attention.
 - A log that's removed, cut short or rewritten keeps its copy, which may be all that's left of it,
   though that's no longer a prefix of its source. It's reported, and the other logs go on.
+- A quick run rereads all that was copied from a file before it calls its log rewritten.
 - No new reference to a rewritten log is met, since its numbers may now mean other records. That
   lasts until the log is put back. So without `--rotated`, a log must keep its name.
 - A removed log gets a warning, and needs attention only if every log is gone.

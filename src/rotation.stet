@@ -228,7 +228,9 @@ fn Copied.is_in(self, piece: Size, file: io.File, length: Size) -> Bool {
   before = @before(piece)
   size = end.size - before.size
   if length < size or (length > size and not @is_last(piece)) { return false }
-  if @check is :quick { return prefix.tail_checksum(file, size) == tail_checksum }
+
+  // A tail that differs settles nothing, since its checksum may have come from a damaged copy.
+  if @check is :quick and prefix.tail_checksum(file, size) == tail_checksum { return true }
   before.read_on(file, end.size, before.size, _ => {}) == end
 }
 

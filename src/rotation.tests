@@ -1,7 +1,9 @@
 // These tests run the real main on a simulated machine, on logs that are rotated.
+import crc
 import file_details
 import sim
 import server/scenarios { CommandResult, main_host, read_file, run_command, write_file }
+import ./archive { Archive }
 import ./main
 
 fn on_machine(scene: fn()) { scenarios.run(main.main, autostart: false, scene) }
@@ -1019,6 +1021,18 @@ test "a damaged record is mended from its part, even if the other parts have gon
   })
 }
 
+// Otherwise each quick run would have to reread the log, which is shorter than a tail.
+fn has_sound_tails(text: Str) -> Bool {
+  main_host().run_function(() => {
+    archive = Archive.load(io.Folder.open_to_read("copy"))
+    entry = archive.manifest.logs["a"]
+    starts = [Size(0)] + entry.pieces.map(piece => piece.end.size)
+    entry.tail_checksum == crc.crc64(0, text)
+      and entry.pieces.map(piece => piece.tail_checksum)
+        == List.filled_by(entry.pieces.size, at => crc.crc64(0, text[starts[at]..starts[at + 1]]))
+  })
+}
+
 // A run follows each of these. It may find either tree damaged.
 data Day { damages: [Bool; 2], grows: Bool, rotates: Bool, is_quick: Bool }
 
@@ -1046,7 +1060,7 @@ test "a log that has only gained records raises no alarm, whatever befalls its c
       append("a", if day.grows { records(last, last) } else { "" })
       result = run_command("extend {flags(day.is_quick, false)} live copy")
       expect result.exit_code == 0 and result.stderr == ""
-      expect day.is_quick or copied("a") == records(1, last)
+      expect day.is_quick or (copied("a") == records(1, last) and has_sound_tails(records(1, last)))
     }
   })
 }

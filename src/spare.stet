@@ -54,8 +54,13 @@ pub fn Trees.extend(self, found: Survey, check: Check) -> Manifest {
 
     if source.finding is :traced(traced) and found.stop(log) > copied.size {
       copied = @append(file, traced.stretches, copied, found.stop(log), edit pieces)
-      tail_checksum = prefix.tail_checksum(file, copied.size)
       grown.push(source.name)
+    }
+
+    // A quick run may have taken the tails from a damaged file, which a full one has now mended.
+    if check is :full { renew_tails(edit pieces, file) }
+    if check is :full or copied != earlier.copied {
+      tail_checksum = prefix.tail_checksum(file, copied.size)
     }
 
     next.logs[source.name] = Entry {
@@ -102,6 +107,14 @@ fn Trees.append(
   }
 
   copied
+}
+
+fn renew_tails(edit pieces: [Piece], file: io.File) {
+  var start = Size(0)
+  for edit piece in pieces {
+    piece.tail_checksum = prefix.tail_checksum(file, piece.end.size, from: start)
+    start = piece.end.size
+  }
 }
 
 // Otherwise a power cut could take these logs' names from the source, and leave them in the copy.

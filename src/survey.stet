@@ -464,10 +464,12 @@ fn Traced.of(
   }
 }
 
-// A log that's known to have been rewritten may still have the same tail.
+// A log that's known to have been rewritten may still have the same tail. A sound one may not,
+// since the tail's checksum comes from the copy, which may have been damaged.
 fn begins_with_copy(file: io.File, entry: Entry, check: Check) -> Bool {
-  if check is :full or entry.is_rewritten { return entry.copied.begins(file) }
-  prefix.tail_checksum(file, entry.copied.size) == entry.tail_checksum
+  trusts_tail = check is :quick and not entry.is_rewritten
+  (trusts_tail and prefix.tail_checksum(file, entry.copied.size) == entry.tail_checksum)
+    or entry.copied.begins(file)
 }
 
 // A rotation leaves a file that has no record yet, or that begins after the copy. If the file can't
