@@ -431,6 +431,7 @@ fn trace_file(
       and trace.excerpt.start == old trace.excerpt.start
       and (old trace.bytes_read).is_prefix_of(trace.bytes_read)
       and trace.has_read(trace.bytes_read)
+      and trace.bytes_read.size - (old trace.bytes_read).size == seen.size - from.size
 
     // New names only go at the catalog's end, so earlier references keep their meaning.
     invariant (old catalog.names).is_prefix_of(catalog.names)
@@ -443,7 +444,7 @@ fn trace_file(
     seen = seen.followed_by(chunk[taken..])
   })
 
-  if seen.size < start + length { fail file.error(:changed) }
+  if seen.size != start + length { fail file.error(:changed) }
   (seen, whole)
 }
 
