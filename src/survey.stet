@@ -350,6 +350,13 @@ fn trace_joined(
     }
   }
 
+  // Nor is one taken, even if gaps are allowed, past a record that was found in an excluded file.
+  claim if succeeds {
+    every at, stretch in result.0.stretches {
+      at < files.size and skips_no_excluded(files[at], stretch, entry, result.0.bytes_read)
+    }
+  }
+
   // The files are taken in turn, and one is left out only for a reason that's reported.
   claim if succeeds {
     result.0.stretches.size <= files.size
