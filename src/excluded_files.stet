@@ -4,7 +4,7 @@ import io
 import ./numbers { Number }
 import ./parts { Family }
 import ./peek
-import ./prefix
+import ./prefix { Check }
 
 pub data ExcludedRecord { file: Text, number: Int }
 
@@ -38,29 +38,26 @@ pub data Span { first: Number, last: Number }
 
 // Returns the numbers in each excluded part that may have the log's latest records. One that begins
 // no later than LOG doesn't. This only chooses a reason, so a file that can't be read is left out.
-pub fn latest_spans(top: io.Folder, log: Str, family: Family) -> List<Span> {
+pub fn latest_spans(top: io.Folder, log: Str, family: Family, check: Check) -> List<Span> {
   if family.excluded.is_empty() { return [] }
   own = family.files.first_where(file => file.name == log)
-  own_first = (if own is some(listed) {
-    first_number(peek.open_listed(top, listed))
-  } else {
-    none
-  }) catch _ {
-    none
-  }
-
+  own_first = own.map(listed => first_number(top, listed) else numbers.before_any)
   family.excluded.filter_map(listed => {
-    span_after(peek.open_listed(top, listed), own_first else numbers.before_any) catch _ { none }
+    first = try first_number(top, listed)
+    if own_first is some(number) and first <= number { return none }
+    some(Span { first, last: (last_number(top, listed, check) catch _ { none }) else first })
   })
 }
 
-fn first_number(file: io.File) -> Number? { peek.number_at(file, 0, file.size()) }
+fn first_number(top: io.Folder, listed: io.Entry) -> Number? {
+  peek.number_at(peek.open_listed(top, listed), 0, Size(listed.stat.size)) catch _ { none }
+}
 
-fn span_after(file: io.File, number: Int) -> Span? {
-  first = try first_number(file)
-  if first <= number { return none }
-  last = highest_from(file, max(file.size() - prefix.tail_size, 0)) else try highest_from(file, 0)
-  Span { first, last }
+// A quick run reads only the file's tail, even if that has no whole record.
+fn last_number(top: io.Folder, listed: io.Entry, check: Check) -> Number? {
+  file = peek.open_listed(top, listed)
+  in_tail = highest_from(file, max(file.size() - prefix.tail_size, 0))
+  if in_tail is none and check is :full { highest_from(file, 0) } else { in_tail }
 }
 
 fn highest_from(file: io.File, start: Size) -> Number? {

@@ -188,7 +188,7 @@ fn Survey.within(
 
     logs.push(traced_log else untraced_log(entry, finding))
     excluded_spans = families.by_log.get(name)
-        .map(family => excluded_files.latest_spans(top, name, family))
+        .map(family => excluded_files.latest_spans(top, name, family, check))
       else []
     sources.push(Source { name, earlier: earlier.logs.get(name), finding, excluded_spans })
   }

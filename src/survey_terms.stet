@@ -69,8 +69,8 @@ spec fn is_next(first: Number?, entry: Entry, before: [u8], allows_gaps: Bool) -
     }
 }
 
-// Before a file that begins in the bytes that were read, the log has reached the highest record that
-// was found in an excluded file below it.
+// Before a file that begins in the bytes that were read, the log has reached the highest record
+// that was found in an excluded file below it.
 spec fn skips_no_excluded(file: Member, stretch: Stretch, entry: Entry, bytes_read: [u8]) -> Bool {
   offset = stretch.start - entry.copied.size
   record = file.excluded_before else return true

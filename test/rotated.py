@@ -87,6 +87,14 @@ def try_quick_run():
     assert (result.returncode, result.stdout) == (0, "copied 0 records (0 bytes)\n"), result
     assert bytes_read() - before < 60_000, bytes_read() - before
 
+    # Nor does it read much of the excluded parts, though one of them has the latest records.
+    os.rename("big/a", "big/a.0")
+    write("big/a", "")
+    before = bytes_read()
+    result = extend("--quick", "--exclude", "a.*", "big", "big-copy")
+    assert (result.returncode, result.stderr) == (0, ""), result
+    assert bytes_read() - before < 60_000, bytes_read() - before
+
 
 def try_many_parts():
     """There are more than may be open at once, and both trees then have to be mended from them."""
@@ -101,6 +109,20 @@ def try_many_parts():
         os.remove("many-copy/current/logs/a")
 
 
+def try_many_excluded_parts():
+    """The log jumps between each two files, and only the last jump would skip an excluded record."""
+    os.mkdir("jumps")
+    for number in range(2000):
+        write(f"jumps/a.{number}", records(2 * number, 2 * number))
+        write(f"jumps/a-{number}", "junk\n")
+    write("jumps/a-0", records(3999, 3999) + records(5000, 2_000_000))
+    write("jumps/a", records(4000, 4000))
+    result = extend("--rotated", "--allow-gaps", "--exclude", "a-*", "jumps", "jumps-copy")
+    stop = "logcut: a: a part may be missing between records 3998 and 4000, as a-0 is excluded\n"
+    assert (result.returncode, result.stderr) == (1, stop), result
+
+
 try_live_rotation()
 try_quick_run()
 try_many_parts()
+try_many_excluded_parts()
