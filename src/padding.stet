@@ -2,7 +2,6 @@
 // that have since been replaced to the bytes that now follow them, and make a line that never was.
 import io
 
-const zero = ascii_set("\0")
 const zeros: List<u8> = List.filled(4096, u8(0))
 
 // Passes on the bytes between two offsets, as they were at some moment, or fewer if the file runs
@@ -16,8 +15,7 @@ pub fn read<E>(file: io.File, start: Size, end: Size, visit: fn([u8]) fails E | 
     if passed == at and not chunk.has(0) {
       visit(chunk)
       passed += chunk.size
-    } else if chunk.skip(0, zero) < chunk.size
-        and chunk.find_last_where(byte => byte != 0) is some(last) {
+    } else if not is_all_zeros(chunk) and chunk.find_last_where(byte => byte != 0) is some(last) {
       written = at + last + 1
       file.read_with(at: passed, max_bytes: written - passed, again => {
         visit(again)
@@ -35,4 +33,9 @@ pub fn read<E>(file: io.File, start: Size, end: Size, visit: fn([u8]) fails E | 
     visit(some_zeros)
     passed += some_zeros.size
   }
+}
+
+// This is much quicker than a search, byte by byte, through gigabytes of padding.
+fn is_all_zeros(chunk: [u8]) -> Bool {
+  chunk.chunks(zeros.size).all(part => zeros.starts_with(part))
 }
