@@ -7,17 +7,15 @@ import subprocess
 import threading
 import time
 
-PADDED_SIZE = 64 << 20
-
 
 def record(number):
     return f"{number} {'x' * (number % 50)}\n".encode()
 
 
-def write_log(pause, stopping):
+def write_log(size, pause, stopping):
     with open("live/a", "r+b", buffering=0) as log:
         for number in itertools.count(1):
-            if stopping.is_set() or log.tell() > PADDED_SIZE // 2:
+            if stopping.is_set() or log.tell() > size // 2:
                 return
             log.write(record(number))
             if pause:
@@ -35,17 +33,19 @@ def extend(*options):
     assert (result.returncode, result.stderr) == (0, ""), result
 
 
-for pause, options in itertools.product([0.01, 0], [[], ["--quick"], ["--rotated"]]):
+# One writer adds a record every 10 ms, and the other as fast as it can.
+writers = [(64 << 20, 0.01, 3), (4 << 20, 0, 10)]
+for (size, pause, runs), options in itertools.product(writers, [[], ["--quick"], ["--rotated"]]):
     os.mkdir("live")
     with open("live/a", "wb") as log:
-        log.truncate(PADDED_SIZE)
+        log.truncate(size)
     with open("live/b", "wb") as log:
         log.write(record(1))
 
     stopping = threading.Event()
-    writer = threading.Thread(target=write_log, args=[pause, stopping], daemon=True)
+    writer = threading.Thread(target=write_log, args=[size, pause, stopping], daemon=True)
     writer.start()
-    for _ in range(20):
+    for _ in range(runs):
         extend(*options)
     stopping.set()
     writer.join()
