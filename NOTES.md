@@ -31,8 +31,8 @@ They're about the real tree, excluded files included.
 14. Patterns that match nothing, in the tree or in the copy, change neither the copy, the output nor
     the exit code.
 15. A log that's found rewritten meets no new reference until it's put back. A part that ends below
-    the copy's first record doesn't show a rewrite, and nor does what a plain run finds after a
-    rotation.
+    the copy's first record doesn't show a rewrite. A log that a rotation stopped before the copy
+    had `--rotated` wasn't rewritten.
 16. A log that has only gained records, even in place of its padding, is never called rewritten, and
     never makes a run fail.
 
@@ -45,10 +45,10 @@ They're about the real tree, excluded files included.
 - Records that refer to each other, or forward, are fine. They're copied once all of them are there.
 - A reference to a log that doesn't exist just waits. That's so even if the name is a folder's, or
   is below a log's, where a log couldn't be copied if it came.
-- Waiting won't bring a skipped number, or a record that's kept out by a log that's removed, damaged,
-  rewritten, excluded or can't be copied. A reference to one needs attention, in whichever held record it is.
-  If it's the one blamed, the held log is "stuck". Otherwise the log gets one "will be stuck" line,
-  for its first such reference.
+- Waiting won't bring a skipped number, or a record that's kept out by a log that's removed,
+  damaged, rewritten, excluded or can't be copied. A reference to one needs attention, in whichever
+  held record it is. If it's the one blamed, the held log is "stuck". Otherwise the log gets one
+  "will be stuck" line, for its first such reference.
 - A log that can't be read stays as it was copied, and holds back only what refers to it.
 - So does one that shrinks between the noting of its length and its tracing. It needs attention.
 - A log that's removed, cut short or rewritten keeps its copy, which may be all that's left of it,
@@ -84,17 +84,19 @@ They're about the real tree, excluded files included.
 - A copied log that matches gets no warning, whether or not its file is still there. If its copy is
   damaged and the other tree can't mend it, `extend` fails.
 - The reason "that log is excluded" is given for a log that matches and is in the tree or the copy,
-  and for any name below an excluded folder or link. A name that matches, but has no file, just waits.
+  and for any name below an excluded folder or link. A name that matches, but has no file, just
+  waits.
 - It's also given for a record in an excluded part, unless that begins no later than LOG's own file.
+  A quick run looks only at such a part's first line and its last 4 KB.
 - Excluding a copied log doesn't quiet a link, pipe or device in its way. That has to be excluded.
 - An excluded file doesn't count as a log that's left when all the others are gone.
-- An excluded file's records are all its whole lines that begin with a number, even after damage. One
-  that can't be read may have any record, so its log neither begins nor jumps. A reference past such
-  a stop gets the reason "that log has a gap before it".
+- An excluded file's records are all its whole lines that begin with a number, even after damage.
+  One that can't be read may have any record, so its log neither begins nor jumps. A reference past
+  such a stop gets the reason "that log has a gap before it".
 - If only a rotated log's own file is excluded, and the log is in the copy, its parts go on being
   copied and reported on as that log.
-- If it isn't in the copy, even an empty part needs attention, though a compressed one is ignored. A
-  part that was copied as a log goes on as one, with any parts of its own.
+- If that log isn't in the copy, even an empty part needs attention, though a compressed one is
+  ignored. A part that was copied as a log goes on as one, with any parts of its own.
 
 ## Rules for a copy that has been given `--rotated`
 - The copy remembers `--rotated`, though not from a dry run. `--allow-gaps` is for one run, and does
@@ -129,8 +131,8 @@ They're about the real tree, excluded files included.
 - A part that ends in an unfinished line is damaged there, once a later file has a whole line. So is
   a file whose first number doesn't rise. The message names the file, and counts bytes within it.
 - While a part with something new begins later than LOG's first record, even if LOG is excluded,
-  nothing is added to the log and it needs attention. A reference past its copy gets the reason "that
-  log can't be copied". If the log is rewritten as well, that's what is reported.
+  nothing is added to the log and it needs attention. A reference past its copy gets the reason
+  "that log can't be copied". If the log is rewritten as well, that's what is reported.
 - If LOG's first line has no number, it's damaged there, unless the second line reuses a copied
   number. Then the log is rewritten.
 - If a part can't be read or doesn't begin with a record, its log stays as it was copied and needs

@@ -68,11 +68,11 @@ the top. One that's empty, or begins or ends with `/`, is refused.
   records are still met. The file isn't used to mend that.
 - A reference to any other record of an excluded log needs attention: "that log is excluded".
 - A rotated log's files are matched one by one, so use `a.log*` to leave out a.log and its parts. If
-  an excluded file isn't a log in the copy, its parts aren't copied, and need attention until they're
-  excluded too. Any that were already copied as logs go on.
+  an excluded file isn't a log in the copy, its parts aren't copied, and need attention until
+  they're excluded too. Any that were already copied as logs go on.
 - A log stops and needs attention where its beginning, or a jump between its files, would skip a
-  record in an excluded one, even with `--allow-gaps`. To see that, a run that may begin a log or take
-  a jump reads its excluded files.
+  record in an excluded one, even with `--allow-gaps`. To see that, a run that may begin a log or
+  take a jump reads its excluded files.
 
 ## Rotated logs
 With `--rotated`, a.log.1 and a.log-2027-01-09 are **parts** of a.log, so long as that's a file in
@@ -93,17 +93,21 @@ later than a first record that an earlier run saw and held back:
     logcut: a.log: a part may be missing between records 6 and 9
     logcut: b.log: a part may be missing before record 3
 
-Put the part back, uncompressed, or run once with `--allow-gaps`. Nothing is added to a log while a
-part begins later than the log's own file, as when a writer changes over to dated names. Rename the
-old file to a part's name, or exclude the part if it isn't that log's. If a log is reported as rewritten,
-undo the edit or move the odd file away. The file with the copy's last record has to be there too.
+Put the part back, uncompressed, or run once with `--allow-gaps`.
+
+Nothing is added to a log while a part begins later than the log's own file, as when a writer
+changes over to dated names. Rename the old file to a part's name, or exclude the part if it isn't
+that log's.
+
+If a log is reported as rewritten, undo the edit or move the odd file away, since excluding it isn't
+enough. The file with the copy's last record has to be there too.
 
 There are limits:
 - A separate log that's named like a part is taken for one, as relay-2 would be beside relay.
-- A part that ends below the copy's first record is never copied, and doesn't show a rewrite. So if a
-  writer starts its numbers again and is rotated before it reaches that record, the log counts as put
-  back. A quick run looks only at the whole lines in such a part's last 4 KB, unless `--allow-gaps`
-  might take it past a jump.
+- A part that ends below the copy's first record is never copied, and doesn't show a rewrite. So if
+  a writer starts its numbers again and is rotated before it reaches that record, the log counts as
+  put back. A quick run looks only at the whole lines in such a part's last 4 KB, unless
+  `--allow-gaps` might take it past a jump.
 - `--allow-gaps` can't tell a skip from a loss. It applies to every log, and can't be undone: if the
   part then comes back, its log counts as rewritten until the part is moved away.
 - A part that's lost before any record of its log was seen leaves no gap to notice. A dry run sees
@@ -127,7 +131,8 @@ cost about the same in 300 parts, except that a quick run reads a few KB of each
 Add the size of the longest line that begins with a digit, even an unfinished one. There's no limit
 on that, so a line of 2 GB takes 2 GB, as does half a record with that much padding after it. Any
 other line takes next to nothing: a run on a log that was padded with zeros to 2 GB, after a whole
-record, took under 15 MB. Each run still reads the padding, even a quick one.
+record, took under 15 MB. Each run still reads the padding, even a quick one. A writer may overwrite
+it with records while runs go on.
 
 ## What's proved
 To **trace** a log is to read the records that aren't copied yet, and their references.
@@ -140,10 +145,11 @@ sizes, checksums and record numbers.
   that doesn't begin with a digit.
 - **Joining.** The files that were chosen for a rotated log are read in turn, each to its noted
   length. None of them is left out unless the log is reported as damaged or as having a gap, and no
-  record is made from the ends of two. Without `--allow-gaps`, no file is taken whose first
-  number jumps, and the log doesn't begin later than a first record that was held back. Choosing the
-  files, ordering them, and finding their first numbers and where the copy ends in them are only
-  tested. So it isn't proved that no record is passed over.
+  record is made from the ends of two. Without `--allow-gaps`, no file is taken whose first number
+  jumps, and the log doesn't begin later than a first record that was held back. Even with it, no
+  file is taken past the record that was found below it in an excluded one. Finding that record,
+  choosing the files, ordering them, and finding their first numbers and where the copy ends in them
+  are only tested. So it isn't proved that no record is passed over.
 - **Excluding.** No new record is taken from an excluded file. Which files a pattern matches is only
   tested, as is that they aren't used to mend the copy.
 - **The cut.** No record in it refers to one that's missing or left out, and no consistent cut has a
@@ -163,16 +169,19 @@ sizes, checksums and record numbers.
 - **Verifying.** A tree passes only if each log in the manifest was read, and had the size and
   checksum that the manifest gives.
 - **Warnings.** If nothing needs attention, then each missing record that a held one refers to is
-  past the end of an undamaged log, or in a log that's never been copied and is absent or excluded.
-  Also, no log has stopped at damage, a gap or a part that can't be used, and no link, pipe or
-  device was found in a copied log's way. That a rewritten or unreadable log needs attention even
-  when nothing refers to it is only tested.
+  past the end of an undamaged log, or in a log that's never been copied and is absent, and it
+  wasn't found to be excluded. Also, no log has stopped at damage, a gap or a part that can't be
+  used, no part was found to belong to an excluded file that isn't in the copy, and no link, pipe or
+  device was found in a copied log's way. Telling which records and parts an exclusion keeps out is
+  only tested. That a rewritten or unreadable log needs attention even when nothing refers to it is
+  only tested.
 
 These rules all depend on some things that are only tested:
 - **Which logs are traced.** A run that missed a log, or wrongly took it for rewritten, would still
   meet every rule above.
 - **Noticing that a log was rewritten.** A reference is matched by name and number alone. So if a
-  run misses a rewrite, as a quick one can, a new reference may be met by the old record.
+  run misses a rewrite, as a quick one can, a new reference may be met by the old record. That a
+  rewrite is remembered until the log is put back is only tested too.
 - **The files.** The rules are about the bytes that a run reads and chooses. They don't show that
   those are the source's, or that they reach the disk.
 - **Names and options.** A reference's LOG has to be turned into the right path, and options such as
@@ -185,8 +194,11 @@ the destination.
 **Also only tested:**
 - noting the lengths, and telling which logs can't be read or have a link or a pipe in their way
 - that rotating between runs changes nothing, and that rotating during one passes over no record
-- that a run is otherwise like one on a tree without what it excludes, and that patterns that match
-  nothing change nothing
+- that no record is skipped while its file is there, even if that's excluded or has the log's own
+  name
+- that a log that only gains records, even over its padding, isn't called rewritten and fails no run
+- that a run is like one on a tree without what it excludes, apart from the stops and reasons above,
+  and that patterns that match nothing change nothing
 - that a saved manifest reads back
 - that each file on disk is a prefix of its source and keeps what it had, and that the source is
   left as it was
@@ -200,4 +212,5 @@ the destination.
 The tests compare whole runs with plain models, on logs that grow and on logs that are removed,
 rewritten, garbled, rotated or excluded. On a simulated machine they try kills, power cuts and disk
 faults, and change or rotate a log or start other runs before each file operation. They also kill
-the real program beside live writers, and run it beside live rotations.
+the real program beside live writers, and run it beside live rotations and logs that are filled in
+place.

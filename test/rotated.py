@@ -110,7 +110,7 @@ def try_many_parts():
 
 
 def try_many_excluded_parts():
-    """The log jumps between each two files, and only the last jump would skip an excluded record."""
+    """Each file begins with a jump, and only the last would skip an excluded record."""
     os.mkdir("jumps")
     for number in range(2000):
         write(f"jumps/a.{number}", records(2 * number, 2 * number))
