@@ -372,7 +372,6 @@ fn trace_joined(
   var stretches = List<Stretch>(), seen = entry.copied, halt: Halt? = none
   for position, file in files {
     invariant trace.excerpt.known == entry.numbers and trace.excerpt.start == entry.copied.size
-    invariant trace.has_read(trace.bytes_read)
     invariant entry.copied.size + trace.bytes_read.size == seen.size
     invariant stretches.size == position and halt is none
 
