@@ -1407,7 +1407,7 @@ test "a run is like one on a tree without what it excludes, and idle patterns ch
   is_rotated: Bool,
 ) with scenarios {
   set_time_limit(120s)
-  var fills = start
+  var fills = start, was_rewritten = false
   with_logs(
     [],
     () => for round in rounds {
@@ -1439,6 +1439,15 @@ test "a run is like one on a tree without what it excludes, and idle patterns ch
         return
       }
 
+      // They also differ if the file that has shown a rewrite is excluded, and not moved away.
+      rewritten = "logcut: a: no longer begins"
+      if result.stderr.contains(rewritten) and not plain.stderr.contains(rewritten) {
+        expect is_rotated and was_rewritten and excluded.any(file => file[0] == 'a')
+        expect result.exit_code == 1
+        return
+      }
+
+      was_rewritten = was_rewritten or result.stderr.contains(rewritten)
       expect all_shown("copy") == all_shown("plain")
 
       // A reference to a log that has an excluded file may get another reason, and so be stuck.
