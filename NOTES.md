@@ -1,10 +1,5 @@
 # Notes
 
-## Open questions
-- Excluding the file that has shown a log to be rewritten doesn't put the log back (rule 15), though
-  other excluded parts are ignored. So a separate log that's named like a part, and was noticed too
-  late, has to be moved away for one run. Should excluding it be enough?
-
 ## Rules that must always hold
 They're about the real tree, excluded files included.
 
@@ -30,9 +25,10 @@ They're about the real tree, excluded files included.
 13. A run copies nothing from a file that it excludes, even to mend a damaged copy.
 14. Patterns that match nothing, in the tree or in the copy, change neither the copy, the output nor
     the exit code.
-15. A log that's found rewritten meets no new reference until it's put back. A part that ends below
-    the copy's first record doesn't show a rewrite. A log that a rotation stopped before the copy
-    had `--rotated` wasn't rewritten.
+15. A log that's found rewritten meets no new reference until it's put back. Excluding the file
+    that showed the rewrite doesn't put it back. A part that ends below the copy's first record
+    doesn't show a rewrite. A log that a rotation stopped before the copy had `--rotated` wasn't
+    rewritten.
 16. A log that has only gained records, even in place of its padding, is never called rewritten, and
     never makes a run fail.
 
