@@ -5,33 +5,20 @@ import server/scenarios {
   CommandResult, check_concurrent, main_host, power_loss, read_file, remove_file, run_command,
   write_file,
 }
-
-fn with_logs(files: [(Str, [u8])], scene: fn()) {
-  scenarios.run(main, autostart: false, files: files, scene)
-}
-
-// `read_file` follows no link, so this reads the copy as another program would.
-fn copied(name: Str) -> Text? {
-  main_host().run_function(() => {
-    top: Path = "copy/current/logs"
-    path = top.inside(name) else panic("a log's name stays below the top")
-    some(io.read_text(path)) catch io.Error { reason: :missing, .. } { none }
-  })
-}
+import ./runs/machine { copied, extend_copy, flags, nothing_new, on_machine }
 
 test "a reply is copied only once its request has been" with scenarios {
-  with_logs([("live/n/a", "1 open\n2 clo"), ("live/b", "7 ack=n/a:1\n8 ack=n/a:2\n")], () => {
-    expect run_command("extend live copy").stdout.starts_with("copied 2 records (19 bytes)\n")
+  on_machine([("live/n/a", "1 open\n2 clo"), ("live/b", "7 ack=n/a:1\n8 ack=n/a:2\n")], () => {
+    expect extend_copy().stdout.starts_with("copied 2 records (19 bytes)\n")
     expect copied("n/a") == "1 open\n" and copied("b") == "7 ack=n/a:1\n"
 
     write_file("live/n/a", "1 open\n2 close\n3\n")
-    expect run_command("extend live copy") == CommandResult {
+    expect extend_copy() == CommandResult {
       stdout: "copied 3 records (22 bytes)\n  b: 1 record, through 8\n  n/a: 2 records, through 3\n",
     }
 
     expect copied("n/a") == read_file("live/n/a") and copied("b") == read_file("live/b")
-    expect run_command("extend live copy")
-      == CommandResult { stdout: "copied 0 records (0 bytes)\n" }
+    expect extend_copy() == CommandResult { stdout: "copied 0 records (0 bytes)\n" }
   })
 }
 
@@ -43,16 +30,14 @@ test "folders that can't be used are refused" with scenarios {
     ("live .", "the source and the copy can't be inside each other"),
     ("live other", "the destination isn't a copy that logcut made"),
   )
-  with_logs([("live/a", "1\n"), ("other/notes", "")], () => {
+  on_machine([("live/a", "1\n"), ("other/notes", "")], () => {
     expect run_command("extend {arguments}")
       == CommandResult { exit_code: 2, stderr: "logcut: {message}\n" }
   })
 }
 
-fn extend_copy() -> CommandResult { run_command("extend live copy") }
-
 test "the report follows each held log to the record that's missing" with scenarios {
-  with_logs(
+  on_machine(
     [
       ("live/a", "1\n2 to"),
       ("live/b", "1\n2 ack=a:2\n3\n"),
@@ -98,7 +83,7 @@ test "a record that waiting won't bring needs attention, and the other logs go o
       "removed from the source, so its copy stays as it is",
     ),
   )
-  with_logs([("live/a", "1\n")], () => {
+  on_machine([("live/a", "1\n")], () => {
     expect extend_copy().exit_code == 0
     if a == "removed" { remove_file("live/a") } else { write_file("live/a", a) }
     write_file("live/b", "1\n2 ack=a:2\n")
@@ -123,7 +108,7 @@ fn waiting_report(held: Str) -> Text {
 }
 
 test "a skipped number needs attention, though another record is blamed" with scenarios {
-  with_logs([("live/a", "1 x\n3 y\n"), ("live/b", "1 ack=a:9 ack=a:2\n")], () => {
+  on_machine([("live/a", "1 x\n3 y\n"), ("live/b", "1 ack=a:9 ack=a:2\n")], () => {
     expect extend_copy() == CommandResult {
       exit_code: 1,
       stdout: waiting_report("1 record"),
@@ -133,8 +118,8 @@ test "a skipped number needs attention, though another record is blamed" with sc
 }
 
 test "a mistyped name doesn't hide a later reference to a skipped number" with scenarios {
-  with_logs([("live/a", "1 x\n3 y\n"), ("live/b", "1 ack=typo:1\n2 fine\n3 ack=a:2\n")], () => {
-    expect run_command("extend --dry-run live copy") == CommandResult {
+  on_machine([("live/a", "1 x\n3 y\n"), ("live/b", "1 ack=typo:1\n2 fine\n3 ack=a:2\n")], () => {
+    expect extend_copy("--dry-run") == CommandResult {
       exit_code: 1,
       stdout: """
         would copy 2 records (8 bytes)
@@ -150,11 +135,11 @@ test "a mistyped name doesn't hide a later reference to a skipped number" with s
 
 test "a held record needs attention as soon as the number it waits for is skipped" with scenarios {
   b = "1 ack=a:9 ack=a:3\n2 ack=c:1 ack=a:4\n"
-  with_logs([("live/a", "1 x\n3 y\n"), ("live/b", b)], () => {
+  on_machine([("live/a", "1 x\n3 y\n"), ("live/b", b)], () => {
     expect extend_copy() == CommandResult { stdout: waiting_report("2 records") }
 
     write_file("live/a", "1 x\n3 y\n5 z\n")
-    expect run_command("extend --quick live copy") == CommandResult {
+    expect extend_copy("--quick") == CommandResult {
       exit_code: 1,
       stdout: """
         copied 1 record (4 bytes)
@@ -169,14 +154,14 @@ test "a held record needs attention as soon as the number it waits for is skippe
 }
 
 test "a reference in an unfinished line needs no attention yet" with scenarios {
-  with_logs([("live/a", "1 x\n3 y\n"), ("live/b", "1 ack=a:9\n2 ack=a:2")], () => {
+  on_machine([("live/a", "1 x\n3 y\n"), ("live/b", "1 ack=a:9\n2 ack=a:2")], () => {
     expect extend_copy() == CommandResult { stdout: waiting_report("1 record") }
   })
 }
 
 test "padding is ignored until a newline follows it, and is then damage" with scenarios {
   padded = concat(["1 x\n", List.filled(8, u8(0))])
-  with_logs([("live/a", padded), ("live/b", "1 ack=a:1\n")], () => {
+  on_machine([("live/a", padded), ("live/b", "1 ack=a:1\n")], () => {
     expect extend_copy() == CommandResult {
       stdout: "copied 2 records (14 bytes)\n  a: 1 record, through 1\n  b: 1 record, through 1\n",
     }
@@ -192,7 +177,7 @@ test "padding is ignored until a newline follows it, and is then damage" with sc
 }
 
 test "a removed log needs attention only when every log is gone" with scenarios {
-  with_logs([("live/a", "1\n"), ("live/b", "1\n")], () => {
+  on_machine([("live/a", "1\n"), ("live/b", "1\n")], () => {
     expect extend_copy().exit_code == 0
     remove_file("live/a")
     expect extend_copy().exit_code == 0
@@ -203,7 +188,7 @@ test "a removed log needs attention only when every log is gone" with scenarios 
 }
 
 test "a rewritten log can't be referred to until it's put back" with scenarios {
-  with_logs([("live/a", "1 old\n")], () => {
+  on_machine([("live/a", "1 old\n")], () => {
     expect extend_copy().exit_code == 0
     write_file("live/a", "1 new\n")
     write_file("live/b", "1 ack=a:1\n")
@@ -226,7 +211,7 @@ test "verify passes a whole copy, and names what's wrong with a changed one" wit
     ("logs/b", "removed", "b is missing"),
     ("logs/c", "1\n", "c isn't part of the copy"),
   )
-  with_logs([("live/a", "1\n2\n"), ("live/b", "1 ack=a:2\n")], () => {
+  on_machine([("live/a", "1\n2\n"), ("live/b", "1 ack=a:2\n")], () => {
     expect extend_copy().exit_code == 0
     expect run_command("verify copy")
       == CommandResult { stdout: "the copy is whole and consistent: 3 records in 2 logs\n" }
@@ -250,7 +235,7 @@ test "verify doesn't pass a copy that it can't read in full, or that has a link"
     ("link", "link isn't a regular file"),
     ("hidden", "hidden can't be read: access is denied"),
   )
-  with_logs([("live/a", "1\n")], () => {
+  on_machine([("live/a", "1\n")], () => {
     expect extend_copy().exit_code == 0
     main_host().run_function(() => {
       logs = io.Folder.open_to_edit("copy/.logcut-a/logs")
@@ -268,7 +253,7 @@ test "verify doesn't pass a copy that it can't read in full, or that has a link"
 }
 
 test "verify doesn't take a folder for the log that had its name" with scenarios {
-  with_logs([("live/a", "1\n")], () => {
+  on_machine([("live/a", "1\n")], () => {
     expect extend_copy().exit_code == 0
     remove_file("copy/.logcut-a/logs/a")
     main_host().run_function(() => io.make_folders("copy/.logcut-a/logs/a"))
@@ -278,7 +263,7 @@ test "verify doesn't take a folder for the log that had its name" with scenarios
 }
 
 test "verify doesn't pass a torn record, even if the manifest agrees with it" with scenarios {
-  with_logs([("live/a", "1\n")], () => {
+  on_machine([("live/a", "1\n")], () => {
     expect extend_copy().exit_code == 0
     write_file("copy/.logcut-a/logs/a", "1\n2 to")
     main_host().run_function(() => {
@@ -293,7 +278,7 @@ test "verify doesn't pass a torn record, even if the manifest agrees with it" wi
 }
 
 test "verify doesn't take an empty folder for a copy" with scenarios {
-  with_logs([], () => {
+  on_machine(() => {
     main_host().run_function(() => io.make_folders("copy"))
     expect run_command("verify copy") == CommandResult {
       exit_code: 2,
@@ -304,7 +289,7 @@ test "verify doesn't take an empty folder for a copy" with scenarios {
 
 test "a log or a folder that can't be read needs attention" with scenarios {
   name = each("a", "n")
-  with_logs([("live/a", "1\n"), ("live/n/b", "1\n")], () => {
+  on_machine([("live/a", "1\n"), ("live/n/b", "1\n")], () => {
     main_host().run_function(() => deny_access("live", name))
     result = extend_copy()
     expect result.exit_code == 1 and result.stderr == "logcut: {name}: access is denied\n"
@@ -314,7 +299,7 @@ test "a log or a folder that can't be read needs attention" with scenarios {
 
 test "a reference to a link needs attention, though the link alone doesn't" with scenarios {
   skipped = "logcut: link: skipped, as it isn't a regular file\n"
-  with_logs([("live/a", "1\n")], () => {
+  on_machine([("live/a", "1\n")], () => {
     main_host().run_function(
       () => file_details.make_symlink_below(io.Folder.open_to_edit("live"), "link", "a")
     )
@@ -331,7 +316,7 @@ test "a reference to a link needs attention, though the link alone doesn't" with
 }
 
 test "a reference to a log behind a linked folder needs attention" with scenarios {
-  with_logs([("live/real/a", "1\n"), ("live/b", "1 ack=n/a:1\n")], () => {
+  on_machine([("live/real/a", "1\n"), ("live/b", "1 ack=n/a:1\n")], () => {
     main_host().run_function(
       () => file_details.make_symlink_below(io.Folder.open_to_edit("live"), "n", "real")
     )
@@ -343,7 +328,7 @@ test "a reference to a log behind a linked folder needs attention" with scenario
 test "a log that a run can't reach isn't said not to exist, wherever the way is barred"
     with scenarios {
   (barred, is_link) = (each("n", "n/m", "n/m/a"), each(false, true))
-  with_logs(
+  on_machine(
     [("live/n/m/a", "1\n"), ("live/b", "1 ack=n/m/a:1\n"), ("live/c", "1 ack=z/a:1\n")],
     () => {
       main_host().run_function(() => if is_link {
@@ -365,7 +350,7 @@ test "a log that a run can't reach isn't said not to exist, wherever the way is 
 const in_its_way = "no longer copied, as a link, pipe or device is in its way"
 
 test "a copied folder that's moved and linked back needs attention" with scenarios {
-  with_logs([("live/north/a", "1\n"), ("live/b", "1\n")], () => {
+  on_machine([("live/north/a", "1\n"), ("live/b", "1\n")], () => {
     expect extend_copy().exit_code == 0
     write_file("live/north/a", "1\n2\n")
     main_host().run_function(() => {
@@ -410,14 +395,14 @@ fn remove_obstacle(name: Str, puts_back: Bool) {
 test "a copied log needs attention for just as long as anything is in its way" with scenarios {
   set_time_limit(120s)
   (barred, first) = (each("n", "n/m", "n/m/a"), each("", "1\n"))
-  with_logs([("live/n/m/a", first), ("live/b", "")], () => {
+  on_machine([("live/n/m/a", first), ("live/b", "")], () => {
     expect extend_copy().exit_code == 0
     write_file("live/n/m/a", "1\n2\n")
     each(Obstacle.all).displace(barred)
 
     skipped = "logcut: {barred}: skipped, as it isn't a regular file\n"
     for options in ["--dry-run", "", "--quick", ""] {
-      result = run_command("extend {options} live copy")
+      result = extend_copy(options)
       expect result.exit_code == 1 and result.stderr == "{skipped}logcut: n/m/a: {in_its_way}\n"
       expect copied("n/m/a") == first
     }
@@ -432,7 +417,7 @@ test "a copied log needs attention for just as long as anything is in its way" w
 }
 
 test "only the records that weren't copied are kept out by what's in a log's way" with scenarios {
-  with_logs([("live/n/a", "1\n3\n")], () => {
+  on_machine([("live/n/a", "1\n3\n")], () => {
     expect extend_copy().exit_code == 0
     is_rewritten = each(false, true)
     if is_rewritten {
@@ -452,7 +437,7 @@ test "only the records that weren't copied are kept out by what's in a log's way
 
 test "what's in no copied log's way is only a warning, even beside a removed log" with scenarios {
   name = each("a", "m/n", "n/ab", "n/a/b", "na")
-  with_logs([("live/n/a", "1\n"), ("live/b", "1\n")], () => {
+  on_machine([("live/n/a", "1\n"), ("live/b", "1\n")], () => {
     expect extend_copy().exit_code == 0
     remove_file("live/n/a")
     write_file("live/{name}", "1\n")
@@ -468,7 +453,7 @@ test "what's in no copied log's way is only a warning, even beside a removed log
 }
 
 test "a run that can't mend the copy says so, and leaves it on show" with scenarios {
-  with_logs([("live/a", "1\n2\n")], () => {
+  on_machine([("live/a", "1\n2\n")], () => {
     expect extend_copy().exit_code == 0
     remove_file("live/a")
     write_file("copy/.logcut-a/logs/a", "1\nX\n")
@@ -482,7 +467,7 @@ test "a run that can't mend the copy says so, and leaves it on show" with scenar
 }
 
 test "a damaged manifest isn't taken for an empty copy" with scenarios {
-  with_logs([("live/a", "1\n")], () => {
+  on_machine([("live/a", "1\n")], () => {
     expect extend_copy().exit_code == 0
     write_file("copy/.logcut-a/manifest", "")
     expect run_command(each("verify copy", "extend live copy"))
@@ -491,12 +476,12 @@ test "a damaged manifest isn't taken for an empty copy" with scenarios {
 }
 
 test "a dry run reports what a real one would, and writes nothing" with scenarios {
-  with_logs([("live/a", "1\n")], () => {
+  on_machine([("live/a", "1\n")], () => {
     if each(true, false) { expect extend_copy().exit_code == 0 }
     write_file("live/b", "1 ack=a:1\n2 ack=a:2\n")
 
     changes = main_host().edit_disk(disk => disk.changes_tried)
-    dry = run_command("extend --dry-run live copy")
+    dry = extend_copy("--dry-run")
     expect main_host().edit_disk(disk => disk.changes_tried) == changes
     expect dry == CommandResult { stdout: extend_copy().stdout.replace("copied", "would copy") }
   })
@@ -504,34 +489,32 @@ test "a dry run reports what a real one would, and writes nothing" with scenario
 
 test "a quick run sees a change to the end of a log, and a full one sees any" with scenarios {
   long_record = "2 {"x".repeat(5000)}\n"
-  with_logs([("live/a", "1 old\n{long_record}3 old\n")], () => {
-    for _ in 0..2 {
-      expect run_command("extend --quick live copy").exit_code == 0
-    }
+  on_machine([("live/a", "1 old\n{long_record}3 old\n")], () => {
+    for _ in 0..2 { expect extend_copy("--quick").exit_code == 0 }
 
     write_file("live/a", "1 old\n{long_record}3 new\n4\n")
-    expect run_command("extend --quick --dry-run live copy").exit_code == 1
+    expect extend_copy("--quick --dry-run").exit_code == 1
 
     write_file("live/a", "1 new\n{long_record}3 old\n4\n")
-    expect run_command("extend --quick --dry-run live copy").exit_code == 0
+    expect extend_copy("--quick --dry-run").exit_code == 0
     expect extend_copy().exit_code == 1
-    expect run_command("extend --quick live copy").exit_code == 1
+    expect extend_copy("--quick").exit_code == 1
     expect copied("a") == "1 old\n{long_record}3 old\n"
   })
 }
 
 test "one full run is enough, even if both trees are damaged" with scenarios {
-  with_logs([("live/a", "1 old\n")], () => {
+  on_machine([("live/a", "1 old\n")], () => {
     for _ in 0..2 { expect extend_copy().exit_code == 0 }
     for side in ["a", "b"] { write_file("copy/.logcut-{side}/logs/a", "1 bad\n") }
     for options in ["", "--quick", "--quick", ""] {
-      expect run_command("extend {options} live copy").exit_code == 0 and copied("a") == "1 old\n"
+      expect extend_copy(options).exit_code == 0 and copied("a") == "1 old\n"
     }
   })
 }
 
 test "after a mend, no quick run calls a sound log rewritten" with scenarios {
-  with_logs([("live/a", "1 aaa\n")], () => {
+  on_machine([("live/a", "1 aaa\n")], () => {
     for _ in 0..2 { expect extend_copy().exit_code == 0 }
     write_file("copy/.logcut-a/logs/a", "1 aXa\n")
     write_file("live/a", "1 aaa\n2 b\n")
@@ -540,7 +523,7 @@ test "after a mend, no quick run calls a sound log rewritten" with scenarios {
     }
 
     for _ in 0..4 {
-      expect run_command("extend --quick live copy") == CommandResult { stdout: nothing_new }
+      expect extend_copy("--quick") == CommandResult { stdout: nothing_new }
     }
   })
 }
@@ -561,7 +544,7 @@ const both_records = "1 older\n2 newer\n"
 
 // Leaves side b on show with both records, and side a with the older one.
 fn with_two_cuts(scene: fn()) {
-  with_logs([("live/n/a", "1 older\n")], () => {
+  on_machine([("live/n/a", "1 older\n")], () => {
     expect extend_copy().exit_code == 0
     write_file("live/n/a", both_records)
     expect extend_copy().exit_code == 0
@@ -655,7 +638,7 @@ test "a quick run doesn't bring back damage that a full one has mended" with sce
     Harm.older_record_changed.befall("b")
     expect run_command("verify copy").exit_code == 1
     expect extend_copy().exit_code == 0 and run_command("verify copy").exit_code == 0
-    expect run_command("extend --quick live copy").exit_code == 0 and copied("n/a") == both_records
+    expect extend_copy("--quick").exit_code == 0 and copied("n/a") == both_records
   })
 }
 
@@ -674,7 +657,7 @@ test "once a full run or verify has passed, no quick run shows damage" with scen
 
     for _ in 0..3 {
       expect run_command("verify copy").exit_code == 0 and copied("n/a") == both_records
-      expect run_command("extend --quick live copy").exit_code == 0
+      expect extend_copy("--quick").exit_code == 0
     }
   })
 }
@@ -742,8 +725,7 @@ fn plain_cut(texts: [Text]) -> List<Text> {
 
 test "the copy matches a plain model, however the logs grow" (steps: List<Step>) with scenarios {
   var texts: List<Text> = ["", "", ""], last = [0; 3], written = copy texts
-  with_logs(
-    [],
+  on_machine(
     () => for step in steps + [Step.run(is_quick: false, is_torn: false)] {
       match step {
         :request(center) | :reply(center, _, _) => {
@@ -761,8 +743,7 @@ test "the copy matches a plain model, however the logs grow" (steps: List<Step>)
             write_file("live/{center.file}", written[log])
           }
 
-          result =
-            run_command(if is_quick { "extend --quick live copy" } else { "extend live copy" })
+          result = extend_copy(flags(is_quick: is_quick))
           expect Center.all.map(center => copied(center.file) else "no file") == plain_cut(written)
           is_stuck = refers_to_a_gap(written.map(text => whole_records(text)))
           expect result.exit_code == if is_stuck { 1 } else { 0 }
@@ -774,7 +755,7 @@ test "the copy matches a plain model, however the logs grow" (steps: List<Step>)
           }
         }
       }
-    },
+    }
   )
 }
 
@@ -848,7 +829,7 @@ test "the copy matches a plain model, whatever befalls the logs" (events: List<E
     with scenarios {
   set_time_limit(120s)
   var logs = List.filled(3, ModelLog {})
-  with_logs([], () => {
+  on_machine(() => {
     for center in Center.all { write_file("live/{center.file}", "") }
     expect extend_copy().exit_code == 0
 
@@ -858,8 +839,7 @@ test "the copy matches a plain model, whatever befalls the logs" (events: List<E
       write_file(path, logs[Int(event.center)].source else "")
       if logs[Int(event.center)].source is none { remove_file(path) }
 
-      result =
-        run_command(if event.is_quick { "extend --quick live copy" } else { "extend live copy" })
+      result = extend_copy(flags(is_quick: event.is_quick))
       extend_model(edit logs)
       expect result.exit_code == if needs_attention(logs) { 1 } else { 0 }
       for at, center in Center.all {
@@ -891,7 +871,7 @@ table Aim     | record: Str    | is_missing: Bool | reason: Str {
 
 // Upsets only the logs that are aimed at, so that no other can set the exit code.
 fn with_targets(aims: [Aim], scene: fn()) {
-  with_logs([("live/a", "1\n3\n"), ("live/held", "1 ack=a:9\n")], () => {
+  on_machine([("live/a", "1\n3\n"), ("live/held", "1 ack=a:9\n")], () => {
     for name in ["removed", "damaged", "rewritten", "unreadable"] {
       write_file("live/{name}", "1\n")
     }
@@ -936,7 +916,7 @@ test "a log's first hopeless reference is reported, wherever it is" (records: Li
       }
 
       write_file("live/b", text)
-      result = run_command("extend {options} live copy")
+      result = extend_copy(options)
       expect result.exit_code == if plain_warning(records) is none { 0 } else { 1 }
       expect result.stderr.lines().filter(line => line.starts_with("logcut: b:")).join("\n")
         == (plain_warning(written) else "")
@@ -971,7 +951,7 @@ fn copy_rounds(rounds: Int) {
 // Quick runs trust the spare, so two of them show whatever a failure has left on either side.
 fn expect_recovery(rounds: Int) {
   for _ in 0..2 {
-    expect run_command("extend --quick live copy").exit_code == 0
+    expect extend_copy("--quick").exit_code == 0
     power_loss()
     expect shows(rounds) and run_command("verify copy").exit_code == 0
   }
@@ -980,12 +960,12 @@ fn expect_recovery(rounds: Int) {
 test "whatever fails, the copy is the earlier cut or the new one" with scenarios {
   set_time_limit(300s)
   (rounds, loses_spare) = each((0, false), (2, false), (2, true))
-  with_logs([], () => {
+  on_machine(() => {
     copy_rounds(rounds)
     if loses_spare { remove_file("copy/.logcut-a/logs/a") }
     grow_to(rounds + 1)
 
-    result = simulate(extend_copy)
+    result = simulate(() => extend_copy())
     if each(false, true) { power_loss() }
     expect rounds == 0 or run_command("verify copy").exit_code == 0
     expect shows(rounds + 1) or (result.exit_code != 0 and shows(rounds))
@@ -995,16 +975,21 @@ test "whatever fails, the copy is the earlier cut or the new one" with scenarios
 
 test "at every instant of a run, the copy is a whole cut, even as the logs grow" with scenarios {
   set_time_limit(300s)
-  with_logs([], () => {
+  on_machine(() => {
     copy_rounds(2)
     grow_to(3)
 
     last_operation = 200
     operation = each(1..=last_operation)
-    (result, was_whole) = sim.pause_at_file_operation(operation, 1m, extend_copy, _ => {
-      grow_to(4)
-      shows(2) or shows(3) or shows(4)
-    })
+    (result, was_whole) = sim.pause_at_file_operation(
+      operation,
+      1m,
+      () => extend_copy(),
+      _ => {
+        grow_to(4)
+        shows(2) or shows(3) or shows(4)
+      },
+    )
 
     expect was_whole != false and (operation < last_operation or was_whole is none)
     expect result.exit_code == 0 and (shows(3) or shows(4))
@@ -1016,7 +1001,7 @@ test "a log that gains records in place at any instant of a run raises no alarm"
   set_time_limit(300s)
   (options, written) = (each("", "--rotated"), each(0, 6))
   all = "1 x\n2 {"x".repeat(300_000)}\n3 x\n"
-  with_logs([("live/b", "1\n")], () => {
+  on_machine([("live/b", "1\n")], () => {
     write_file("live/a", concat([all[..written], List.filled(all.size + 9 - written, u8(0))]))
 
     last_operation = 200
@@ -1024,7 +1009,7 @@ test "a log that gains records in place at any instant of a run raises no alarm"
     (result, filled) = sim.pause_at_file_operation(
       operation,
       5s,
-      () => run_command("extend {options} live copy"),
+      () => extend_copy(options),
       _ => main_host().run_function(() => io.open_to_write("live/a").write_at(0, all)),
     )
 
@@ -1037,15 +1022,18 @@ test "a log that gains records in place at any instant of a run raises no alarm"
 
 test "a log that's cut back at any instant of a run leaves a whole cut" with scenarios {
   set_time_limit(300s)
-  with_logs([], () => {
+  on_machine(() => {
     copy_rounds(2)
     grow_to(3)
 
     last_operation = 200
     operation = each(1..=last_operation)
-    (result, cut_back) = sim.pause_at_file_operation(operation, 5s, extend_copy, _ => {
-      write_file("live/a", log_after(2, "n/b"))
-    })
+    (result, cut_back) = sim.pause_at_file_operation(
+      operation,
+      5s,
+      () => extend_copy(),
+      _ => { write_file("live/a", log_after(2, "n/b")) },
+    )
 
     expect operation < last_operation or cut_back is none
     expect shows(2) or (result.exit_code == 0 and shows(3))
@@ -1061,7 +1049,7 @@ test "two commands at once act as if one ran after the other" with scenarios {
     ("verify copy", "extend live copy"),
     ("extend --dry-run live copy", "extend live copy"),
   )
-  with_logs([], () => {
+  on_machine(() => {
     copy_rounds(2)
     grow_to(3)
     check_concurrent(first, second, reads: ["verify copy"])
@@ -1072,7 +1060,7 @@ test "two commands at once act as if one ran after the other" with scenarios {
 test "a reader sees one whole cut, however many runs come while it reads" with scenarios {
   set_time_limit(300s)
   reader = each("verify copy", "extend --dry-run live copy")
-  with_logs([], () => {
+  on_machine(() => {
     copy_rounds(2)
     grow_to(3)
     before = run_command(reader)
@@ -1094,17 +1082,9 @@ test "a reader sees one whole cut, however many runs come while it reads" with s
   })
 }
 
-const nothing_new = "copied 0 records (0 bytes)\n"
-
-fn excluding(patterns: Str, options: Str = "") -> CommandResult {
-  run_command(
-    "extend {options} {patterns.words().map(word => "--exclude '{word}'").join(" ")} live copy"
-  )
-}
-
 test "what's excluded is left out for one run, even if an earlier one complained of it"
     with scenarios {
-  with_logs(
+  on_machine(
     [
       ("live/README", "These are the logs.\n"),
       ("live/.pid", "7\n"),
@@ -1114,7 +1094,7 @@ test "what's excluded is left out for one run, even if an earlier one complained
       ("live/b.log", "1 ack=north/a.log:2\n"),
     ],
     () => {
-      expect excluding("README *.pid") == CommandResult {
+      expect extend_copy("--exclude README --exclude '*.pid'") == CommandResult {
         stdout: "copied 3 records (28 bytes)\n  b.log: 1 record, through 1\n  north/a.log: 2 records, through 2\n",
       }
 
@@ -1122,7 +1102,7 @@ test "what's excluded is left out for one run, even if an earlier one complained
 
       write_file("live/north/logger.pid", "977\n")
       damage = "the line at byte 0 doesn't begin with a record number"
-      expect excluding("*.pid") == CommandResult {
+      expect extend_copy("--exclude '*.pid'") == CommandResult {
         exit_code: 1,
         stdout: nothing_new,
         stderr: "logcut: README: {damage}\nlogcut: north/README: {damage}\n",
@@ -1130,15 +1110,16 @@ test "what's excluded is left out for one run, even if an earlier one complained
 
       write_file("live/north/a.log", "1 x\n2 y\n3 z\n")
       write_file("live/b.log", "1 ack=north/a.log:2\n2 ack=north/a.log:4\n")
-      expect excluding("*.pid README *.swp", "--quick") == CommandResult {
-        stdout: """
-          copied 1 record (4 bytes)
-            north/a.log: 1 record, through 3
-          missing north/a.log:4, which b.log:2 acknowledges: it wasn't written in full when the lengths were noted
-            b.log:2 waits for north/a.log:4 (1 record held back)
+      expect extend_copy(flags(is_quick: true, patterns: ["*.pid", "README", "*.swp"]))
+        == CommandResult {
+          stdout: """
+            copied 1 record (4 bytes)
+              north/a.log: 1 record, through 3
+            missing north/a.log:4, which b.log:2 acknowledges: it wasn't written in full when the lengths were noted
+              b.log:2 waits for north/a.log:4 (1 record held back)
 
-          """,
-      }
+            """,
+        }
 
       expect run_command("verify copy").exit_code == 0
     },
@@ -1146,7 +1127,7 @@ test "what's excluded is left out for one run, even if an earlier one complained
 }
 
 test "a pattern matches whole names or whole paths, and takes all below a folder" with scenarios {
-  with_logs(
+  on_machine(
     [
       ("live/scratch/x", "junk\n"),
       ("live/north/scratch/deep/y", "junk\n"),
@@ -1159,7 +1140,8 @@ test "a pattern matches whole names or whole paths, and takes all below a folder
       ("live/old", "5 e\n"),
     ],
     () => {
-      expect excluding("scratch north/*.tmp */old", "--dry-run") == CommandResult {
+      patterns = ["scratch", "north/*.tmp", "*/old"]
+      expect extend_copy("--dry-run {flags(patterns: patterns)}") == CommandResult {
         stdout: """
           would copy 5 records (20 bytes)
             east/Scratch: 1 record, through 2
@@ -1175,7 +1157,7 @@ test "a pattern matches whole names or whole paths, and takes all below a folder
 }
 
 test "only a star is special in a pattern, even one that begins with a dash" with scenarios {
-  with_logs(
+  on_machine(
     [
       ("live/a.1", "1 x\n"),
       ("live/a", "2 y\n"),
@@ -1188,7 +1170,8 @@ test "only a star is special in a pattern, even one that begins with a dash" wit
         write_file("live/{name}", "junk\n")
       }
 
-      expect excluding("c? [b] x*y*z -old", "--rotated --exclude 'my notes'") == CommandResult {
+      patterns = ["my notes", "c?", "[b]", "x*y*z", "-old"]
+      expect extend_copy(flags(is_rotated: true, patterns: patterns)) == CommandResult {
         stdout: """
           copied 5 records (26 bytes)
             a: 2 records, through 2
@@ -1205,9 +1188,9 @@ test "only a star is special in a pattern, even one that begins with a dash" wit
 test "a pattern that's empty or has a slash at either end is refused, with nothing written"
     with scenarios {
   pattern = each("scratch/", "/scratch", "/", "")
-  with_logs([("live/a", "1 x\n"), ("live/scratch/x", "junk\n")], () => {
+  on_machine([("live/a", "1 x\n"), ("live/scratch/x", "junk\n")], () => {
     changes = main_host().edit_disk(disk => disk.changes_tried)
-    result = run_command("extend --exclude README --exclude '{pattern}' live copy")
+    result = extend_copy("--exclude README --exclude '{pattern}'")
     expect result.exit_code == 2 and result.stdout == ""
     expect result.stderr.contains("can't be empty, or begin or end with /")
     expect main_host().edit_disk(disk => disk.changes_tried) == changes
@@ -1216,7 +1199,7 @@ test "a pattern that's empty or has a slash at either end is refused, with nothi
 
 test "an excluded log gets no warning, whatever has befallen it, and its copy stays"
     with scenarios {
-  with_logs([("live/n/a", "1\n"), ("live/b", "")], () => {
+  on_machine([("live/n/a", "1\n"), ("live/b", "")], () => {
     expect extend_copy().exit_code == 0
     write_file("live/n/a", each("1\n2\n", "7\n", "1\nx\n"))
     match each(0..5) {
@@ -1227,13 +1210,14 @@ test "an excluded log gets no warning, whatever has befallen it, and its copy st
       else => each(Obstacle.all).displace(each("n", "n/a"))
     }
 
-    expect excluding("n", each("", "--rotated")) == CommandResult { stdout: nothing_new }
+    expect extend_copy(flags(is_rotated: each(false, true), patterns: ["n"]))
+      == CommandResult { stdout: nothing_new }
     expect copied("n/a") == "1\n"
   })
 }
 
 test "what bars the way to an excluded log is reported, unless it's excluded too" with scenarios {
-  with_logs([("live/n/a", "1\n"), ("live/b", "")], () => {
+  on_machine([("live/n/a", "1\n"), ("live/b", "")], () => {
     expect extend_copy().exit_code == 0
     stderr = if each(false, true) {
       Obstacle.link.displace("n")
@@ -1243,17 +1227,17 @@ test "what bars the way to an excluded log is reported, unless it's excluded too
       "logcut: n: access is denied\n"
     }
 
-    expect excluding("a") == CommandResult { exit_code: 1, stdout: nothing_new, stderr }
+    expect extend_copy("--exclude a") == CommandResult { exit_code: 1, stdout: nothing_new, stderr }
   })
 }
 
 test "a reference to an excluded log needs attention, unless its record was copied" with scenarios {
-  with_logs([("live/a", "1\n")], () => {
+  on_machine([("live/a", "1\n")], () => {
     expect extend_copy().exit_code == 0
     for name in ["a", "new"] { write_file("live/{name}", "1\n2\n") }
     write_file("live/b", "1 ack=a:1\n2 ack=a:2\n")
     write_file("live/c", "1 ack=new:1\n")
-    expect excluding("a new") == CommandResult {
+    expect extend_copy("--exclude a --exclude new") == CommandResult {
       exit_code: 1,
       stdout: """
         copied 1 record (10 bytes)
@@ -1290,7 +1274,7 @@ table Miss       | pattern: Str | own: Str | record: Str  | reason: Str {
 
 test "a record is said to be excluded just when a pattern is what keeps it out" with scenarios {
   miss = each(Miss.all)
-  with_logs([("live/n/a", "1\n")], () => {
+  on_machine([("live/n/a", "1\n")], () => {
     expect extend_copy().exit_code == 0
     for (name, text) in [("n/a.1", "2\n3\n"), ("n/a", miss.own), ("n/new", "1\n"), ("m/a", "")] {
       write_file("live/{name}", text)
@@ -1299,17 +1283,17 @@ test "a record is said to be excluded just when a pattern is what keeps it out" 
     write_file("live/n/link", "")
     Obstacle.link.displace("n/link")
     write_file("live/b", "1 ack=n/a:1\n2 ack={miss.record}\n")
-    result = excluding(miss.pattern, "--rotated {each("--quick", "--dry-run", "")}")
+    result = extend_copy("--rotated {each("--quick", "--dry-run", "")} --exclude '{miss.pattern}'")
     expect result.stdout.contains("missing {miss.record}, which b:2 acknowledges: {miss.reason}\n")
     expect result.exit_code == if miss.reason == "that log is excluded" { 1 } else { 0 }
   })
 }
 
 test "an excluded file doesn't hide that every log is gone" with scenarios {
-  with_logs([("live/a", "1\n"), ("live/README", "words\n")], () => {
-    _ = excluding(each("README", ""))
+  on_machine([("live/a", "1\n"), ("live/README", "words\n")], () => {
+    _ = extend_copy(each("--exclude README", ""))
     remove_file("live/a")
-    expect excluding("README") == CommandResult {
+    expect extend_copy("--exclude README") == CommandResult {
       exit_code: 1,
       stdout: nothing_new,
       stderr: "logcut: a: removed from the source, so its copy stays as it is\n",
@@ -1319,18 +1303,18 @@ test "an excluded file doesn't hide that every log is gone" with scenarios {
 
 test "an excluded log's copy is mended from the other tree, but never from its source"
     with scenarios {
-  (pattern, options) = (each("n", "a"), each("", "--rotated"))
+  options = flags(is_rotated: each(false, true), patterns: [each("n", "a")])
   with_two_cuts(() => {
     Harm.older_record_changed.befall("b")
     Harm.older_record_changed.befall("a")
-    expect excluding(pattern, options) == CommandResult {
+    expect extend_copy(options) == CommandResult {
       exit_code: 2,
       stderr: "logcut: the copy of n/a is damaged, and its source can't mend it\n",
     }
 
     expect surviving_records() == ["2 newer\n"]
     write_file("copy/.logcut-a/logs/n/a", "1 older\n")
-    expect excluding(pattern, options).exit_code == 0 and copied("n/a") == both_records
+    expect extend_copy(options).exit_code == 0 and copied("n/a") == both_records
   })
 }
 
@@ -1408,8 +1392,7 @@ test "a run is like one on a tree without what it excludes, and idle patterns ch
 ) with scenarios {
   set_time_limit(120s)
   var fills = start, was_rewritten = false
-  with_logs(
-    [],
+  on_machine(
     () => for round in rounds {
       for (place, fill) in round.changes { fills[Int(place)] = fill }
       rules = round.rules.filter_map(rule => rule)
@@ -1417,14 +1400,7 @@ test "a run is like one on a tree without what it excludes, and idle patterns ch
       fill_tree("live", fills, [])
       fill_tree("pruned", fills, excluded)
 
-      options = [
-        (is_rotated, "--rotated"),
-        (round.is_quick, "--quick"),
-        (round.allows_gaps, "--allow-gaps"),
-      ]
-        .filter(option => option.0)
-        .map(option => option.1)
-        .join(" ")
+      options = flags(is_rotated, round.is_quick, round.allows_gaps)
       plain = run_command("extend {options} pruned plain")
       expect run_command("extend {options} --exclude A --exclude m/b --exclude 'a.?' pruned idle")
         == plain
@@ -1432,7 +1408,7 @@ test "a run is like one on a tree without what it excludes, and idle patterns ch
 
       // An excluded file may stop a rotated log, or strand its parts, as rotation.tests checks. The
       // copies then differ.
-      result = excluding(rules.map(rule => rule.pattern).join(" "), options)
+      result = extend_copy("{options} {flags(patterns: rules.map(rule => rule.pattern))}")
       signs = excluded.flat_map(file => [", as {file} is excluded", "of {file}, which is excluded"])
       if signs.any(sign => result.stderr.contains(sign)) {
         expect is_rotated and result.exit_code == 1
@@ -1470,6 +1446,6 @@ test "a run is like one on a tree without what it excludes, and idle patterns ch
       is_quieted = warnings.size < plain.stderr.lines().size
         and warnings.all(line => line.contains(": skipped, "))
       expect result.exit_code == if is_quieted { 0 } else { plain.exit_code }
-    },
+    }
   )
 }

@@ -4,34 +4,7 @@ import file_details
 import sim
 import server/scenarios { CommandResult, main_host, read_file, run_command, write_file }
 import ./archive { Archive }
-import ./main
-
-fn on_machine(scene: fn()) { scenarios.run(main.main, autostart: false, scene) }
-
-// Makes these the only files in the source, and extends the copy.
-fn extend(options: Str, files: [(Str, Str)]) -> CommandResult {
-  main_host().run_function(() => io.remove_tree("live"))
-  for (name, text) in files { write_file("live/{name}", text) }
-  run_command("extend {options} live copy")
-}
-
-fn copied(name: Str) -> Text? {
-  main_host().run_function(() => {
-    top: Path = "copy/current/logs"
-    path = top.inside(name) else panic("a log's name stays below the top")
-    some(io.read_text(path)) catch io.Error { reason: :missing, .. } { none }
-  })
-}
-
-fn flags(is_quick: Bool, allows_gaps: Bool) -> Text {
-  "{if is_quick { "--quick" } else { "" }} {if allows_gaps { "--allow-gaps" } else { "" }}"
-}
-
-fn rotated_if(is_rotated: Bool) -> Str {
-  if is_rotated { "--rotated" } else { "" }
-}
-
-const nothing_new = "copied 0 records (0 bytes)\n"
+import ./runs/machine { copied, extend_copy, extend_from, flags, nothing_new, on_machine }
 
 test "parts are joined in the order of their first records, and a dry run isn't remembered"
     with scenarios {
@@ -44,8 +17,8 @@ test "parts are joined in the order of their first records, and a dry run isn't 
       ("relay-1", "1 ack=n/a:9\n"),
       ("relay-2", "1 q\n"),
     ]
-    if each(false, true) { expect extend("", [("relay-2", "")]).exit_code == 0 }
-    expect extend("--rotated --dry-run", files) == CommandResult {
+    if each(false, true) { expect extend_from("", [("relay-2", "")]).exit_code == 0 }
+    expect extend_from("--rotated --dry-run", files) == CommandResult {
       stdout: """
         would copy 5 records (41 bytes)
           n/a: 3 records, through 10
@@ -57,7 +30,7 @@ test "parts are joined in the order of their first records, and a dry run isn't 
         """,
     }
 
-    _ = extend("", files)
+    _ = extend_from("", files)
     expect copied("n/a") == "12 z\n"
   })
 }
@@ -65,15 +38,15 @@ test "parts are joined in the order of their first records, and a dry run isn't 
 test "the copy remembers --rotated, and its old parts may go" with scenarios {
   options = each("", "--quick")
   on_machine(() => {
-    expect extend("--rotated", [("a.1", "1\n"), ("a", "2\n")]).exit_code == 0
-    expect extend(options, [("a.3", "1\n"), ("a.2", "2\n3\n"), ("a.1", "4\n"), ("a", "5\n")])
+    expect extend_from("--rotated", [("a.1", "1\n"), ("a", "2\n")]).exit_code == 0
+    expect extend_from(options, [("a.3", "1\n"), ("a.2", "2\n3\n"), ("a.1", "4\n"), ("a", "5\n")])
       == CommandResult { stdout: "copied 3 records (6 bytes)\n  a: 3 records, through 5\n" }
     for left in [("a.3", "1\n"), ("a.1", "5\n"), ("a", ""), ("a", "6 unfinished")] {
-      expect extend(options, [("a.2.gz", "not text\n"), left])
+      expect extend_from(options, [("a.2.gz", "not text\n"), left])
         == CommandResult { stdout: nothing_new }
     }
 
-    expect extend(options, [("a.4", "1\n"), ("a", "6\n")]).exit_code == 0
+    expect extend_from(options, [("a.4", "1\n"), ("a", "6\n")]).exit_code == 0
     expect copied("a") == "1\n2\n3\n4\n5\n6\n" and copied("a.1") is none
     expect run_command("verify copy").stdout
       == "the copy is whole and consistent: 6 records in 1 log\n"
@@ -97,10 +70,11 @@ test "a log is rewritten if a copied record is edited or its number is reused" w
   )
   options = each("", "--quick")
   on_machine(() => {
-    expect extend("--rotated", [("a.1", "1 x\n2 y\n"), ("a", "3 z\n")]).exit_code == 0
-    expect extend(options, [("a.1", part), ("a", log)])
+    expect extend_from("--rotated", [("a.1", "1 x\n2 y\n"), ("a", "3 z\n")]).exit_code == 0
+    expect extend_from(options, [("a.1", part), ("a", log)])
       == CommandResult { exit_code: 1, stdout: nothing_new, stderr: rewritten }
-    expect extend(options, [("a.2", "1 x\n2 y\n"), ("a.1", "3 z\n"), ("a", "4\n")]).exit_code == 0
+    expect extend_from(options, [("a.2", "1 x\n2 y\n"), ("a.1", "3 z\n"), ("a", "4\n")]).exit_code
+      == 0
     expect copied("a") == "1 x\n2 y\n3 z\n4\n"
   })
 }
@@ -111,7 +85,7 @@ test "a part that can't be read or placed leaves its log as it was copied" with 
     ("2\n", "access is denied"),
   )
   on_machine(() => {
-    expect extend("--rotated", [("a", "1\n")]).exit_code == 0
+    expect extend_from("--rotated", [("a", "1\n")]).exit_code == 0
     for (name, text) in [("a", "1\n2\n"), ("a.1", part), ("b", "1 ack=a:1\n2 ack=a:2\n")] {
       write_file("live/{name}", text)
     }
@@ -120,7 +94,7 @@ test "a part that can't be read or placed leaves its log as it was copied" with 
       main_host().run_function(() => file_details.chmod("live/a.1", 0))
     }
 
-    result = run_command("extend live copy")
+    result = extend_copy()
     expect result.exit_code == 1 and copied("a") == "1\n" and copied("b") == "1 ack=a:1\n"
     expect result.stderr
       == "logcut: a.1: {why}, so nothing is added to a\nlogcut: b: stuck without a:2\n"
@@ -133,11 +107,11 @@ const b_records = "1 ack=a.log:2\n2 ack=a.log:4\n3 ack=a.log:1 ack=a.log:6\n4 ac
 test "a week of rotations, from a copy that's stopped to a gap that's allowed" with scenarios {
   b = [1, 2, 3, 4].map(count => b_records.lines()[..count].join("\n") + "\n")
   on_machine(() => {
-    expect extend("", [("a.log", "1 x\n2 y\n"), ("b.log", b[0])]) == CommandResult {
+    expect extend_from("", [("a.log", "1 x\n2 y\n"), ("b.log", b[0])]) == CommandResult {
       stdout: "copied 3 records (22 bytes)\n  a.log: 2 records, through 2\n  b.log: 1 record, through 1\n",
     }
 
-    stopped = extend("", [("a.log.1", "1 x\n2 y\n3 z\n"), ("a.log", "4 w\n"), ("b.log", b[1])])
+    stopped = extend_from("", [("a.log.1", "1 x\n2 y\n3 z\n"), ("a.log", "4 w\n"), ("b.log", b[1])])
     expect stopped.exit_code == 1 and stopped.stderr.contains("stuck") and stopped.stdout == """
       copied 3 records (12 bytes)
         a.log.1: 3 records, through 3
@@ -146,7 +120,7 @@ test "a week of rotations, from a copy that's stopped to a gap that's allowed" w
 
       """
 
-    expect run_command("extend --rotated live copy") == CommandResult {
+    expect extend_copy("--rotated") == CommandResult {
       stdout: "copied 3 records (22 bytes)\n  a.log: 2 records, through 4\n  b.log: 1 record, through 2\n",
     }
 
@@ -156,11 +130,11 @@ test "a week of rotations, from a copy that's stopped to a gap that's allowed" w
       ("a.log.1", "6 u\n"),
       ("b.log", b[2][..]),
     ]
-    expect extend("--quick", wednesday) == CommandResult {
+    expect extend_from("--quick", wednesday) == CommandResult {
       stdout: "copied 3 records (34 bytes)\n  a.log: 2 records, through 6\n  b.log: 1 record, through 3\n",
     }
 
-    expect extend("", [("a.log", "9 t\n"), ("b.log", b[3])]) == CommandResult {
+    expect extend_from("", [("a.log", "9 t\n"), ("b.log", b[3])]) == CommandResult {
       exit_code: 1,
       stdout: """
         copied 0 records (0 bytes)
@@ -175,11 +149,11 @@ test "a week of rotations, from a copy that's stopped to a gap that's allowed" w
         """,
     }
 
-    expect run_command("extend --allow-gaps live copy") == CommandResult {
+    expect extend_copy("--allow-gaps") == CommandResult {
       stdout: "copied 2 records (18 bytes)\n  a.log: 1 record, through 9\n  b.log: 1 record, through 4\n",
     }
 
-    expect extend("", [("a.log", "9 t\n"), ("b.log", b[3])])
+    expect extend_from("", [("a.log", "9 t\n"), ("b.log", b[3])])
       == CommandResult { stdout: nothing_new }
     expect copied("a.log") == "1 x\n2 y\n3 z\n4 w\n5 v\n6 u\n9 t\n"
     expect copied("a.log.1") == "1 x\n2 y\n3 z\n" and run_command("verify copy").exit_code == 0
@@ -191,10 +165,10 @@ test "any number past a gap needs attention, until the part comes back" with sce
   files: List<(Str, Str)> = [("a.2", "1\n"), ("a", "3\n")]
   b = "1 ack=a:{number}\n"
   on_machine(() => {
-    result = extend("--rotated", files + [("b", b[..])])
+    result = extend_from("--rotated", files + [("b", b[..])])
     expect result.exit_code == 1 and copied("a") == "1\n"
     expect result.stdout.contains("which b:1 acknowledges: that log has a gap before it\n")
-    expect extend("", files + [("a.1", "2\n"), ("b", b[..])]).exit_code == 0
+    expect extend_from("", files + [("a.1", "2\n"), ("b", b[..])]).exit_code == 0
     expect copied("a") == "1\n2\n3\n"
   })
 }
@@ -202,11 +176,11 @@ test "any number past a gap needs attention, until the part comes back" with sce
 test "--allow-gaps lasts for one run, and makes skipped numbers of a jump" with scenarios {
   files = [("a.1", "1\n"), ("a", "3 ack=b:1\n")]
   on_machine(() => {
-    expect extend("--rotated --allow-gaps", files).exit_code == 0 and copied("a") == "1\n"
-    expect extend("", files).stderr == "logcut: a: a part may be missing between records 1 and 3\n"
+    expect extend_from("--rotated --allow-gaps", files).exit_code == 0 and copied("a") == "1\n"
+    expect extend_from("", files).stderr
+      == "logcut: a: a part may be missing between records 1 and 3\n"
     write_file("live/b", "1\n2 ack=a:2\n")
-    expect run_command("extend --allow-gaps live copy").stdout
-      .contains("that log skips that number")
+    expect extend_copy("--allow-gaps").stdout.contains("that log skips that number")
     expect copied("a") == "1\n3 ack=b:1\n"
   })
 }
@@ -214,7 +188,7 @@ test "--allow-gaps lasts for one run, and makes skipped numbers of a jump" with 
 const gap_before_3 = "logcut: a: a part may be missing before record 3\n"
 
 fn hold_first_record(options: Str) -> CommandResult {
-  extend(options, [("a", "1 ack=b:1\n2 x\n"), ("b", "")])
+  extend_from(options, [("a", "1 ack=b:1\n2 x\n"), ("b", "")])
 }
 
 test "losing a held first record is a gap, until its part comes back or gaps are allowed"
@@ -230,22 +204,23 @@ test "losing a held first record is a gap, until its part comes back or gaps are
         """,
     }
 
-    expect extend("--rotated", files) == CommandResult {
+    expect extend_from("--rotated", files) == CommandResult {
       exit_code: 1,
       stdout: "copied 1 record (4 bytes)\n  b: 1 record, through 1\n",
       stderr: gap_before_3,
     }
 
     for options in ["--dry-run", "--quick", ""] {
-      expect extend(options, files).stderr == gap_before_3
+      expect extend_from(options, files).stderr == gap_before_3
     }
 
-    expect extend("", files + [("a.1", "2 x\n")]).stderr == gap_before_3.replace("3", "2")
+    expect extend_from("", files + [("a.1", "2 x\n")]).stderr == gap_before_3.replace("3", "2")
     if each(false, true) {
-      expect extend("--allow-gaps", files).exit_code == 0
-      expect extend("", files) == CommandResult { stdout: nothing_new } and copied("a") == "3 y\n"
+      expect extend_from("--allow-gaps", files).exit_code == 0
+      expect extend_from("", files) == CommandResult { stdout: nothing_new }
+        and copied("a") == "3 y\n"
     } else {
-      expect extend("", files + [("a.1", "1 ack=b:1\n2 x\n")]).exit_code == 0
+      expect extend_from("", files + [("a.1", "1 ack=b:1\n2 x\n")]).exit_code == 0
       expect copied("a") == "1 ack=b:1\n2 x\n3 y\n"
     }
   })
@@ -262,8 +237,8 @@ test "a held first record is remembered, whatever the runs in between find" with
   )
   on_machine(() => {
     expect hold_first_record("--rotated").exit_code == 0
-    _ = extend(options, [(name, text), ("b", "")])
-    result = extend("", [("a", "3 y\n"), ("b", "1 ack=a:1\n")])
+    _ = extend_from(options, [(name, text), ("b", "")])
+    result = extend_from("", [("a", "3 y\n"), ("b", "1 ack=a:1\n")])
     expect result.stderr == "{gap_before_3}logcut: b: stuck without a:1\n" and copied("a") == ""
     expect result.stdout.contains("which b:1 acknowledges: that log has a gap before it\n")
   })
@@ -277,16 +252,16 @@ test "a log may begin anywhere after a dry run or an unfinished line, or if it i
     ("", "1 ack=b:1\n", ""),
   )
   on_machine(() => {
-    expect extend(before, [("a", first)]).exit_code == 0
-    expect extend(options, [("a", "3 y\n")]).exit_code == 0 and copied("a") == "3 y\n"
+    expect extend_from(before, [("a", first)]).exit_code == 0
+    expect extend_from(options, [("a", "3 y\n")]).exit_code == 0 and copied("a") == "3 y\n"
   })
 }
 
 test "a log may begin before its held first record, and then has to begin there" with scenarios {
   on_machine(() => {
-    expect extend("--rotated", [("a", "3 ack=b:1\n")]).exit_code == 0
-    expect extend("", [("a.1", "0 ack=b:1\n2\n"), ("a", "3 ack=b:1\n")]).exit_code == 0
-    expect extend("", [("a", "3 ack=b:1\n")]).stderr == gap_before_3
+    expect extend_from("--rotated", [("a", "3 ack=b:1\n")]).exit_code == 0
+    expect extend_from("", [("a.1", "0 ack=b:1\n2\n"), ("a", "3 ack=b:1\n")]).exit_code == 0
+    expect extend_from("", [("a", "3 ack=b:1\n")]).stderr == gap_before_3
   })
 }
 
@@ -300,7 +275,7 @@ test "a part is damaged at an unfinished line, and its own name can't be referre
       ("b", "1 ack=a:2\n2 ack=a:3\n"),
       ("c", "1 ack=a.2:1\n"),
     ]
-    expect extend(each("--rotated", "--rotated --allow-gaps"), files) == CommandResult {
+    expect extend_from(each("--rotated", "--rotated --allow-gaps"), files) == CommandResult {
       exit_code: 1,
       stdout: """
         copied 3 records (18 bytes)
@@ -324,10 +299,10 @@ test "a part is damaged at an unfinished line, and its own name can't be referre
 
 test "an unfinished line isn't damage until a later file has a whole one" with scenarios {
   on_machine(() => {
-    expect extend("--rotated", [("a.1", "1\n2 ha"), ("a", each("", "3 un"))]).exit_code == 0
-    expect extend("", [("a.1", "1\n2 ha"), ("a", "3\n")]).stderr
+    expect extend_from("--rotated", [("a.1", "1\n2 ha"), ("a", each("", "3 un"))]).exit_code == 0
+    expect extend_from("", [("a.1", "1\n2 ha"), ("a", "3\n")]).stderr
       .starts_with("logcut: a.1: the line at byte 2 ")
-    expect extend("", [("a.1", "1\n2 half\n"), ("a", "3\n")]).exit_code == 0
+    expect extend_from("", [("a.1", "1\n2 half\n"), ("a", "3\n")]).exit_code == 0
     expect copied("a") == "1\n2 half\n3\n"
   })
 }
@@ -337,19 +312,19 @@ test "parts from before the copy are ignored, and don't keep a log from being re
   options = each("", "--quick")
   old_part = ("a.9", each("1\n2\n", "1\nx\n", "1\n2 ha", "1 ack=none:1\n4\n"))
   on_machine(() => {
-    expect extend(each("", "--rotated"), [("a", "5\n"), ("b", "")]).exit_code == 0
-    expect extend("--rotated {options}", [
+    expect extend_from(each("", "--rotated"), [("a", "5\n"), ("b", "")]).exit_code == 0
+    expect extend_from("--rotated {options}", [
       old_part,
       ("a.1", each("5\n", "")),
       ("a", "6\n"),
       ("b", ""),
     ]) == CommandResult { stdout: "copied 1 record (2 bytes)\n  a: 1 record, through 6\n" }
-    expect extend(options, [old_part, ("a.1.gz", ""), ("b", "")]) == CommandResult {
+    expect extend_from(options, [old_part, ("a.1.gz", ""), ("b", "")]) == CommandResult {
       stdout: nothing_new,
       stderr: "logcut: a: removed from the source, so its copy stays as it is\n",
     }
 
-    expect extend(options, [old_part]).exit_code == 1 and copied("a") == "5\n6\n"
+    expect extend_from(options, [old_part]).exit_code == 1 and copied("a") == "5\n6\n"
   })
 }
 
@@ -357,9 +332,13 @@ test "a file whose first number doesn't rise is damaged, on every run" with scen
   (name, text) = each(("a.1", "6\n7\n"), ("a.3", "5\n6\n"), ("a.3", "5 other\n"), ("a", "1\n2\n"))
   on_machine(() => {
     // With nothing copied yet, a.2 would be a part that begins later than its log's own file.
-    if name == "a" { expect extend("--rotated", [("a", "5\n6\n")]).exit_code == 0 }
+    if name == "a" {
+      expect extend_from("--rotated", [("a", "5\n6\n")]).exit_code == 0
+    }
+
     for options in ["--rotated", "", "--quick"] {
-      result = extend(options, [("a.2", "5\n6\n"), ("a", ""), (name, text), ("b", "1 ack=a:6\n")])
+      result =
+        extend_from(options, [("a.2", "5\n6\n"), ("a", ""), (name, text), ("b", "1 ack=a:6\n")])
       expect result.exit_code == 1 and copied("a") == "5\n6\n" and copied("b") == "1 ack=a:6\n"
       expect result.stderr
         == "logcut: {name}: the line at byte 0 has a number that isn't above the one before\n"
@@ -374,24 +353,25 @@ test "damage is counted within its file, and copying goes on once it's mended" w
     ("2\n", "3\nx\n", "a: the line at byte 2"),
   )
   on_machine(() => {
-    expect extend("--rotated", [("a", "1 first\n")]).exit_code == 0
+    expect extend_from("--rotated", [("a", "1 first\n")]).exit_code == 0
     for _ in 0..2 {
-      expect extend("", [("a.1", part), ("a", log)]).stderr
+      expect extend_from("", [("a.1", part), ("a", log)]).stderr
         == "logcut: {place} doesn't begin with a record number\n"
     }
 
-    expect extend("", [("a", "3\n4\n")]).exit_code == 0 and copied("a") == "1 first\n2\n3\n4\n"
+    expect extend_from("", [("a", "3\n4\n")]).exit_code == 0 and copied("a") == "1 first\n2\n3\n4\n"
   })
 }
 
 test "a log that starts its numbers again stays rewritten, however it's rotated" with scenarios {
   on_machine(() => {
-    expect extend("--rotated", [("a", "1 old\n")]).exit_code == 0
-    expect extend("", [("a.1", "1 old\n"), ("a", "1 new\n")]).stderr == rewritten
-    expect extend("", [("a.2", "1 old\n"), ("a.1", "1 new\n"), ("a", "2\n")]).stderr == rewritten
-    expect extend("", [("a", "2\n"), ("b", "1 ack=a:1\n")]).exit_code == 1
+    expect extend_from("--rotated", [("a", "1 old\n")]).exit_code == 0
+    expect extend_from("", [("a.1", "1 old\n"), ("a", "1 new\n")]).stderr == rewritten
+    expect extend_from("", [("a.2", "1 old\n"), ("a.1", "1 new\n"), ("a", "2\n")]).stderr
+      == rewritten
+    expect extend_from("", [("a", "2\n"), ("b", "1 ack=a:1\n")]).exit_code == 1
     expect copied("a") == "1 old\n" and copied("b") == ""
-    expect extend("", [("a.1", "1 old\n"), ("a", "2\n"), ("b", "1 ack=a:1\n")]).exit_code == 0
+    expect extend_from("", [("a.1", "1 old\n"), ("a", "2\n"), ("b", "1 ack=a:1\n")]).exit_code == 0
   })
 }
 
@@ -405,9 +385,9 @@ const stuck_on_rewritten = """
 test "a part that begins below the copy and reaches it makes its log rewritten" with scenarios {
   restarted = records(1, 9).replace("\n", " new\n")
   on_machine(() => {
-    expect extend("--rotated", [("a", "5 old\n6 old\n")]).exit_code == 0
+    expect extend_from("--rotated", [("a", "5 old\n6 old\n")]).exit_code == 0
     files = [("a.2", "5 old\n6 old\n"), ("a.1", restarted[..]), ("a", ""), ("b", "1 ack=a:6\n")]
-    expect extend(each("", "--quick"), files) == CommandResult {
+    expect extend_from(each("", "--quick"), files) == CommandResult {
       exit_code: 1,
       stdout: stuck_on_rewritten,
       stderr: "{rewritten}logcut: b: stuck without a:6\n",
@@ -428,8 +408,8 @@ test "an older part is ignored only if none of its records reaches the copy" (
     .map(line => if line is some(number) { "{number} {body}\n" } else { "junk\n" })
     .join("")
   on_machine(() => {
-    expect extend("--rotated", [("a", "4 old\n")]).exit_code == 0
-    result = extend(flags(is_quick, allows_gaps), [
+    expect extend_from("--rotated", [("a", "4 old\n")]).exit_code == 0
+    result = extend_from(flags(is_quick: is_quick, allows_gaps: allows_gaps), [
       ("a.2", if keeps_copied_file { "4 old\n" } else { "" }),
       ("a.1", "{part}7 unfinished"),
       ("a", "8\n"),
@@ -448,28 +428,28 @@ test "an older part is ignored only if none of its records reaches the copy" (
 test "a rewrite that the first --rotated run finds lasts until it's put back" with scenarios {
   b = ("b", "1 ack=a:6\n")
   on_machine(() => {
-    expect extend("", [("a", "6 old\n")])
+    expect extend_from("", [("a", "6 old\n")])
       == CommandResult { stdout: "copied 1 record (6 bytes)\n  a: 1 record, through 6\n" }
     for (options, a) in [("--rotated", "6 new\n"), ("", "7 new\n")] {
-      expect extend(options, [("a", a), b]) == CommandResult {
+      expect extend_from(options, [("a", a), b]) == CommandResult {
         exit_code: 1,
         stdout: stuck_on_rewritten,
         stderr: "{rewritten}logcut: b: stuck without a:6\n",
       }
     }
 
-    expect extend("", [("a.1", "6 old\n"), ("a", "7 new\n"), b]).exit_code == 0
+    expect extend_from("", [("a.1", "6 old\n"), ("a", "7 new\n"), b]).exit_code == 0
   })
 }
 
 test "a log that was put back in a plain copy can grow, be mended and be rotated" with scenarios {
   on_machine(() => {
     for (a, exit_code) in [("1\n", 0), ("1 new\n", 1), ("1\n2\n", 0)] {
-      expect extend("", [("a", a)]).exit_code == u8(exit_code)
+      expect extend_from("", [("a", a)]).exit_code == u8(exit_code)
     }
 
     for side in ["a", "b"] { write_file("copy/.logcut-{side}/logs/a", "X\n") }
-    expect extend("--rotated", [("a.1", "1\n2\n"), ("a", "3\n")]).exit_code == 0
+    expect extend_from("--rotated", [("a.1", "1\n2\n"), ("a", "3\n")]).exit_code == 0
     expect copied("a") == "1\n2\n3\n"
   })
 }
@@ -478,14 +458,14 @@ test "excluding the file that shows a rewrite doesn't put its log back" with sce
   (odd, other) = each(("a", "a.1"), ("a.1", "a"))
   files: List<(Str, Str)> = [("a.2", "6 old\n"), (other, ""), ("b", "1 ack=a:6\n")]
   on_machine(() => {
-    expect extend("--rotated", [("a", "6 old\n")]).exit_code == 0
+    expect extend_from("--rotated", [("a", "6 old\n")]).exit_code == 0
     for options in ["", "--exclude {odd}"] {
-      expect extend(options, files + [(odd, "5 new\n6 new\n")]).stdout == stuck_on_rewritten
+      expect extend_from(options, files + [(odd, "5 new\n6 new\n")]).stdout == stuck_on_rewritten
     }
 
-    expect extend("--exclude 'a*'", [("a", "6 new\n"), ("b", "")])
+    expect extend_from("--exclude 'a*'", [("a", "6 new\n"), ("b", "")])
       == CommandResult { stdout: nothing_new }
-    expect extend("--exclude a.3", files + [("a.3", "junk\n")]).exit_code == 0
+    expect extend_from("--exclude a.3", files + [("a.3", "junk\n")]).exit_code == 0
   })
 }
 
@@ -517,17 +497,18 @@ test "no new reference to a rewritten log is met until it's put back" (
 ) with scenarios {
   set_time_limit(120s)
   on_machine(() => {
-    expect extend(rotated_if(begins_rotated), [("a-1", "2 old\n")]).exit_code == 0
-    expect extend(rotated_if(finds_rotated), [("a-1", "2 new\n")]).exit_code == 1
+    expect extend_from(flags(is_rotated: begins_rotated), [("a-1", "2 old\n")]).exit_code == 0
+    expect extend_from(flags(is_rotated: finds_rotated), [("a-1", "2 new\n")]).exit_code == 1
     var is_rotated = begins_rotated or finds_rotated
     for visit in visits {
       is_rotated = is_rotated or visit.is_rotated
       versions = [("a-1", visit.own), ("a-1.1", visit.part)]
       files = versions.filter_map(((name, version)) => version.map(it => (name, it.text)))
-      var options = "{rotated_if(is_rotated)} {flags(visit.is_quick, visit.allows_gaps)}"
-      if visit.excludes_own { options.add(" --exclude a-1") }
-      if visit.excludes_part { options.add(" --exclude a-1.1") }
-      result = extend(
+      var patterns = List<Str>()
+      if visit.excludes_own { patterns.push("a-1") }
+      if visit.excludes_part { patterns.push("a-1.1") }
+      options = flags(is_rotated, visit.is_quick, visit.allows_gaps, patterns)
+      result = extend_from(
         options,
         files + [("b", "1 ack=a-1:2\n"), (if visit.has_stem { "a" } else { "c" }, "")],
       )
@@ -544,9 +525,9 @@ test "no new reference to a rewritten log is met until it's put back" (
 test "a part that comes back too late needs attention until it's moved away" with scenarios {
   files: List<(Str, Str)> = [("a.2", "1\n"), ("a", "3\n")]
   on_machine(() => {
-    expect extend("--rotated --allow-gaps", files).exit_code == 0
-    expect extend("", files + [("a.1", "2\n")]).stderr == rewritten
-    expect extend("", files).exit_code == 0 and copied("a") == "1\n3\n"
+    expect extend_from("--rotated --allow-gaps", files).exit_code == 0
+    expect extend_from("", files + [("a.1", "2\n")]).stderr == rewritten
+    expect extend_from("", files).exit_code == 0 and copied("a") == "1\n3\n"
   })
 }
 
@@ -556,13 +537,13 @@ fn begins_later(part: Str, log: Str) -> Text {
 
 test "nothing is added to a log while a part begins later than its own file" with scenarios {
   on_machine(() => {
-    expect extend("--rotated", [("a", "5 old\n6 old\n"), ("c", "1 x\n2 x\n3 x\n")])
+    expect extend_from("--rotated", [("a", "5 old\n6 old\n"), ("c", "1 x\n2 x\n3 x\n")])
       == CommandResult {
         stdout: "copied 5 records (24 bytes)\n  a: 2 records, through 6\n  c: 3 records, through 3\n",
       }
 
     c = "1 x\n2 x\n3 x\n4 x\n5 x\n"
-    expect extend(each("", "--allow-gaps"), [
+    expect extend_from(each("", "--allow-gaps"), [
       ("a.2", "1 older\n2 older\n3 older\n4 older\n"),
       ("a.1", "5 old\n6 old\n"),
       ("a", "7 next\n"),
@@ -578,7 +559,7 @@ test "nothing is added to a log while a part begins later than its own file" wit
         stderr: begins_later("c-2027-01-09", "c") + begins_later("d-2", "d"),
       }
 
-    expect extend("", [("c.1", c), ("c-2027-01-09", "6 y\n7 y\n")]).exit_code == 0
+    expect extend_from("", [("c.1", c), ("c-2027-01-09", "6 y\n7 y\n")]).exit_code == 0
     expect copied("c") == "{c}6 y\n7 y\n"
   })
 }
@@ -599,13 +580,12 @@ test "no run skips a record, whichever file has the log's name" (
   is_garbled = is_own_garbled and (own > 0 or start == 0)
   own_text = if is_garbled { "junk\n{texts[own]}" } else { texts[own] }
   on_machine(() => {
-    expect extend("--rotated", [("a", records(1, start)[..])]).exit_code == 0
+    expect extend_from("--rotated", [("a", records(1, start)[..])]).exit_code == 0
     var files = [0, 1, 2].map(at => (["a-0", "a-1", "a-2"][at], texts[at][..]))
     files[own] = ("a", own_text[..])
-    result = extend(
-      "{flags(is_quick, allows_gaps)} {if is_own_excluded { "--exclude a" } else { "" }}",
-      files,
-    )
+    patterns: List<Str> = if is_own_excluded { ["a"] } else { [] }
+    result =
+      extend_from(flags(is_quick: is_quick, allows_gaps: allows_gaps, patterns: patterns), files)
     expect not result.stderr.contains("no longer begins")
     if sizes[own] > 0 and sizes[own + 1..].sum() > 0 {
       expect result.exit_code == 1 and result.stderr.contains(": begins later than")
@@ -616,21 +596,21 @@ test "no run skips a record, whichever file has the log's name" (
     }
 
     files[own] = ("a-3", texts[own][..])
-    expect extend("", files).exit_code == 0 and copied("a") == texts.join("")
+    expect extend_from("", files).exit_code == 0 and copied("a") == texts.join("")
   })
 }
 
 test "a stopped copy goes on without its first file, and keeps the parts that it took for logs"
     with scenarios {
   on_machine(() => {
-    expect extend("", [("a", "1\n")]).exit_code == 0
-    expect extend("", [("a.1", "1\n"), ("a", "2\n")]).exit_code == 1
+    expect extend_from("", [("a", "1\n")]).exit_code == 0
+    expect extend_from("", [("a.1", "1\n"), ("a", "2\n")]).exit_code == 1
     files: List<(Str, Str)> = [("a.2.gz", "not text\n"), ("a.1", "2\n"), ("a", "3\n")]
-    expect extend("", files).exit_code == 1
+    expect extend_from("", files).exit_code == 1
 
-    expect extend("--rotated", files + [("a.0", "junk\n")]).exit_code == 1
-    expect extend(each("", "--quick"), files + [("b", "1 ack=a.1:1 ack=a:3\n")]).stderr == ""
-    expect extend("", [("a", "3\n"), ("b", "1 ack=a.1:1 ack=a:3\n")])
+    expect extend_from("--rotated", files + [("a.0", "junk\n")]).exit_code == 1
+    expect extend_from(each("", "--quick"), files + [("b", "1 ack=a.1:1 ack=a:3\n")]).stderr == ""
+    expect extend_from("", [("a", "3\n"), ("b", "1 ack=a.1:1 ack=a:3\n")])
       == CommandResult { stdout: nothing_new }
     expect copied("a") == "1\n2\n3\n" and copied("a.1") == "1\n" and copied("a.2.gz") == ""
     expect run_command("verify copy").exit_code == 0
@@ -646,22 +626,26 @@ test "a reference to any part's name needs attention, and one to a folder's wait
     ("c.1", 0, "there's no such log"),
   )
   on_machine(() => {
-    result =
-      extend("--rotated", [("a.1", "1\n"), ("a", ""), ("a.3/log", ""), ("b", "1 ack={name}:1\n")])
+    result = extend_from("--rotated", [
+      ("a.1", "1\n"),
+      ("a", ""),
+      ("a.3/log", ""),
+      ("b", "1 ack={name}:1\n"),
+    ])
     expect result.exit_code == u8(exit_code) and result.stdout.contains("acknowledges: {reason}\n")
   })
 }
 
 test "a link in a rotated log's place stops it, whatever parts it has" with scenarios {
   on_machine(() => {
-    expect extend("--rotated", [("a", "1\n")]).exit_code == 0
+    expect extend_from("--rotated", [("a", "1\n")]).exit_code == 0
     write_file("live/a.1", "1\n2\n")
     main_host().run_function(() => {
       io.remove("live/a")
       file_details.make_symlink("a.1", "live/a")
     })
 
-    result = run_command("extend live copy")
+    result = extend_copy()
     expect result.exit_code == 1 and result.stderr.contains("a: no longer copied, as a link")
     expect copied("a") == "1\n"
   })
@@ -671,10 +655,10 @@ test "an excluded part leaves a gap, and one that has no record leaves its log s
     with scenarios {
   files = [("a.2", "1\n"), ("a.1", "2\n"), ("a", "3\n"), ("a.0", "junk\n")]
   on_machine(() => {
-    expect extend("--rotated --exclude a.0 --exclude a.1", files).stderr
+    expect extend_from("--rotated --exclude a.0 --exclude a.1", files).stderr
       == "logcut: a: a part may be missing between records 1 and 3, as a.1 is excluded\n"
     expect copied("a") == "1\n"
-    expect extend("--exclude a.0", files).exit_code == 0 and copied("a") == "1\n2\n3\n"
+    expect extend_from("--exclude a.0", files).exit_code == 0 and copied("a") == "1\n2\n3\n"
   })
 }
 
@@ -683,18 +667,18 @@ test "a log neither begins after an excluded part nor jumps over one" with scena
     each(("a.2", "", "before record 3"), ("a.1", "1\n2\n", "between records 2 and 4"))
   files = [("a.2", "1\n2\n"), ("a.1", "3\n"), ("a", "4\n")]
   on_machine(() => {
-    result = extend("--rotated --allow-gaps --exclude {part}", files)
+    result = extend_from("--rotated --allow-gaps --exclude {part}", files)
     expect result.exit_code == 1 and copied("a") == kept
     expect result.stderr == "logcut: a: a part may be missing {place}, as {part} is excluded\n"
-    expect extend("", files).exit_code == 0 and copied("a") == records(1, 4)
+    expect extend_from("", files).exit_code == 0 and copied("a") == records(1, 4)
   })
 }
 
 test "an excluded part is ignored if none of its records would be skipped" with scenarios {
   part = each("junk\n", "1\n2\n", "2\n9\n", "7\n", "3 unfinished", "")
   on_machine(() => {
-    expect extend("--rotated", [("a", "2\n")]).exit_code == 0
-    expect extend("--allow-gaps --exclude a.1", [("a.1", part), ("a", "5\n")]).exit_code == 0
+    expect extend_from("--rotated", [("a", "2\n")]).exit_code == 0
+    expect extend_from("--allow-gaps --exclude a.1", [("a.1", part), ("a", "5\n")]).exit_code == 0
     expect copied("a") == "2\n5\n"
   })
 }
@@ -702,13 +686,13 @@ test "an excluded part is ignored if none of its records would be skipped" with 
 test "an excluded part that can't be read may have any record that would be skipped"
     with scenarios {
   on_machine(() => {
-    expect extend("--rotated", [("a", "1\n")]).exit_code == 0
+    expect extend_from("--rotated", [("a", "1\n")]).exit_code == 0
     for (name, text) in [("a.2", "2\n"), ("a.1", "3\n"), ("a", "4\n")] {
       write_file("live/{name}", text)
     }
 
     main_host().run_function(() => file_details.chmod("live/a.1", 0))
-    expect run_command("extend --allow-gaps --exclude a.1 live copy").exit_code == 1
+    expect extend_copy("--allow-gaps --exclude a.1").exit_code == 1
     expect copied("a") == "1\n2\n"
   })
 }
@@ -727,7 +711,7 @@ test "no run skips a record whose file is there, whatever it excludes" (
   start = min(head, files[0].0)
   var sound = List<(Str, Text)>()
   var shown = List<(Str, Text)>()
-  var options = flags(is_quick, allows_gaps)
+  var patterns = List<Str>()
   var first = 1, reached = records(1, start), everything = records(1, start)
   var jumps = false, passes_excluded = false, is_stopped = false
   for at, (size, fate) in files {
@@ -735,7 +719,7 @@ test "no run skips a record whose file is there, whatever it excludes" (
     new = records(max(first, start + 1), first + size - 1)
     first += size
     is_excluded = fate is :excluded | :excluded_with_junk
-    if is_excluded { options.add(" --exclude {names[at]}") }
+    if is_excluded { patterns.push(names[at]) }
     if fate is not :lost {
       sound.push((names[at], text))
       shown.push((names[at], if fate is :excluded_with_junk { "junk\n{text}junk\n" } else { text }))
@@ -751,18 +735,20 @@ test "no run skips a record whose file is there, whatever it excludes" (
   }
 
   on_machine(() => {
-    expect extend("--rotated", [("a", records(1, start)[..]), ("b", "")]).exit_code == 0
-    result = extend(options, shown.map(file => (file.0, file.1[..])) + [("b", "")])
+    expect extend_from("--rotated", [("a", records(1, start)[..]), ("b", "")]).exit_code == 0
+    options = flags(is_quick: is_quick, allows_gaps: allows_gaps, patterns: patterns)
+    result = extend_from(options, shown.map(file => (file.0, file.1[..])) + [("b", "")])
     expect copied("a") == reached and result.exit_code == if is_stopped { 1 } else { 0 }
-    result_after = extend("--allow-gaps", sound.map(file => (file.0, file.1[..])) + [("b", "")])
+    result_after =
+      extend_from("--allow-gaps", sound.map(file => (file.0, file.1[..])) + [("b", "")])
     expect result_after.exit_code == 0 and copied("a") == everything
   })
 }
 
 test "an excluded log's parts go on as its own if it's in the copy" with scenarios {
   on_machine(() => {
-    expect extend("", [("a", "1\n")]).exit_code == 0
-    expect extend("--rotated --exclude a", [("a.1", "1\n2\nx\n"), ("a", "3\n")]).stderr
+    expect extend_from("", [("a", "1\n")]).exit_code == 0
+    expect extend_from("--rotated --exclude a", [("a.1", "1\n2\nx\n"), ("a", "3\n")]).stderr
       == "logcut: a.1: the line at byte 4 doesn't begin with a record number\n"
     expect copied("a") == "1\n2\n" and copied("a.1") is none
   })
@@ -775,16 +761,16 @@ fn stranded(part: Str, log: Str) -> Text {
 test "otherwise they aren't copied, and need attention until they're excluded too" with scenarios {
   files = [("a.3.gz", "not text\n"), ("a.2", "1\n2\n"), ("a.1", "3\n"), ("a", "4\n")]
   on_machine(() => {
-    expect extend("--rotated --exclude a", files) == CommandResult {
+    expect extend_from("--rotated --exclude a", files) == CommandResult {
       exit_code: 1,
       stdout: nothing_new,
       stderr: stranded("a.1", "a") + stranded("a.2", "a"),
     }
 
-    expect extend("--exclude a --exclude a.1", files).stderr == stranded("a.2", "a")
-    expect extend("--exclude a --exclude a.1 --exclude a.2", files)
+    expect extend_from("--exclude a --exclude a.1", files).stderr == stranded("a.2", "a")
+    expect extend_from("--exclude a --exclude a.1 --exclude a.2", files)
       == CommandResult { stdout: nothing_new }
-    expect extend("", files).exit_code == 0 and copied("a") == records(1, 4)
+    expect extend_from("", files).exit_code == 0 and copied("a") == records(1, 4)
     expect copied(each("a.1", "a.2", "a.3.gz")) is none
   })
 }
@@ -805,7 +791,7 @@ test "whatever a run's patterns have held back is copied once they're dropped" w
   ]
   patterns = "--exclude a.1 --exclude b.2 --exclude c --exclude '*.tmp' --exclude f.1"
   on_machine(() => {
-    expect extend("--rotated --allow-gaps {patterns}", files) == CommandResult {
+    expect extend_from("--rotated --allow-gaps {patterns}", files) == CommandResult {
       exit_code: 1,
       stdout: """
         copied 3 records (12 bytes)
@@ -824,7 +810,7 @@ test "whatever a run's patterns have held back is copied once they're dropped" w
         """,
     }
 
-    expect extend("--exclude f.1", files) == CommandResult {
+    expect extend_from("--exclude f.1", files) == CommandResult {
       stdout: """
         copied 8 records (42 bytes)
           a: 2 records, through 4
@@ -848,14 +834,15 @@ test "a run that exits with 0 holds back no record for one that's in the tree" (
   names = ["a.2", "a.1", "a"]
   reply = "1 ack=a:{wanted}\n"
   on_machine(() => {
-    if has_copy { expect extend("", [("a", "1\n")]).exit_code == 0 }
-    var options = "--rotated {flags(is_quick, false)}"
-    for at, name in names {
-      if is_excluded[at] { options.add(" --exclude {name}") }
-    }
-
-    result =
-      extend(options, [("a.2", "1\n2\n"), ("a.1", "3\n4\n"), ("a", "5\n6\n"), ("b", reply[..])])
+    if has_copy { expect extend_from("", [("a", "1\n")]).exit_code == 0 }
+    patterns = [0, 1, 2].filter(at => is_excluded[at]).map(at => names[at])
+    options = flags(is_rotated: true, is_quick: is_quick, patterns: patterns)
+    result = extend_from(options, [
+      ("a.2", "1\n2\n"),
+      ("a.1", "3\n4\n"),
+      ("a", "5\n6\n"),
+      ("b", reply[..]),
+    ])
     expect copied("b") == reply or result.exit_code == 1
     expect not ["no such log", "removed", "wasn't written"].any(
       words => result.stdout.contains(words)
@@ -874,14 +861,16 @@ test "excluding a file makes no new log, and stops none that's copied" (
   places = [0, 1, 2, 3]
   on_machine(() => {
     copied_before = places.filter(at => states[at].1)
-    expect extend("", copied_before.map(at => (names[at], ""[..])) + [("b", "")]).exit_code == 0
+    expect extend_from("", copied_before.map(at => (names[at], ""[..])) + [("b", "")]).exit_code
+      == 0
 
     // Only the first file that isn't excluded has a record, so that no log is out of order.
     first = places.first_where(at => states[at].0 is :there)
     texts = places.map(at => records(1, if at == first { 1 } else { 0 }))
     files = places.filter(at => states[at].0 is not :missing)
-    result = extend(
-      "--rotated{files.filter(at => states[at].0 is :excluded).map(at => " --exclude {names[at]}").join("")}",
+    patterns = files.filter(at => states[at].0 is :excluded).map(at => names[at])
+    result = extend_from(
+      flags(is_rotated: true, patterns: patterns),
       files.map(at => (names[at], texts[at][..])) + [("b", "")],
     )
 
@@ -953,7 +942,10 @@ test "a log that rotates at any instant of a run loses no record, even with --al
   set_time_limit(300s)
   (turn, has_copy) = (each(Turn.all), each(false, true))
   on_machine(() => {
-    if has_copy { expect extend("--rotated", [("a", "1\n")]).exit_code == 0 }
+    if has_copy {
+      expect extend_from("--rotated", [("a", "1\n")]).exit_code == 0
+    }
+
     for (name, text) in [("a.2", "1\n2\n"), ("a.1", "3\n"), ("a", "4\n")] {
       write_file("live/{name}", text)
     }
@@ -999,8 +991,8 @@ test "nor does it lose a record that's rotated to or from an excluded name" with
 
 // Leaves side b on show with the records 1 to 5, and side a with 1 to 3.
 fn copy_twice() {
-  expect extend("--rotated", [("a.1", "1\n2\n"), ("a", "3\n")]).exit_code == 0
-  expect extend("", [("a.2", "1\n2\n"), ("a.1", "3\n4\n"), ("a", "5\n")]).exit_code == 0
+  expect extend_from("--rotated", [("a.1", "1\n2\n"), ("a", "3\n")]).exit_code == 0
+  expect extend_from("", [("a.2", "1\n2\n"), ("a.1", "3\n4\n"), ("a", "5\n")]).exit_code == 0
 }
 
 test "a damaged record is mended from its part, even if the other parts have gone" with scenarios {
@@ -1010,13 +1002,14 @@ test "a damaged record is mended from its part, even if the other parts have gon
   on_machine(() => {
     copy_twice()
     for side in ["a", "b"] { write_file("copy/.logcut-{side}/logs/a", damaged) }
-    expect extend("", [("a", "6\n")]) == CommandResult {
+    expect extend_from("", [("a", "6\n")]) == CommandResult {
       exit_code: 2,
       stderr: "logcut: the copy of a is damaged, and its source can't mend it\n",
     }
 
-    expect extend("--exclude a.7", [("a.7", part), ("a", "6\n")]).exit_code == 2
-    expect extend("", [("a.7", part), ("a", "6\n")]).exit_code == 0 and copied("a") == records(1, 6)
+    expect extend_from("--exclude a.7", [("a.7", part), ("a", "6\n")]).exit_code == 2
+    expect extend_from("", [("a.7", part), ("a", "6\n")]).exit_code == 0
+      and copied("a") == records(1, 6)
     expect run_command("verify copy").exit_code == 0
   })
 }
@@ -1044,7 +1037,7 @@ test "a log that has only gained records raises no alarm, whatever befalls its c
   var last = 1
   on_machine(() => {
     for _ in 0..2 {
-      expect extend(rotated_if(is_rotated), [("a", "1\n")]).exit_code == 0
+      expect extend_from(flags(is_rotated: is_rotated), [("a", "1\n")]).exit_code == 0
     }
 
     for day in days.first_items(8) {
@@ -1058,7 +1051,7 @@ test "a log that has only gained records raises no alarm, whatever befalls its c
       if day.rotates and is_rotated { shift_files(from: 0) }
       if day.grows { last += 1 }
       append("a", if day.grows { records(last, last) } else { "" })
-      result = run_command("extend {flags(day.is_quick, false)} live copy")
+      result = extend_copy(flags(is_quick: day.is_quick))
       expect result.exit_code == 0 and result.stderr == ""
       expect day.is_quick or (copied("a") == records(1, last) and has_sound_tails(records(1, last)))
     }
@@ -1074,11 +1067,11 @@ test "whatever fails, a rotated log's copy is the earlier cut or the new one" wi
     shift_files(from: 0)
     write_file("live/a", "7\n")
 
-    result = simulate(() => run_command("extend --allow-gaps live copy"))
+    result = simulate(() => extend_copy("--allow-gaps"))
     if each(false, true) { scenarios.power_loss() }
     expect copied("a") == records(1, 7) or (result.exit_code != 0 and copied("a") == records(1, 5))
     for _ in 0..2 {
-      expect run_command("extend --quick live copy").exit_code == 0 and copied("a") == records(1, 7)
+      expect extend_copy("--quick").exit_code == 0 and copied("a") == records(1, 7)
       expect run_command("verify copy").exit_code == 0
     }
   })
@@ -1224,15 +1217,15 @@ fn extend_model(edit logs: [ModelLog], allows_gaps: Bool) -> (List<Text>, Bool) 
 fn try_history(events: [Event]) {
   var logs = List.filled(2, ModelLog {}), has_lost = false
   on_machine(() => {
-    expect extend("--rotated", Center.all.map(center => (center.file, ""[..]))).exit_code == 0
+    expect extend_from("--rotated", Center.all.map(center => (center.file, ""[..]))).exit_code == 0
     for event in events {
       logs[Int(event.center)].apply(event.center, event.action)
       has_lost = has_lost or logs.any(log => log.files.any(file => file.state is :lost))
       main_host().run_function(() => io.remove_tree("live"))
       for at, center in Center.all { logs[at].write(center.file) }
 
-      options = flags(event.is_quick, event.allows_gaps)
-      result = run_command("extend {options} live copy")
+      options = flags(is_quick: event.is_quick, allows_gaps: event.allows_gaps)
+      result = extend_copy(options)
       (gaps, is_stuck) = extend_model(edit logs, event.allows_gaps)
       for at, center in Center.all { expect copied(center.file) == text_of(logs[at].copied) }
       expect result.stderr.lines().filter(line => not line.contains("stuck")).join("\n")
