@@ -1,11 +1,12 @@
 // These tests run the real main on a simulated machine.
 import file_details
-import sim
 import server/scenarios {
   CommandResult, check_concurrent, main_host, power_loss, read_file, remove_file, run_command,
   write_file,
 }
-import ./runs/machine { copied, extend_copy, flags, nothing_new, on_machine }
+import ./runs/machine {
+  at_each_file_operation, copied, extend_copy, flags, nothing_new, on_machine,
+}
 
 test "a reply is copied only once its request has been" with scenarios {
   on_machine([("live/n/a", "1 open\n2 clo"), ("live/b", "7 ack=n/a:1\n8 ack=n/a:2\n")], () => {
@@ -979,19 +980,12 @@ test "at every instant of a run, the copy is a whole cut, even as the logs grow"
     copy_rounds(2)
     grow_to(3)
 
-    last_operation = 200
-    operation = each(1..=last_operation)
-    (result, was_whole) = sim.pause_at_file_operation(
-      operation,
-      1m,
-      () => extend_copy(),
-      _ => {
-        grow_to(4)
-        shows(2) or shows(3) or shows(4)
-      },
-    )
+    (result, was_whole) = at_each_file_operation("extend live copy", 200, pause: 1m, () => {
+      grow_to(4)
+      shows(2) or shows(3) or shows(4)
+    })
 
-    expect was_whole != false and (operation < last_operation or was_whole is none)
+    expect was_whole != false
     expect result.exit_code == 0 and (shows(3) or shows(4))
   })
 }
@@ -1004,16 +998,10 @@ test "a log that gains records in place at any instant of a run raises no alarm"
   on_machine([("live/b", "1\n")], () => {
     write_file("live/a", concat([all[..written], List.filled(all.size + 9 - written, u8(0))]))
 
-    last_operation = 200
-    operation = each(1..=last_operation)
-    (result, filled) = sim.pause_at_file_operation(
-      operation,
-      5s,
-      () => extend_copy(options),
-      _ => main_host().run_function(() => io.open_to_write("live/a").write_at(0, all)),
-    )
+    (result, filled) = at_each_file_operation("extend {options} live copy", 200, () => {
+      main_host().run_function(() => io.open_to_write("live/a").write_at(0, all))
+    })
 
-    expect operation < last_operation or filled is none
     expect result.exit_code == 0 and result.stderr == "" and copied("b") == "1\n"
     expect copied("a") == all or copied("a") == whole_records(all[..written]).join("")
     expect extend_copy().exit_code == 0 and (filled is none or copied("a") == all)
@@ -1026,16 +1014,10 @@ test "a log that's cut back at any instant of a run leaves a whole cut" with sce
     copy_rounds(2)
     grow_to(3)
 
-    last_operation = 200
-    operation = each(1..=last_operation)
-    (result, cut_back) = sim.pause_at_file_operation(
-      operation,
-      5s,
-      () => extend_copy(),
-      _ => { write_file("live/a", log_after(2, "n/b")) },
-    )
+    (result, _) = at_each_file_operation("extend live copy", 200, () => {
+      write_file("live/a", log_after(2, "n/b"))
+    })
 
-    expect operation < last_operation or cut_back is none
     expect shows(2) or (result.exit_code == 0 and shows(3))
     expect run_command("verify copy").exit_code == 0
   })
@@ -1065,19 +1047,11 @@ test "a reader sees one whole cut, however many runs come while it reads" with s
     grow_to(3)
     before = run_command(reader)
 
-    // The pause is long enough for both runs, and too short to time out the reader's own call.
-    last_operation = 80
-    operation = each(1..=last_operation)
-    (result, runs) = sim.pause_at_file_operation(
-      operation,
-      5s,
-      () => run_command(reader),
-      _ => {
-        for _ in 0..2 { expect extend_copy().exit_code == 0 }
-      },
-    )
+    // The pause is long enough for both runs.
+    (result, _) = at_each_file_operation(reader, 80, () => {
+      for _ in 0..2 { expect extend_copy().exit_code == 0 }
+    })
 
-    expect operation < last_operation or runs is none
     expect result.exit_code == 0 and (result == before or result == run_command(reader))
   })
 }

@@ -1,10 +1,11 @@
 // These tests run the real main on a simulated machine, on logs that are rotated.
 import crc
 import file_details
-import sim
 import server/scenarios { CommandResult, main_host, read_file, run_command, write_file }
 import ./archive { Archive }
-import ./runs/machine { copied, extend_copy, extend_from, flags, nothing_new, on_machine }
+import ./runs/machine {
+  at_each_file_operation, copied, extend_copy, extend_from, flags, nothing_new, on_machine,
+}
 
 test "parts are joined in the order of their first records, and a dry run isn't remembered"
     with scenarios {
@@ -956,12 +957,8 @@ test "a log that rotates at any instant of a run loses no record, even with --al
       }
     }
 
-    last_operation = 240
-    operation = each(1..=last_operation)
     command = "extend --rotated --allow-gaps --quick live copy"
-    (result, turned) =
-      sim.pause_at_file_operation(operation, 5s, () => run_command(command), _ => turn.happen())
-    expect operation < last_operation or turned is none
+    (result, turned) = at_each_file_operation(command, 240, () => turn.happen())
 
     all = records(1, if turned is none or turn is :oldest_renamed { 4 } else { 6 })
     shown = copied("a") else ""
@@ -979,12 +976,8 @@ test "nor does it lose a record that's rotated to or from an excluded name" with
       write_file("live/{name}", text)
     }
 
-    last_operation = 240
-    operation = each(1..=last_operation)
     command = "extend --rotated --allow-gaps --exclude {part} live copy"
-    (_, turned) =
-      sim.pause_at_file_operation(operation, 5s, () => run_command(command), _ => turn.happen())
-    expect operation < last_operation or turned is none
+    _ = at_each_file_operation(command, 240, () => turn.happen())
     expect records(1, 6).starts_with(copied("a") else "")
   })
 }

@@ -1,6 +1,7 @@
 // What the tests of whole runs share. Each runs the real main on a simulated machine, where the
 // source is live/ and the destination is copy/.
 import io
+import sim
 import server/scenarios { CommandResult, main_host, run_command, write_file }
 import /src/main
 
@@ -40,4 +41,21 @@ pub fn copied(name: Str) -> Text? {
     path = top.inside(name) else panic("a log's name stays below the top")
     some(io.read_text(path)) catch io.Error { reason: :missing, .. } { none }
   })
+}
+
+// Runs the test once for each of the command's file operations, and pauses the command there to
+// call `meanwhile`. In the last runs the command ends first, and the second result is none.
+// `most_operations` has to be more than the command makes. The default pause is too short to time
+// out the call that's paused.
+pub fn at_each_file_operation<T>(
+  command: Str,
+  most_operations: Int,
+  pause: Duration = 5s,
+  meanwhile: concurrent fn() -> T,
+) -> (CommandResult, T?) {
+  operation = each(1..=most_operations)
+  (result, outcome) =
+    sim.pause_at_file_operation(operation, pause, () => run_command(command), _ => meanwhile())
+  expect operation < most_operations or outcome is none
+  (result, outcome)
 }
