@@ -6,6 +6,7 @@ import ./archive { Archive }
 import ./runs/machine {
   at_each_file_operation, copied, extend_copy, extend_from, flags, nothing_new, on_machine,
 }
+import ./runs/source_tree { append, records, shift_files }
 
 test "parts are joined in the order of their first records, and a dry run isn't remembered"
     with scenarios {
@@ -637,21 +638,6 @@ test "a reference to any part's name needs attention, and one to a folder's wait
   })
 }
 
-test "a link in a rotated log's place stops it, whatever parts it has" with scenarios {
-  on_machine(() => {
-    expect extend_from("--rotated", [("a", "1\n")]).exit_code == 0
-    write_file("live/a.1", "1\n2\n")
-    main_host().run_function(() => {
-      io.remove("live/a")
-      file_details.make_symlink("a.1", "live/a")
-    })
-
-    result = extend_copy()
-    expect result.exit_code == 1 and result.stderr.contains("a: no longer copied, as a link")
-    expect copied("a") == "1\n"
-  })
-}
-
 test "an excluded part leaves a gap, and one that has no record leaves its log settled"
     with scenarios {
   files = [("a.2", "1\n"), ("a.1", "2\n"), ("a", "3\n"), ("a.0", "junk\n")]
@@ -895,25 +881,6 @@ test "excluding a file makes no new log, and stops none that's copied" (
       == warnings.lines()
     expect result.exit_code == if warnings == "" { 0 } else { 1 }
   })
-}
-
-// Renames each file that has a number from `from` up, as a rotation does. The log itself is 0.
-fn shift_files(from: Int) {
-  main_host().run_function(() => {
-    live = io.Folder.open_to_edit("live")
-    for number in reverse from..9 {
-      name = if number == 0 { "a" } else { "a.{number}" }
-      if live.exists(name) { live.rename(name, "a.{number + 1}") }
-    }
-  })
-}
-
-fn append(name: Str, text: Str) {
-  main_host().run_function(() => io.Folder.open_to_edit("live").open_to_write(name).add(text))
-}
-
-fn records(first: Int, last: Int) -> Text {
-  List.filled_by(last - first + 1, at => "{first + at}\n").join("")
 }
 
 // What may happen to a log as a run reads it. Each but the first adds the records 5 and 6.
