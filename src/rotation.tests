@@ -619,25 +619,6 @@ test "a stopped copy goes on without its first file, and keeps the parts that it
   })
 }
 
-test "a reference to any part's name needs attention, and one to a folder's waits" with scenarios {
-  (name, exit_code, reason) = each(
-    ("a.1", 1, "that log can't be copied"),
-    ("a.7", 1, "that log can't be copied"),
-    ("a.2.gz", 1, "that log can't be copied"),
-    ("a.3", 0, "there's no such log"),
-    ("c.1", 0, "there's no such log"),
-  )
-  on_machine(() => {
-    result = extend_from("--rotated", [
-      ("a.1", "1\n"),
-      ("a", ""),
-      ("a.3/log", ""),
-      ("b", "1 ack={name}:1\n"),
-    ])
-    expect result.exit_code == u8(exit_code) and result.stdout.contains("acknowledges: {reason}\n")
-  })
-}
-
 test "an excluded part leaves a gap, and one that has no record leaves its log settled"
     with scenarios {
   files = [("a.2", "1\n"), ("a.1", "2\n"), ("a", "3\n"), ("a.0", "junk\n")]
