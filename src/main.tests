@@ -7,6 +7,7 @@ import server/scenarios {
 import ./runs/machine {
   at_each_file_operation, copied, extend_copy, flags, nothing_new, on_machine,
 }
+import ./runs/mending { Harm, with_two_cuts }
 import ./runs/obstacles { in_its_way }
 import ./runs/source_tree { Obstacle, deny_access, whole_records }
 
@@ -151,20 +152,6 @@ test "verify doesn't take an empty folder for a copy" with scenarios {
   })
 }
 
-test "a run that can't mend the copy says so, and leaves it on show" with scenarios {
-  on_machine([("live/a", "1\n2\n")], () => {
-    expect extend_copy().exit_code == 0
-    remove_file("live/a")
-    write_file("copy/.logcut-a/logs/a", "1\nX\n")
-    expect extend_copy() == CommandResult {
-      exit_code: 2,
-      stderr: "logcut: the copy of a is damaged, and its source can't mend it\n",
-    }
-
-    expect copied("a") == "1\nX\n"
-  })
-}
-
 test "a damaged manifest isn't taken for an empty copy" with scenarios {
   on_machine([("live/a", "1\n")], () => {
     expect extend_copy().exit_code == 0
@@ -202,162 +189,11 @@ test "a quick run sees a change to the end of a log, and a full one sees any" wi
   })
 }
 
-test "one full run is enough, even if both trees are damaged" with scenarios {
-  on_machine([("live/a", "1 old\n")], () => {
-    for _ in 0..2 { expect extend_copy().exit_code == 0 }
-    for side in ["a", "b"] { write_file("copy/.logcut-{side}/logs/a", "1 bad\n") }
-    for options in ["", "--quick", "--quick", ""] {
-      expect extend_copy(options).exit_code == 0 and copied("a") == "1 old\n"
-    }
-  })
-}
-
-test "after a mend, no quick run calls a sound log rewritten" with scenarios {
-  on_machine([("live/a", "1 aaa\n")], () => {
-    for _ in 0..2 { expect extend_copy().exit_code == 0 }
-    write_file("copy/.logcut-a/logs/a", "1 aXa\n")
-    write_file("live/a", "1 aaa\n2 b\n")
-    for command in ["extend --quick live copy", "extend live copy", "verify copy"] {
-      expect run_command(command).exit_code == 0
-    }
-
-    for _ in 0..4 {
-      expect extend_copy("--quick") == CommandResult { stdout: nothing_new }
-    }
-  })
-}
-
-// What may befall the log n/a in one of the copy's trees.
-type Harm =
-  | older_record_changed
-  | newer_record_changed
-  | cut_short
-  | removed
-  | unreadable
-  | folder_for_file
-  | link_for_file
-  | file_for_folder
-  | link_for_folder
-
-const both_records = "1 older\n2 newer\n"
-
-// Leaves side b on show with both records, and side a with the older one.
-fn with_two_cuts(scene: fn()) {
-  on_machine([("live/n/a", "1 older\n")], () => {
-    expect extend_copy().exit_code == 0
-    write_file("live/n/a", both_records)
-    expect extend_copy().exit_code == 0
-    scene()
-  })
-}
-
-fn Harm.befall(self, side: Str) {
-  main_host().run_function(() => {
-    logs = io.Folder.open_to_edit("copy/.logcut-{side}/logs")
-    text = logs.read_text("n/a")
-    logs.remove_tree(if self is :file_for_folder | :link_for_folder { "n" } else { "n/a" })
-    match self {
-      :older_record_changed => logs.save("n/a", text.replace("older", "wrong"))
-      :newer_record_changed => logs.save("n/a", text.replace("newer", "wrong"))
-      :cut_short => logs.save("n/a", text[..2])
-      :removed => {}
-      :unreadable => logs.save("n/a", text, mode: 0x80)  // Its owner may only write it.
-      :folder_for_file => logs.make_folders("n/a")
-      :link_for_file => file_details.make_symlink_below(logs, "n/a", "elsewhere")
-      :file_for_folder => logs.save("n", text)
-      :link_for_folder => file_details.make_symlink_below(logs, "n", "elsewhere")
-    }
-  })
-}
-
 test "verify names the log, whatever has befallen it" with scenarios {
   with_two_cuts(() => {
     each(Harm.all).befall("b")
     result = run_command("verify copy")
     expect result.exit_code == 1 and result.stdout == "" and result.stderr.contains("logcut: n/a ")
-  })
-}
-
-test "a log that's still in the source is mended, whatever has befallen it" with scenarios {
-  with_two_cuts(() => {
-    if each(false, true) {
-      each(Harm.all.filter(harm => harm is not :unreadable)).befall("a")
-    }
-
-    each(Harm.all).befall("b")
-    expect extend_copy().exit_code == 0 and copied("n/a") == both_records
-    expect run_command("verify copy").exit_code == 0
-  })
-}
-
-// Returns those of the two records that either tree has in the right place.
-fn surviving_records() -> List<Text> {
-  texts = main_host().run_function(() => ["a", "b"].map(side => {
-    io.Folder.open_to_read("copy").read_text(".logcut-{side}/logs/n/a") catch _ { "" }
-  }))
-
-  whole_records(both_records).filter(record => {
-    texts.any(text => text.find_bytes(record) == both_records.find_bytes(record))
-  })
-}
-
-test "a run loses no record that either tree has, and mends a log that has them all"
-    with scenarios {
-  set_time_limit(120s)
-  with_two_cuts(() => {
-    remove_file("live/n/a")
-    write_file("live/other", "")
-
-    // An interrupted run may have caught the spare up, and a snapshot may share its file.
-    spare_file: Path = "copy/.logcut-a/logs/n/a"
-    if each(false, true) { write_file("copy/.logcut-a/logs/n/a", both_records) }
-    if each(false, true) {
-      each(Harm.older_record_changed, :newer_record_changed, :cut_short).befall("a")
-    }
-
-    if each(false, true) {
-      main_host().run_function(() => file_details.make_hard_link(spare_file, "snapshot"))
-    }
-
-    each(Harm.all).befall("b")
-
-    before = surviving_records()
-    result = extend_copy()
-    expect surviving_records() == before
-    if before.size == 2 {
-      expect result.exit_code == 0 and copied("n/a") == both_records
-    } else {
-      expect result.exit_code == 2
-    }
-  })
-}
-
-test "a quick run doesn't bring back damage that a full one has mended" with scenarios {
-  with_two_cuts(() => {
-    Harm.older_record_changed.befall("b")
-    expect run_command("verify copy").exit_code == 1
-    expect extend_copy().exit_code == 0 and run_command("verify copy").exit_code == 0
-    expect extend_copy("--quick").exit_code == 0 and copied("n/a") == both_records
-  })
-}
-
-test "once a full run or verify has passed, no quick run shows damage" with scenarios {
-  set_time_limit(120s)
-  with_two_cuts(() => {
-    if each(false, true) { expect extend_copy().exit_code == 0 }
-    for side in each("a", "b", "a b").words() {
-      each(Harm.older_record_changed, :newer_record_changed, :cut_short, :removed).befall(side)
-    }
-
-    check = each("verify copy", "extend live copy")
-    if run_command(check).exit_code != 0 {
-      expect check == "verify copy" and extend_copy().exit_code == 0
-    }
-
-    for _ in 0..3 {
-      expect run_command("verify copy").exit_code == 0 and copied("n/a") == both_records
-      expect extend_copy("--quick").exit_code == 0
-    }
   })
 }
 
@@ -895,23 +731,6 @@ test "an excluded file doesn't hide that every log is gone" with scenarios {
       stdout: nothing_new,
       stderr: "logcut: a: removed from the source, so its copy stays as it is\n",
     }
-  })
-}
-
-test "an excluded log's copy is mended from the other tree, but never from its source"
-    with scenarios {
-  options = flags(is_rotated: each(false, true), patterns: [each("n", "a")])
-  with_two_cuts(() => {
-    Harm.older_record_changed.befall("b")
-    Harm.older_record_changed.befall("a")
-    expect extend_copy(options) == CommandResult {
-      exit_code: 2,
-      stderr: "logcut: the copy of n/a is damaged, and its source can't mend it\n",
-    }
-
-    expect surviving_records() == ["2 newer\n"]
-    write_file("copy/.logcut-a/logs/n/a", "1 older\n")
-    expect extend_copy(options).exit_code == 0 and copied("n/a") == both_records
   })
 }
 

@@ -1,11 +1,10 @@
 // These tests run the real main on a simulated machine, on logs that are rotated.
-import crc
 import file_details
-import server/scenarios { CommandResult, main_host, read_file, run_command, write_file }
-import ./archive { Archive }
+import server/scenarios { CommandResult, main_host, run_command, write_file }
 import ./runs/machine {
   at_each_file_operation, copied, extend_copy, extend_from, flags, nothing_new, on_machine,
 }
+import ./runs/mending { copy_twice }
 import ./runs/source_tree { append, records, shift_files }
 
 test "parts are joined in the order of their first records, and a dry run isn't remembered"
@@ -927,75 +926,6 @@ test "nor does it lose a record that's rotated to or from an excluded name" with
     command = "extend --rotated --allow-gaps --exclude {part} live copy"
     _ = at_each_file_operation(command, 240, () => turn.happen())
     expect records(1, 6).starts_with(copied("a") else "")
-  })
-}
-
-// Leaves side b on show with the records 1 to 5, and side a with 1 to 3.
-fn copy_twice() {
-  expect extend_from("--rotated", [("a.1", "1\n2\n"), ("a", "3\n")]).exit_code == 0
-  expect extend_from("", [("a.2", "1\n2\n"), ("a.1", "3\n4\n"), ("a", "5\n")]).exit_code == 0
-}
-
-test "a damaged record is mended from its part, even if the other parts have gone" with scenarios {
-  number = each(1..=5)
-  part = ["1\n2\n", "3\n4\n", "5\n"][(number - 1) / 2]
-  damaged = records(1, 5).replace("{number}", "X")
-  on_machine(() => {
-    copy_twice()
-    for side in ["a", "b"] { write_file("copy/.logcut-{side}/logs/a", damaged) }
-    expect extend_from("", [("a", "6\n")]) == CommandResult {
-      exit_code: 2,
-      stderr: "logcut: the copy of a is damaged, and its source can't mend it\n",
-    }
-
-    expect extend_from("--exclude a.7", [("a.7", part), ("a", "6\n")]).exit_code == 2
-    expect extend_from("", [("a.7", part), ("a", "6\n")]).exit_code == 0
-      and copied("a") == records(1, 6)
-    expect run_command("verify copy").exit_code == 0
-  })
-}
-
-// Otherwise each quick run would have to reread the log, which is shorter than a tail.
-fn has_sound_tails(text: Str) -> Bool {
-  main_host().run_function(() => {
-    archive = Archive.load(io.Folder.open_to_read("copy"))
-    entry = archive.manifest.logs["a"]
-    starts = [Size(0)] + entry.pieces.map(piece => piece.end.size)
-    entry.tail_checksum == crc.crc64(0, text)
-      and entry.pieces.map(piece => piece.tail_checksum)
-        == List.filled_by(entry.pieces.size, at => crc.crc64(0, text[starts[at]..starts[at + 1]]))
-  })
-}
-
-// A run follows each of these. It may find either tree damaged.
-data Day { damages: [Bool; 2], grows: Bool, rotates: Bool, is_quick: Bool }
-
-test "a log that has only gained records raises no alarm, whatever befalls its copy" (
-  is_rotated: Bool,
-  days: List<Day>,
-) with scenarios {
-  set_time_limit(120s)
-  var last = 1
-  on_machine(() => {
-    for _ in 0..2 {
-      expect extend_from(flags(is_rotated: is_rotated), [("a", "1\n")]).exit_code == 0
-    }
-
-    for day in days.first_items(8) {
-      for at, side in ["a", "b"] {
-        path = "copy/.logcut-{side}/logs/a"
-        if day.damages[at] {
-          write_file(path, (read_file(path) else "").replace("\n", "X"))
-        }
-      }
-
-      if day.rotates and is_rotated { shift_files(from: 0) }
-      if day.grows { last += 1 }
-      append("a", if day.grows { records(last, last) } else { "" })
-      result = extend_copy(flags(is_quick: day.is_quick))
-      expect result.exit_code == 0 and result.stderr == ""
-      expect day.is_quick or (copied("a") == records(1, last) and has_sound_tails(records(1, last)))
-    }
   })
 }
 
