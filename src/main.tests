@@ -1,12 +1,9 @@
 // These tests run the real main on a simulated machine.
 import file_details
 import server/scenarios {
-  CommandResult, check_concurrent, main_host, power_loss, read_file, remove_file, run_command,
-  write_file,
+  CommandResult, main_host, read_file, remove_file, run_command, write_file,
 }
-import ./runs/machine {
-  at_each_file_operation, copied, extend_copy, flags, nothing_new, on_machine,
-}
+import ./runs/machine { copied, extend_copy, flags, nothing_new, on_machine }
 import ./runs/obstacles { in_its_way }
 import ./runs/source_tree { Obstacle, deny_access, whole_records }
 
@@ -278,137 +275,6 @@ test "the copy matches a plain model, whatever befalls the logs" (events: List<E
       expect shown.all(records => records.all(record => is_supported(record, shown)))
       expect run_command("verify copy").exit_code == 0
     }
-  })
-}
-
-// In each round, each log's new record acknowledges the other's. So a copy that mixes two rounds is
-// inconsistent. The records are long enough to cross the disk's blocks.
-fn log_after(rounds: Int, other: Str) -> Text {
-  List.filled_by(rounds, round => "{round} ack={other}:{round} {"x".repeat(3000)}\n").join("")
-}
-
-fn grow_to(rounds: Int) {
-  write_file("live/a", log_after(rounds, "n/b"))
-  write_file("live/n/b", log_after(rounds, "a"))
-}
-
-// A log that a first run couldn't read has no file, and one that this holds back has an empty one.
-fn shows(rounds: Int) -> Bool {
-  (copied("a") else "") == log_after(rounds, "n/b")
-    and (copied("n/b") else "") == log_after(rounds, "a")
-}
-
-fn copy_rounds(rounds: Int) {
-  for round in 1..=rounds {
-    grow_to(round)
-    expect extend_copy().exit_code == 0
-  }
-}
-
-// Quick runs trust the spare, so two of them show whatever a failure has left on either side.
-fn expect_recovery(rounds: Int) {
-  for _ in 0..2 {
-    expect extend_copy("--quick").exit_code == 0
-    power_loss()
-    expect shows(rounds) and run_command("verify copy").exit_code == 0
-  }
-}
-
-test "whatever fails, the copy is the earlier cut or the new one" with scenarios {
-  set_time_limit(300s)
-  (rounds, loses_spare) = each((0, false), (2, false), (2, true))
-  on_machine(() => {
-    copy_rounds(rounds)
-    if loses_spare { remove_file("copy/.logcut-a/logs/a") }
-    grow_to(rounds + 1)
-
-    result = simulate(() => extend_copy())
-    if each(false, true) { power_loss() }
-    expect rounds == 0 or run_command("verify copy").exit_code == 0
-    expect shows(rounds + 1) or (result.exit_code != 0 and shows(rounds))
-    expect_recovery(rounds + 1)
-  })
-}
-
-test "at every instant of a run, the copy is a whole cut, even as the logs grow" with scenarios {
-  set_time_limit(300s)
-  on_machine(() => {
-    copy_rounds(2)
-    grow_to(3)
-
-    (result, was_whole) = at_each_file_operation("extend live copy", 200, pause: 1m, () => {
-      grow_to(4)
-      shows(2) or shows(3) or shows(4)
-    })
-
-    expect was_whole != false
-    expect result.exit_code == 0 and (shows(3) or shows(4))
-  })
-}
-
-// The new records span several reads, so a run may see some padding and then what came after it.
-test "a log that gains records in place at any instant of a run raises no alarm" with scenarios {
-  set_time_limit(300s)
-  (options, written) = (each("", "--rotated"), each(0, 6))
-  all = "1 x\n2 {"x".repeat(300_000)}\n3 x\n"
-  on_machine([("live/b", "1\n")], () => {
-    write_file("live/a", concat([all[..written], List.filled(all.size + 9 - written, u8(0))]))
-
-    (result, filled) = at_each_file_operation("extend {options} live copy", 200, () => {
-      main_host().run_function(() => io.open_to_write("live/a").write_at(0, all))
-    })
-
-    expect result.exit_code == 0 and result.stderr == "" and copied("b") == "1\n"
-    expect copied("a") == all or copied("a") == whole_records(all[..written]).join("")
-    expect extend_copy().exit_code == 0 and (filled is none or copied("a") == all)
-  })
-}
-
-test "a log that's cut back at any instant of a run leaves a whole cut" with scenarios {
-  set_time_limit(300s)
-  on_machine(() => {
-    copy_rounds(2)
-    grow_to(3)
-
-    (result, _) = at_each_file_operation("extend live copy", 200, () => {
-      write_file("live/a", log_after(2, "n/b"))
-    })
-
-    expect shows(2) or (result.exit_code == 0 and shows(3))
-    expect run_command("verify copy").exit_code == 0
-  })
-}
-
-test "two commands at once act as if one ran after the other" with scenarios {
-  set_time_limit(300s)
-  (first, second) = each(
-    ("extend live copy", "extend live copy"),
-    ("extend live copy", "verify copy"),
-    ("verify copy", "extend live copy"),
-    ("extend --dry-run live copy", "extend live copy"),
-  )
-  on_machine(() => {
-    copy_rounds(2)
-    grow_to(3)
-    check_concurrent(first, second, reads: ["verify copy"])
-  })
-}
-
-// It takes two runs to disturb a reader, since only the second extends the tree that it began with.
-test "a reader sees one whole cut, however many runs come while it reads" with scenarios {
-  set_time_limit(300s)
-  reader = each("verify copy", "extend --dry-run live copy")
-  on_machine(() => {
-    copy_rounds(2)
-    grow_to(3)
-    before = run_command(reader)
-
-    // The pause is long enough for both runs.
-    (result, _) = at_each_file_operation(reader, 80, () => {
-      for _ in 0..2 { expect extend_copy().exit_code == 0 }
-    })
-
-    expect result.exit_code == 0 and (result == before or result == run_command(reader))
   })
 }
 

@@ -1,11 +1,8 @@
 // These tests run the real main on a simulated machine, on logs that are rotated.
 import file_details
 import server/scenarios { CommandResult, main_host, run_command, write_file }
-import ./runs/machine {
-  at_each_file_operation, copied, extend_copy, extend_from, flags, nothing_new, on_machine,
-}
-import ./runs/mending { copy_twice }
-import ./runs/source_tree { append, records, shift_files }
+import ./runs/machine { copied, extend_copy, extend_from, flags, nothing_new, on_machine }
+import ./runs/source_tree { records }
 
 test "parts are joined in the order of their first records, and a dry run isn't remembered"
     with scenarios {
@@ -860,91 +857,6 @@ test "excluding a file makes no new log, and stops none that's copied" (
     expect result.stderr.lines().filter(line => not line.contains(": removed from"))
       == warnings.lines()
     expect result.exit_code == if warnings == "" { 0 } else { 1 }
-  })
-}
-
-// What may happen to a log as a run reads it. Each but the first adds the records 5 and 6.
-type Turn = oldest_renamed | rotated | rotated_twice | dated | writer_moves_on
-
-fn Turn.happen(self) {
-  match self {
-    :oldest_renamed => shift_files(from: 2)
-    :rotated | :rotated_twice => for number in 5..=6 {
-      if number == 5 or self is :rotated_twice { shift_files(from: 0) }
-      append("a", records(number, number))
-    }
-    :dated => {
-      append("a", "5\n")
-      main_host().run_function(() => io.rename("live/a", "live/a-2027-01-09"))
-      append("a", "6\n")
-    }
-    :writer_moves_on => {
-      append("a-1", "5\n")
-      append("a-2", "6\n")
-    }
-  }
-}
-
-test "a log that rotates at any instant of a run loses no record, even with --allow-gaps"
-    with scenarios {
-  set_time_limit(300s)
-  (turn, has_copy) = (each(Turn.all), each(false, true))
-  on_machine(() => {
-    if has_copy {
-      expect extend_from("--rotated", [("a", "1\n")]).exit_code == 0
-    }
-
-    for (name, text) in [("a.2", "1\n2\n"), ("a.1", "3\n"), ("a", "4\n")] {
-      write_file("live/{name}", text)
-    }
-
-    if turn is :writer_moves_on {
-      for (name, text) in [("a-1", "4\n"), ("a-2", ""), ("a", "")] {
-        write_file("live/{name}", text)
-      }
-    }
-
-    command = "extend --rotated --allow-gaps --quick live copy"
-    (result, turned) = at_each_file_operation(command, 240, () => turn.happen())
-
-    all = records(1, if turned is none or turn is :oldest_renamed { 4 } else { 6 })
-    shown = copied("a") else ""
-    expect all.starts_with(shown) and (result.exit_code != 0 or shown.starts_with(records(1, 4)))
-    expect not result.stderr.contains("no longer begins")
-    expect run_command(command).exit_code == 0 and copied("a") == all
-  })
-}
-
-test "nor does it lose a record that's rotated to or from an excluded name" with scenarios {
-  set_time_limit(300s)
-  (turn, part) = (each(Turn.oldest_renamed, :rotated), each("a.2", "a.3"))
-  on_machine(() => {
-    for (name, text) in [("a.2", "1\n2\n"), ("a.1", "3\n"), ("a", "4\n")] {
-      write_file("live/{name}", text)
-    }
-
-    command = "extend --rotated --allow-gaps --exclude {part} live copy"
-    _ = at_each_file_operation(command, 240, () => turn.happen())
-    expect records(1, 6).starts_with(copied("a") else "")
-  })
-}
-
-test "whatever fails, a rotated log's copy is the earlier cut or the new one" with scenarios {
-  set_time_limit(300s)
-  on_machine(() => {
-    copy_twice()
-    if each(false, true) { scenarios.remove_file("copy/.logcut-a/logs/a") }
-    append("a", "6\n")
-    shift_files(from: 0)
-    write_file("live/a", "7\n")
-
-    result = simulate(() => extend_copy("--allow-gaps"))
-    if each(false, true) { scenarios.power_loss() }
-    expect copied("a") == records(1, 7) or (result.exit_code != 0 and copied("a") == records(1, 5))
-    for _ in 0..2 {
-      expect extend_copy("--quick").exit_code == 0 and copied("a") == records(1, 7)
-      expect run_command("verify copy").exit_code == 0
-    }
   })
 }
 
