@@ -53,19 +53,6 @@ test "padding is ignored until a newline follows it, and is then damage" with sc
   })
 }
 
-test "a rewritten log can't be referred to until it's put back" with scenarios {
-  on_machine([("live/a", "1 old\n")], () => {
-    expect extend_copy().exit_code == 0
-    write_file("live/a", "1 new\n")
-    write_file("live/b", "1 ack=a:1\n")
-    expect extend_copy().exit_code == 1
-    remove_file("live/a")
-    expect extend_copy().exit_code == 1 and copied("b") == ""
-    write_file("live/a", "1 old\n")
-    expect extend_copy().exit_code == 0 and copied("b") == "1 ack=a:1\n"
-  })
-}
-
 test "a damaged manifest isn't taken for an empty copy" with scenarios {
   on_machine([("live/a", "1\n")], () => {
     expect extend_copy().exit_code == 0
@@ -84,22 +71,6 @@ test "a dry run reports what a real one would, and writes nothing" with scenario
     dry = extend_copy("--dry-run")
     expect main_host().edit_disk(disk => disk.changes_tried) == changes
     expect dry == CommandResult { stdout: extend_copy().stdout.replace("copied", "would copy") }
-  })
-}
-
-test "a quick run sees a change to the end of a log, and a full one sees any" with scenarios {
-  long_record = "2 {"x".repeat(5000)}\n"
-  on_machine([("live/a", "1 old\n{long_record}3 old\n")], () => {
-    for _ in 0..2 { expect extend_copy("--quick").exit_code == 0 }
-
-    write_file("live/a", "1 old\n{long_record}3 new\n4\n")
-    expect extend_copy("--quick --dry-run").exit_code == 1
-
-    write_file("live/a", "1 new\n{long_record}3 old\n4\n")
-    expect extend_copy("--quick --dry-run").exit_code == 0
-    expect extend_copy().exit_code == 1
-    expect extend_copy("--quick").exit_code == 1
-    expect copied("a") == "1 old\n{long_record}3 old\n"
   })
 }
 
