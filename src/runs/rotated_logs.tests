@@ -1,8 +1,8 @@
-// These tests run the real main on a simulated machine, on logs that are rotated.
+// How a rotated log's files are joined, and what stops that.
 import file_details
 import server/scenarios { CommandResult, main_host, run_command, write_file }
-import ./runs/machine { copied, extend_copy, extend_from, flags, nothing_new, on_machine }
-import ./runs/source_tree { records }
+import ./machine { copied, extend_copy, extend_from, flags, nothing_new, on_machine }
+import ./source_tree { records }
 
 test "parts are joined in the order of their first records, and a dry run isn't remembered"
     with scenarios {
@@ -48,29 +48,6 @@ test "the copy remembers --rotated, and its old parts may go" with scenarios {
     expect copied("a") == "1\n2\n3\n4\n5\n6\n" and copied("a.1") is none
     expect run_command("verify copy").stdout
       == "the copy is whole and consistent: 6 records in 1 log\n"
-  })
-}
-
-test "a part that can't be read or placed leaves its log as it was copied" with scenarios {
-  (part, why) = each(
-    ("x\n2\n", "the line at byte 0 doesn't begin with a record number"),
-    ("2\n", "access is denied"),
-  )
-  on_machine(() => {
-    expect extend_from("--rotated", [("a", "1\n")]).exit_code == 0
-    for (name, text) in [("a", "1\n2\n"), ("a.1", part), ("b", "1 ack=a:1\n2 ack=a:2\n")] {
-      write_file("live/{name}", text)
-    }
-
-    if part == "2\n" {
-      main_host().run_function(() => file_details.chmod("live/a.1", 0))
-    }
-
-    result = extend_copy()
-    expect result.exit_code == 1 and copied("a") == "1\n" and copied("b") == "1 ack=a:1\n"
-    expect result.stderr
-      == "logcut: a.1: {why}, so nothing is added to a\nlogcut: b: stuck without a:2\n"
-    expect result.stdout.contains("a:2, which b:2 acknowledges: that log can't be copied\n")
   })
 }
 
@@ -132,6 +109,50 @@ test "a week of rotations, from a copy that's stopped to a gap that's allowed" w
   })
 }
 
+test "parts from before the copy are ignored, and don't keep a log from being removed"
+    with scenarios {
+  options = each("", "--quick")
+  old_part = ("a.9", each("1\n2\n", "1\nx\n", "1\n2 ha", "1 ack=none:1\n4\n"))
+  on_machine(() => {
+    expect extend_from(each("", "--rotated"), [("a", "5\n"), ("b", "")]).exit_code == 0
+    expect extend_from("--rotated {options}", [
+      old_part,
+      ("a.1", each("5\n", "")),
+      ("a", "6\n"),
+      ("b", ""),
+    ]) == CommandResult { stdout: "copied 1 record (2 bytes)\n  a: 1 record, through 6\n" }
+    expect extend_from(options, [old_part, ("a.1.gz", ""), ("b", "")]) == CommandResult {
+      stdout: nothing_new,
+      stderr: "logcut: a: removed from the source, so its copy stays as it is\n",
+    }
+
+    expect extend_from(options, [old_part]).exit_code == 1 and copied("a") == "5\n6\n"
+  })
+}
+
+test "a part that can't be read or placed leaves its log as it was copied" with scenarios {
+  (part, why) = each(
+    ("x\n2\n", "the line at byte 0 doesn't begin with a record number"),
+    ("2\n", "access is denied"),
+  )
+  on_machine(() => {
+    expect extend_from("--rotated", [("a", "1\n")]).exit_code == 0
+    for (name, text) in [("a", "1\n2\n"), ("a.1", part), ("b", "1 ack=a:1\n2 ack=a:2\n")] {
+      write_file("live/{name}", text)
+    }
+
+    if part == "2\n" {
+      main_host().run_function(() => file_details.chmod("live/a.1", 0))
+    }
+
+    result = extend_copy()
+    expect result.exit_code == 1 and copied("a") == "1\n" and copied("b") == "1 ack=a:1\n"
+    expect result.stderr
+      == "logcut: a.1: {why}, so nothing is added to a\nlogcut: b: stuck without a:2\n"
+    expect result.stdout.contains("a:2, which b:2 acknowledges: that log can't be copied\n")
+  })
+}
+
 test "a part is damaged at an unfinished line, and its own name can't be referred to"
     with scenarios {
   on_machine(() => {
@@ -171,27 +192,6 @@ test "an unfinished line isn't damage until a later file has a whole one" with s
       .starts_with("logcut: a.1: the line at byte 2 ")
     expect extend_from("", [("a.1", "1\n2 half\n"), ("a", "3\n")]).exit_code == 0
     expect copied("a") == "1\n2 half\n3\n"
-  })
-}
-
-test "parts from before the copy are ignored, and don't keep a log from being removed"
-    with scenarios {
-  options = each("", "--quick")
-  old_part = ("a.9", each("1\n2\n", "1\nx\n", "1\n2 ha", "1 ack=none:1\n4\n"))
-  on_machine(() => {
-    expect extend_from(each("", "--rotated"), [("a", "5\n"), ("b", "")]).exit_code == 0
-    expect extend_from("--rotated {options}", [
-      old_part,
-      ("a.1", each("5\n", "")),
-      ("a", "6\n"),
-      ("b", ""),
-    ]) == CommandResult { stdout: "copied 1 record (2 bytes)\n  a: 1 record, through 6\n" }
-    expect extend_from(options, [old_part, ("a.1.gz", ""), ("b", "")]) == CommandResult {
-      stdout: nothing_new,
-      stderr: "logcut: a: removed from the source, so its copy stays as it is\n",
-    }
-
-    expect extend_from(options, [old_part]).exit_code == 1 and copied("a") == "5\n6\n"
   })
 }
 
@@ -263,6 +263,8 @@ test "nothing is added to a log while a part begins later than its own file" wit
   })
 }
 
+type Few = Int where 0 <= it <= 2
+
 // Three files hold the records from 1 on, and `own` is the one with the log's name. An earlier run
 // has copied `head` of those in the first.
 test "no run skips a record, whichever file has the log's name" (
@@ -298,5 +300,3 @@ test "no run skips a record, whichever file has the log's name" (
     expect extend_from("", files).exit_code == 0 and copied("a") == texts.join("")
   })
 }
-
-type Few = Int where 0 <= it <= 2
