@@ -43,7 +43,7 @@ test "a log that's changed after it was traced isn't shown" {
   expect copied("a") == "1\n"
 }
 
-test "nor is one that's changed before its stop, while its later records are held back" {
+test "a log that's changed before its stop isn't shown, though its later records are held back" {
   write("a", "1 nothing\n2 ack=b:1\n")
   expect advance_around(() => write("a", "1 ack=b:1\n2 ack=b:1\n")) fails io.Error {
     reason: :changed,
@@ -140,7 +140,7 @@ test "a spare that an interrupted run had caught up mends the tree on show" {
   expect copied("a") == "1\n2\n"
 }
 
-test "so does a spare that's part of a snapshot" {
+test "a spare that's part of a snapshot mends the tree on show" {
   advance_twice()
   file_details.make_hard_link("copy/.logcut-a/logs/a", "snapshot")
   io.remove("live/a")
@@ -259,7 +259,7 @@ test "a power cut doesn't leave the copy ahead of a source that its writer never
   expect copied("a") == "1\n2\n3\n" and io.read_text("live/a") == "1\n2\n3\n"
 }
 
-test "nor does it leave the copy with a new log whose name the source has lost" {
+test "a power cut doesn't leave the copy with a new log whose name the source has lost" {
   advance_twice()
   io.open_to_write("live/b", durable: false).add("1\n")
   advance()

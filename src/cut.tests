@@ -52,7 +52,7 @@ test "one missing record pulls back a chain of logs, and is blamed for each" {
   }
 }
 
-test "is the latest of all the consistent cuts" (
+test "the cut is the latest of all the consistent cuts" (
   a: Small,
   b: Small,
   c: Small,

@@ -10,7 +10,7 @@ test "a pattern with no slash matches a whole name at any depth, and all below i
   expect not covers("tmp", each("tmpa", "atmp", "Tmp", "n/tm/p"))
 }
 
-test "one with a slash matches a whole path from the top, and all below it" {
+test "a pattern with a slash matches a whole path from the top, and all below it" {
   expect covers("n/*.tmp", each("n/a.tmp", "n/.tmp", "n/a.tmp/b"))
   expect not covers("n/*.tmp", each("n", "a.tmp", "m/n/a.tmp", "n/m/a.tmp", "n/a.tmpx"))
 }
@@ -20,7 +20,7 @@ test "a star is any number of characters, but never a slash" {
   expect not covers(each("a*b", "a**b", "a/**/b", "*/*/*"), "a/b")
 }
 
-test "every other character stands for itself" {
+test "every character but a star stands for itself" {
   (pattern, other) = each(
     ("c?", "c1"),
     ("[b]", "b"),
@@ -37,7 +37,7 @@ test "every other character stands for itself" {
   expect covers(pattern, pattern) and not covers(pattern, other)
 }
 
-// A plain model of the ticket's words.
+// A plain model of README.md's rules for patterns.
 fn plain_match(pattern: [Char], text: [Char]) -> Bool {
   first = pattern.first() else return text.is_empty()
   if first != '*' {

@@ -1,6 +1,6 @@
 type Small = Int where 0 <= it <= 12
 
-test "agrees with a plain list" (offered: List<Small>, limit: Small) {
+test "a log's numbers agree with a plain list" (offered: List<Small>, limit: Small) {
   var numbers = Numbers.new(), plain = List<Int>()
   for number in offered {
     is_higher = plain.all(earlier => earlier < number)

@@ -11,7 +11,7 @@ test "a part is a log's name with endings, and the shortest log wins" {
 
 test "a compressed part belongs to no log" { expect stems().log_of("a.log.1.gz") is none }
 
-test "any other name is a log's" {
+test "a name that only looks like a part's is a log's" {
   name = each("a.log", "a.log.", "a.log1", "a.log..1", "a.log.1-", "a.log.1x", "a.log_1", "a.1")
   expect not stems().has_part(name) and not stems().has_part("{name}.gz")
   expect not stems().has_part(each("relay-2", "relay-12", "a.log.1.zip", "a.log.1.gz.gz", "é.1"))
@@ -29,7 +29,7 @@ fn are_endings(text: Str) -> Bool {
   steps.size > 1 and steps[0] == "" and steps[1..].all(step => step != "" and not step.has('a'))
 }
 
-test "the log is the one that a plain search finds" (letters: List<Letter>, sizes: List<u8>) {
+test "a part's log is the one that a plain search finds" (letters: List<Letter>, sizes: List<u8>) {
   name = letters.map(letter => letter.text).join("") + each("", "1", ".1", "-1.1")
   logs = sizes.map(size => copy name[..size % (name.size + 1)])
   expect Stems.of(logs).log_of(name)

@@ -45,7 +45,7 @@ test "every spelling of a name is the same log" {
   expect catalog.position_of_word("a%2541") == 0 and catalog.position_of_word("a%41") == 1
 }
 
-test "it doesn't matter where the chunks end" {
+test "a trace is the same wherever its chunks end" {
   text = "1 a\n2 ack=b:17\n3\nx\n4".bytes
   first = each(0..=text.size)
   second = each(first..=text.size)
