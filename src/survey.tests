@@ -15,7 +15,7 @@ fn Survey.stops(self) -> Text {
 }
 
 // A copy whose log "a" has the one record "1 x".
-fn copy_of_a() -> Manifest {
+pub fn copy_of_a() -> Manifest {
   io.save("copied", "1 x\n")
   var copied = Numbers.new()
   _ = copied.add(1)
@@ -79,14 +79,23 @@ test "a log or a folder that can't be read holds back only what refers to it" {
   expect survey.stops() == "b 2, n/a 0" and survey.sources[1].finding is :unreadable(_)
 }
 
-// Calls `meanwhile` between the noting of the lengths and the tracing. "a" has been copied before.
-fn survey_around(meanwhile: fn() fails io.Error) -> Survey {
-  write("a", "1 x\n2\n3 tor")
-  write("b", "1 ack=a:1\n2 ack=a:2\n3 ack=a:3\n")
+// Calls `meanwhile` between the noting of the lengths and the tracing.
+pub fn survey_after(
+  earlier: Manifest,
+  options: rotation.Options = rotation.Options {},
+  meanwhile: fn() fails io.Error,
+) -> Survey {
   top = io.Folder.open_to_read("live")
   listing = note_lengths(top)
   meanwhile()
-  Survey.within(listing, top, copy_of_a(), each(Check.all))
+  Survey.within(listing, top, earlier, each(Check.all), options)
+}
+
+// "a" has been copied before, and has grown.
+fn survey_around(meanwhile: fn() fails io.Error) -> Survey {
+  write("a", "1 x\n2\n3 tor")
+  write("b", "1 ack=a:1\n2 ack=a:2\n3 ack=a:3\n")
+  survey_after(copy_of_a(), meanwhile: meanwhile)
 }
 
 test "what's written after the lengths were noted is left for the next run" {
@@ -112,9 +121,6 @@ test "a log that's removed after its length was noted stays as it was copied" {
 
 test "a log that was short when its length was noted isn't traced, even if it's put back" {
   write("a", "1")
-  top = io.Folder.open_to_read("live")
-  listing = note_lengths(top)
-  write("a", "1 x\n2\n")
-  survey = Survey.within(listing, top, copy_of_a(), each(Check.all))
+  survey = survey_after(copy_of_a(), () => write("a", "1 x\n2\n"))
   expect survey.stops() == "a 4" and survey.sources[0].finding is :rewritten(_)
 }

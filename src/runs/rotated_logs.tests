@@ -33,6 +33,17 @@ test "parts are joined in the order of their first records, and a dry run isn't 
   })
 }
 
+test "parts are ordered by the whole of their first numbers, whatever their names" with scenarios {
+  first = each(9, 99, 255, 999, 65_535, (1 << 32) - 1, Int.max_value() - 3)
+  names = each(["a.1", "a.3", "a.2", "a"], ["a.3", "a.2", "a.1", "a"], ["a.1", "a.2", "a.3", "a"])
+  texts = List.filled_by(4, at => "{first + at}\n")
+  on_machine(() => {
+    expect extend_from("--rotated", List.filled_by(4, at => (names[at], texts[at][..]))).exit_code
+      == 0
+    expect copied("a") == texts.join("")
+  })
+}
+
 test "the copy remembers --rotated, and its old parts may go" with scenarios {
   options = each("", "--quick")
   on_machine(() => {
