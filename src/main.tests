@@ -17,6 +17,48 @@ test "a reply is copied only once its request has been" with scenarios {
   })
 }
 
+test "a copy is made, damaged and mended, and outlives one of its logs" with scenarios {
+  b = "1 y\n2 ack=day%20shift.log:2\n"
+  on_machine([("mon/day shift.log", "1 ack=n/b:2\n2 x\n"), ("mon/n/b", b)], () => {
+    expect run_command("extend mon copy") == CommandResult {
+      stdout: """
+        copied 4 records (44 bytes)
+          day%20shift.log: 2 records, through 2
+          n/b: 2 records, through 2
+
+        """,
+    }
+
+    write_file("copy/.logcut-a/logs/n/b", b.replace("1 y", "1 Y"))
+    expect run_command("verify copy")
+      == CommandResult { exit_code: 1, stderr: "logcut: n/b has changed since it was copied\n" }
+
+    write_file("tue/n/b", "{b}3 ack=day%20shift.log:1\n4 ack=day%20shift.log:3\n")
+    expect run_command("extend tue copy") == CommandResult {
+      exit_code: 1,
+      stdout: """
+        copied 1 record (24 bytes)
+          n/b: 1 record, through 3
+        missing day%20shift.log:3, which n/b:4 acknowledges: that log was removed before the record was copied
+          n/b:4 waits for day%20shift.log:3 (1 record held back)
+
+        """,
+      stderr: """
+        logcut: day%20shift.log: removed from the source, so its copy stays as it is
+        logcut: n/b: stuck without day%20shift.log:3
+
+        """,
+    }
+
+    expect run_command("verify copy")
+      == CommandResult { stdout: "the copy is whole and consistent: 5 records in 2 logs\n" }
+    expect run_command("extend tue mon") == CommandResult {
+      exit_code: 2,
+      stderr: "logcut: the destination isn't a copy that logcut made\n",
+    }
+  })
+}
+
 test "folders that can't be used are refused" with scenarios {
   (arguments, message) = each(
     ("nowhere copy", "nowhere: no such file or folder"),

@@ -192,6 +192,28 @@ test "excluding the file that shows a rewrite doesn't put its log back" with sce
   })
 }
 
+test "a rewrite that a quick run finds in an older part outlasts that part's exclusion"
+    with scenarios {
+  files: List<(Str, Str)> = [
+    ("a.1", "99 x\n"),
+    ("a.3", "100 y\n"),
+    ("a.2", "101 z\n"),
+    ("a", "102 w\n"),
+  ]
+  on_machine(() => {
+    expect extend_from("--rotated", files)
+      == CommandResult { stdout: "copied 4 records (23 bytes)\n  a: 4 records, through 102\n" }
+    for options in ["--quick", "--exclude a.4"] {
+      expect extend_from(options, files + [("a.4", "98 new\n99 new\n"), ("b", "1 ack=a:99\n")])
+        == CommandResult {
+          exit_code: 1,
+          stdout: stuck_on_rewritten.replace("a:6", "a:99"),
+          stderr: "{rewritten}logcut: b: stuck without a:99\n",
+        }
+    }
+  })
+}
+
 // What a file may hold, if its log's copy is "2 old".
 table Version | text: Str        | reuses_number: Bool {
   as_copied   | "2 old\n"        | false
