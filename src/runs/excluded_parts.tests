@@ -206,6 +206,21 @@ test "a run that exits with 0 holds back no record for one that's in the tree" (
   })
 }
 
+// README.md gives this as a limit.
+test "a record in an excluded part seems unwritten while the next file's first line is unfinished"
+    with scenarios {
+  (a, exit_code, reason) = each(
+    ("2 hal", 0, "it wasn't written in full when the lengths were noted"),
+    ("2 half\n", 1, "that log has a gap before it"),
+    ("", 1, "that log is excluded"),
+  )
+  on_machine(() => {
+    result =
+      extend_from("--rotated --exclude a.1", [("a.1", "1 x\n"), ("a", a), ("b", "1 ack=a:1\n")])
+    expect result.exit_code == u8(exit_code) and result.stdout.contains("acknowledges: {reason}\n")
+  })
+}
+
 type Presence = missing | there | excluded
 
 // Each name is a part of those before it, apart from a.2. An earlier run took some for logs.

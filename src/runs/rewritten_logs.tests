@@ -160,6 +160,22 @@ test "a log that was put back in a plain copy can grow, be mended and be rotated
   })
 }
 
+test "a plain run tells a rewrite from a rotation by the file's first whole record" with scenarios {
+  (a, is_rewritten) = each(
+    ("1 new\n", true),
+    ("junk\n1 new\n", true),
+    ("1 unfinished", false),
+    ("junk\n2\n", false),
+    ("", false),
+  )
+  on_machine(() => {
+    expect extend_from("", [("a", "1 old\n")]).exit_code == 0
+    expect extend_from("", [("a", a)]).stderr == rewritten
+    expect extend_from("--rotated", [("a", "2\n")]).stderr
+      == if is_rewritten { rewritten } else { "" }
+  })
+}
+
 test "a stopped copy goes on without its first file, and keeps the parts that it took for logs"
     with scenarios {
   on_machine(() => {

@@ -276,6 +276,14 @@ test "nothing is added to a log while a part begins later than its own file" wit
 
 type Few = Int where 0 <= it <= 2
 
+test "a part is compared with the first whole record in its log's own file" with scenarios {
+  (a, is_later) = each(("1\n", true), ("junk\n1\n", true), ("1 unfinished", false))
+  on_machine(() => {
+    expect extend_from("--rotated", [("a.1", "2\n"), ("a", a)]).stderr
+      == if is_later { begins_later("a.1", "a") } else { "" }
+  })
+}
+
 // Three files hold the records from 1 on, and `own` is the one with the log's name. An earlier run
 // has copied `head` of those in the first.
 test "no run skips a record, whichever file has the log's name" (
