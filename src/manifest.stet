@@ -9,10 +9,10 @@ import ./prefix { Prefix }
 pub data Piece { first: Number, end: Prefix, tail_checksum: u64 }
 
 // `previous` is how much of the log the other tree can be trusted to have. That's what the cut
-// before this one had, or nothing if that file was found damaged. `is_rewritten` says that the
-// source didn't begin with the copy when they were last compared. `pieces` is empty until the log
-// has been traced as a rotated one, or has had a rewrite that no rotation explains. `held_first` is
-// the lowest record that has been traced in a log whose copy is still empty.
+// before this one had, or nothing if that file was found damaged. `pieces` has the files that a
+// rotated log was copied from. It and `is_rewritten` also hold the log's standing, which
+// rewrites.stet reads and writes. `held_first` is the lowest record that has been traced in a log
+// whose copy is still empty.
 pub data Entry {
   copied: Prefix = Prefix {},
   tail_checksum: u64 = 0,
@@ -22,9 +22,6 @@ pub data Entry {
   pieces: List<Piece> = [],
   held_first: Number? = none,
 } where previous.size <= copied.size
-
-// The log is rewritten, and wasn't just stopped by a rotation that a plain run couldn't follow.
-pub fn Entry.must_be_put_back(self) -> Bool { @is_rewritten and not @pieces.is_empty() }
 
 // Whatever was copied without --rotated came from one file.
 pub fn Entry.all_pieces(self) -> List<Piece> {

@@ -1,6 +1,6 @@
 // Puts a survey into words.
 import ./cut { Hold, Reference }
-import ./manifest { Entry, Manifest }
+import ./manifest { Manifest }
 import ./names
 import ./numbers
 import ./rotation { BadFile }
@@ -76,7 +76,7 @@ fn absence(found: Survey, missing: Reference) -> Absence {
   if source.finding is :part_name { return :log_not_copied }
   is_beyond_copy = source.earlier is not some(entry) or missing.number > entry.numbers.last()
   if is_beyond_copy and found.skips(source.name) { return :log_not_copied }
-  if survey.is_rewritten(source.earlier else Entry {}, source.finding) { return :log_rewritten }
+  if not source.standing().meets_references { return :log_rewritten }
   if missing.number < found.logs[missing.target].numbers.last() { return :skipped_number }
   is_excluded = found.excludes(source, missing.number)
   match source.finding {
@@ -88,7 +88,7 @@ fn absence(found: Survey, missing: Reference) -> Absence {
     }
     :absent if is_excluded => :log_excluded
     :absent => if source.earlier is none { :no_log } else { :log_removed }
-    :unreadable(_) | :name_taken | :rewritten(_) | :part_name | :bad_file(_) => :log_not_copied
+    :unreadable(_) | :name_taken | :differs(_) | :part_name | :bad_file(_) => :log_not_copied
   }
 }
 
@@ -106,7 +106,7 @@ spec fn may_be_met(found: Survey, reference: Reference) -> Bool {
       if numbers.includes(number) { number < reference.number }
     }
     :absent => source.earlier is none and not found.skips(source.name)
-    :unreadable(_) | :name_taken | :rewritten(_) | :part_name | :bad_file(_) => false
+    :unreadable(_) | :name_taken | :differs(_) | :part_name | :bad_file(_) => false
   }
 }
 
@@ -208,7 +208,7 @@ fn trouble(found: Survey, log: Size) -> (Text, Text)? {
     }
     :absent => try source.earlier.map(_ => "removed from the source, so its copy stays as it is")
     :unreadable(e) => "{e.reason}"
-    :rewritten(_) => "no longer begins with what was copied, so its copy stays as it is"
+    :differs(_) => "no longer begins with what was copied, so its copy stays as it is"
     :name_taken => "not copied, as its path clashes with a log that was copied before"
   }
 

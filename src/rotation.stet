@@ -8,6 +8,7 @@ import ./numbers { Number }
 import ./parts { Family }
 import ./peek
 import ./prefix { Check, Prefix }
+import ./rewrites { Standing }
 
 // What the command line asks for.
 pub data Options { is_rotated: Bool = false, allows_gaps: Bool = false }
@@ -71,14 +72,8 @@ pub fn plan(
 ) -> Plan {
   if not family.is_settled { fail BadFile.of(log, top.error(log, :changed)) }
 
-  // A log that's known to have been rewritten may still have the same tails.
-  copied = Copied {
-    log,
-    entry,
-    pieces: entry.all_pieces(),
-    check: if entry.is_rewritten { :full } else { check },
-  }
-
+  standing = Standing.of(entry)
+  copied = Copied { log, entry, pieces: entry.all_pieces(), check: standing.check(check) }
   examined = family.files.map(noted => copied.examine(top, noted) catch io.Error(e) {
     fail BadFile.of(noted.name, e)
   })
@@ -103,7 +98,7 @@ pub fn plan(
   if allows_gaps or entry.copied.size == 0 { note_excluded(edit files, top, family.excluded) }
   arranged = copied.arrange(files)
   if arranged is not :follow(_, _) { return arranged }
-  if entry.must_be_put_back() and copied.is_rewritten_with(top, files, family.excluded) {
+  if standing.must_be_put_back and copied.is_rewritten_with(top, files, family.excluded) {
     return :rewritten
   }
 
@@ -280,7 +275,7 @@ fn Copied.arrange(self, files: [Member]) -> Plan {
 
   // Deleting the files that showed a log to be rewritten doesn't put it back.
   is_put_back = found is some(piece) and @is_last(piece) and not has_stray
-  if @entry.must_be_put_back() and not is_put_back { return :rewritten }
+  if Standing.of(@entry).must_be_put_back and not is_put_back { return :rewritten }
   :follow(start, rest)
 }
 

@@ -46,12 +46,8 @@ pub fn Trees.extend(self, found: Survey, check: Check) -> Manifest {
     file = @catch_up(source.name, found.parts_of(source.name), earlier, check)
 
     var copied = earlier.copied, tail_checksum = earlier.tail_checksum
-    var pieces = match source.finding {
-      :traced(_) => if found.is_rotated { earlier.all_pieces() } else { [] }
-      :rewritten(may_be_rotated) if not may_be_rotated => earlier.all_pieces()
-      else => earlier.pieces
-    }
-
+    is_joined = found.is_rotated and source.finding is :traced(_)
+    var pieces = if is_joined { earlier.all_pieces() } else { earlier.pieces }
     if source.finding is :traced(traced) and found.stop(log) > copied.size {
       copied = @append(file, traced.stretches, copied, found.stop(log), edit pieces)
       grown.push(source.name)
@@ -63,16 +59,17 @@ pub fn Trees.extend(self, found: Survey, check: Check) -> Manifest {
       tail_checksum = prefix.tail_checksum(file, copied.size)
     }
 
-    next.logs[source.name] = Entry {
+    var extended = Entry {
       copied,
       tail_checksum,
       numbers: found.kept_numbers(log),
       previous: @trusted_part(source.name, earlier, check),
-      is_rewritten: survey.is_rewritten(earlier, source.finding),
       pieces,
       held_first: found.held_first(log),
     }
 
+    source.standing().save_in(edit extended, found.is_rotated)
+    next.logs[source.name] = extended
     file.close()
   }
 

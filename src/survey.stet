@@ -12,9 +12,9 @@ import ./names
 import ./numbers { Number, Numbers }
 import ./padding
 import ./parts { Families, Family }
-import ./peek
 import ./prefix { Check, Prefix }
 import ./records
+import ./rewrites { Difference, Standing }
 import ./rotation { BadFile, Halt, Member }
 import ./trace { Catalog, Damage, Excerpt, Trace, are_references_of }
 
@@ -40,7 +40,7 @@ pub type Finding =
   | traced(Traced)
   | absent
   | unreadable(io.Error)
-  | rewritten(may_be_rotated: Bool)  // The log no longer begins with what was copied from it.
+  | differs(Difference)  // The log no longer begins with what was copied from it.
   | name_taken  // The copy has a log where this one needs a folder, or the other way around.
   | part_name  // The name is that of a part of a rotated log.
   | bad_file(BadFile)
@@ -283,7 +283,7 @@ fn trace_log(
 
   file = top.open(name)
   if length < entry.copied.size or not begins_with_copy(file, entry, check) {
-    return (:rewritten(may_be_rotated: may_be_rotated(file, length, entry)), none)
+    return (:differs(Difference.of(file, length, entry)), none)
   }
 
   var trace = Trace.after(entry.numbers, entry.copied.size)
@@ -315,7 +315,7 @@ fn trace_rotated(
 
   match rotation.plan(top, name, family, entry, check, options.allows_gaps) {
     :removed => (:absent, none)
-    :rewritten => (:rewritten(may_be_rotated: false), none)
+    :rewritten => (:differs(:unexplained), none)
     :follow(start, members) => {
       (traced, log) =
         trace_joined(top, members, start, lengths, entry, options.allows_gaps, edit catalog)
@@ -471,38 +471,19 @@ fn Traced.of(
   }
 }
 
-// A log that's known to have been rewritten may still have the same tail. A sound one may not,
-// since the tail's checksum comes from the copy, which may have been damaged.
+// A sound log may not have the same tail, since the tail's checksum comes from the copy, which may
+// have been damaged.
 fn begins_with_copy(file: io.File, entry: Entry, check: Check) -> Bool {
-  trusts_tail = check is :quick and not entry.is_rewritten
+  trusts_tail = Standing.of(entry).check(check) is :quick
   (trusts_tail and prefix.tail_checksum(file, entry.copied.size) == entry.tail_checksum)
     or entry.copied.begins(file)
 }
 
-// A rotation leaves a file that has no record yet, or that begins after the copy. If the file can't
-// be read to see that, the log is still rewritten.
-fn may_be_rotated(file: io.File, length: Size, entry: Entry) -> Bool {
-  first = peek.find_number(file, 0, length, _ => true) catch _ { return false }
-  first is not some(number) or number > entry.numbers.last()
-}
-
-// Once a log has been rewritten, a number may mean a different record from the one in the copy. So
-// no new reference to that log can be met.
 fn untraced_log(entry: Entry, finding: Finding) -> Log {
+  standing = rewrites.next(Standing.of(entry), finding)
   Log {
-    numbers: if is_rewritten(entry, finding) { Numbers.new() } else { entry.numbers },
+    numbers: if standing.meets_references { entry.numbers } else { Numbers.new() },
     references: [],
-  }
-}
-
-// A rewritten log stays so until its source is seen to begin with the copy again, or until it turns
-// out to be a part, whose name had only gone to another file at a rotation.
-pub fn is_rewritten(entry: Entry, finding: Finding) -> Bool {
-  match finding {
-    :rewritten(_) => true
-    :traced(_) => false
-    :part_name => entry.must_be_put_back()
-    :absent | :unreadable(_) | :name_taken | :bad_file(_) => entry.is_rewritten
   }
 }
 
@@ -599,3 +580,8 @@ pub fn Survey.parts_of(self, log: Str) -> List<Text> {
 
 // A log has a file in the new cut, even an empty one, unless it has never been read.
 pub fn Source.is_in_cut(self) -> Bool { @earlier is not none or @finding is :traced(_) }
+
+// The log's standing once this run is done.
+pub fn Source.standing(self) -> Standing {
+  rewrites.next(Standing.of(@earlier else Entry {}), @finding)
+}

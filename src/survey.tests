@@ -48,7 +48,7 @@ test "a removed log's copied records can still be referred to" {
 
 test "a rewritten log stays as it was copied, and can't be referred to" {
   survey = survey_of([("a", each("", "1 y\n", "1 y\n2\n")), ("b", "1 ack=a:1\n")], copy_of_a())
-  expect survey.stops() == "a 4, b 0" and survey.sources[0].finding is :rewritten(_)
+  expect survey.stops() == "a 4, b 0" and survey.sources[0].finding is :differs(_)
   expect survey.kept_numbers(0).has(1)
 }
 
@@ -65,11 +65,12 @@ test "a log can't take the name of a copied folder" {
 
 test "a rewritten log can't be referred to while it can't be read either" {
   var earlier = copy_of_a()
-  earlier.logs["a"].is_rewritten = true
+  standing = each(Standing.maybe_rotated, :rewritten)
+  standing.save_in(edit earlier.logs["a"], is_rotated: false)
   write("a", "1 y\n")
   file_details.chmod("live/a", 0)
   survey = survey_of([("b", "1 ack=a:1\n")], earlier)
-  expect survey.stops() == "a 4, b 0" and is_rewritten(earlier.logs["a"], survey.sources[0].finding)
+  expect survey.stops() == "a 4, b 0" and survey.sources[0].standing() == standing
 }
 
 test "a log or a folder that can't be read holds back only what refers to it" {
@@ -122,5 +123,5 @@ test "a log that's removed after its length was noted stays as it was copied" {
 test "a log that was short when its length was noted isn't traced, even if it's put back" {
   write("a", "1")
   survey = survey_after(copy_of_a(), () => write("a", "1 x\n2\n"))
-  expect survey.stops() == "a 4" and survey.sources[0].finding is :rewritten(_)
+  expect survey.stops() == "a 4" and survey.sources[0].finding is :differs(_)
 }

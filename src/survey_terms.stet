@@ -12,7 +12,7 @@ pub spec fn Source.copied_size(self) -> Int { @earlier?.copied.size else 0 }
 pub spec fn Source.copied_numbers(self) -> Numbers { @earlier?.numbers else Numbers.new() }
 
 spec fn Source.counts_as_rewritten(self) -> Bool {
-  @finding is :rewritten(_)
+  @finding is :differs(_)
     or (@earlier is some(entry)
       and entry.is_rewritten
       and (@finding is not :part_name or not entry.pieces.is_empty()))
