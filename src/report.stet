@@ -1,9 +1,9 @@
 // Puts a survey into words.
 import ./cut { Hold, Reference }
 import ./manifest { Manifest }
+import ./members { BadFile }
 import ./names
 import ./numbers
-import ./rotation { BadFile }
 import ./survey { Survey }
 import ./trace { Damage }
 

@@ -8,6 +8,7 @@ import ./cut { Hold, Log }
 import ./excluded_files { Span }
 import ./exclusions { Exclusions }
 import ./manifest { Entry, Manifest }
+import ./members { BadFile, Member }
 import ./names
 import ./numbers { Number, Numbers }
 import ./padding
@@ -15,7 +16,7 @@ import ./parts { Families, Family }
 import ./prefix { Check, Prefix }
 import ./records
 import ./rewrites { Difference, Standing }
-import ./rotation { BadFile, Halt, Member }
+import ./rotation { Halt }
 import ./trace { Catalog, Damage, Excerpt, Trace, are_references_of }
 
 // A file that a log was traced in. It begins at the log's byte `start`, and `seen` is the log up to
@@ -316,9 +317,9 @@ fn trace_rotated(
   match rotation.plan(top, name, family, entry, check, options.allows_gaps) {
     :removed => (:absent, none)
     :rewritten => (:differs(:unexplained), none)
-    :follow(start, members) => {
+    :follow(start, files) => {
       (traced, log) =
-        trace_joined(top, members, start, lengths, entry, options.allows_gaps, edit catalog)
+        trace_joined(top, files, start, lengths, entry, options.allows_gaps, edit catalog)
       (:traced(traced), log)
     }
   }
