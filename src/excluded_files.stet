@@ -11,6 +11,7 @@ pub data ExcludedRecord { file: Text, number: Int }
 // For each of these rising numbers, returns the files' highest record between it and the one
 // before. A file that can't be read may have any record.
 pub fn highest_below(top: io.Folder, files: [io.Entry], firsts: [Number]) -> List<ExcludedRecord?> {
+  if firsts.is_empty() { return [] }
   var highest = List.filled(firsts.size, (numbers.before_any, Size(0)))
   for position, noted in files {
     {

@@ -2,7 +2,6 @@
 // rotation, so it's known by the number of its first record.
 import io
 import system
-import ./excluded_files { ExcludedRecord }
 import ./manifest { Entry, Piece }
 import ./numbers { Number }
 import ./peek
@@ -18,6 +17,10 @@ pub fn BadFile.of(name: Str, e: io.Error) -> BadFile {
   BadFile { name, problem: :unreadable(io.Error { ..e, reason }) }
 }
 
+pub fn BadFile.changed(top: io.Folder, name: Str) -> BadFile {
+  BadFile.of(name, top.error(name, :changed))
+}
+
 // How a file compares with its log's copy.
 pub type Content =
   | unfinished    // It has no whole line.
@@ -27,7 +30,7 @@ pub type Content =
   | overlapping
 
 // One of a log's files, with its noted length. Only LOG itself can have lines and no `first`.
-// `excluded_before` is the highest record in an excluded file that a jump to this one might skip.
+// `has_grown` says that it's longer than that by now.
 pub data Member {
   name: Text,
   length: Size,
@@ -35,7 +38,11 @@ pub data Member {
   content: Content,
   stat: io.Stat,
   has_grown: Bool,
-  excluded_before: ExcludedRecord? = none,
+}
+
+// Returns the file's first number, if that's after the copy.
+pub fn Member.new_first(self) -> Number? {
+  if @content is :later { @first } else { none }
 }
 
 // Fails if another file has taken the name. That may have the inode of one that was deleted.

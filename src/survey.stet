@@ -8,7 +8,7 @@ import ./cut { Hold, Log }
 import ./excluded_files { Span }
 import ./exclusions { Exclusions }
 import ./manifest { Entry, Manifest }
-import ./members { BadFile, Member }
+import ./members { BadFile }
 import ./names
 import ./numbers { Number, Numbers }
 import ./padding
@@ -16,7 +16,7 @@ import ./parts { Families, Family }
 import ./prefix { Check, Prefix }
 import ./records
 import ./rewrites { Difference, Standing }
-import ./rotation { Halt }
+import ./rotation { Halt, PlannedFile }
 import ./trace { Catalog, Damage, Excerpt, Trace, are_references_of }
 
 // A file that a log was traced in. It begins at the log's byte `start`, and `seen` is the log up to
@@ -315,6 +315,7 @@ fn trace_rotated(
   }
 
   match rotation.plan(top, name, family, entry, check, options.allows_gaps) {
+    :blocked(bad) => (:bad_file(bad), none)
     :removed => (:absent, none)
     :rewritten => (:differs(:unexplained), none)
     :follow(start, files) => {
@@ -328,7 +329,7 @@ fn trace_rotated(
 // Traces the files as one log, of which the first file begins at the byte `first_start`.
 fn trace_joined(
   top: io.Folder,
-  files: [Member],
+  files: [PlannedFile],
   first_start: Size,
   lengths: Map<Text, Size>,
   entry: Entry,
@@ -362,7 +363,7 @@ fn trace_joined(
   claim if succeeds {
     result.0.stretches.size <= files.size
       and (every at, stretch in result.0.stretches {
-        stretch.file == files[at].name and stretch.first == files[at].first
+        stretch.file == files[at].member.name and stretch.first == files[at].member.first
       })
       and (result.0.stretches.size == files.size
         or result.0.damage is not none
@@ -371,17 +372,23 @@ fn trace_joined(
 
   var trace = Trace.after(entry.numbers, entry.copied.size)
   var stretches = List<Stretch>(), seen = entry.copied, halt: Halt? = none
-  for position, file in files {
+  for position, planned in files {
     invariant trace.excerpt.known == entry.numbers and trace.excerpt.start == entry.copied.size
     invariant entry.copied.size + trace.bytes_read.size == seen.size
     invariant stretches.size == position and halt is none
 
     if trace.damage is not none { break }
+    file = planned.member
     start = if stretches.is_empty() { first_start } else { seen.size }
     if start == seen.size {
       is_torn = trace.end < seen.size
-      halt =
-        rotation.halt_before(file, trace.log.numbers.last(), entry.held_first, is_torn, allows_gaps)
+      halt = rotation.halt_before(
+        planned,
+        trace.log.numbers.last(),
+        entry.held_first,
+        is_torn,
+        allows_gaps,
+      )
       if halt is not none { break }
     }
 

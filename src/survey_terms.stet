@@ -71,10 +71,15 @@ spec fn is_next(first: Number?, entry: Entry, before: [u8], allows_gaps: Bool) -
 
 // Before a file that begins in the bytes that were read, the log has reached the highest record
 // that was found in an excluded file below it.
-spec fn skips_no_excluded(file: Member, stretch: Stretch, entry: Entry, bytes_read: [u8]) -> Bool {
+spec fn skips_no_excluded(
+  file: PlannedFile,
+  stretch: Stretch,
+  entry: Entry,
+  bytes_read: [u8],
+) -> Bool {
   offset = stretch.start - entry.copied.size
   record = file.excluded_before else return true
-  if offset < 0 or file.first is none or record.number < 0 { return true }
+  if offset < 0 or file.member.first is none or record.number < 0 { return true }
   offset <= bytes_read.size and any other: Int {
     (entry.numbers.includes(other) or records.has_record(bytes_read[..offset], other))
       and record.number <= other
