@@ -1,4 +1,5 @@
 import system { FakeDisk }
+import ./run_options { RunOptions }
 
 with Fs, Disk, FileInfo, FileControl = FakeDisk.new()
 
@@ -65,7 +66,7 @@ test "a quick run doesn't trust the spare beyond the cut that it last held" {
   io.save("copy/.logcut-a/logs/a", "1\nX\n")
   source = io.Folder.open_to_read("live")
   archive = Archive.load(io.Folder.open_to_edit("copy"))
-  found = Survey.of(source, archive.manifest, :quick)
+  found = Survey.of(source, archive.manifest, RunOptions { check: :quick })
   archive.advance(source, found, :quick)
   expect copied("a") == "1\n2\n"
 }

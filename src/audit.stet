@@ -10,7 +10,7 @@ import ./survey { Source, Survey }
 pub fn faults(logs: io.Folder, expected: Manifest) -> List<Warning> {
   // A copy passes only if each of its logs was read, and has the size and checksum that it should.
   claim if succeeds and result.is_empty() {
-    any Survey.of(_, _, _, _, _) returned found {
+    any Survey.of(_, _, _) returned found {
       every name, entry in expected.logs { has_read(found, name, entry.copied) }
     }
   }

@@ -7,9 +7,8 @@ import ./audit
 import ./exclusions { Exclusions }
 import ./manifest { Manifest }
 import ./names
-import ./prefix { Check }
 import ./report
-import ./rotation
+import ./run_options { RunOptions }
 import ./spare
 import ./survey { Survey }
 
@@ -35,6 +34,15 @@ data Extend {
 Options is cli.Cli { command as "COMMAND" }
 Extend is cli.Cli { dry_run as "-n --dry-run", exclude as "--exclude PATTERN" }
 
+fn Extend.run_options(self) -> RunOptions {
+  RunOptions {
+    check: if @quick { :quick } else { :full },
+    is_rotated: @rotated,
+    allows_gaps: @allow_gaps,
+    exclusions: Exclusions.of(@exclude.map(pattern => pattern.text())),
+  }
+}
+
 data Outcome { output: Text, warnings: List<report.Warning> }
 
 data Overlap {}
@@ -46,47 +54,32 @@ fn extend(source: Path, destination: Path, options: Extend) -> Outcome {
 
   if io.is_within(source, destination) or io.is_within(destination, source) { fail Overlap {} }
   logs = io.Folder.open_to_read(source)
-  check = if options.quick { Check.quick } else { Check.full }
-  rules = rotation.Options { is_rotated: options.rotated, allows_gaps: options.allow_gaps }
-  excluded = Exclusions.of(options.exclude.map(pattern => pattern.text()))
   found = if options.dry_run {
-    preview(logs, destination, check, rules, excluded)
+    preview(logs, destination, options.run_options())
   } else {
-    advance(logs, destination, check, rules, excluded)
+    advance(logs, destination, options.run_options())
   }
 
   progress = report.progress(found, if options.dry_run { "would copy" } else { "copied" })
   Outcome { output: progress + report.explanation(found), warnings: report.warnings(found) }
 }
 
-fn advance(
-  logs: io.Folder,
-  destination: Path,
-  check: Check,
-  rules: rotation.Options,
-  excluded: Exclusions,
-) -> Survey {
+fn advance(logs: io.Folder, destination: Path, options: RunOptions) -> Survey {
   top = io.Folder.open_or_create(destination)
   _lock = top.lock()
   earlier = Archive.load(top)
-  found = Survey.of(logs, earlier.manifest, check, rules, excluded)
-  earlier.advance(logs, found, check)
+  found = Survey.of(logs, earlier.manifest, options)
+  earlier.advance(logs, found, options.check)
   found
 }
 
-fn preview(
-  logs: io.Folder,
-  destination: Path,
-  check: Check,
-  rules: rotation.Options,
-  excluded: Exclusions,
-) -> Survey {
+fn preview(logs: io.Folder, destination: Path, options: RunOptions) -> Survey {
   top = io.Folder.open_to_read(destination) catch io.Error { reason: :missing, .. } {
-    return Survey.of(logs, Manifest {}, check, rules, excluded)
+    return Survey.of(logs, Manifest {}, options)
   }
 
   _lock = top.lock(shared: true)
-  Survey.of(logs, Archive.load(top).manifest, check, rules, excluded)
+  Survey.of(logs, Archive.load(top).manifest, options)
 }
 
 fn verify(destination: Path) -> Outcome {

@@ -6,11 +6,8 @@ import ./members { BadFile, Copied, Member }
 import ./numbers { Number }
 import ./parts { Family }
 import ./peek
-import ./prefix { Check }
 import ./rewrites { Standing }
-
-// What the command line asks for.
-pub data Options { is_rotated: Bool = false, allows_gaps: Bool = false }
+import ./run_options { RunOptions }
 
 // A file that's to be traced. `excluded_before` is the highest record in an excluded file that a
 // jump to this one might skip.
@@ -26,18 +23,14 @@ pub type Plan =
 // A log gets one warning, from the first of these steps that finds something wrong, so their order
 // matters. A rewrite is remembered, so it isn't looked for in files that can't be relied on. It's
 // looked for before a part that begins too late, since it also keeps new references from being met.
-pub fn plan(
-  top: io.Folder,
-  log: Str,
-  family: Family,
-  entry: Entry,
-  check: Check,
-  allows_gaps: Bool,
-) -> Plan {
+pub fn plan(top: io.Folder, log: Str, family: Family, entry: Entry, options: RunOptions) -> Plan {
   standing = Standing.of(entry)
-  copied = Copied { log, entry, pieces: entry.all_pieces(), check: standing.check(check) }
+  copied = Copied { log, entry, pieces: entry.all_pieces(), check: standing.check(options.check) }
 
-  files = reliable_files(copied, top, family, allows_gaps) catch bad { return :blocked(bad) }
+  files = reliable_files(copied, top, family, options.allows_gaps) catch bad {
+    return :blocked(bad)
+  }
+
   if files.is_empty() { return :removed }
   (start, rest) = find_end_of_copy(copied, files) else return :rewritten
   if standing.must_be_put_back and not is_put_back(copied, top, files, family.excluded) {
@@ -47,7 +40,7 @@ pub fn plan(
   if misplaced_file(copied, top, files, family) is some(bad) { return :blocked(bad) }
 
   // Excluded files have to be read whole, so that's only done for a log that may begin or jump.
-  may_skip = allows_gaps or entry.copied.size == 0
+  may_skip = options.allows_gaps or entry.copied.size == 0
   :follow(start, with_excluded_records(rest, top, if may_skip { family.excluded[..] } else { [] }))
 }
 

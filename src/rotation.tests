@@ -15,7 +15,11 @@ fn add_to(files: [(Str, Str)]) {
 // The files have `listed` when their lengths are noted, and gain `unseen` straight afterwards.
 fn survey_of(listed: [(Str, Str)], unseen: [(Str, Str)]) -> Survey {
   add_to(listed)
-  survey_after(copy_of_a(), Options { is_rotated: true, allows_gaps: true }, () => add_to(unseen))
+  survey_after(
+    copy_of_a(),
+    RunOptions { is_rotated: true, allows_gaps: true },
+    () => add_to(unseen),
+  )
 }
 
 fn warnings(found: Survey) -> Text {

@@ -17,6 +17,7 @@ import ./prefix { Check, Prefix }
 import ./records
 import ./rewrites { Difference, Standing }
 import ./rotation { Halt, PlannedFile }
+import ./run_options { RunOptions }
 import ./trace { Catalog, Damage, Excerpt, Trace, are_references_of }
 
 // A file that a log was traced in. It begins at the log's byte `start`, and `seen` is the log up to
@@ -87,15 +88,9 @@ type Listing {
 }
   claim every name, _ in @lengths { not @excluded.covers(name) }
 
-pub fn Survey.of(
-  top: io.Folder,
-  earlier: Manifest,
-  check: Check = :full,
-  options: rotation.Options = rotation.Options {},
-  excluded: Exclusions = Exclusions.empty(),
-) -> Survey {
+pub fn Survey.of(top: io.Folder, earlier: Manifest, options: RunOptions = RunOptions {}) -> Survey {
   claim never uses files except [files.read]
-  claim if succeeds { identical(result.excluded, excluded) }
+  claim if succeeds { identical(result.excluded, options.exclusions) }
   claim if succeeds { identical(result.earlier, earlier) }
   claim if succeeds {
     result.is_rotated == (options.is_rotated or earlier.is_rotated)
@@ -107,7 +102,7 @@ pub fn Survey.of(
     }
   }
 
-  Survey.within(note_lengths(top, excluded), top, earlier, check, options)
+  Survey.within(note_lengths(top, options.exclusions), top, earlier, options)
 }
 
 // Traces each log up to the length in the listing, whatever has happened to it since.
@@ -115,8 +110,7 @@ fn Survey.within(
   take listing: Listing,
   top: io.Folder,
   earlier: Manifest,
-  check: Check,
-  options: rotation.Options = rotation.Options {},
+  options: RunOptions,
 ) -> Survey {
   claim if succeeds { identical(result.earlier, earlier) }
   claim if succeeds { identical(result.noted_lengths, (old listing).lengths) }
@@ -158,20 +152,11 @@ fn Survey.within(
       (Finding.name_taken, none)
     } else if is_rotated {
       family = families.by_log[name]
-      trace_rotated(
-        top,
-        name,
-        family,
-        listing.lengths,
-        entry,
-        check,
-        options,
-        edit catalog,
-      ) catch bad {
+      trace_rotated(top, name, family, listing.lengths, entry, options, edit catalog) catch bad {
         (Finding.bad_file(bad), none)
       }
     } else {
-      trace_log(top, name, listing.lengths[name], entry, check, edit catalog) catch e {
+      trace_log(top, name, listing.lengths[name], entry, options.check, edit catalog) catch e {
         (if e.reason is :missing { Finding.absent } else { Finding.unreadable(e) }, none)
       }
     }
@@ -189,7 +174,7 @@ fn Survey.within(
 
     logs.push(traced_log else untraced_log(entry, finding))
     excluded_spans = families.by_log.get(name)
-        .map(family => excluded_files.latest_spans(top, name, family, check))
+        .map(family => excluded_files.latest_spans(top, name, family, options.check))
       else []
     sources.push(Source { name, earlier: earlier.logs.get(name), finding, excluded_spans })
   }
@@ -298,8 +283,7 @@ fn trace_rotated(
   family: Family,
   lengths: Map<Text, Size>,
   entry: Entry,
-  check: Check,
-  options: rotation.Options,
+  options: RunOptions,
   edit catalog: Catalog,
 ) -> (Finding, Log?) {
   claim (old catalog.names).is_prefix_of(catalog.names)
@@ -314,7 +298,7 @@ fn trace_rotated(
     }
   }
 
-  match rotation.plan(top, name, family, entry, check, options.allows_gaps) {
+  match rotation.plan(top, name, family, entry, options) {
     :blocked(bad) => (:bad_file(bad), none)
     :removed => (:absent, none)
     :rewritten => (:differs(:unexplained), none)

@@ -83,13 +83,13 @@ test "a log or a folder that can't be read holds back only what refers to it" {
 // Calls `meanwhile` between the noting of the lengths and the tracing.
 pub fn survey_after(
   earlier: Manifest,
-  options: rotation.Options = rotation.Options {},
+  options: RunOptions = RunOptions {},
   meanwhile: fn() fails io.Error,
 ) -> Survey {
   top = io.Folder.open_to_read("live")
   listing = note_lengths(top)
   meanwhile()
-  Survey.within(listing, top, earlier, each(Check.all), options)
+  Survey.within(listing, top, earlier, RunOptions { ..options, check: each(Check.all) })
 }
 
 // "a" has been copied before, and has grown.
