@@ -91,7 +91,7 @@ pub fn Archive.advance(take self, source: io.Folder, found: Survey, check: Check
   on_show = @current() catch io.Error { reason: :missing, .. } { none }
   trees = Trees {
     source,
-    excluded: found.excluded,
+    exclusions: found.listing.exclusions,
     current: on_show,
     spare: @top.subfolder("{side.folder}/logs"),
   }

@@ -21,7 +21,7 @@ pub fn faults(logs: io.Folder, expected: Manifest) -> List<Warning> {
     Set.of(found.sources.filter(source => source.finding is not :absent).map(source => source.name))
   for name, _ in expected.logs {
     if present.has(name) { continue }
-    is_hidden = names.folders_above(name).any(folder => found.unlisted.has(folder))
+    is_hidden = names.folders_above(name).any(folder => found.listing.unlisted.has(folder))
     all.push((name, if is_hidden { "is in a folder that can't be read" } else { "is missing" }))
   }
 
@@ -31,8 +31,8 @@ pub fn faults(logs: io.Folder, expected: Manifest) -> List<Warning> {
 
   spec missing = all.size
 
-  for folder, e in found.unlisted { all.push((folder, "can't be read: {e.reason}")) }
-  for name in found.skipped { all.push((name, "isn't a regular file")) }
+  for folder, e in found.listing.unlisted { all.push((folder, "can't be read: {e.reason}")) }
+  for name in found.listing.skipped { all.push((name, "isn't a regular file")) }
   for log, source in found.sources {
     invariant all.size >= missing
     invariant if all.is_empty() {

@@ -75,7 +75,7 @@ fn absence(found: Survey, missing: Reference) -> Absence {
   source = found.sources[missing.target]
   if source.finding is :part_name { return :log_not_copied }
   is_beyond_copy = source.earlier is not some(entry) or missing.number > entry.numbers.last()
-  if is_beyond_copy and found.skips(source.name) { return :log_not_copied }
+  if is_beyond_copy and found.listing.skips(source.name) { return :log_not_copied }
   if not source.standing().meets_references { return :log_rewritten }
   if missing.number < found.logs[missing.target].numbers.last() { return :skipped_number }
   is_excluded = found.excludes(source, missing.number)
@@ -105,7 +105,7 @@ spec fn may_be_met(found: Survey, reference: Reference) -> Bool {
     :traced(traced) => traced.damage is none and traced.halt is none and every number: Int {
       if numbers.includes(number) { number < reference.number }
     }
-    :absent => source.earlier is none and not found.skips(source.name)
+    :absent => source.earlier is none and not found.listing.skips(source.name)
     :unreadable(_) | :name_taken | :differs(_) | :part_name | :bad_file(_) => false
   }
 }
@@ -117,8 +117,9 @@ pub fn warnings(found: Survey) -> List<Warning> {
   }
 
   // Nor is anything that was skipped in the way of a copied log.
-  claim result.any(warning => warning.is_serious)
-    or every source in found.sources { source.earlier is none or not found.skips(source.name) }
+  claim result.any(warning => warning.is_serious) or every source in found.sources {
+    source.earlier is none or not found.listing.skips(source.name)
+  }
 
   // Nor has any log stopped at damage, at a gap or at a file that can't be placed.
   claim result.any(warning => warning.is_serious) or every source in found.sources {
@@ -131,8 +132,9 @@ pub fn warnings(found: Survey) -> List<Warning> {
     source.finding is not :part_name or not found.families.stranded.has(source.name)
   }
 
-  var all = found.unlisted.map((folder, e) => Warning { text: "{names.spell(folder)}: {e.reason}" })
-  for name in found.skipped {
+  var all =
+    found.listing.unlisted.map((folder, e) => Warning { text: "{names.spell(folder)}: {e.reason}" })
+  for name in found.listing.skipped {
     all.push(Warning {
       text: "{names.spell(name)}: skipped, as it isn't a regular file",
       is_serious: false,
@@ -142,7 +144,7 @@ pub fn warnings(found: Survey) -> List<Warning> {
   // Old logs are removed as a matter of course. If they all go, a disk may not be mounted.
   has_any_log = found.sources.any(source => source.finding is not :absent | :part_name)
   for log, source in found.sources {
-    if source.earlier is not none and found.skips(source.name) {
+    if source.earlier is not none and found.listing.skips(source.name) {
       text = "no longer copied, as a link, pipe or device is in its way"
       all.push(Warning { text: "{names.spell(source.name)}: {text}" })
     } else if trouble(found, log) is some((file, text)) {
@@ -182,7 +184,7 @@ fn trouble(found: Survey, log: Size) -> (Text, Text)? {
   source = found.sources[log]
 
   // An excluded log has any other finding only from its parts, which weren't excluded.
-  if source.finding is :absent | :unreadable(_) and found.excluded.covers(source.name) {
+  if source.finding is :absent | :unreadable(_) and found.listing.exclusions.covers(source.name) {
     return none
   }
 

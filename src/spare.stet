@@ -16,14 +16,14 @@ pub data Lost { name: Text }
 // `current` is none before the first cut, or if someone has removed that tree.
 pub type Trees {
   pub source: read io.Folder,
-  pub excluded: read Exclusions,
+  pub exclusions: read Exclusions,
   pub current: io.Folder?,
   pub spare: io.Folder,
 }
 
 // Makes the spare tree hold the survey's cut and nothing else, and returns its manifest.
 pub fn Trees.extend(self, found: Survey, check: Check) -> Manifest {
-  proved require identical(@excluded, found.excluded)
+  proved require identical(@exclusions, found.listing.exclusions)
 
   claim if succeeds { found.is_described_by(result) }
   claim if succeeds { result.keeps_all_of(found.earlier) }
@@ -88,7 +88,7 @@ fn Trees.append(
   edit pieces: List<Piece>,
 ) -> Prefix {
   proved require from.size < stop and stretches.last() is some(last) and stop <= last.seen.size
-  proved require every stretch in stretches { not @excluded.covers(stretch.file) }
+  proved require every stretch in stretches { not @exclusions.covers(stretch.file) }
 
   claim if succeeds { result.size == stop }
 
@@ -258,7 +258,7 @@ fn Trees.open(self, origin: Origin, name: Str) -> io.File? {
   match origin {
     :current => some((try @current).open(name))
     :spare => some(@spare.open(name))
-    :source(file, _) => if @excluded.covers(file) { none } else { some(@open_source(file)) }
+    :source(file, _) => if @exclusions.covers(file) { none } else { some(@open_source(file)) }
   } catch io.Error { reason: :missing, .. } {
     none
   }
@@ -266,7 +266,7 @@ fn Trees.open(self, origin: Origin, name: Str) -> io.File? {
 
 // Every file of the source that's copied from, or mended from, is opened here.
 fn Trees.open_source(self, file: Str) -> io.File {
-  proved require not @excluded.covers(file)
+  proved require not @exclusions.covers(file)
 
   @source.open(file)
 }

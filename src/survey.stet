@@ -3,10 +3,9 @@
 part survey_terms
 
 import io
-import system
 import ./cut { Hold, Log }
 import ./excluded_files { Span }
-import ./exclusions { Exclusions }
+import ./listing { Listing }
 import ./manifest { Entry, Manifest }
 import ./members { BadFile }
 import ./names
@@ -51,58 +50,37 @@ pub type Finding =
 pub data Source { name: Text, earlier: Entry?, finding: Finding, excluded_spans: List<Span> = [] }
 
 // `sources`, `logs` and `cut` have an item for each log that's in the tree, is in the earlier copy
-// or is referred to. `folders` has the folders that were read, `unlisted` those that couldn't be,
-// and `skipped` the links, pipes and devices. None of those has what's `excluded`, which is in
-// `left_out`, apart from what's below an excluded folder.
+// or is referred to.
 pub type Survey {
   pub readonly sources: List<Source>,
   pub readonly logs: List<Log>,
   pub readonly cut: List<Hold?>,
-  pub readonly unlisted: Map<Text, io.Error>,
-  pub readonly skipped: Set<Text>,
-  folders: Set<Text>,
-  pub readonly excluded: Exclusions,
-  left_out: Map<Text, system.FileKind>,
+  pub readonly listing: Listing,
   pub readonly is_rotated: Bool,
   pub readonly families: Families,
-  pub readonly noted_lengths: ProofOnly<Map<Text, Size>>,
   pub readonly earlier: ProofOnly<Manifest>,
 }
-  claim covers(@sources, @noted_lengths, @earlier)
-  claim are_surveyed(@logs, @sources, @noted_lengths)
-  claim @is_rotated or every source in @sources { source.is_one_file(@noted_lengths) }
+  claim covers(@sources, @listing.lengths, @earlier)
+  claim are_surveyed(@logs, @sources, @listing.lengths)
+  claim @is_rotated or every source in @sources { source.is_one_file(@listing.lengths) }
   claim are_linked(@logs, @sources, @sources.map(source => source.name))
   claim cut.is_consistent(@logs, @cut) and cut.are_explained(@logs, @cut)
   claim cut.is_latest(@logs, @cut)
-  // A file is traced only if its length was noted, so none that's excluded is.
-  claim every name, _ in @noted_lengths { not @excluded.covers(name) }
-
-type Listing {
-  excluded: Exclusions,
-  lengths: Map<Text, Size> = Map(),
-  files: List<io.Entry> = [],
-  folders: Set<Text> = Set(),
-  unlisted: Map<Text, io.Error> = Map(),
-  skipped: Set<Text> = Set(),
-  left_out: List<io.Entry> = [],
-}
-  claim every name, _ in @lengths { not @excluded.covers(name) }
 
 pub fn Survey.of(top: io.Folder, earlier: Manifest, options: RunOptions = RunOptions {}) -> Survey {
   claim never uses files except [files.read]
-  claim if succeeds { identical(result.excluded, options.exclusions) }
+  claim if succeeds { identical(result.listing.exclusions, options.exclusions) }
   claim if succeeds { identical(result.earlier, earlier) }
   claim if succeeds {
     result.is_rotated == (options.is_rotated or earlier.is_rotated)
   }
 
   claim if succeeds {
-    note_lengths.calls.size == 1 and any note_lengths(_, _) returned listing {
-      identical(result.noted_lengths, listing.lengths)
-    }
+    Listing.of.calls.size == 1
+      and any Listing.of(_, _) returned listing { identical(result.listing, listing) }
   }
 
-  Survey.within(note_lengths(top, options.exclusions), top, earlier, options)
+  Survey.within(Listing.of(top, options.exclusions), top, earlier, options)
 }
 
 // Traces each log up to the length in the listing, whatever has happened to it since.
@@ -113,8 +91,7 @@ fn Survey.within(
   options: RunOptions,
 ) -> Survey {
   claim if succeeds { identical(result.earlier, earlier) }
-  claim if succeeds { identical(result.noted_lengths, (old listing).lengths) }
-  claim if succeeds { identical(result.excluded, (old listing).excluded) }
+  claim if succeeds { identical(result.listing, old listing) }
   claim if succeeds {
     result.is_rotated == (options.is_rotated or earlier.is_rotated)
   }
@@ -145,7 +122,7 @@ fn Survey.within(
     (finding, traced_log) = if families.has_part(name) and not listing.has_folder(name) {
       (Finding.part_name, none)
     } else if not has_file {
-      failure = listing.unlisted.get(names.first_outside(name, listing.folders))
+      failure = listing.failure_at(name)
       (if failure is some(e) { Finding.unreadable(e) } else { Finding.absent }, none)
     } else if copied_folders.has(name)
         or names.folders_above(name).any(folder => earlier.logs.has(folder)) {
@@ -184,63 +161,12 @@ fn Survey.within(
     sources,
     cut: cut.latest(logs),
     logs,
-    unlisted: listing.unlisted,
-    skipped: listing.skipped,
-    folders: listing.folders,
-    excluded: listing.excluded,
-    left_out: Map.of(listing.left_out, entry => (entry.name, entry.stat.kind)),
+    listing,
     is_rotated,
     families,
-    noted_lengths: proof_only(listing.lengths),
     earlier: proof_only(earlier),
   }
 }
-
-// Every length is noted before any log is read, so that they're as close in time as they can be.
-fn note_lengths(top: io.Folder, excluded: Exclusions = Exclusions.empty()) -> Listing {
-  var listing = Listing { excluded }
-  entries = list_tree(top, excluded, (folder, e) => listing.unlisted[copy folder] = e)
-  for entry in entries {
-    if excluded.covers(entry.name) {
-      listing.left_out.push(entry)
-      continue
-    }
-
-    match entry.stat.kind {
-      :file => {
-        listing.lengths[entry.name] = Size(entry.stat.size)
-        listing.files.push(entry)
-      }
-      :folder => if not listing.unlisted.has(entry.name) { listing.folders.add(entry.name) }
-      else => listing.skipped.add(entry.name)
-    }
-  }
-
-  listing
-}
-
-// Lists the tree again. A folder that can't be read has been noted already, or else its logs will
-// seem to have changed.
-fn Listing.families(self, top: io.Folder, earlier: Manifest) -> Families {
-  var files = List<io.Entry>(), excluded = @left_out.filter(entry => entry.stat.kind is :file)
-  for entry in take list_tree(top, @excluded, (_, _) => {}) {
-    if entry.stat.kind is not :file { continue }
-    if @excluded.covers(entry.name) { excluded.push(entry) } else { files.push(entry) }
-  }
-
-  Families.of(@files, files, earlier.logs.keys(), excluded)
-}
-
-// An excluded folder isn't even read, so it may be huge or private.
-fn list_tree(
-  top: io.Folder,
-  excluded: Exclusions,
-  on_failure: fn(Str, io.Error),
-) -> List<io.Entry> {
-  top.walk(enter: folder => not excluded.covers(folder), on_failure: on_failure)
-}
-
-fn Listing.has_folder(self, name: Str) -> Bool { @folders.has(name) or @unlisted.has(name) }
 
 fn trace_log(
   top: io.Folder,
@@ -489,13 +415,13 @@ pub fn Survey.stop(self, log: Size) -> Size {
   // Whatever is added is within the length that was noted, or for a rotated log, within that of the
   // last file that was traced.
   claim if result > @sources[log].copied_size() and not @is_rotated {
-    @noted_lengths.get(@sources[log].name) is some(length) and result <= length
+    @listing.lengths.get(@sources[log].name) is some(length) and result <= length
   }
 
   claim if result > @sources[log].copied_size() {
     @sources[log].finding is :traced(traced)
       and traced.stretches.last() is some(last)
-      and @noted_lengths.get(last.file) is some(length)
+      and @listing.lengths.get(last.file) is some(length)
       and result <= last.start + length
   }
 
@@ -548,21 +474,11 @@ pub fn Survey.held_first(self, log: Size) -> Number? {
   min(before, traced else before)
 }
 
-// Whether a link, a pipe or a device has this name, or that of a folder above it.
-pub fn Survey.skips(self, name: Str) -> Bool { @skipped.has(names.first_outside(name, @folders)) }
-
-// Whether a pattern keeps this record from being traced. One that matches only a name that someone
-// has made up doesn't. An excluded folder isn't read, so any log may be there.
+// Whether a pattern keeps this record from being traced.
 pub fn Survey.excludes(self, source: Source, number: Number) -> Bool {
   if source.excluded_spans.any(span => span.first <= number <= span.last) { return true }
-  if source.earlier is not none { return @excluded.covers(source.name) }
-  step = names.first_outside(source.name, @folders)
-  kind = @left_out.get(step) else return false
-  match kind {
-    :file => step == source.name
-    :folder => step != source.name
-    else => true
-  }
+  if source.earlier is not none { return @listing.exclusions.covers(source.name) }
+  @listing.excludes(source.name)
 }
 
 pub fn Survey.parts_of(self, log: Str) -> List<Text> {

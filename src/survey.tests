@@ -87,7 +87,7 @@ pub fn survey_after(
   meanwhile: fn() fails io.Error,
 ) -> Survey {
   top = io.Folder.open_to_read("live")
-  listing = note_lengths(top)
+  listing = Listing.of(top, options.exclusions)
   meanwhile()
   Survey.within(listing, top, earlier, RunOptions { ..options, check: each(Check.all) })
 }
