@@ -1,10 +1,10 @@
 // Says when a log counts as rewritten, and when that's forgiven. Each log has a standing, which a
 // run reads from the manifest, moves by what it finds, and saves.
 import io
+import ./findings { Finding }
 import ./manifest { Entry }
 import ./peek
 import ./prefix { Check }
-import ./survey { Finding }
 
 // A log is `sound` if its source began with its copy when they were last compared. If not, it's
 // `maybe_rotated` while a rotation that a plain run can't follow would explain that, and otherwise

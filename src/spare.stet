@@ -3,12 +3,13 @@
 import file_details
 import io
 import ./exclusions { Exclusions }
+import ./findings { Stretch }
 import ./manifest { Entry, Manifest, Piece }
 import ./names
 import ./numbers { Number }
 import ./peek
 import ./prefix { Check, Prefix }
-import ./survey { Stretch, Survey }
+import ./survey { Survey }
 
 // The bytes that were copied from this log are in neither tree, and no longer in its source.
 pub data Lost { name: Text }

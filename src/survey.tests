@@ -1,5 +1,6 @@
 import file_details
 import system { FakeDisk }
+import ./prefix { Check, Prefix }
 
 with Fs, Disk, FileInfo, FileControl = FakeDisk.new()
 
