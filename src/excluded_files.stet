@@ -42,16 +42,18 @@ pub data Span { first: Number, last: Number }
 pub fn latest_spans(top: io.Folder, log: Str, family: Family, check: Check) -> List<Span> {
   if family.excluded.is_empty() { return [] }
   own = family.files.first_where(file => file.name == log)
-  own_first = own.map(listed => first_number(top, listed) else numbers.before_any)
+  own_first = own.map(listed => opening_number(top, listed) else numbers.before_any)
   family.excluded.filter_map(listed => {
-    first = try first_number(top, listed)
+    first = try opening_number(top, listed)
     if own_first is some(number) and first <= number { return none }
     some(Span { first, last: (last_number(top, listed, check) catch _ { none }) else first })
   })
 }
 
-fn first_number(top: io.Folder, listed: io.Entry) -> Number? {
-  peek.number_at(peek.open_listed(top, listed), 0, Size(listed.stat.size)) catch _ { none }
+// Even an unfinished first line counts, so LOG can hide a part's records until that line is whole.
+// README.md gives that as a limit.
+fn opening_number(top: io.Folder, listed: io.Entry) -> Number? {
+  peek.opening_number(peek.open_listed(top, listed), Size(listed.stat.size)) catch _ { none }
 }
 
 // A quick run reads only the file's tail, even if that has no whole record.

@@ -29,8 +29,8 @@ pub type Content =
   | later         // It begins after the copy's last record, if it has a number at all.
   | overlapping
 
-// One of a log's files, with its noted length. Only LOG itself can have lines and no `first`.
-// `has_grown` says that it's longer than that by now.
+// One of a log's files, with its noted length. `has_grown` says that it's longer than that by
+// now. `first` is its opening number, and only LOG itself can have lines and no `first`.
 pub data Member {
   name: Text,
   length: Size,
@@ -48,7 +48,7 @@ pub fn Member.new_first(self) -> Number? {
 // Fails if another file has taken the name. That may have the inode of one that was deleted.
 pub fn Member.open(self, top: io.Folder) -> io.File {
   file = top.open(@name)
-  if not file.stat().is_same_file(@stat) or peek.number_at(file, 0, @length) != @first {
+  if not file.stat().is_same_file(@stat) or peek.opening_number(file, @length) != @first {
     fail file.error(:changed)
   }
 
@@ -64,14 +64,10 @@ pub fn Copied.examine(self, top: io.Folder, noted: io.Entry) -> Member {
   stat = file.stat()
   if not stat.is_same_file(noted.stat) or stat.size < length { fail file.error(:changed) }
 
-  // Padding may be overwritten at any time, so a line has no number only if that's so once it's
-  // whole.
-  var first = peek.number_at(file, 0, length)
-  is_unfinished = first is none and peek.second_line(file, length) is none
-  if first is none and not is_unfinished { first = peek.number_at(file, 0, length) }
-
+  opening = peek.opening(file, length)
+  first: Number? = if opening is :number(number) { number } else { none }
   is_part = noted.name != @log
-  content = if is_unfinished {
+  content = if opening is :undecided {
     Content.unfinished
   } else {
     @content_of(file, length, first, is_part)

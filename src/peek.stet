@@ -1,5 +1,8 @@
 // Looks for lines in a file, and reads little past the one that's wanted. Nothing at or past `end`
 // is looked at.
+//
+// A file's first number can mean two things. `opening_number` accepts an unfinished line, and gives
+// up at junk. `first_whole_number` waits for a whole line, and passes over junk.
 import io
 import ./numbers { Number }
 
@@ -42,6 +45,27 @@ pub fn second_line(file: io.File, end: Size) -> Size? { next_line(file, 0, end) 
 pub fn number_at(file: io.File, start: Size, end: Size) -> Number? {
   after = try find(file, start, end, block => block.find_where(byte => not byte.is_digit()))
   number_of(read(file, start, after + 1))
+}
+
+// Returns the number that the file's very first line begins with, even if that line is unfinished.
+// It never changes as the file grows, so it tells which file this is, whatever its name.
+pub fn opening_number(file: io.File, end: Size) -> Number? { number_at(file, 0, end) }
+
+// Returns the number of the first whole line that has one, and passes over any junk before it. It
+// tells where the file's records begin, even if the file is damaged.
+pub fn first_whole_number(file: io.File, end: Size) -> Number? {
+  find_number(file, 0, end, _ => true)
+}
+
+// The opening number, or why there's none. An `undecided` first line may yet get one.
+pub type Opening = number(Number) | junk | undecided
+
+// Padding may be overwritten at any time, so a line is junk only if it has no number once it's
+// whole.
+pub fn opening(file: io.File, end: Size) -> Opening {
+  if opening_number(file, end) is some(number) { return :number(number) }
+  if second_line(file, end) is none { return :undecided }
+  if opening_number(file, end) is some(number) { :number(number) } else { :junk }
 }
 
 const blank = ascii_set(" \t\r\n")

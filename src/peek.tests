@@ -27,6 +27,22 @@ test "lines are found wherever the blocks end" {
   expect number_at(file, first.size, text.size) == 8 and numbers_in(file, 0, text.size) == [7, 8]
 }
 
+test "only the opening number accepts an unfinished line, and only the first whole one skips junk" {
+  (text, start, first_whole) = each<(Str, Opening, Number?)>(
+    ("7 x\n8\n", :number(7), 7),
+    ("7 unfinished", :number(7), none),
+    ("7", :undecided, none),
+    ("\0\0", :undecided, none),
+    ("", :undecided, none),
+    ("junk\n8\n", :junk, 8),
+    ("junk\n8 unfinished", :junk, none),
+  )
+  file = file_with(text)
+  expect opening(file, text.size) == start
+  expect (opening_number(file, text.size) == 7) == (start is :number(_))
+  expect first_whole_number(file, text.size) == first_whole
+}
+
 test "nothing outside the bounds is looked at" {
   file = file_with("12 x\n34 y\n")
   expect second_line(file, 4) is none and number_at(file, 0, 2) is none

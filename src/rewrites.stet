@@ -40,7 +40,7 @@ pub table next(standing: Standing, finding: Finding) -> Standing {
 // A rotation leaves a file that has no record yet, or that begins after the copy. If the file can't
 // be read to see that, it explains nothing.
 pub fn Difference.of(file: io.File, length: Size, entry: Entry) -> Difference {
-  first = peek.find_number(file, 0, length, _ => true) catch _ { return :unexplained }
+  first = peek.first_whole_number(file, length) catch _ { return :unexplained }
   if first is some(number) and number <= entry.numbers.last() {
     :unexplained
   } else {

@@ -160,10 +160,11 @@ fn misplaced_file(copied: Copied, top: io.Folder, files: [Member], family: Famil
   included = family.files.first_where(file => file.name == copied.log)
   own = included else try family.excluded.first_where(file => file.name == copied.log)
 
-  // Its writer may have added to it, and moved on to the part, since it was listed.
+  // Its writer may have added to it, and moved on to the part, since it was listed. So this looks
+  // past its noted length. Junk at its start mustn't hide its records either.
   own_first = {
     file = peek.open_listed(top, own)
-    peek.find_number(file, 0, file.size(), _ => true)
+    peek.first_whole_number(file, file.size())
   } catch e {
     // An excluded file that can't be read stops its log only at a beginning or a jump.
     return if included is none { none } else { BadFile.of(copied.log, e) }

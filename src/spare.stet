@@ -175,7 +175,7 @@ fn Trees.can_extend(self, name: Str, entry: Entry, check: Check) -> Bool {
 // the source may have only some of a rotated log's files.
 fn Trees.rebuild(self, name: Str, parts: [Text], entry: Entry) {
   // A part that can't be told by its first number is tried for every piece.
-  firsts = parts.map(part => (part, @first_number(part) catch _ { none }))
+  firsts = parts.map(part => (part, @opening_number(part)))
   var spans = List<(Origin, Prefix, Prefix)>(), from = Prefix {}
   for piece in entry.all_pieces() {
     var origins: List<Origin> = [:current, :spare, :source(name, from.size)]
@@ -198,9 +198,11 @@ fn Trees.rebuild(self, name: Str, parts: [Text], entry: Entry) {
   })
 }
 
-fn Trees.first_number(self, part: Str) -> Number? {
-  file = try @open(:source(part, 0), part)
-  peek.number_at(file, 0, file.size())
+// A piece is known by the opening number of its file. This is none if the part is missing or
+// excluded, or can't be read.
+fn Trees.opening_number(self, part: Str) -> Number? {
+  file = try (@open(:source(part, 0), part) catch _ { none })
+  peek.opening_number(file, file.size()) catch _ { none }
 }
 
 // The tree on show is the next run's spare, and a quick run doesn't reread that. So a full run
