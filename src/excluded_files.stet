@@ -9,7 +9,8 @@ import ./prefix { Check }
 pub data ExcludedRecord { file: Text, number: Int }
 
 // For each of these rising numbers, returns the files' highest record between it and the one
-// before. A file that can't be read may have any record.
+// before. Every line is read, since nothing has checked that their numbers rise. A file that can't
+// be read may have any record.
 pub fn highest_below(top: io.Folder, files: [io.Entry], firsts: [Number]) -> List<ExcludedRecord?> {
   if firsts.is_empty() { return [] }
   var highest = List.filled(firsts.size, (numbers.before_any, Size(0)))
@@ -18,10 +19,9 @@ pub fn highest_below(top: io.Folder, files: [io.Entry], firsts: [Number]) -> Lis
       file = peek.open_listed(top, noted)
 
       // Its writer may have added to it, and moved on to the next file, since it was listed.
-      _ = peek.find_number(file, 0, file.size(), number => {
+      peek.for_each_number(file, 0, file.size(), number => {
         at = firsts.partition_point(first => first <= number)
         if at < firsts.size and number > highest[at].0 { highest[at] = (number, position) }
-        false
       })
     } catch _ {
       for at, first in firsts { highest[at] = (first - 1, position) }
@@ -63,12 +63,14 @@ fn last_number(top: io.Folder, listed: io.Entry, check: Check) -> Number? {
   if in_tail is none and check is :full { highest_from(file, 0) } else { in_tail }
 }
 
+// Every line is read, since nothing has checked that an excluded file's numbers rise.
 fn highest_from(file: io.File, start: Size) -> Number? {
   var highest: Number? = none
-  _ = peek.find_number(file, start, file.size(), number => {
-    highest = max(number, highest else number)
-    false
-  })
-
+  peek.for_each_number(
+    file,
+    start,
+    file.size(),
+    number => highest = max(number, highest else number),
+  )
   highest
 }

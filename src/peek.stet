@@ -82,6 +82,21 @@ pub fn find_number(
   end: Size,
   is_wanted: fn(Number) -> Bool,
 ) -> Number? {
+  scan(file, start, end, number => if is_wanted(number) { :stop } else { :go_on })
+}
+
+// Passes on the number of every line that `find_number` would try.
+pub fn for_each_number(file: io.File, start: Size, end: Size, visit: fn(Number)) {
+  _ = scan(file, start, end, number => {
+    visit(number)
+    :go_on
+  })
+}
+
+type Next = go_on | stop
+
+// Returns the number that `visit` stopped at.
+fn scan(file: io.File, start: Size, end: Size, visit: fn(Number) -> Next) -> Number? {
   var at = if start == 0 { start } else { try next_line(file, start, end) }
   var block_size = first_block_size
   while at < end {
@@ -89,13 +104,13 @@ pub fn find_number(
     block_size = min(block_size * 2, largest_block_size)
     if block.find_last('\n') is some(last) {
       for line in block[..last].split('\n') {
-        if number_of(line) is some(number) and is_wanted(number) { return number }
+        if number_of(line) is some(number) and visit(number) is :stop { return number }
       }
 
       at += last + 1
     } else {
       next = try next_line(file, at + block.size, end)
-      if number_at(file, at, end) is some(number) and is_wanted(number) { return number }
+      if number_at(file, at, end) is some(number) and visit(number) is :stop { return number }
       at = next
     }
   }

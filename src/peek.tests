@@ -10,11 +10,7 @@ fn file_with(text: Str) -> io.File {
 
 fn numbers_in(file: io.File, start: Size, end: Size) -> List<Int> {
   var all = List<Int>()
-  _ = find_number(file, start, end, number => {
-    all.push(number)
-    false
-  })
-
+  for_each_number(file, start, end, number => all.push(number))
   all
 }
 
