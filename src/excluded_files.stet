@@ -66,11 +66,7 @@ fn last_number(top: io.Folder, listed: io.Entry, check: Check) -> Number? {
 // Every line is read, since nothing has checked that an excluded file's numbers rise.
 fn highest_from(file: io.File, start: Size) -> Number? {
   var highest: Number? = none
-  peek.for_each_number(
-    file,
-    start,
-    file.size(),
-    number => highest = max(number, highest else number),
-  )
+  end = file.size()
+  peek.for_each_number(file, start, end, number => highest = max(number, highest else number))
   highest
 }

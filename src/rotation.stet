@@ -20,9 +20,14 @@ pub type Plan =
   // These files are to be traced in turn. The first begins at the log's byte `start`.
   | follow(start: Size, files: List<PlannedFile>)
 
-// A log gets one warning, from the first of these steps that finds something wrong, so their order
-// matters. A rewrite is remembered, so it isn't looked for in files that can't be relied on. It's
-// looked for before a part that begins too late, since it also keeps new references from being met.
+// A log gets one warning, from the first of these steps that finds something wrong:
+// 1. Its files have to be usable, and at rest. A rewrite is remembered, so none is looked for until
+//    they are.
+// 2. It has to have some file that isn't from before the copy. If not, it's removed.
+// 3. The files have to begin with the copy, and have to put back a log that was rewritten before.
+// 4. No part may begin later than LOG. This follows 3, since a rewrite has to keep new references
+//    from being met.
+// Gaps and damage come after all of these, as they're found while the files are traced.
 pub fn plan(top: io.Folder, log: Str, family: Family, entry: Entry, options: RunOptions) -> Plan {
   standing = Standing.of(entry)
   copied = Copied { log, entry, pieces: entry.all_pieces(), check: standing.check(options.check) }

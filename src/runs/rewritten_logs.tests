@@ -1,7 +1,7 @@
 // When a log counts as rewritten, and what puts it back.
-import server/scenarios { CommandResult, remove_file, run_command, write_file }
+import server/scenarios { CommandResult, main_host, remove_file, run_command, write_file }
 import ./machine { copied, extend_copy, extend_from, flags, nothing_new, on_machine }
-import ./source_tree { records }
+import ./source_tree { deny_access, records }
 
 test "a rewritten log can't be referred to until it's put back" with scenarios {
   on_machine([("live/a", "1 old\n")], () => {
@@ -205,6 +205,24 @@ test "excluding the file that shows a rewrite doesn't put its log back" with sce
     expect extend_from("--exclude 'a*'", [("a", "6 new\n"), ("b", "")])
       == CommandResult { stdout: nothing_new }
     expect extend_from("--exclude a.3", files + [("a.3", "junk\n")]).exit_code == 0
+  })
+}
+
+test "a log isn't put back while an excluded part may be at odds with its copy" with scenarios {
+  (part, is_readable, is_put_back) = each(
+    ("6 old\n", true, false),
+    ("7 new\n", false, false),
+    ("7 new\n", true, true),
+    ("5 older\n", true, true),
+    ("6 unfinished", true, true),
+  )
+  on_machine(() => {
+    expect extend_from("--rotated", [("a", "6 old\n")]).exit_code == 0
+    expect extend_from("", [("a", "6 new\n")]).stderr == rewritten
+    write_file("live/a", "6 old\n")
+    write_file("live/a.1", part)
+    if not is_readable { main_host().run_function(() => deny_access("live", "a.1")) }
+    expect extend_copy("--exclude a.1").stderr == if is_put_back { "" } else { rewritten }
   })
 }
 
