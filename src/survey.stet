@@ -98,6 +98,7 @@ fn Survey.within(
     (source, surveyed) =
       survey_log(reader, families, name, roles.role_of(name), earlier.logs.get(name), edit catalog)
 
+    // New names only go at the catalog's end, so the earlier logs' references keep their meaning.
     prove every log in 0..logs.size {
       are_references_of(logs[log].references, sources[log].excerpt().bytes, catalog.names)
     } by {
